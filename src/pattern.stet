@@ -1,0 +1,95 @@
+// Text with holes for a console's name. Typed lines, prompts and replies are all patterns, so that
+// `db1>` on db1 and `db2>` on db2 count as the same prompt.
+
+// How a hole is typed and shown.
+pub const hole = `{name}`
+
+// The text between the holes. A pattern without holes has one piece.
+pub data Pattern { pieces: List<Text> }
+
+// What one console has printed.
+pub data Sample { name: Text, text: Text }
+
+pub fn Pattern.literal(text: Str) -> Pattern { Pattern { pieces: [text] } }
+
+// Reads a typed line, in which `{name}` is a hole and `\{name}` is those six characters.
+pub fn Pattern.parse(typed: Str) -> Pattern {
+  var pieces = List<Text>(), piece = ""
+  parts = typed.split_text(hole)
+  for index, part in parts {
+    if index == parts.size - 1 {
+      piece.add(part)
+    } else if part.strip_suffix("\\") is some(before) {
+      piece.add("{before}{hole}")
+    } else {
+      pieces.push(piece + part)
+      piece = ""
+    }
+  }
+
+  pieces.push(piece)
+  Pattern { pieces }
+}
+
+// Whether `text` is this pattern with `name` in every hole.
+pub spec fn Pattern.reads_as(self, name: Str, text: Str) -> Bool { @pieces.join(name) == text }
+
+pub fn Pattern.fill(self, name: Str) -> Text {
+  claim @reads_as(name, result)
+
+  @pieces.join(name)
+}
+
+pub fn Pattern.matches(self, sample: Sample) -> Bool { @fill(sample.name) == sample.text }
+
+Pattern is Shown {
+  fn text(self) -> Text { @fill(hole) }
+}
+
+// Makes a hole wherever the name is a whole word, so db1 isn't found in db10.
+fn generalize(sample: Sample) -> Pattern {
+  var pieces = List<Text>(), piece = "", at = 0
+  parts = sample.text.split_text(sample.name)
+  for part in parts[..parts.size - 1] {
+    piece.add(part)
+    start = at + part.size
+    at = start + sample.name.size
+    if is_in_word(sample.text, start - 1) or is_in_word(sample.text, at) {
+      piece.add(sample.name)
+    } else {
+      pieces.push(replace(edit piece, ""))
+    }
+  }
+
+  pieces.push(piece + parts[parts.size - 1])
+  Pattern { pieces }
+}
+
+fn is_in_word(text: Str, at: Int) -> Bool {
+  text.get(at) is some(byte) and (byte.is_letter() or byte.is_digit())
+}
+
+// Returns the patterns that might describe the samples, starting with the one that matches most.
+// A name isn't always a hole: every console may print "the primary is db1", db1 among them. So
+// each text is also tried as it stands. Ties go to patterns with holes, and then to earlier
+// samples.
+pub fn ranked(samples: [Sample]) -> List<Pattern> {
+  var candidates = Set.of(samples.map(generalize))
+  for sample in samples { candidates.add(Pattern.literal(sample.text)) }
+
+  var counted = candidates.map(pattern => (samples.count(each => pattern.matches(each)), pattern))
+  counted.sort_by(((count, _)) => -count)
+  counted.map(((_, pattern)) => pattern)
+}
+
+// Describes each sample by the commonest pattern that matches it.
+pub fn describe(samples: [Sample]) -> List<Pattern> {
+  // Nothing is lost: each console printed exactly its pattern, with its own name in the holes.
+  claim result.size == samples.size
+  claim every i in 0..samples.size { result[i].reads_as(samples[i].name, samples[i].text) }
+
+  patterns = ranked(samples)
+  samples.map(sample => {
+    patterns.first_where(pattern => pattern.matches(sample)) else Pattern.literal(sample.text)
+  })
+}

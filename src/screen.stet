@@ -1,0 +1,177 @@
+// Turns a console's output into the lines that a person would see. It follows the cursor within a
+// line, drops other escape sequences, and spells out whatever isn't safe to print.
+
+// The console's terminal is this wide, so that its program doesn't wrap a line as it echoes it.
+pub const columns = 4500
+
+// A console may print without end. Beyond these sizes, a line is broken and a reply's start is
+// lost.
+const max_line_chars = 1 << 20
+const max_reply_bytes = 8 << 20
+
+const escape_char = '\u{1b}'
+const bell = '\u{7}'
+const backspace = '\u{8}'
+
+// How far the output has got into an escape sequence.
+type Escape = outside | started | intermediate | control(count: Size) | string
+
+// A line that was typed, which the console may echo with or without its prompt.
+data Echo { prompt: Text, typed: Text }
+
+pub type Screen {
+  // The finished lines since something was last typed, and any from before that weren't reported.
+  pub readonly reply: Text = "",
+  pub readonly has_news: Bool = false,
+  // Whether lines were dropped before they had been reported.
+  pub readonly is_cut: Bool = false,
+  reported_bytes: Size = 0,
+  line: List<Char> = [],
+  cursor: Size = 0,
+  escape: Escape = :outside,
+  partial_char: List<u8> = [],
+  echo: Echo? = none,
+}
+
+pub fn Screen.new() -> Screen { Screen {} }
+
+// Takes the next piece of output, which may end anywhere.
+pub fn Screen.push(edit self, chunk: [u8]) {
+  bytes = concat([@partial_char, chunk])
+  whole = bytes.trim_partial_char()
+  @partial_char = copy bytes[whole.size..]
+  @has_news = true
+
+  var at = 0
+  while at < whole.size {
+    if whole.decode_char(at) is some((char, size)) {
+      @push_char(char)
+      at += size
+    } else {
+      @write_text("\\x{Int(whole[at]).hex(2)}")
+      at += 1
+    }
+  }
+}
+
+// The line that the cursor is on, unless that's only an echo.
+pub fn Screen.unfinished_line(self) -> Text {
+  var text = ""
+  for char in @line { text.push_char(char) }
+  shown = text.trim_end()
+  if @echo is some(echo) and echo.explains(shown) { "" } else { shown }
+}
+
+// The finished lines since the last `mark_reported`.
+pub fn Screen.news(self) -> Str { @reply[@reported_bytes..] }
+
+pub fn Screen.mark_reported(edit self) {
+  @reported_bytes = @reply.size
+  @has_news = false
+  @is_cut = false
+}
+
+// Forgets the prompt that `typed` answers, so that it can't be taken for the next one.
+pub fn Screen.start_reply(edit self, typed: Str) {
+  @echo = Echo { prompt: @unfinished_line(), typed: typed.trim() }
+  @drop_reply_before(@reported_bytes)
+  @line.clear()
+  @cursor = 0
+  @has_news = true
+}
+
+fn Echo.explains(self, line: Str) -> Bool {
+  line.trim().strip_suffix(@typed) is some(before)
+    and (before.is_empty() or (not @typed.is_empty() and before.trim() == @prompt.trim()))
+}
+
+fn Screen.push_char(edit self, char: Char) {
+  // As on a terminal, these act even inside a sequence. So a broken one hides at most one line.
+  if char == escape_char {
+    @escape = :started
+    return
+  }
+
+  if char == '\n' {
+    @escape = :outside
+    @finish_line()
+    return
+  }
+
+  match @escape {
+    :outside => @push_plain(char)
+    :started => @escape = match char {
+      '[' => :control(0)
+      ']' | 'P' | 'X' | '^' | '_' => :string
+      ' '..='/' => :intermediate
+      else => :outside
+    }
+    :intermediate => if char is not ' '..='/' { @escape = :outside }
+    :control(count) => if char.to_digit(10) is some(digit) {
+      @escape = :control(min(count * 10 + Int(digit), columns))
+    } else if char is not ' '..='?' {
+      @escape = :outside
+      @run_control(char, count)
+    }
+    :string => if char == bell { @escape = :outside }
+  }
+}
+
+fn Screen.push_plain(edit self, char: Char) {
+  if char == '\r' {
+    @cursor = 0
+  } else if char == backspace {
+    @cursor = max(@cursor - 1, 0)
+  } else if char == '\t' or not char.is_unsafe_to_print() {
+    @write(char)
+  } else if char != bell and char != '\0' {
+    @write_text("\\u\{{Int(char).hex(2)}}")
+  }
+}
+
+fn Screen.run_control(edit self, command: Char, count: Size) {
+  steps = max(count, 1)
+  match command {
+    'C' => @cursor = max(@cursor, min(@cursor + steps, columns))
+    'D' => @cursor = max(@cursor - steps, 0)
+    'G' => @cursor = steps - 1
+    'J' | 'K' => match count {
+      0 => @line.truncate(@cursor)
+      1 => for at in 0..min(@cursor + 1, @line.size) { @line[at] = ' ' }
+      else => @line.clear()
+    }
+    else => {}
+  }
+}
+
+fn Screen.write_text(edit self, text: Str) {
+  for char in text.chars { @write(char) }
+}
+
+fn Screen.write(edit self, char: Char) {
+  if @cursor >= max_line_chars { @finish_line() }
+  if @cursor >= @line.size { @line.grow_to(@cursor + 1, ' ') }
+  @line[@cursor] = char
+  @cursor += 1
+}
+
+fn Screen.finish_line(edit self) {
+  text = @unfinished_line()
+  is_echo = @echo is not none and text.is_empty()
+  if not is_echo { @reply.add("{text}\n") }
+  @echo = none
+  @line.clear()
+  @cursor = 0
+
+  if @reply.size > max_reply_bytes {
+    half = @reply.size / 2
+    end = half + @reply.bytes[half..].find_or_end('\n') + 1
+    if end > @reported_bytes { @is_cut = true }
+    @drop_reply_before(end)
+  }
+}
+
+fn Screen.drop_reply_before(edit self, end: Size) {
+  @reply = copy @reply[end..]
+  @reported_bytes = max(@reported_bytes - end, 0)
+}

@@ -1,0 +1,174 @@
+// Decides which console gets which line. Nothing can be typed at a console without a `Delivery`,
+// and only this module can make one.
+import ./pattern { Pattern, Sample }
+
+// Linux silently cuts a longer line short.
+pub const max_line_bytes = 4095
+
+pub type Ending = exited(Int) | killed(Int) | failed(Text)
+pub type Showing = prompt(Text) | no_prompt | dead(Ending)
+
+// A typed line, and the prompt that it was typed for.
+pub data Line { text: Pattern, prompt: Pattern }
+
+// The keys for one console, which is known by its name.
+pub unique type Delivery { pub readonly name: Text, pub readonly text: Text }
+  where is_one_line(text)
+
+// One of the consoles.
+pub type Member {
+  pub readonly name: Text,
+  pub readonly showing: Showing = :no_prompt,
+  pub readonly is_aside: Bool = false,
+  // The number of the first shared line that it hasn't had.
+  pub readonly next: Size = 0,
+}
+
+pub type Fleet {
+  pub readonly consoles: List<Member>,
+  // The shared lines, in the order in which they were typed.
+  pub readonly lines: List<Line> = [],
+  // The prompt that the consoles last agreed on.
+  agreed: Pattern? = none,
+}
+  // A console that has missed a line is set aside, so no later line can overtake that one.
+  claim every console in @consoles {
+    console.next <= @lines.size and (console.is_aside or console.next == @lines.size)
+  }
+
+// Whether a terminal passes this on as it is. A control character could end the line early, or
+// edit it.
+pub fn is_one_line(text: Str) -> Bool {
+  text.size <= max_line_bytes and text.bytes.all(byte => byte >= ' ' and byte != 0x7f)
+}
+
+spec fn is_showing(console: Member, prompt: Pattern) -> Bool {
+  console.showing is :prompt(shown) and prompt.reads_as(console.name, shown)
+}
+
+// Whether `delivery` gives `line` to this console, with its own name, at the right prompt.
+spec fn delivers(delivery: Delivery, line: Line, console: Member) -> Bool {
+  is_showing(console, line.prompt)
+    and delivery.name == console.name
+    and line.text.reads_as(console.name, delivery.text)
+}
+
+pub fn Member.shows(self, prompt: Pattern) -> Bool {
+  claim result == is_showing(self, prompt)
+
+  @showing is :prompt(shown) and prompt.fill(@name) == shown
+}
+
+pub fn Member.is_ready_for(self, prompt: Pattern) -> Bool { not @is_aside and @shows(prompt) }
+
+// A prompt is good for one line, so the console shows none until it's next observed.
+fn Member.answer(edit self, line: Line) -> Delivery? {
+  if not @shows(line.prompt) { return none }
+  @showing = :no_prompt
+
+  // allow(slow-guard): a line is short, and this is the last check before it's typed.
+  Delivery { name: @name, text: line.text.fill(@name) }
+}
+
+pub fn Fleet.new(names: [Text]) -> Fleet { Fleet { consoles: names.map(name => Member { name }) } }
+
+pub fn Fleet.observe(edit self, index: Size, take showing: Showing) {
+  @consoles[index].showing = showing
+}
+
+pub fn Fleet.set_aside(edit self, index: Size) { @consoles[index].is_aside = true }
+
+// The indexes of the consoles that pass the test.
+pub fn Fleet.select(self, test: fn(Member) -> Bool) -> List<Size> {
+  var indexes = List<Size>()
+  for index, console in @consoles {
+    if test(console) { indexes.push(index) }
+  }
+
+  indexes
+}
+
+// The prompt that most of these consoles show. A tie goes to the one that was last agreed on.
+pub fn Fleet.commonest_prompt(self, among: [Size]) -> Pattern? {
+  var candidates = pattern.ranked(@consoles.filter_map(console => {
+    :prompt(text) = console.showing else return none
+    Sample { name: console.name, text }
+  }))
+
+  if @agreed is some(agreed) { candidates.insert(0, agreed) }
+
+  best = try candidates.min_by(prompt => -@count_showing(prompt, among))
+  if @count_showing(best, among) > 0 { best } else { none }
+}
+
+fn Fleet.count_showing(self, prompt: Pattern, among: [Size]) -> Int {
+  among.count(index => @consoles[index].shows(prompt))
+}
+
+// Chooses the prompt for the next shared line, and sets aside the consoles that ask something else.
+// There's none while the silent consoles could still outvote it, or else one console that failed
+// quickly would lead all those that are still at work.
+pub fn Fleet.regroup(edit self) -> Pattern? {
+  claim @consoles.size == old @consoles.size
+  claim if result is some(prompt) {
+    every i in 0..@consoles.size {
+      @consoles[i].is_aside
+        == ((old @consoles)[i].is_aside
+          or (@consoles[i].showing is :prompt(_) and not is_showing(@consoles[i], prompt)))
+    }
+  }
+
+  claim if result is none { @consoles == old @consoles }
+
+  in_step = @select(console => not console.is_aside)
+  prompt = try @commonest_prompt(in_step)
+  silent_count = in_step.count(index => @consoles[index].showing is :no_prompt)
+  if silent_count > @count_showing(prompt, in_step) { return none }
+
+  for edit console in @consoles {
+    if console.showing is :prompt(_) and not console.shows(prompt) { console.is_aside = true }
+  }
+
+  @agreed = prompt
+  prompt
+}
+
+// Gives a shared line to those of `among` that are in step and show its prompt, and sets the rest
+// aside. The result has an item for each console. If nobody can take the line, it's forgotten, and
+// the result is none.
+pub fn Fleet.broadcast(edit self, line: Line, among: [Size]) -> List<Delivery?>? {
+  spec before = old @consoles
+  claim (result is not none)
+    == any i in among { i < before.size and is_due(before[i], i, line, among) }
+  claim if result is none { identical(self, old self) }
+  claim if result is some(deliveries) {
+    @lines == old @lines + [line]
+      and deliveries.size == before.size == @consoles.size
+      and every i in 0..before.size {
+        if deliveries[i] is some(delivery) {
+          is_due(before[i], i, line, among)
+            and delivers(delivery, line, before[i])
+            and not @consoles[i].is_aside
+        } else {
+          not is_due(before[i], i, line, among) and @consoles[i].next == before[i].next
+        }
+      }
+  }
+
+  if not among.any(index => @consoles[index].is_ready_for(line.prompt)) { return none }
+
+  var deliveries = List<Delivery?>()
+  @lines.push(line)
+  for index in 0..@consoles.size {
+    edit console = @consoles[index]
+    delivery = if among.has(index) and not console.is_aside { console.answer(line) } else { none }
+    if delivery is none { console.is_aside = true } else { console.next += 1 }
+    deliveries.push(delivery)
+  }
+
+  deliveries
+}
+
+spec fn is_due(console: Member, index: Int, line: Line, among: [Size]) -> Bool {
+  not console.is_aside and is_showing(console, line.prompt) and any each in among { each == index }
+}

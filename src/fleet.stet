@@ -22,7 +22,17 @@ pub type Member {
   pub readonly is_aside: Bool = false,
   // The number of the first shared line that it hasn't had.
   pub readonly next: Size = 0,
+  // The numbers of the shared lines that it was sent, in order, and of those that were skipped.
+  sent: ProofOnly<List<Size>> = proof_only([]),
+  skipped: ProofOnly<List<Size>> = proof_only([]),
 }
+  // No line is sent twice, or after a later one.
+  claim every i in 0..@sent.size {
+    @sent[i] < @next and every j in 0..i { @sent[j] < @sent[i] }
+  }
+
+  // No line is left out unless it was skipped.
+  claim every number in 0..@next { @sent.has(number) or @skipped.has(number) }
 
 pub type Fleet {
   pub readonly consoles: List<Member>,
@@ -68,6 +78,28 @@ fn Member.answer(edit self, line: Line) -> Delivery? {
 
   // allow(slow-guard): a line is short, and this is the last check before it's typed.
   Delivery { name: @name, text: line.text.fill(@name) }
+}
+
+// Every shared line is sent through here, whether on time or late.
+fn Member.take_next(edit self, lines: [Line]) -> Delivery? {
+  spec before = old self
+  claim (result is not none)
+    == (before.next < lines.size and is_showing(before, lines[before.next].prompt))
+  claim if result is some(delivery) {
+    delivers(delivery, lines[before.next], before)
+      and @showing is :no_prompt
+      and @next == before.next + 1
+      and @sent == before.sent + [before.next]
+  } else {
+    identical(self, before)
+  }
+
+  claim @name == before.name and @is_aside == before.is_aside and @skipped == before.skipped
+
+  line = try lines.get(@next)
+  delivery = try @answer(line)
+  self = Member { ..self, next: @next + 1, sent: proof_only(@sent + [@next]) }
+  delivery
 }
 
 pub fn Fleet.new(names: [Text]) -> Fleet { Fleet { consoles: names.map(name => Member { name }) } }
@@ -161,8 +193,9 @@ pub fn Fleet.broadcast(edit self, line: Line, among: [Size]) -> List<Delivery?>?
   @lines.push(line)
   for index in 0..@consoles.size {
     edit console = @consoles[index]
-    delivery = if among.has(index) and not console.is_aside { console.answer(line) } else { none }
-    if delivery is none { console.is_aside = true } else { console.next += 1 }
+    is_asked = among.has(index) and not console.is_aside
+    delivery = if is_asked { console.take_next(@lines) } else { none }
+    if delivery is none { console.is_aside = true }
     deliveries.push(delivery)
   }
 
@@ -171,4 +204,67 @@ pub fn Fleet.broadcast(edit self, line: Line, among: [Size]) -> List<Delivery?>?
 
 spec fn is_due(console: Member, index: Int, line: Line, among: [Size]) -> Bool {
   not console.is_aside and is_showing(console, line.prompt) and any each in among { each == index }
+}
+
+// The shared lines that a console has yet to get, oldest first.
+pub fn Fleet.missed(self, index: Size) -> [Line] { @lines[@consoles[index].next..] }
+
+pub fn Fleet.can_catch_up(self, index: Size) -> Bool {
+  @missed(index).first() is some(line) and @consoles[index].shows(line.prompt)
+}
+
+// Gives a console the oldest line that it missed, if it shows that line's prompt.
+pub fn Fleet.catch_up(edit self, index: Size) -> Delivery? {
+  require index < @consoles.size
+  spec before = (old @consoles)[index]
+  claim @lines == old @lines and @consoles.size == old @consoles.size
+  claim (result is not none)
+    == (before.next < @lines.size and is_showing(before, @lines[before.next].prompt))
+  claim if result is some(delivery) {
+    delivers(delivery, @lines[before.next], before)
+      and @consoles[index].sent == before.sent + [before.next]
+      and @consoles[index].next == before.next + 1
+  } else {
+    @consoles[index].next == before.next
+  }
+
+  @consoles[index].take_next(@lines)
+}
+
+// Gives up on the oldest line that a console missed, and returns it.
+pub fn Fleet.skip(edit self, index: Size) -> Line? {
+  line = copy try @missed(index).first()
+  edit console = @consoles[index]
+  spec skipped = console.skipped + [console.next]
+  console = Member { ..console, next: console.next + 1, skipped: proof_only(skipped) }
+  line
+}
+
+// Puts back in step those of these consoles that have missed nothing and show the agreed prompt.
+// If nobody is left to agree with, any prompt will do.
+pub fn Fleet.rejoin(edit self, among: [Size]) {
+  is_led = @consoles.any(console => not console.is_aside and console.showing is not :dead(_))
+  for index in among {
+    edit console = @consoles[index]
+    agrees = if is_led and @agreed is some(prompt) {
+      console.shows(prompt)
+    } else {
+      console.showing is :prompt(_)
+    }
+
+    if agrees and console.next == @lines.size { console.is_aside = false }
+  }
+}
+
+// Gives a line to one console that's set aside, if it shows the line's prompt. Nobody else is owed
+// that line.
+pub fn Fleet.send_alone(edit self, index: Size, line: Line) -> Delivery? {
+  require index < @consoles.size
+  spec before = (old @consoles)[index]
+  claim (result is not none) == (before.is_aside and is_showing(before, line.prompt))
+  claim if result is some(delivery) { delivers(delivery, line, before) }
+  claim @lines == old @lines and @consoles[index].next == before.next
+
+  if not @consoles[index].is_aside { return none }
+  @consoles[index].answer(line)
 }

@@ -76,3 +76,75 @@ test "only a whole, single line can be typed" {
   expect not is_one_line(each("a\rb", "a\nb", "a\tb", "a\u{3}", "a\u{7f}"))
   expect not is_one_line("x".repeat(4096))
 }
+
+// Shows a prompt on the last console, and returns the missed line that it then gets.
+fn Fleet.catch_up_at(edit self, prompt: Str) -> Text? {
+  last = @consoles.size - 1
+  @observe(last, :prompt(prompt))
+  delivery = try @catch_up(last)
+  copy delivery.text
+}
+
+// Console b has missed a command, the answer to its question, and another command.
+fn fleet_with_straggler() -> Fleet {
+  var fleet = fleet_at([">", ""])
+  for (text, prompt) in [(`drop {name}`, ">"), ("y", "Sure?"), ("save", ">")] {
+    fleet.show([prompt])
+    _ = fleet.share(text, prompt)
+  }
+
+  fleet.show([">"])
+  _ = fleet.regroup()
+  fleet
+}
+
+test "catching up sends each missed line once, in order, at its own prompt" {
+  var fleet = fleet_with_straggler()
+  expect fleet.catch_up_at("Sure?") is none
+  expect fleet.catch_up_at(">") == "drop b"
+  expect fleet.catch_up_at(">") is none
+  expect fleet.catch_up_at("Sure?") == "y"
+  expect fleet.catch_up_at(">") == "save"
+  expect fleet.catch_up_at(">") is none
+}
+
+test "a skipped line is never sent" {
+  var fleet = fleet_with_straggler()
+  _ = fleet.catch_up_at(">")
+  expect fleet.skip(1) == line("y", "Sure?")
+  expect fleet.catch_up_at(">") == "save"
+  expect fleet.skip(1) is none
+}
+
+test "a console rejoins only when it has had every line and agrees again" {
+  var fleet = fleet_with_straggler()
+  fleet.show([">", ">"])
+  fleet.rejoin([1])
+  expect fleet.aside() == [1]
+
+  for prompt in [">", "Sure?", ">"] { _ = fleet.catch_up_at(prompt) }
+  fleet.show([">", "Disk full?"])
+  fleet.rejoin([1])
+  expect fleet.aside() == [1]
+
+  fleet.show([">", ">"])
+  fleet.rejoin([1])
+  expect fleet.aside() == []
+}
+
+test "a console can lead once the others are dead" {
+  var fleet = fleet_at([">", "Sure?"])
+  _ = fleet.regroup()
+  fleet.observe(0, :dead(:exited(1)))
+  fleet.rejoin([1])
+  expect fleet.regroup() == Pattern.parse("Sure?")
+}
+
+test "a line for one console is sent only if it's set aside, and isn't owed to the others" {
+  var fleet = fleet_at([">", ">"])
+  fleet.set_aside(1)
+  expect fleet.send_alone(0, line("fix", ">")) is none
+  expect fleet.send_alone(1, line("fix", "Sure?")) is none
+  expect fleet.send_alone(1, line("fix", ">")) is not none
+  expect fleet.missed(0).is_empty()
+}

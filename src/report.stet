@@ -1,0 +1,81 @@
+// Writes the groups out: one copy of the commonest reply, and how the others differ from it.
+import diff
+import ./fleet { Ending }
+import ./groups { Group, Likeness, View }
+
+// `sorted` is the grouping of `views`.
+pub fn render(views: [View], sorted: [Group]) -> Text {
+  var out = ""
+  for index, group in sorted {
+    names = group.members.map(member => views[member].name).join(" ")
+    out.add("#{index + 1} ({group.members.size}) {status(group.likeness)}: {names}\n")
+    if group.likeness.standing.is_cut {
+      out.add("  (the start of the reply was too long to keep, and wasn't compared)\n")
+    }
+
+    if index == 0 {
+      out.add(quote(group.likeness.reply.text()))
+    } else if group.likeness.standing.has_news {
+      out.add(differences(sorted[0].likeness, group.likeness))
+    }
+  }
+
+  out
+}
+
+// Every line of a console's has a margin, so that none can pass for a heading.
+pub fn quote(reply: Str) -> Text {
+  var out = ""
+  for line in reply.lines() { out.add(margined("|", line)) }
+  out
+}
+
+fn margined(mark: Str, line: Str) -> Text { "  {mark} {line}".trim_end() + "\n" }
+
+fn status(likeness: Likeness) -> Text {
+  standing = likeness.standing
+  last_line = likeness.last_line.text()
+  var parts = List<Text>()
+  if standing.is_aside and standing.activity is not :dead(_) { parts.push("set aside") }
+  parts.push(match standing.activity {
+    :asking => "at \"{last_line}\""
+    :silent if last_line.is_empty() => "silent"
+    :silent => "silent after \"{last_line}\""
+    :dead(ending) => "dead, {describe_ending(ending)}"
+  })
+
+  if standing.missed_count > 0 {
+    parts.push("{standing.missed_count.with_noun("line", "lines")} behind")
+  }
+
+  parts.join(", ")
+}
+
+fn describe_ending(ending: Ending) -> Text {
+  match ending {
+    :exited(code) => "exit code {code}"
+    :killed(signal) => "killed by signal {signal}"
+    :failed(reason) => reason
+  }
+}
+
+// A reply that shares no line with the commonest one is clearer in full.
+fn differences(commonest: Likeness, other: Likeness) -> Text {
+  before = commonest.reply.text()
+  after = other.reply.text()
+  if commonest.reply == other.reply {
+    return if after.is_empty() { "" } else { "  (the same reply as #1)\n" }
+  }
+
+  if after.is_empty() { return "  (no reply)\n" }
+  rows = diff.lines(before, after, 1)
+  if not rows.any(row => row.kind is :same) { return quote(after) }
+
+  var out = ""
+  for row in rows {
+    line = row.text.utf8() else panic("a row of two texts is text")
+    out.add(if row.kind is :collapsed { "    ...\n" } else { margined(row.kind.mark(), line) })
+  }
+
+  out
+}

@@ -1,0 +1,80 @@
+import ./groups { Standing }
+
+fn view(name: Str, reply: Str, last_line: Str = ">", standing: Standing = Standing {}) -> View {
+  View { name, standing, reply, last_line }
+}
+
+fn report_on(views: [View]) -> Text { render(views, groups.group(views)).trim_end() }
+
+test "the commonest reply is shown once, and the others by their differences" {
+  expect report_on([
+    view("a", "host a\none\ntwo\nthree\nlevel 9\n", "a>"),
+    view("b", "host b\none\ntwo\nthree\nlevel 1\n", "b>"),
+    view("c", "host c\none\ntwo\nthree\nlevel 1\n", "c>"),
+    view("d", "#1 no such command\n", "d>"),
+    view("e", "", "e>"),
+  ]) == """
+    #1 (2) at "\{name}>": b c
+      | host \{name}
+      | one
+      | two
+      | three
+      | level 1
+    #2 (1) at "\{name}>": a
+        ...
+        three
+      - level 1
+      + level 9
+    #3 (1) at "\{name}>": d
+      | #1 no such command
+    #4 (1) at "\{name}>": e
+      (no reply)
+    """
+}
+
+test "consoles that are set aside, silent or dead have groups too" {
+  idle = Standing { is_aside: true, missed_count: 2, has_news: false }
+  expect report_on([
+    view("a", "", "Retry?", idle),
+    view("b", "", "Retry?", idle),
+    view("c", "ok\n", "Sure?", Standing { is_aside: true }),
+    view("d", "ok\n"),
+    view("e", "", "working...", Standing { activity: :silent }),
+    view("f", "y\n", "", Standing { activity: :dead(:killed(9)), is_cut: true }),
+  ]) == """
+    #1 (1) at ">": d
+      | ok
+    #2 (1) silent after "working...": e
+      (no reply)
+    #3 (1) dead, killed by signal 9: f
+      (the start of the reply was too long to keep, and wasn't compared)
+      | y
+    #4 (1) set aside, at "Sure?": c
+      (the same reply as #1)
+    #5 (2) set aside, at "Retry?", 2 lines behind: a b
+    """
+}
+
+table Reply | text: Str {
+  empty     | ""
+  plain     | "ok\n"
+  own_name  | "I am NAME\n"
+  heading   | "#9 (1) silent: c0\n"
+}
+
+test "each console is named in one heading, with all that are like it" (
+  consoles: List<(Reply, Bool)>,
+) {
+  views = List.filled_by(consoles.size, i => {
+    (reply, is_dead) = consoles[i]
+    standing = Standing { activity: if is_dead { :dead(:exited(1)) } else { :silent } }
+    view("n{i}", reply.text.replace("NAME", "n{i}"), "", standing)
+  })
+
+  text = report_on(views)
+  headings = text.lines().filter(line => line.starts_with("#"))
+  expect headings.size == Set.of(consoles).size
+  for each in views {
+    expect headings.count(line => line.split(' ').has(each.name)) == 1
+  }
+}

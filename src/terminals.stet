@@ -1,0 +1,139 @@
+// Runs each console on a pseudo-terminal, reads all of them together, and notices their prompts.
+import children { Children }
+import exec
+import system
+import tasks
+import ./fleet { Delivery, Ending, Showing }
+import ./screen { Screen }
+
+// Tall enough that few programs start a pager.
+const rows = 1000
+
+// How long a console gets to exit after its terminal hangs up.
+const hangup_grace = 3s
+
+// Without this, the shell would die at once, and take down a program that handles these signals.
+const shell_preamble = "trap exit HUP INT; "
+
+pub data Launch { name: Text, command: Text }
+
+// A prompt is an unfinished line that has one of these endings, and then a pause.
+pub data PromptRule { endings: List<Text>, settle: Duration }
+
+type Station { screen: Screen, last_active: MonotonicTime, ending: Ending? = none }
+
+pub type Terminals {
+  pub readonly rule: PromptRule,
+  children: Children<Text>,
+  stations: Map<Text, Station>,
+  // A pause only counts up to here, since later output may not have been read.
+  last_polled: MonotonicTime,
+}
+
+pub fn Terminals.open(launches: [Launch], rule: PromptRule) -> Terminals {
+  options = exec.Start {
+    input: :terminal,
+    output: :terminal,
+    error: :terminal,
+    rows,
+    columns: screen.columns,
+    parent_death_signal: :hup,
+    settings: [exec.EnvVar { name: "TERM", value: "dumb" }],
+  }
+
+  stop = exec.StopOptions { signal: :hup, grace: hangup_grace }
+  var children = Children<Text>.new(system.no_limit), stations = Map<Text, Station>()
+  for launch in launches {
+    command = exec.any_program("/bin/sh", ["-c", "{shell_preamble}{launch.command}"])
+    if not children.add(launch.name, exec.start(command, options), stop: stop) {
+      panic("each console has its own name")
+    }
+
+    stations[launch.name] = Station { screen: Screen.new(), last_active: Clock.monotonic() }
+  }
+
+  Terminals { rule, children, stations, last_polled: Clock.monotonic() }
+}
+
+pub fn Terminals.close(edit self) { @children.stop_all() }
+
+pub fn Terminals.screen(self, name: Str) -> read Screen { @stations[name].screen }
+
+pub fn Terminals.mark_reported(edit self) {
+  for _, edit station in @stations { station.screen.mark_reported() }
+}
+
+pub fn Terminals.showing(self, name: Str) -> Showing {
+  station = @stations[name]
+  if station.ending is some(ending) { return :dead(ending) }
+  if @last_polled < station.last_active + @rule.settle { return :no_prompt }
+  line = station.screen.unfinished_line()
+  if @rule.endings.any(ending => line.ends_with(ending)) { :prompt(line) } else { :no_prompt }
+}
+
+// Types the line, and presses Enter.
+pub fn Terminals.send(edit self, take delivery: Delivery) {
+  @stations[delivery.name].screen.start_reply(delivery.text)
+  @press(delivery.name, "{delivery.text}\r")
+}
+
+fn Terminals.press(edit self, name: Text, keys: Str) {
+  @stations[name].last_active = Clock.monotonic()
+  match @children.send(name, keys) {
+    :queued => {}
+    :closed => {}  // It has just died, which the next report will say.
+    :full => panic("the queue has no limit")
+  }
+}
+
+// Reads every console until each of these shows a prompt or is dead, or the time is up.
+pub fn Terminals.wait_for(edit self, names: [Text], limit: Duration) {
+  deadline = Clock.monotonic() + limit
+  var wake = Clock.monotonic()
+  loop {
+    tasks.limit_waits(wake - Clock.monotonic(), () => @poll())
+    pending = names.filter(name => @showing(name) is :no_prompt)
+    if pending.is_empty() or @last_polled >= deadline or tasks.is_canceled() { return }
+
+    wake = deadline
+    for name in pending {
+      settled = @stations[name].last_active + @rule.settle
+      if settled > @last_polled { wake = min(wake, settled) }
+    }
+  }
+}
+
+// Reads every console until it's canceled, so that none is blocked by a full terminal.
+pub fn Terminals.keep_reading(edit self) {
+  while tasks.yield_now() { @poll() }
+}
+
+fn Terminals.poll(edit self) {
+  @children.wait()
+  @last_polled = Clock.monotonic()
+  while @children.next() is some(event) {
+    match event {
+      :output(name, bytes) | :error(name, bytes) => {
+        edit station = @stations[name]
+        station.screen.push(bytes)
+        station.last_active = @last_polled
+      }
+      :exited(name, result) => {
+        edit station = @stations[name]
+        station.screen.push(if station.screen.unfinished_line().is_empty() { "" } else { "\n" })
+        station.ending = ending_of(result.status)
+      }
+      :writable(_) => {}
+    }
+  }
+}
+
+fn ending_of(status: exec.ExitStatus) -> Ending {
+  match status {
+    :exited(code) => :exited(code)
+    :killed(signal) => :killed(signal)
+    :failed(cause) => :failed("couldn't be run ({cause})")
+    :not_runnable => :failed("couldn't be run")
+    :canceled | :timed_out | :needs_terminal | :too_large => :failed("stopped")
+  }
+}

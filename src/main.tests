@@ -93,3 +93,61 @@ test "a wrong command line opens nothing" {
     expect Exec.calls.is_empty()
   })
 }
+
+test "a console is handled individually, caught up, and put back in step" {
+  on_machine(() => {
+    for name in ["a", "b"] { console(name, ["> ", "> ", "Save? ", "> ", "ok\n> "]) }
+    console("c", ["> ", "In use. Force? ", "> ", "Save? ", "> ", "ok\n> "])
+    result = typeonce("a b c", "drop\nsave \{name}\ny\n:only #2\nforce\n:catchup\ncheck\n")
+    expect result.exit_code == 0
+    expect Exec.stdin_of(0) == "drop\rsave a\ry\rcheck\r"
+    expect Exec.stdin_of(2) == "drop\rforce\rsave c\ry\rcheck\r"
+    expect result.stdout.contains("[only c] In use. Force? force\n")
+    expect result.stdout.ends_with("""
+      [catch up c] Save? y
+      #1 (1) at ">": c
+      #2 (2) at ">": a b
+      [3/3] > check
+      #1 (3) at ">": a b c
+        | ok
+
+      """)
+  })
+}
+
+test "catching up stops at a question that wasn't asked, until that line is skipped" {
+  on_machine(() => {
+    for name in ["a", "b"] { console(name, ["> ", "Sure? ", "> ", "> "]) }
+    console("c", ["> ", "nothing to drop\n> ", "> "])
+    result = typeonce("a b c", "drop\ny\nsave\n:catchup\n:show c\n:skip c\n:catchup c\n")
+    expect result.exit_code == 0 and Exec.stdin_of(2) == "drop\rsave\r"
+    expect result.stdout.contains(`c is still set aside: its next line is "y" at "Sure?".`)
+    expect result.stdout.contains("""
+      c:
+        | nothing to drop
+        | >
+        missed "y" at "Sure?"
+        missed "save" at ">"
+      """)
+  })
+}
+
+test "consoles that fell behind at different lines catch up together" {
+  on_machine(() => {
+    for name in ["a", "b", "c"] { console(name, ["> ", "> ", "> "]) }
+    result = typeonce("a b c", ":hold b\none\n:hold c\ntwo\n:catchup\n:catchup\n")
+    expect result.exit_code == 0 and Exec.stdin_of(each(0, 1, 2)) == "one\rtwo\r"
+    expect result.stdout.lines().filter(line => line.starts_with("[catch up"))
+      == ["[catch up b] > one", "[catch up b c] > two"]
+  })
+}
+
+test "a line for a few consoles goes only to those at the prompt that's shown" {
+  on_machine(() => {
+    for name in ["a", "b", "c"] { console(name, ["> ", "> ", "> "]) }
+    console("d", ["login: "])
+    _ = typeonce("a b c d", ":only b c d\nprivate\n:back\nshared\n:quit\nlate\n")
+    expect Exec.stdin_of(0) == "shared\r" and Exec.stdin_of(each(1, 2)) == "private\r"
+    expect Exec.stdin_of(3) == ""
+  })
+}

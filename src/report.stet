@@ -1,6 +1,6 @@
 // Writes the groups out: one copy of the commonest reply, and how the others differ from it.
 import diff
-import ./fleet { Ending }
+import ./fleet { Ending, Line }
 import ./groups { Group, Likeness, View }
 
 // `sorted` is the grouping of `views`.
@@ -29,6 +29,8 @@ pub fn quote(reply: Str) -> Text {
   for line in reply.lines() { out.add(margined("|", line)) }
   out
 }
+
+pub fn describe_line(line: Line) -> Text { "\"{line.text}\" at \"{line.prompt}\"" }
 
 fn margined(mark: Str, line: Str) -> Text { "  {mark} {line}".trim_end() + "\n" }
 

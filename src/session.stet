@@ -2,7 +2,8 @@
 import io
 import printf
 import tasks
-import ./fleet { Fleet, Line }
+import ./command { Refusal, Verb }
+import ./fleet { Delivery, Fleet, Line }
 import ./groups { Standing, View }
 import ./input { Input }
 import ./pattern { Pattern }
@@ -10,9 +11,6 @@ import ./report
 import ./terminals { Launch, PromptRule, Terminals }
 
 pub data Settings { launches: List<Launch>, rule: PromptRule, timeout: Duration }
-
-// Why a typed line wasn't carried out.
-data Refusal { message: Text }
 
 // The prompt that the administrator was last shown, and the consoles that were counted at it.
 data Aim { prompt: Pattern, consoles: List<Size> }
@@ -23,6 +21,11 @@ type Session {
   terminals: Terminals,
   input: Input,
   aim: Aim? = none,
+  // The consoles that are being handled individually, after `:only`.
+  focus: List<Size>? = none,
+  // The members of each group in the last report.
+  groups: List<List<Size>> = [],
+  has_quit: Bool = false,
 }
 
 // Returns whether every console had every line, and ended in step with the others.
@@ -45,9 +48,9 @@ pub fn run(settings: Settings) -> Bool {
 
 // Returns false if it stopped at a refusal, since the later lines may depend on that one.
 fn Session.converse(edit self) -> Bool {
-  @wait_for(@fleet.select(_ => true), @settings.timeout)
+  @wait_for(@names(@everyone()), @settings.timeout)
   @report()
-  while @read_line() is some(typed) {
+  while not @has_quit and @read_line() is some(typed) {
     @obey(typed) catch Refusal(refusal) {
       io.print_error("typeonce: {refusal.message}")
       return false
@@ -79,14 +82,44 @@ fn Session.read_line(edit self) -> List<u8>? {
 }
 
 fn Session.prompt_text(self) -> Text {
-  total = @fleet.consoles.size
-  aim = @aim else return "[0/{total}] (no prompt) "
-  "[{aim.consoles.size}/{total}] {aim.prompt} "
+  aim = @aim else return "[0/{@fleet.consoles.size}] (no prompt) "
+  if @focus is not none {
+    return "[only {@names(aim.consoles).join(" ")}] {aim.prompt} "
+  }
+
+  "[{aim.consoles.size}/{@fleet.consoles.size}] {aim.prompt} "
 }
 
 fn Session.obey(edit self, typed: [u8]) {
-  text = typed.utf8() else fail Refusal { message: "not sent: the line isn't UTF-8" }
-  @send(Pattern.parse(text))
+  match command.parse(typed) {
+    :line(text) => @send(text)
+    :command(verb, operands) => {
+      @run_command(verb, command.resolve(operands, @names(@everyone()), @groups))
+    }
+  }
+}
+
+fn Session.run_command(edit self, verb: Verb, chosen: [Size]) {
+  match verb {
+    :status => {}
+    :hold => for index in chosen { @fleet.set_aside(index) }
+    :only => {
+      for index in chosen { @fleet.set_aside(index) }
+      @focus = copy chosen
+    }
+    :back => @focus = none
+    :skip => @skip(chosen)
+    :catchup => return @catch_up(chosen)
+    :show => return @show(chosen)
+    :help => return io.write_stdout(command.help())
+    :quit => {
+      @has_quit = true
+      return
+    }
+  }
+
+  @refresh(@everyone())
+  @report()
 }
 
 fn Session.send(edit self, text: Pattern) {
@@ -96,42 +129,140 @@ fn Session.send(edit self, text: Pattern) {
     fail Refusal { message: "not sent: the line has a control character or is over {limit} bytes" }
   }
 
-  // A console may have moved on while the line was being typed, or be redrawing its prompt.
-  @wait_for(aim.consoles, @settings.rule.settle * 2)
-  deliveries = @fleet.broadcast(Line { text, prompt: aim.prompt }, aim.consoles) else {
+  // A console may have moved on while the line was being typed.
+  @refresh(aim.consoles)
+  deliveries = @address(Line { text, prompt: aim.prompt }, aim.consoles)
+  if deliveries.is_empty() {
     @report()
     fail Refusal { message: "not sent: it was typed for \"{aim.prompt}\", which has gone" }
   }
 
-  for delivery in take deliveries {
-    if take delivery is some(keys) { @terminals.send(keys) }
-  }
-
-  @wait_for(@fleet.select(console => not console.is_aside), @settings.timeout)
+  @deliver(deliveries)
   @report()
 }
 
-// Waits for these consoles' prompts, and then looks at what every console shows.
-fn Session.wait_for(edit self, consoles: [Size], limit: Duration) {
-  @terminals.wait_for(consoles.map(index => @name(index)), limit)
-  @observe()
+fn Session.address(edit self, line: Line, among: [Size]) -> List<Delivery> {
+  var deliveries = List<Delivery>()
+  offers = if @focus is none {
+    @fleet.broadcast(line, among) else []
+  } else {
+    among.map(index => @fleet.send_alone(index, line))
+  }
+
+  for offer in take offers {
+    if take offer is some(delivery) { deliveries.push(delivery) }
+  }
+
+  deliveries
 }
 
-fn Session.observe(edit self) {
+// Types the lines, and waits for the prompts that follow.
+fn Session.deliver(edit self, take deliveries: List<Delivery>) {
+  names = deliveries.map(delivery => copy delivery.name)
+  for delivery in take deliveries { @terminals.send(delivery) }
+  @wait_for(names, @settings.timeout)
+}
+
+// The consoles that are furthest behind go first, so that they all come to take a line together.
+fn Session.catch_up(edit self, chosen: [Size]) {
+  aside = @fleet.select(console => console.is_aside)
+  targets: List<Size> = if chosen.is_empty() { @focus else aside } else { chosen }
+  @focus = none
+  @refresh(targets)
+  if @next_to_catch_up(targets).is_empty() {
+    @fleet.rejoin(targets)
+    @report()
+  }
+
+  loop {
+    round = @next_to_catch_up(targets)
+    first = round.first() else break
+    line = @fleet.missed(first)[0]
+    io.write_stdout("[catch up {@names(round).join(" ")}] {line.prompt} {line.text}\n")
+
+    // That write may have been slow.
+    @refresh(round)
+    @deliver(round.filter_map(index => @fleet.catch_up(index)))
+    @fleet.rejoin(targets)
+    @report()
+    @refresh(round)
+  }
+
+  for index in targets {
+    console = @fleet.consoles[index]
+    if console.is_aside and console.showing is not :dead(_) {
+      reason = if @fleet.missed(index).first() is some(line) {
+        "its next line is {report.describe_line(line)}. Use :only to get it there, or :skip"
+      } else {
+        "it isn't at the others' prompt"
+      }
+
+      io.write_stdout("{console.name} is still set aside: {reason}.\n")
+    }
+  }
+}
+
+fn Session.next_to_catch_up(self, targets: [Size]) -> List<Size> {
+  able = targets.filter(index => @fleet.can_catch_up(index))
+  oldest = able.map(index => @fleet.consoles[index].next).min()
+  able.filter(index => @fleet.consoles[index].next == oldest)
+}
+
+fn Session.skip(edit self, chosen: [Size]) {
+  if chosen.first_where(index => @fleet.missed(index).is_empty()) is some(index) {
+    fail Refusal { message: "nothing skipped: {@name(index)} hasn't missed a line" }
+  }
+
+  for index in chosen {
+    line = @fleet.skip(index) else panic("each has missed a line")
+    io.write_stdout("{@name(index)} won't get {report.describe_line(line)}.\n")
+  }
+}
+
+fn Session.show(self, chosen: [Size]) {
+  for index in chosen {
+    screen = @terminals.screen(@name(index))
+    io.write_stdout("{@name(index)}:\n{report.quote(screen.reply + screen.unfinished_line())}")
+    for line in @fleet.missed(index) { io.write_stdout("  missed {report.describe_line(line)}\n") }
+  }
+}
+
+// Looks at the consoles again. Any of these that's redrawing its prompt gets a moment to finish.
+fn Session.refresh(edit self, consoles: [Size]) {
+  @wait_for(@names(consoles), @settings.rule.settle * 2)
+}
+
+// Waits for these consoles' prompts, and then looks at what every console shows.
+fn Session.wait_for(edit self, names: [Text], limit: Duration) {
+  @terminals.wait_for(names, limit)
   for index in 0..@fleet.consoles.size { @fleet.observe(index, @terminals.showing(@name(index))) }
 }
 
 fn Session.name(self, index: Size) -> Text { @fleet.consoles[index].name }
 
+fn Session.names(self, consoles: [Size]) -> List<Text> { consoles.map(index => @name(index)) }
+
+fn Session.everyone(self) -> List<Size> { @fleet.select(_ => true) }
+
 // Shows the groups, and takes aim for the next line.
 fn Session.report(edit self) {
-  @aim = @fleet.regroup().map(prompt => {
-    Aim { prompt, consoles: @fleet.select(console => console.is_ready_for(prompt)) }
-  })
-
-  views = List.filled_by(@fleet.consoles.size, index => @view(index))
+  @aim = @take_aim()
+  views = @everyone().map(index => @view(index))
+  sorted = groups.group(views)
+  @groups = sorted.map(group => copy group.members)
   @terminals.mark_reported()
-  io.write_stdout(report.render(views, groups.group(views)))
+  io.write_stdout(report.render(views, sorted))
+}
+
+fn Session.take_aim(edit self) -> Aim? {
+  agreed = @fleet.regroup()
+  if @focus is some(focus) {
+    prompt = try @fleet.commonest_prompt(focus)
+    return Aim { prompt, consoles: focus.filter(index => @fleet.consoles[index].shows(prompt)) }
+  }
+
+  prompt = try agreed
+  Aim { prompt, consoles: @fleet.select(console => console.is_ready_for(prompt)) }
 }
 
 fn Session.view(self, index: Size) -> View {

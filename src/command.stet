@@ -1,0 +1,75 @@
+// Tells the program's own commands, which start with a colon, from lines for the consoles.
+import ./pattern { Pattern }
+
+type Operands = none_taken | optional | required
+
+pub table Verb | operands: Operands | summary: Str {
+  status       | :none_taken        | "show the groups again, with anything new"
+  show         | :required          | "show these consoles' last replies in full, and what they've missed"
+  hold         | :required          | "set these consoles aside"
+  only         | :required          | "set these consoles aside, and type to them alone"
+  back         | :none_taken        | "type to the consoles that are in step again"
+  catchup      | :optional          | "send the lines that they missed, and put them back in step"
+  skip         | :required          | "give up on the oldest line that each of these has missed"
+  help         | :none_taken        | "show this list"
+  quit         | :none_taken        | "hang up on every console, and exit"
+}
+
+pub type Typed = line(Pattern) | command(Verb, List<Text>)
+
+// Why something that was typed wasn't carried out.
+pub data Refusal { message: Text }
+
+pub fn parse(typed: [u8]) -> Typed {
+  text = typed.utf8() else fail Refusal { message: "not sent: the line isn't UTF-8" }
+  rest = text.strip_prefix(":") else return :line(Pattern.parse(text))
+  if rest.starts_with(":") { return :line(Pattern.parse(rest)) }
+
+  // The word isn't repeated, since it may be a password that starts with a colon.
+  words: List<Text> = rest.words().map(word => copy word)
+  verb = Verb.from_name(words.first() else "")
+    else fail Refusal { message: "no such command: try :help, or type :: to send a colon" }
+
+  operands = copy words[1..]
+  is_valid = match verb.operands {
+    :none_taken => operands.is_empty()
+    :optional => true
+    :required => not operands.is_empty()
+  }
+
+  if not is_valid { fail Refusal { message: "usage: {verb.usage()}" } }
+  :command(verb, operands)
+}
+
+fn Verb.usage(self) -> Text {
+  match @operands {
+    :none_taken => ":{@name}"
+    :optional => ":{@name} [WHO...]"
+    :required => ":{@name} WHO..."
+  }
+}
+
+pub fn help() -> Text {
+  var out = "A line goes to the consoles at the prompt, with {pattern.hole} as each one's name.\n"
+  for verb in Verb.all { out.add("  {verb.usage().pad_end(19)}{verb.summary}\n") }
+  out + "WHO is a console's name, or a group from the last report, such as #2.\n"
+}
+
+// Finds the consoles that the operands name, each once and in the order of `names`.
+pub fn resolve(operands: [Text], names: [Text], groups: [List<Size>]) -> List<Size> {
+  var chosen = Set<Size>()
+  for operand in operands {
+    if operand.strip_prefix("#") is some(digits)
+        and digits.parse_digits(10) is some(number)
+        and 1 <= number <= groups.size {
+      chosen.extend(groups[number - 1])
+    } else {
+      index = names.find(operand)
+        else fail Refusal { message: "there's no console or group called {operand}" }
+
+      chosen.add(index)
+    }
+  }
+
+  chosen.keys().sorted()
+}

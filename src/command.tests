@@ -1,0 +1,18 @@
+test "only a single colon at the start makes a command" {
+  expect parse(":only  a #2 ") == :command(:only, ["a", "#2"])
+  expect parse(" :quit") == :line(Pattern.literal(" :quit"))
+  expect parse("::quit") == :line(Pattern.literal(":quit"))
+  expect parse("") == :line(Pattern.literal(""))
+}
+
+test "a mistyped command isn't sent to the consoles" {
+  expect parse(each(":", ":qiut", ":quit now", ":only")) fails Refusal { .. }
+  expect parse([0xff]) fails Refusal { .. }
+}
+
+test "consoles are chosen by name or by group, each once" {
+  names: List<Text> = ["a", "b", "c"]
+  groups: List<List<Size>> = [[0, 2], [1]]
+  expect resolve(["c", "#1"], names, groups) == [0, 2]
+  expect resolve([each("d", "#0", "#3", "#")], names, groups) fails Refusal { .. }
+}

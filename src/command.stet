@@ -11,6 +11,9 @@ pub table Verb | operands: Operands | summary: Str {
   back         | :none_taken        | "type to the consoles that are in step again"
   catchup      | :optional          | "send the lines that they missed, and put them back in step"
   skip         | :required          | "give up on the oldest line that each of these has missed"
+  wait         | :none_taken        | "give the silent consoles more time"
+  accept       | :required          | "take the last thing that these silent consoles printed as a prompt"
+  interrupt    | :required          | "press Ctrl-C on these consoles"
   help         | :none_taken        | "show this list"
   quit         | :none_taken        | "hang up on every console, and exit"
 }
@@ -51,7 +54,7 @@ fn Verb.usage(self) -> Text {
 
 pub fn help() -> Text {
   var out = "A line goes to the consoles at the prompt, with {pattern.hole} as each one's name.\n"
-  for verb in Verb.all { out.add("  {verb.usage().pad_end(19)}{verb.summary}\n") }
+  for verb in Verb.all { out.add("  {verb.usage().pad_end(20)}{verb.summary}\n") }
   out + "WHO is a console's name, or a group from the last report, such as #2.\n"
 }
 

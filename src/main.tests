@@ -151,3 +151,57 @@ test "a line for a few consoles goes only to those at the prompt that's shown" {
     expect Exec.stdin_of(3) == ""
   })
 }
+
+fn slow_console(command: Str, delay: Duration) {
+  steps: List<ScriptStep> = [:stdout("> "), :read_until("\r"), :sleep(delay), :stdout("done\n> ")]
+  play(command, steps + [:read_until("\r"), :stdout("> "), :read_to_end])
+}
+
+test "nothing goes to the one quick console while most are silent, until they're waited for" {
+  on_machine(() => {
+    for name in ["a", "b"] { slow_console(name, 15s) }
+    console("c", ["> ", "Retry? "])
+    hasty = typeonce("a b c", "build\nnext\n")
+    expect hasty.exit_code == 1 and hasty.stdout.contains("Too many consoles are silent")
+    expect Exec.stdin_of(each(0, 1, 2)) == "build\r"
+
+    _ = typeonce("a b c", "build\n:wait\nnext\n")
+    expect Exec.stdin_of(3) == "build\rnext\r" and Exec.stdin_of(5) == "build\r"
+  })
+}
+
+test "a console that answers after the report misses the next line, and gets it by catching up" {
+  on_machine(() => {
+    slow_console("a", 0s)
+    slow_console("b", 10100ms)
+    play("c", [
+      :stdout("> "),
+      :read_until("\r"),
+      :sleep(1s),
+      :stdout("> "),
+      :read_until("\r"),
+      :sleep(1s),
+      :stdout("> "),
+      :read_to_end,
+    ])
+    result = typeonce("a b c", "build\nnext\n:catchup\n")
+    expect result.stdout.contains("set aside, at \">\", 1 line behind: b\n  | done\n")
+    expect result.exit_code == 0 and Exec.stdin_of(1) == "build\rnext\r"
+  })
+}
+
+test "an unusual prompt can be accepted, for one line" {
+  on_machine(() => {
+    console("a", [each("Press Enter", "Press Enter\n\n"), ""])
+    result = typeonce("a", ":accept a\n\nagain\n")
+    expect result.stdout.contains("[1/1] Press Enter \n")
+    expect result.exit_code == 1 and Exec.stdin_of(0) == "\r"
+  })
+}
+
+test "a silent console can be interrupted" {
+  on_machine(() => {
+    play("a", [:read_until("\u{3}"), :stdout("^C\n> "), :read_to_end])
+    expect typeonce("a", ":interrupt #1\n").exit_code == 0
+  })
+}

@@ -109,6 +109,12 @@ fn Session.run_command(edit self, verb: Verb, chosen: [Size]) {
     }
     :back => @focus = none
     :skip => @skip(chosen)
+    :wait => @wait_for(@names(@everyone()), @settings.timeout)
+    :accept => for name in @names(chosen) { @terminals.accept(name) }
+    :interrupt => {
+      for name in @names(chosen) { @terminals.interrupt(name) }
+      @wait_for(@names(chosen), @settings.timeout)
+    }
     :catchup => return @catch_up(chosen)
     :show => return @show(chosen)
     :help => return io.write_stdout(command.help())
@@ -252,6 +258,23 @@ fn Session.report(edit self) {
   @groups = sorted.map(group => copy group.members)
   @terminals.mark_reported()
   io.write_stdout(report.render(views, sorted))
+  if @aim is none and not @is_everyone_dead() { io.write_stdout("{@advice()}\n") }
+}
+
+fn Session.is_everyone_dead(self) -> Bool {
+  @fleet.consoles.all(console => console.showing is :dead(_))
+}
+
+// What to do when there's no prompt to type for.
+fn Session.advice(self) -> Str {
+  audience = @focus else @fleet.select(console => not console.is_aside)
+  if audience.any(index => @fleet.consoles[index].showing is :no_prompt) {
+    "Too many consoles are silent to go on. Use :wait, :accept, :interrupt or :hold."
+  } else if @focus is not none {
+    "These consoles are dead. Use :back."
+  } else {
+    "No console is in step. Use :catchup or :only."
+  }
 }
 
 fn Session.take_aim(edit self) -> Aim? {

@@ -20,7 +20,13 @@ pub data Launch { name: Text, command: Text }
 // A prompt is an unfinished line that has one of these endings, and then a pause.
 pub data PromptRule { endings: List<Text>, settle: Duration }
 
-type Station { screen: Screen, last_active: MonotonicTime, ending: Ending? = none }
+type Station {
+  screen: Screen,
+  last_active: MonotonicTime,
+  ending: Ending? = none,
+  // What the administrator has said is a prompt. It lasts until anything is typed or printed.
+  accepted: Text? = none,
+}
 
 pub type Terminals {
   pub readonly rule: PromptRule,
@@ -67,6 +73,7 @@ pub fn Terminals.showing(self, name: Str) -> Showing {
   station = @stations[name]
   if station.ending is some(ending) { return :dead(ending) }
   if @last_polled < station.last_active + @rule.settle { return :no_prompt }
+  if station.accepted is some(prompt) { return :prompt(prompt) }
   line = station.screen.unfinished_line()
   if @rule.endings.any(ending => line.ends_with(ending)) { :prompt(line) } else { :no_prompt }
 }
@@ -77,8 +84,22 @@ pub fn Terminals.send(edit self, take delivery: Delivery) {
   @press(delivery.name, "{delivery.text}\r")
 }
 
+pub fn Terminals.interrupt(edit self, name: Text) { @press(name, "\u{3}") }
+
+// Takes the console's last line as its prompt, however it ends, and even if a newline follows it.
+pub fn Terminals.accept(edit self, name: Text) {
+  edit station = @stations[name]
+  lines = station.screen.reply + station.screen.unfinished_line()
+  station.accepted = copy (lines.trim_end().lines().last() else "")
+}
+
+fn Station.note_activity(edit self, now: MonotonicTime) {
+  @last_active = now
+  @accepted = none
+}
+
 fn Terminals.press(edit self, name: Text, keys: Str) {
-  @stations[name].last_active = Clock.monotonic()
+  @stations[name].note_activity(Clock.monotonic())
   match @children.send(name, keys) {
     :queued => {}
     :closed => {}  // It has just died, which the next report will say.
@@ -116,7 +137,7 @@ fn Terminals.poll(edit self) {
       :output(name, bytes) | :error(name, bytes) => {
         edit station = @stations[name]
         station.screen.push(bytes)
-        station.last_active = @last_polled
+        station.note_activity(@last_polled)
       }
       :exited(name, result) => {
         edit station = @stations[name]

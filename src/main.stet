@@ -1,7 +1,10 @@
 // typeonce [OPTIONS] NAME[=COMMAND]...
 import cli
 import io
+import sockets
 import system
+import tasks
+import unix
 import ./input
 import ./pattern { Pattern }
 import ./session
@@ -70,7 +73,8 @@ fn report_error(exit_code: u8, message: Str) -> u8 {
 fn run(options: Options) -> u8 {
   launches = options.launches() catch e { return report_error(2, e.message) }
   settings = session.Settings { launches, rule: options.rule(), timeout: options.timeout }
-  is_in_step = session.run(settings) catch e {
+  is_in_step = sockets.receive_signals([:int], queue => session.run(settings, queue)) catch e {
+    if tasks.is_canceled() { return 1 }
     return match e {
       input.Unreadable(error) => report_error(3, "the input can't be read: {error.reason}")
       io.Error(error) => report_error(3, "output was lost: {error.text()}")
@@ -82,5 +86,12 @@ fn run(options: Options) -> u8 {
 
 fn main() -> u8 {
   options = cli.read<Options>("typeonce") catch e { return cli.report(e) }
-  run(options)
+
+  // At a terminal, Ctrl-C only stops a wait.
+  var fatal: List<unix.SignalKind> = [:term, :hup]
+  if not Terminal.is_terminal(:input) { fatal.push(:int) }
+  (exit_code, received) =
+    sockets.until_signal(fatal, terminals.hangup_grace * 2, () => run(options))
+  if received is some(signal) { Signals.exit_with_signal(signal) }
+  exit_code
 }

@@ -1,6 +1,7 @@
 // These tests run the real main on a simulated machine, where each console plays a script.
 import exec { Script, ScriptStep }
-import server/scenarios { CommandResult, run_command }
+import tasks
+import server/scenarios { CommandResult, HostProcess, run_command, start_command }
 
 with scenarios
 
@@ -203,5 +204,88 @@ test "a silent console can be interrupted" {
   on_machine(() => {
     play("a", [:read_until("\u{3}"), :stdout("^C\n> "), :read_to_end])
     expect typeonce("a", ":interrupt #1\n").exit_code == 0
+  })
+}
+
+// Starts the program on a terminal, and gives the consoles time to show their prompts.
+fn at_terminal(arguments: Str) -> HostProcess {
+  process = start_command("-c \{name} {arguments}", has_terminal: true)
+  _ = tasks.sleep(1s)
+  process
+}
+
+fn enter(process: HostProcess, keys: Str, pause: Duration = 2s) {
+  process.type_text(keys)
+  _ = tasks.sleep(pause)
+}
+
+test "pasted lines go on until the prompt changes, and don't answer a question nobody saw" {
+  on_machine(() => {
+    for name in ["a", "b"] { console(name, ["> ", "> ", "Sure? ", "> "]) }
+    process = at_terminal("a b")
+    enter(process, "one\rtwo\rthree\rfour\r")
+    expect Exec.stdin_of(0) == "one\rtwo\r"
+    expect process.terminal_output().contains(`typed before the prompt "Sure?" appeared`)
+    expect process.terminal_output().ends_with("[2/2] Sure? ")
+
+    enter(process, "y\r:quit\r")
+    expect process.wait_for_exit(5s) == 0 and Exec.stdin_of(1) == "one\rtwo\ry\r"
+  })
+}
+
+test "a console that moves on while a line is being typed doesn't get it" {
+  on_machine(() => {
+    console("a", ["> ", "> "])
+    play("b", [:stdout("> "), :sleep(5s), :stdout("\nidle too long\nlogin: "), :read_to_end])
+    play("c", [
+      :stdout("> "),
+      :sleep(5s),
+      :stdout("\nnew mail\n> "),
+      :read_until("\r"),
+      :stdout("> "),
+      :read_to_end,
+    ])
+    process = at_terminal("a b c")
+    enter(process, "secret pl", 10s)
+    enter(process, "an\r")
+    expect Exec.stdin_of(each(0, 2)) == "secret plan\r" and Exec.stdin_of(1) == ""
+    expect process.terminal_output().contains("| new mail")
+  })
+}
+
+test "if they all move on, the line is refused and isn't owed to anyone" {
+  on_machine(() => {
+    play("a", [:stdout("> "), :sleep(5s), :stdout("\nlogin: "), :read_to_end])
+    process = at_terminal("a")
+    enter(process, "", 10s)
+    enter(process, "drop\r")
+    expect process.terminal_output().contains(`it was typed for ">", which has gone`)
+    enter(process, ":quit\r")
+    expect process.wait_for_exit(5s) == 0 and Exec.stdin_of(0) == ""
+  })
+}
+
+test "Ctrl-C stops a catch-up, which can go on later without repeating a line" {
+  on_machine(() => {
+    console("a", ["> ", "> ", "> "])
+    slow_console("b", 5s)
+    process = at_terminal("a b")
+    enter(process, ":hold b\rone\rtwo\r:catchup\rthree\r")
+    process.signal(:int)
+    enter(process, "", 10s)
+    expect Exec.stdin_of(0) == "one\rtwo\r" and Exec.stdin_of(1) == "one\r"
+
+    enter(process, ":catchup\r:quit\r")
+    expect process.wait_for_exit(5s) == 0 and Exec.stdin_of(1) == "one\rtwo\r"
+  })
+}
+
+test "a signal to end hangs up on the consoles" {
+  on_machine(() => {
+    console("a", ["> "])
+    process = at_terminal("a")
+    enter(process, each("", "slow\r"))
+    process.signal(:term)
+    expect process.wait_for_exit(5s) == 143 and Exec.signals.has(:hup)
   })
 }

@@ -1,11 +1,12 @@
 // The loop: report on the consoles, read a line, send it, and wait for their prompts.
 import io
 import printf
+import sockets { SignalQueue }
 import tasks
 import ./command { Refusal, Verb }
 import ./fleet { Delivery, Fleet, Line }
 import ./groups { Standing, View }
-import ./input { Input }
+import ./input { Entry, Input }
 import ./pattern { Pattern }
 import ./report
 import ./terminals { Launch, PromptRule, Terminals }
@@ -15,7 +16,11 @@ pub data Settings { launches: List<Launch>, rule: PromptRule, timeout: Duration 
 // The prompt that the administrator was last shown, and the consoles that were counted at it.
 data Aim { prompt: Pattern, consoles: List<Size> }
 
+// Ctrl-C was pressed, or the program was told to end.
+data Interrupted {}
+
 type Session {
+  interrupts: read SignalQueue,
   settings: Settings,
   fleet: Fleet,
   terminals: Terminals,
@@ -29,8 +34,9 @@ type Session {
 }
 
 // Returns whether every console had every line, and ended in step with the others.
-pub fn run(settings: Settings) -> Bool {
+pub fn run(settings: Settings, interrupts: SignalQueue) -> Bool {
   var session = Session {
+    interrupts,
     settings,
     fleet: Fleet.new(settings.launches.map(launch => launch.name)),
     terminals: Terminals.open(settings.launches, settings.rule),
@@ -46,15 +52,31 @@ pub fn run(settings: Settings) -> Bool {
   is_finished and session.is_in_step()
 }
 
-// Returns false if it stopped at a refusal, since the later lines may depend on that one.
+// Returns false if it stopped before the end of the input.
 fn Session.converse(edit self) -> Bool {
-  @wait_for(@names(@everyone()), @settings.timeout)
+  @wait_for(@names(@everyone()), @settings.timeout) catch Interrupted(_) {}
   @report()
-  while not @has_quit and @read_line() is some(typed) {
-    @obey(typed) catch Refusal(refusal) {
-      io.print_error("typeonce: {refusal.message}")
-      return false
+  while not @has_quit and not (@input.is_terminal and @is_everyone_dead()) {
+    is_done = @take_turn() catch Interrupted(_) {
+      if not @recover() { return false }
+      io.write_stdout("\n")
+      @report()
+      continue
     }
+
+    if not is_done and not @recover() { return false }
+  }
+
+  true
+}
+
+// After a line has gone wrong, those that follow it can't be trusted. So a script has to stop, and
+// a person has to type them again. Returns whether to go on.
+fn Session.recover(edit self) -> Bool {
+  if not @input.is_terminal or tasks.is_canceled() { return false }
+  dropped = @input.drop_typed_ahead()
+  if dropped > 0 {
+    io.print_error("typeonce: dropped {dropped.with_noun("line", "lines")} typed ahead")
   }
 
   true
@@ -68,16 +90,33 @@ fn Session.is_in_step(self) -> Bool {
   })
 }
 
-fn Session.read_line(edit self) -> List<u8>? {
-  loop {
-    if @input.next() is some(typed) {
-      io.write_stdout("{@prompt_text()}{printf.replace_control_chars(typed.utf8_lossy())}\n")
-      return typed
-    }
+fn Session.read_line(edit self) -> Entry? {
+  @input.collect_typed_ahead()
+  if @input.is_terminal and @input.is_waiting() {
+    io.write_stdout(@prompt_text())
+    @input.note_displayed(@aim?.prompt)
+    @wait_for_line()
+    if @input.has_ended { io.write_stdout("\n") }
+    return @input.next()
+  }
 
-    if @input.has_ended { return none }
-    (_, result) = tasks.race(() => @terminals.keep_reading(), () => input.read())
+  // Nobody saw this line typed at a prompt, so show it there.
+  @wait_for_line()
+  entry = try @input.next()
+  io.write_stdout("{@prompt_text()}{printf.replace_control_chars(entry.bytes.utf8_lossy())}\n")
+  entry
+}
+
+fn Session.wait_for_line(edit self) {
+  interrupts = @interrupts
+  while @input.is_waiting() {
+    (_, result, signal) =
+      tasks.race(() => @terminals.keep_reading(), () => input.read(), () => interrupts.next())
     @input.add(result)
+    if signal is not none or tasks.is_canceled() {
+      @observe()
+      fail Interrupted {}
+    }
   }
 }
 
@@ -90,9 +129,28 @@ fn Session.prompt_text(self) -> Text {
   "[{aim.consoles.size}/{@fleet.consoles.size}] {aim.prompt} "
 }
 
-fn Session.obey(edit self, typed: [u8]) {
-  match command.parse(typed) {
-    :line(text) => @send(text)
+// Reads a line and carries it out. Returns false if it was refused.
+fn Session.take_turn(edit self) -> Bool {
+  entry = @read_line() else {
+    @has_quit = true
+    return true
+  }
+
+  @obey(entry) catch Refusal(refusal) {
+    io.print_error("typeonce: {refusal.message}")
+    return false
+  }
+
+  true
+}
+
+fn Session.obey(edit self, entry: Entry) {
+  if @input.is_terminal and entry.bytes.size >= fleet.max_line_bytes {
+    fail Refusal { message: "not sent: the line is so long that your terminal may have cut it" }
+  }
+
+  match command.parse(entry.bytes) {
+    :line(text) => @send(text, entry.prompt)
     :command(verb, operands) => {
       @run_command(verb, command.resolve(operands, @names(@everyone()), @groups))
     }
@@ -128,8 +186,14 @@ fn Session.run_command(edit self, verb: Verb, chosen: [Size]) {
   @report()
 }
 
-fn Session.send(edit self, text: Pattern) {
+fn Session.send(edit self, text: Pattern, displayed: Pattern?) {
   aim = @aim else fail Refusal { message: "not sent: there's no prompt to send it to" }
+
+  // A script sees no prompts, so each of its lines is for the one that the consoles agree on.
+  if @input.is_terminal and displayed != aim.prompt {
+    fail Refusal { message: "not sent: it was typed before the prompt \"{aim.prompt}\" appeared" }
+  }
+
   if not @fleet.consoles.all(console => fleet.is_one_line(text.fill(console.name))) {
     limit = fleet.max_line_bytes
     fail Refusal { message: "not sent: the line has a control character or is over {limit} bytes" }
@@ -240,7 +304,13 @@ fn Session.refresh(edit self, consoles: [Size]) {
 
 // Waits for these consoles' prompts, and then looks at what every console shows.
 fn Session.wait_for(edit self, names: [Text], limit: Duration) {
-  @terminals.wait_for(names, limit)
+  interrupts = @interrupts
+  (_, signal) = tasks.race(() => @terminals.wait_for(names, limit), () => interrupts.next())
+  @observe()
+  if signal is not none or tasks.is_canceled() { fail Interrupted {} }
+}
+
+fn Session.observe(edit self) {
   for index in 0..@fleet.consoles.size { @fleet.observe(index, @terminals.showing(@name(index))) }
 }
 

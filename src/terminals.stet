@@ -10,7 +10,7 @@ import ./screen { Screen }
 const rows = 1000
 
 // How long a console gets to exit after its terminal hangs up.
-const hangup_grace = 3s
+pub const hangup_grace = 3s
 
 // Without this, the shell would die at once, and take down a program that handles these signals.
 const shell_preamble = "trap exit HUP INT; "

@@ -9,7 +9,7 @@ pub type Ending = exited(Int) | killed(Int) | failed(Text)
 pub type Showing = prompt(Text) | no_prompt | dead(Ending)
 
 // A typed line, and the prompt that it was typed for.
-pub data Line { text: Pattern, prompt: Pattern }
+pub data Line { text: Pattern, prompt: Pattern, is_secret: Bool = false }
 
 // The keys for one console, which is known by its name.
 pub unique type Delivery { pub readonly name: Text, pub readonly text: Text }

@@ -1,5 +1,7 @@
 // Splits standard input into lines, and remembers which prompt each was typed for.
+import system
 import tasks
+import terminal
 import ./pattern { Pattern }
 
 // Long enough for the next piece of a paste to arrive.
@@ -67,4 +69,15 @@ pub fn Input.drop_typed_ahead(edit self) -> Size {
   @entries.clear()
   @partial.clear()
   count
+}
+
+// Reads one line from the terminal without showing it. Returns none after a key such as Ctrl-C, or
+// a paste of several lines.
+pub fn Input.read_secret(edit self, prompt_text: Str) -> Entry? {
+  typed = terminal.read_secret(system.unquoted_line(prompt_text)) catch e {
+    if e is system.FsError(:too_large) { return none }
+    fail Unreadable { reason: "{e}" }
+  }
+
+  Entry { bytes: try typed, prompt: @displayed }
 }

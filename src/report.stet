@@ -30,7 +30,14 @@ pub fn quote(reply: Str) -> Text {
   out
 }
 
-pub fn describe_line(line: Line) -> Text { "\"{line.text}\" at \"{line.prompt}\"" }
+// What's shown in place of a password.
+pub const hidden = "(hidden)"
+
+pub fn line_text(line: Line) -> Text {
+  if line.is_secret { hidden } else { line.text.text() }
+}
+
+pub fn describe_line(line: Line) -> Text { "\"{line_text(line)}\" at \"{line.prompt}\"" }
 
 fn margined(mark: Str, line: Str) -> Text { "  {mark} {line}".trim_end() + "\n" }
 

@@ -1,4 +1,5 @@
 import ./groups { Standing }
+import ./pattern { Pattern }
 
 fn view(name: Str, reply: Str, last_line: Str = ">", standing: Standing = Standing {}) -> View {
   View { name, standing, reply, last_line }
@@ -77,4 +78,10 @@ test "each console is named in one heading, with all that are like it" (
   for each in views {
     expect headings.count(line => line.split(' ').has(each.name)) == 1
   }
+}
+
+test "a password isn't shown among the missed lines" {
+  line = Line { text: Pattern.parse("hunter2"), prompt: Pattern.parse("Password:") }
+  expect describe_line(line) == `"hunter2" at "Password:"`
+  expect describe_line(Line { ..line, is_secret: true }) == `"(hidden)" at "Password:"`
 }

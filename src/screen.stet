@@ -16,8 +16,8 @@ const backspace = '\u{8}'
 // How far the output has got into an escape sequence.
 type Escape = outside | started | intermediate | control(count: Size) | string
 
-// A line that was typed, which the console may echo with or without its prompt.
-data Echo { prompt: Text, typed: Text }
+// What was typed. The console may echo a line with or without its prompt, and Ctrl-C as ^C.
+type Echo = line(prompt: Text, typed: Text) | interrupt
 
 pub type Screen {
   // The finished lines since something was last typed, and any from before that weren't reported.
@@ -73,16 +73,28 @@ pub fn Screen.mark_reported(edit self) {
 
 // Forgets the prompt that `typed` answers, so that it can't be taken for the next one.
 pub fn Screen.start_reply(edit self, typed: Str) {
-  @echo = Echo { prompt: @unfinished_line(), typed: typed.trim() }
+  @echo = :line(@unfinished_line(), typed.trim())
   @drop_reply_before(@reported_bytes)
-  @line.clear()
-  @cursor = 0
+  @clear_line()
+  @has_news = true
+}
+
+// Keeps what Ctrl-C cuts off, and its echo, from becoming part of the next prompt.
+pub fn Screen.start_interrupt(edit self) {
+  @end_line()
+  @echo = :interrupt
+}
+
+// Finishes the last line, for output that won't.
+pub fn Screen.end_line(edit self) {
+  if not @line.is_empty() { @finish_line() }
   @has_news = true
 }
 
 fn Echo.explains(self, line: Str) -> Bool {
-  line.trim().strip_suffix(@typed) is some(before)
-    and (before.is_empty() or (not @typed.is_empty() and before.trim() == @prompt.trim()))
+  :line(prompt, typed) = self else return false
+  line.trim().strip_suffix(typed) is some(before)
+    and (before.is_empty() or (not typed.is_empty() and before.trim() == prompt.trim()))
 }
 
 fn Screen.push_char(edit self, char: Char) {
@@ -153,6 +165,12 @@ fn Screen.write(edit self, char: Char) {
   if @cursor >= @line.size { @line.grow_to(@cursor + 1, ' ') }
   @line[@cursor] = char
   @cursor += 1
+  if @echo is some(:interrupt) and @line == ['^', 'C'] { @clear_line() }
+}
+
+fn Screen.clear_line(edit self) {
+  @line.clear()
+  @cursor = 0
 }
 
 fn Screen.finish_line(edit self) {
@@ -160,8 +178,7 @@ fn Screen.finish_line(edit self) {
   is_echo = @echo is not none and text.is_empty()
   if not is_echo { @reply.add("{text}\n") }
   @echo = none
-  @line.clear()
-  @cursor = 0
+  @clear_line()
 
   if @reply.size > max_reply_bytes {
     half = @reply.size / 2

@@ -48,6 +48,14 @@ test "neither the old prompt nor an echo is taken for a new prompt" {
   expect reply_to("ready?", "ready?") == ""
 }
 
+test "the prompt after Ctrl-C stands by itself" {
+  var screen = Screen.new()
+  screen.push("working...")
+  screen.start_interrupt()
+  screen.push(each("^Capp> ", "^C\r\napp> ", "app> "))
+  expect screen.text() == "working...\napp>"
+}
+
 test "lines that weren't reported are kept when the next one is typed" {
   var screen = Screen.new()
   screen.push("old\n")

@@ -14,7 +14,7 @@ import ./terminals { Launch, PromptRule, Terminals }
 pub data Settings { launches: List<Launch>, rule: PromptRule, timeout: Duration }
 
 // The prompt that the administrator was last shown, and the consoles that were counted at it.
-data Aim { prompt: Pattern, consoles: List<Size> }
+data Aim { prompt: Pattern, consoles: List<Size>, is_secret: Bool }
 
 // Ctrl-C was pressed, or the program was told to end.
 data Interrupted {}
@@ -91,20 +91,29 @@ fn Session.is_in_step(self) -> Bool {
 }
 
 fn Session.read_line(edit self) -> Entry? {
+  is_secret = @aim is some(aim) and aim.is_secret
   @input.collect_typed_ahead()
-  if @input.is_terminal and @input.is_waiting() {
-    io.write_stdout(@prompt_text())
-    @input.note_displayed(@aim?.prompt)
-    @wait_for_line()
-    if @input.has_ended { io.write_stdout("\n") }
-    return @input.next()
-  }
+  if @input.is_terminal and @input.is_waiting() { return @ask(is_secret) }
 
   // Nobody saw this line typed at a prompt, so show it there.
   @wait_for_line()
   entry = try @input.next()
-  io.write_stdout("{@prompt_text()}{printf.replace_control_chars(entry.bytes.utf8_lossy())}\n")
+  text = printf.replace_control_chars(entry.bytes.utf8_lossy())
+  io.write_stdout("{@prompt_text()}{if is_secret { report.hidden } else { text }}\n")
   entry
+}
+
+fn Session.ask(edit self, is_secret: Bool) -> Entry? {
+  @input.note_displayed(@aim?.prompt)
+  if is_secret {
+    entry = @input.read_secret(@prompt_text()) else fail Interrupted {}
+    return entry
+  }
+
+  io.write_stdout(@prompt_text())
+  @wait_for_line()
+  if @input.has_ended { io.write_stdout("\n") }
+  @input.next()
 }
 
 fn Session.wait_for_line(edit self) {
@@ -201,7 +210,7 @@ fn Session.send(edit self, text: Pattern, displayed: Pattern?) {
 
   // A console may have moved on while the line was being typed.
   @refresh(aim.consoles)
-  deliveries = @address(Line { text, prompt: aim.prompt }, aim.consoles)
+  deliveries = @address(Line { text, prompt: aim.prompt, is_secret: aim.is_secret }, aim.consoles)
   if deliveries.is_empty() {
     @report()
     fail Refusal { message: "not sent: it was typed for \"{aim.prompt}\", which has gone" }
@@ -248,7 +257,7 @@ fn Session.catch_up(edit self, chosen: [Size]) {
     round = @next_to_catch_up(targets)
     first = round.first() else break
     line = @fleet.missed(first)[0]
-    io.write_stdout("[catch up {@names(round).join(" ")}] {line.prompt} {line.text}\n")
+    io.write_stdout("[catch up {@names(round).join(" ")}] {line.prompt} {report.line_text(line)}\n")
 
     // That write may have been slow.
     @refresh(round)
@@ -351,11 +360,15 @@ fn Session.take_aim(edit self) -> Aim? {
   agreed = @fleet.regroup()
   if @focus is some(focus) {
     prompt = try @fleet.commonest_prompt(focus)
-    return Aim { prompt, consoles: focus.filter(index => @fleet.consoles[index].shows(prompt)) }
+    return @aim_at(prompt, focus.filter(index => @fleet.consoles[index].shows(prompt)))
   }
 
   prompt = try agreed
-  Aim { prompt, consoles: @fleet.select(console => console.is_ready_for(prompt)) }
+  @aim_at(prompt, @fleet.select(console => console.is_ready_for(prompt)))
+}
+
+fn Session.aim_at(self, prompt: Pattern, consoles: [Size]) -> Aim {
+  Aim { prompt, consoles, is_secret: @names(consoles).any(name => @terminals.wants_secret(name)) }
 }
 
 fn Session.view(self, index: Size) -> View {

@@ -78,13 +78,18 @@ pub fn Terminals.showing(self, name: Str) -> Showing {
   if @rule.endings.any(ending => line.ends_with(ending)) { :prompt(line) } else { :no_prompt }
 }
 
+pub fn Terminals.wants_secret(self, name: Text) -> Bool { @children.is_reading_password(name) }
+
 // Types the line, and presses Enter.
 pub fn Terminals.send(edit self, take delivery: Delivery) {
   @stations[delivery.name].screen.start_reply(delivery.text)
   @press(delivery.name, "{delivery.text}\r")
 }
 
-pub fn Terminals.interrupt(edit self, name: Text) { @press(name, "\u{3}") }
+pub fn Terminals.interrupt(edit self, name: Text) {
+  @stations[name].screen.start_interrupt()
+  @press(name, "\u{3}")
+}
 
 // Takes the console's last line as its prompt, however it ends, and even if a newline follows it.
 pub fn Terminals.accept(edit self, name: Text) {
@@ -141,7 +146,7 @@ fn Terminals.poll(edit self) {
       }
       :exited(name, result) => {
         edit station = @stations[name]
-        station.screen.push(if station.screen.unfinished_line().is_empty() { "" } else { "\n" })
+        station.screen.end_line()
         station.ending = ending_of(result.status)
       }
       :writable(_) => {}

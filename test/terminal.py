@@ -1,0 +1,118 @@
+#!/usr/bin/env python3
+"""Types at the built program through a real terminal, with real consoles behind it."""
+import os
+import pty
+import select
+import signal
+import termios
+import time
+
+PROGRAM = os.environ["PROGRAM"]
+PATIENCE = 30
+
+# Writes down each line that it's given, and then runs it.
+CONSOLE = r"""
+trap : INT
+trap 'sleep 0.5; touch "$name.closed"; exit' HUP
+name=$1
+secret() { stty -echo; printf 'Password: '; read -r word; stty echo; echo; echo "$word" >> "$name.log"; }
+while printf '%s> ' "$name" && read -r line; do echo "$line" >> "$name.log"; eval "$line"; done
+"""
+
+
+class Admin:
+    def __init__(self, folder, *names):
+        os.mkdir(folder)
+        self.folder = folder
+        self.unread = self.transcript = ""
+        self.pid, self.terminal = pty.fork()
+        if self.pid == 0:
+            os.chdir(folder)
+            command = "sh ../console.sh {name}"
+            os.execv(PROGRAM, [PROGRAM, "--timeout", f"{PATIENCE}s", "-c", command, *names])
+
+    def expect(self, text):
+        deadline = time.monotonic() + PATIENCE
+        while text not in self.unread:
+            assert time.monotonic() < deadline, f"no {text!r} in:\n{self.transcript}"
+            if select.select([self.terminal], [], [], 1)[0]:
+                output = os.read(self.terminal, 65536).decode()
+                self.unread += output
+                self.transcript += output
+        self.unread = self.unread.split(text, 1)[1]
+
+    def type(self, keys, then):
+        os.write(self.terminal, keys.encode())
+        self.expect(then)
+
+    def received(self, name):
+        with open(f"{self.folder}/{name}.log") as log:
+            return log.read().splitlines()
+
+    def echoes(self):
+        return bool(termios.tcgetattr(self.terminal)[3] & termios.ECHO)
+
+    def exit_code(self):
+        return os.waitstatus_to_exitcode(os.waitpid(self.pid, 0)[1])
+
+
+def a_password_is_never_shown():
+    admin = Admin("password", "a", "b")
+    admin.expect("[2/2] {name}> ")
+    admin.type(":hold b\n", "[1/2] {name}> ")
+    admin.type("secret\n", "[1/2] Password: ")
+    assert not admin.echoes()
+    admin.type("hunter2\n", "[1/2] {name}> ")
+    assert admin.echoes()
+    admin.type(":show b\n", 'missed "(hidden)" at "Password:"')
+    admin.type(":catchup\n", "[2/2] {name}> ")
+    assert "hunter2" not in admin.transcript
+    assert admin.received("a") == admin.received("b") == ["secret", "hunter2"]
+    admin.type("\x04", "\n")
+    assert admin.exit_code() == 0
+
+
+def a_paste_does_not_answer_a_question():
+    admin = Admin("paste", "a")
+    admin.expect("[1/1] {name}> ")
+    admin.type("true\nsecret\noops\nagain\n", "dropped 1 line")
+    admin.expect("[1/1] Password: ")
+    admin.type("\x03", "[1/1] Password: ")
+    admin.type("word\n", "[1/1] {name}> ")
+    admin.type("x" * 5000 + "\n", "your terminal may have cut it")
+    admin.expect("[1/1] {name}> ")
+    assert admin.received("a") == ["true", "secret", "word"]
+    admin.type("exit\n", "dead, exit code 0: a")
+    assert admin.exit_code() == 0
+
+
+def ctrl_c_reaches_a_console_only_when_asked():
+    admin = Admin("interrupt", "a", "b")
+    admin.expect("[2/2] {name}> ")
+    os.write(admin.terminal, b"touch {name}.busy; sleep 1000\n")
+    while not all(os.path.exists(f"interrupt/{name}.busy") for name in "ab"):
+        time.sleep(0.05)
+    admin.type("\x03", "#1 (2) silent: a b")
+    admin.type(":interrupt #1\n", "[2/2] {name}> ")
+    admin.type(":quit\n", "\n")
+    assert admin.exit_code() == 0
+
+
+def consoles_can_clean_up_after_a_signal():
+    names = [f"n{number}" for number in range(20)]
+    admin = Admin("signal", *names)
+    admin.expect("[20/20] {name}> ")
+    admin.type("secret\n", "[20/20] Password: ")
+    os.kill(admin.pid, signal.SIGTERM)
+    assert admin.exit_code() == -signal.SIGTERM
+    assert admin.echoes()
+    assert all(os.path.exists(f"signal/{name}.closed") for name in names)
+
+
+with open("console.sh", "w") as script:
+    script.write(CONSOLE)
+
+a_password_is_never_shown()
+a_paste_does_not_answer_a_question()
+ctrl_c_reaches_a_console_only_when_asked()
+consoles_can_clean_up_after_a_signal()

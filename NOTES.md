@@ -1,7 +1,7 @@
 # Notes
 
 ## Open questions about the spec
-- **Has a console "stopped agreeing" when its reply differs but its prompt is the same?** Taken as no, since replies to a question such as `show uptime` always differ. The difference is shown, and the console gets the next line.
+- **Has a console "stopped agreeing" when its reply differs but its prompt is the same?** Taken as no, since replies to a question such as `show uptime` always differ. The difference is shown, and the console gets the next line. `--strict` takes the other reading.
 - **What is a prompt?** The spec doesn't say, and a terminal doesn't mark one. It's taken to be an unfinished last line that ends like a prompt and is followed by a pause. Only that line is compared, so two questions that differ only on an earlier line count as the same prompt.
 - **What if a console never asks the question that a missed line answers?** Then "each missed line" and "only to the prompt it was typed for" conflict. The prompt wins: catching up stops there until the administrator skips that line by hand.
 

@@ -19,6 +19,7 @@ data Options {
   endings: List<Ending>,  // how a prompt ends, in place of > $ # % : ? ] and )
   settle: Pause = 200ms,  // how long a prompt must stand still
   timeout: Pause = 10s,   // how long to wait for a prompt
+  strict: Bool,           // also set aside a console whose reply differs from the commonest
 } where settle < timeout, "--settle has to be shorter than --timeout"
 
 type Consoles = List<Text> where it.size > 0
@@ -72,7 +73,13 @@ fn report_error(exit_code: u8, message: Str) -> u8 {
 
 fn run(options: Options) -> u8 {
   launches = options.launches() catch e { return report_error(2, e.message) }
-  settings = session.Settings { launches, rule: options.rule(), timeout: options.timeout }
+  settings = session.Settings {
+    launches,
+    rule: options.rule(),
+    timeout: options.timeout,
+    is_strict: options.strict,
+  }
+
   is_in_step = sockets.receive_signals([:int], queue => session.run(settings, queue)) catch e {
     if tasks.is_canceled() { return 1 }
     return match e {

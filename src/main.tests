@@ -207,6 +207,20 @@ test "a silent console can be interrupted" {
   })
 }
 
+test "with --strict, a different reply is enough to be set aside" {
+  on_machine(() => {
+    for name in ["a", "b"] {
+      console(name, ["pid {name}{name}\n> ", "saved {name}\n> ", "> "])
+    }
+
+    console("c", ["> ", "the disk is full\n> ", "> "])
+    expect typeonce("c a b", "save\nrestart\n").exit_code == 0
+    expect typeonce("--strict c a b", "save\nrestart\n").exit_code == 1
+    expect Exec.stdin_of(3) == "save\r" and Exec.stdin_of(each(4, 5)) == "save\rrestart\r"
+    expect typeonce("--strict c a b", "save\nrestart\n:catchup\n").exit_code == 0
+  })
+}
+
 // Starts the program on a terminal, and gives the consoles time to show their prompts.
 fn at_terminal(arguments: Str) -> HostProcess {
   process = start_command("-c \{name} {arguments}", has_terminal: true)

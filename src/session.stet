@@ -7,11 +7,11 @@ import ./command { Refusal, Verb }
 import ./fleet { Delivery, Fleet, Line }
 import ./groups { Standing, View }
 import ./input { Entry, Input }
-import ./pattern { Pattern }
+import ./pattern { Pattern, Sample }
 import ./report
 import ./terminals { Launch, PromptRule, Terminals }
 
-pub data Settings { launches: List<Launch>, rule: PromptRule, timeout: Duration }
+pub data Settings { launches: List<Launch>, rule: PromptRule, timeout: Duration, is_strict: Bool }
 
 // The prompt that the administrator was last shown, and the consoles that were counted at it.
 data Aim { prompt: Pattern, consoles: List<Size>, is_secret: Bool }
@@ -30,6 +30,8 @@ type Session {
   focus: List<Size>? = none,
   // The members of each group in the last report.
   groups: List<List<Size>> = [],
+  // With --strict, whether the replies to the last shared line have yet to be compared.
+  is_comparison_due: Bool = false,
   has_quit: Bool = false,
 }
 
@@ -216,6 +218,7 @@ fn Session.send(edit self, text: Pattern, displayed: Pattern?) {
     fail Refusal { message: "not sent: it was typed for \"{aim.prompt}\", which has gone" }
   }
 
+  if @focus is none { @is_comparison_due = @settings.is_strict }
   @deliver(deliveries)
   @report()
 }
@@ -358,6 +361,7 @@ fn Session.advice(self) -> Str {
 
 fn Session.take_aim(edit self) -> Aim? {
   agreed = @fleet.regroup()
+  if @is_comparison_due and agreed is not none { @hold_unlike_replies() }
   if @focus is some(focus) {
     prompt = try @fleet.commonest_prompt(focus)
     return @aim_at(prompt, focus.filter(index => @fleet.consoles[index].shows(prompt)))
@@ -365,6 +369,19 @@ fn Session.take_aim(edit self) -> Aim? {
 
   prompt = try agreed
   @aim_at(prompt, @fleet.select(console => console.is_ready_for(prompt)))
+}
+
+// A silent console is held too, since its reply can't be compared yet.
+fn Session.hold_unlike_replies(edit self) {
+  @is_comparison_due = false
+  in_step = @fleet.select(console => not console.is_aside and console.showing is not :dead(_))
+  answered = in_step.filter(index => @fleet.consoles[index].showing is :prompt(_))
+  replies = @names(answered).map(name => Sample { name, text: @terminals.screen(name).reply })
+  commonest = pattern.ranked(replies)[0]
+  for index in in_step {
+    is_alike = answered.find(index) is some(at) and commonest.matches(replies[at])
+    if not is_alike { @fleet.set_aside(index) }
+  }
 }
 
 fn Session.aim_at(self, prompt: Pattern, consoles: [Size]) -> Aim {

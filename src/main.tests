@@ -62,6 +62,8 @@ test "consoles that ask something else, say nothing or die are held back" {
       #2 (1) set aside, at "Sure?", 1 line behind: c
       #3 (1) set aside, silent after "working", 1 line behind: d
       #4 (1) dead, exit code 7, 1 line behind: e
+      Never sent to c d e:
+        "save" at ">"
 
       """
     expect Exec.stdin_of(0) == "drop\rsave\r" and Exec.stdin_of(each(2, 3, 4)) == "drop\r"

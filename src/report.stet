@@ -1,6 +1,6 @@
 // Writes the groups out: one copy of the commonest reply, and how the others differ from it.
 import diff
-import ./fleet { Ending, Line }
+import ./fleet { Ending, Fleet, Line }
 import ./groups { Group, Likeness, View }
 
 // `sorted` is the grouping of `views`.
@@ -38,6 +38,18 @@ pub fn line_text(line: Line) -> Text {
 }
 
 pub fn describe_line(line: Line) -> Text { "\"{line_text(line)}\" at \"{line.prompt}\"" }
+
+// The lines that are still owed at the end, so that the change can be finished by hand.
+pub fn unsent(fleet: Fleet) -> Text {
+  var out = ""
+  for next, consoles in fleet.consoles.group_by(console => console.next) {
+    if next == fleet.lines.size { continue }
+    out.add("Never sent to {consoles.map(console => copy console.name).join(" ")}:\n")
+    for line in fleet.lines[next..] { out.add("  {describe_line(line)}\n") }
+  }
+
+  out
+}
 
 fn margined(mark: Str, line: Str) -> Text { "  {mark} {line}".trim_end() + "\n" }
 

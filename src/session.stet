@@ -51,6 +51,7 @@ pub fn run(settings: Settings, interrupts: SignalQueue) -> Bool {
   }
 
   session.terminals.close()
+  if not tasks.is_canceled() { io.write_stdout(report.unsent(session.fleet)) }
   is_finished and session.is_in_step()
 }
 

@@ -1,4 +1,5 @@
 // typeonce [OPTIONS] NAME[=COMMAND]...
+import children
 import cli
 import io
 import sockets
@@ -9,6 +10,12 @@ import ./input
 import ./pattern { Pattern }
 import ./session
 import ./terminals { Launch, PromptRule }
+
+// Nothing is typed at a console except a Delivery from the fleet, or Ctrl-C.
+claim never uses children.Children.send except [
+  terminals.Terminals.send,
+  terminals.Terminals.interrupt,
+]
 
 const usual_endings: List<Text> = [">", "$", "#", "%", ":", "?", "]", ")"]
 

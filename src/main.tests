@@ -305,3 +305,176 @@ test "a signal to end hangs up on the consoles" {
     expect process.wait_for_exit(5s) == 143 and Exec.signals.has(:hup)
   })
 }
+
+// A plain model of the whole program. Each console goes through a list of states, moving on by one
+// for each line that it's sent, and then stays at its usual prompt.
+table State | output: Str {
+  usual     | "NAME> "
+  question  | "Sure, NAME? "
+  other     | "Retry? "
+  silent    | "working"
+  dead      | "crash"
+}
+
+type Who = Int where 0 <= it < 3
+type Step = share | share_twice | hold(Who) | alone(Who) | skip(Who) | catch_up(Who) | catch_up_all
+
+data Pretend {
+  name: Text,
+  states: List<State>,
+  received: List<Text> = [],
+  owed: List<(Text, State)> = [],
+  is_aside: Bool = false,
+}
+
+fn Pretend.state(self) -> State { @states.get(@received.size) else :usual }
+fn Pretend.asks(self) -> Bool { @state() is :usual | :question | :other }
+
+fn Pretend.can_catch_up(self) -> Bool { @owed.first() is some((_, prompt)) and prompt == @state() }
+
+fn Pretend.script(self) -> List<ScriptStep> {
+  var steps = List<ScriptStep>()
+  for state in @states + List.filled(4 * max_steps, State.usual) {
+    steps.push(:stdout(state.output.replace("NAME", @name)))
+    if state is :dead { break }
+    steps.push(:read_until("\r"))
+  }
+
+  steps
+}
+
+const max_steps = 20
+
+data Model { consoles: List<Pretend>, agreed: State? = none, input: Text = "" }
+
+fn Model.votes(self, state: State) -> Int {
+  @consoles.count(each => not each.is_aside and each.state() == state)
+}
+
+// Returns whether there's a prompt to type for.
+fn Model.regroup(edit self) -> Bool {
+  prompts = @consoles.filter(each => each.asks()).map(each => each.state())
+  winner = prompts.min_by(state => {
+    (-@votes(state), @agreed != state, -prompts.count(each => each == state))
+  }) else return false
+
+  if @votes(winner) == 0 or @votes(winner) < @votes(:silent) { return false }
+
+  @agreed = winner
+  for edit each in @consoles {
+    if each.asks() and each.state() != winner { each.is_aside = true }
+  }
+
+  true
+}
+
+fn Model.share(edit self) {
+  if not @regroup() { return }
+  prompt = @agreed else panic("there is a prompt")
+  word = "line{@input.size}"
+  @input.add("{word} \{name}\n")
+  for edit each in @consoles {
+    text = "{word} {each.name}"
+    if each.state() != prompt { each.is_aside = true }
+    if each.is_aside { each.owed.push((text, prompt)) } else { each.received.push(text) }
+  }
+}
+
+// Of the consoles that show their next line's prompt, those that are owed most go first.
+fn Model.catch_up(edit self, targets: [Int]) {
+  if not targets.any(who => @consoles[who].can_catch_up()) { @rejoin(targets) }
+  loop {
+    able = targets.filter(who => @consoles[who].can_catch_up())
+    most = able.map(who => @consoles[who].owed.size).max() else return
+    for who in able {
+      edit each = @consoles[who]
+      if each.owed.size == most { each.received.push(each.owed.remove(0).0) }
+    }
+
+    @rejoin(targets)
+    _ = @regroup()
+  }
+}
+
+fn Model.rejoin(edit self, targets: [Int]) {
+  is_free = @agreed is none or @consoles.all(each => each.is_aside or each.state() is :dead)
+  for who in targets {
+    edit each = @consoles[who]
+    if each.owed.is_empty() and each.asks() and (is_free or each.state() == @agreed) {
+      each.is_aside = false
+    }
+  }
+}
+
+// Adds the step to the input, unless it would be refused, which would end the script.
+fn Model.take_step(edit self, step: Step) {
+  match step {
+    :share => @share()
+    :share_twice => for _ in 0..2 { @share() }
+    :hold(who) => {
+      @input.add(":hold {@consoles[who].name}\n")
+      @consoles[who].is_aside = true
+    }
+    :alone(who) => if @consoles[who].asks() {
+      @input.add(":only {@consoles[who].name}\nprivate\n:back\n")
+      @consoles[who].is_aside = true
+      @consoles[who].received.push("private")
+    }
+    :skip(who) => if not @consoles[who].owed.is_empty() {
+      @input.add(":skip {@consoles[who].name}\n")
+      _ = @consoles[who].owed.remove(0)
+    }
+    :catch_up(who) => {
+      @input.add(":catchup {@consoles[who].name}\n")
+      @catch_up([who])
+    }
+    :catch_up_all => {
+      @input.add(":catchup\n")
+      all: List<Int> = [0, 1, 2]
+      @catch_up(all.filter(who => @consoles[who].is_aside))
+    }
+  }
+
+  _ = @regroup()
+}
+
+type Steps = List<Step> where it.size <= max_steps
+
+// A console follows the common path, apart from the places where it strays.
+data Strays { at: List<(Place, State)> }
+type Place = Int where 0 <= it < 8
+
+test "each console receives just what the model says, and is in one group of each report" (
+  asks_at: [Bool; 8],
+  strays: [Strays; 3],
+  steps: Steps,
+) {
+  set_time_limit(120s)
+  var model = Model { consoles: [] }
+  for who, name in ["a", "b", "c"] {
+    var states = asks_at.map(asks => if asks { State.question } else { State.usual })
+    for (place, state) in strays[who].at.first_items(2) { states[place] = state }
+    model.consoles.push(Pretend { name, states })
+  }
+
+  _ = model.regroup()
+  for step in steps { model.take_step(step) }
+
+  on_machine(() => {
+    for each in model.consoles { play(each.name, each.script(), code: 1) }
+    result = typeonce("a b c", model.input)
+    expect result.stderr == ""
+    for who, each in model.consoles {
+      expect Exec.stdin_of(who) == each.received.map(line => "{line}\r").join("")
+    }
+
+    is_in_step = model.consoles.all(each => each.asks() and not each.is_aside)
+    expect result.exit_code == if is_in_step { 0 } else { 1 }
+
+    for listing in "\n{result.stdout}".split_text("\n#1 ")[1..] {
+      headings = "#1 {listing}".lines().filter(line => line.starts_with("#")).map(line => copy line)
+      names = headings.map(line => copy (line.cut_last(':').1 else "")).join("")
+      expect names.words().list().sorted() == ["a", "b", "c"]
+    }
+  })
+}

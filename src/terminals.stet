@@ -1,6 +1,7 @@
 // Runs each console on a pseudo-terminal, reads all of them together, and notices their prompts.
 import children { Children }
 import exec
+import net
 import system
 import tasks
 import ./fleet { Delivery, Ending, Showing }
@@ -61,7 +62,17 @@ pub fn Terminals.open(launches: [Launch], rule: PromptRule) -> Terminals {
   Terminals { rule, children, stations, last_polled: Clock.monotonic() }
 }
 
-pub fn Terminals.close(edit self) { @children.stop_all() }
+// The signal only reaches a console's own process group, which a program with job control leaves.
+// So the terminal is closed too, and that program finds its input ended.
+pub fn Terminals.close(edit self) {
+  for name, _ in @stations {
+    child = @children.child(name) else continue
+    @children.stop(name)
+    if Exec.stream(child, :input) is some(terminal) { Net.close(terminal) }
+  }
+
+  @children.stop_all()
+}
 
 pub fn Terminals.screen(self, name: Str) -> read Screen { @stations[name].screen }
 

@@ -19,6 +19,19 @@ secret() { stty -echo; printf 'Password: '; read -r word; stty echo; echo; echo 
 while printf '%s> ' "$name" && read -r line; do echo "$line" >> "$name.log"; eval "$line"; done
 """
 
+# Leaves its process group, as an interactive shell does, and cleans up when its input ends.
+JOB_CONTROL = r"""
+import os, signal, time
+signal.signal(signal.SIGTTOU, signal.SIG_IGN)
+os.setpgid(0, 0)
+os.tcsetpgrp(0, os.getpid())
+try:
+    input("inner> ")
+except (EOFError, OSError):
+    time.sleep(0.5)
+    open("closed", "w").close()
+"""
+
 
 class Admin:
     def __init__(self, folder, *names):
@@ -109,10 +122,22 @@ def consoles_can_clean_up_after_a_signal():
     assert all(os.path.exists(f"signal/{name}.closed") for name in names)
 
 
+def a_console_with_job_control_sees_the_hangup():
+    admin = Admin("jobs", "a")
+    admin.expect("[1/1] {name}> ")
+    admin.type("exec python3 ../job_control.py\n", "[1/1] inner> ")
+    admin.type(":quit\n", "\n")
+    assert admin.exit_code() == 0
+    assert os.path.exists("jobs/closed")
+
+
 with open("console.sh", "w") as script:
     script.write(CONSOLE)
+with open("job_control.py", "w") as script:
+    script.write(JOB_CONTROL)
 
 a_password_is_never_shown()
 a_paste_does_not_answer_a_question()
 ctrl_c_reaches_a_console_only_when_asked()
 consoles_can_clean_up_after_a_signal()
+a_console_with_job_control_sees_the_hangup()

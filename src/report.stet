@@ -3,6 +3,9 @@ import diff
 import ./fleet { Ending, Fleet, Line }
 import ./groups { Group, Likeness, View }
 
+// A console without a prompt may be printing without end, so only this much of it is shown.
+const max_silent_lines = 20
+
 // `sorted` is the grouping of `views`.
 pub fn render(views: [View], sorted: [Group]) -> Text {
   var out = ""
@@ -13,8 +16,12 @@ pub fn render(views: [View], sorted: [Group]) -> Text {
       out.add("  (the start of the reply was too long to keep, and wasn't compared)\n")
     }
 
-    if index == 0 {
-      out.add(quote(group.likeness.reply.text()))
+    reply = group.likeness.reply.text()
+    if group.likeness.standing.activity is :silent and reply.count("\n") > max_silent_lines {
+      out.add(last_lines(reply))
+    } else if index == 0 or sorted[0].likeness.standing.activity is :silent {
+      // An unfinished reply is nothing to compare with.
+      out.add(quote(reply))
     } else if group.likeness.standing.has_news {
       out.add(differences(sorted[0].likeness, group.likeness))
     }
@@ -27,6 +34,14 @@ pub fn render(views: [View], sorted: [Group]) -> Text {
 pub fn quote(reply: Str) -> Text {
   var out = ""
   for line in reply.lines() { out.add(margined("|", line)) }
+  out
+}
+
+fn last_lines(reply: Str) -> Text {
+  lines = reply.lines()
+  left_out = (lines.size - max_silent_lines).with_noun("earlier line", "earlier lines")
+  var out = "  ({left_out}: see :show)\n"
+  for line in lines.last_items(max_silent_lines) { out.add(margined("|", line)) }
   out
 }
 

@@ -56,6 +56,22 @@ test "consoles that are set aside, silent or dead have groups too" {
     """
 }
 
+test "only a console without a prompt has its output shortened" {
+  reply = "first\n" + "y\n".repeat(20)
+  expect report_on([view("a", reply)]).contains("first")
+  expect report_on([view("a", reply, "", Standing { activity: :silent })])
+    == "#1 (1) silent: a\n  (1 earlier line: see :show)" + "\n  | y".repeat(20)
+}
+
+test "a reply isn't compared with an unfinished one" {
+  silent = Standing { activity: :silent }
+  expect report_on([
+    view("a", "x\n", "", silent),
+    view("b", "x\n", "", silent),
+    view("c", "x\ny\n"),
+  ]) == "#1 (2) silent: a b\n  | x\n#2 (1) at \">\": c\n  | x\n  | y"
+}
+
 table Reply | text: Str {
   empty     | ""
   plain     | "ok\n"

@@ -1,0 +1,49 @@
+#!/bin/sh
+# Runs scripts through the built program, with twenty real consoles.
+set -eu
+
+example=$(dirname "$0")/../examples/console.sh
+names=$(seq -f 'app%02g' 20)
+shell='PS1="{name}> " sh -i'
+
+# Runs the program on standard input, saves what it prints in `out`, and checks its exit code.
+expect_exit() {
+  expected=$1
+  shift
+  code=0
+  "$PROGRAM" "$@" > out || code=$?
+  [ "$code" = "$expected" ] || { echo "exit code $code, not $expected:"; tail -n 40 out; exit 1; }
+}
+
+expect_count() {
+  count=$(grep -c -- "$2" out) || true
+  [ "$count" = "$1" ] || { echo "$count lines match '$2', not $1:"; tail -n 40 out; exit 1; }
+}
+
+# The session in README.md.
+cp "$example" console.sh
+printf '%s\n' show 'level debug' save ':only app07' y :catchup show |
+  expect_exit 0 --timeout 60s -c 'sh console.sh {name}' $names
+expect_count 1 '^#2 (1) set aside, at "This needs a restart. Go on? \[y/n\]": app07$'
+expect_count 1 '| error: the disk is full$'
+expect_count 1 '^\[catch up app07\] {name}> save$'
+expect_count 1 '| level    debug$'
+expect_count 2 '+ version  2.3.9$'
+
+# Long replies that differ in one line, and the longest line that a terminal takes.
+longest="echo $(printf '%04082d' 0) | wc -c"
+printf '%s\n' 'seq 50000 | sed "s/$/ {name}/"; [ {name} = app11 ] && echo odd' "$longest" |
+  expect_exit 0 --timeout 120s -c "$shell" $names
+expect_count 50000 '^  | [0-9]* {name}$'
+expect_count 1 '^  + odd$'
+expect_count 1 '^  | 4083$'
+
+# One console prints without end, one is killed, and one never starts. The rest go on.
+printf '%s\n' '[ {name} = app01 ] && kill -9 $$' 'echo still here' |
+  expect_exit 1 --timeout 5s -c "$shell" $names flood=yes missing=./nothing
+expect_count 2 '^#1 (19) at "{name}>": app02 .* app20$'
+expect_count 1 '^  | still here$'
+expect_count 3 'silent.*: flood$'
+expect_count 3 'dead, exit code 127.*: missing$'
+expect_count 2 'dead, .*: app01$'
+[ "$(wc -l < out)" -lt 100 ]

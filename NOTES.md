@@ -13,3 +13,21 @@
 5. A console gets my line whole, as one line, with its own name and never another's.
 6. Consoles are shown together only if they said the same thing, apart from their own names.
 7. Nothing that a console prints can control my terminal.
+
+## Other rules
+- A name starts with a letter or a digit, and has only those, `-`, `_` and `.`. No two are the same.
+- Commands run under `/bin/sh` with `TERM=dumb`, so a console that's killed usually shows the shell's exit code, 128 plus the signal.
+- The commonest prompt among the consoles in step leads. A tie goes to the previous prompt, and then to the one that more of all the consoles show, and then to the first console's.
+- No shared line is sent while more of the consoles in step are silent than show the commonest prompt.
+- A silent console is set aside once a line goes without it, even if its prompt came just after the report. With `--strict` it's set aside at once.
+- A line that no console can take is refused, and isn't owed to any. Private lines are never owed.
+- At a terminal, a line belongs to the prompt that was displayed when Enter was pressed. So a paste goes on while the prompt stays the same, and the rest is dropped when it changes or a line is refused.
+- A line from a pipe belongs to whatever prompt the consoles agree on. A refused line or Ctrl-C ends the run.
+- A line is refused if it isn't UTF-8, has a control character (a tab too), or is over 4,095 bytes with any console's name. At a terminal, one of 4,095 is refused too, as the terminal may have cut it.
+- `:catchup` by itself takes the consoles of `:only`, or else all that are set aside. It compares only prompts, even with `--strict`.
+- Prompts have to match exactly, so one that has a clock or a counter may keep a console from catching up.
+- When a console's terminal reads a line with echo off, what you type is hidden, there and in lists of missed lines. A console that hides a password in some other way isn't noticed.
+- What a console prints while you type is shown in the next report.
+- Colors and spaces at the end of a line don't count as differences.
+- A report shows only the last 20 lines of a silent console. A reply over 8 MiB loses its start, and the report says so. A line is broken after about a million characters.
+- On the way out, each console's terminal is hung up, and it's killed if it's still running 3 seconds later. At a terminal, the program ends when every console is dead.

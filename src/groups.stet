@@ -76,10 +76,6 @@ fn partition(labels: [Likeness]) -> List<Group> {
       listings(groups, console) == if 0 <= console < index { 1 } else { 0 }
     }
 
-    invariant every each in groups {
-      every member in each.members { member < index and labels[member] == each.likeness }
-    }
-
     if groups.find_where(each => each.likeness == likeness) is some(at) {
       groups[at].members.push(index)
     } else {

@@ -296,13 +296,15 @@ test "Ctrl-C stops a catch-up, which can go on later without repeating a line" {
   })
 }
 
-test "a signal to end hangs up on the consoles" {
+test "a signal to end hangs up on the consoles, and lists what they missed" {
   on_machine(() => {
-    console("a", ["> "])
-    process = at_terminal("a")
+    for name in ["a", "b"] { console(name, ["> ", "> "]) }
+    process = at_terminal("a b")
+    enter(process, ":hold b\rsave\r")
     enter(process, each("", "slow\r"))
     process.signal(:term)
     expect process.wait_for_exit(5s) == 143 and Exec.signals.has(:hup)
+    expect process.terminal_output().contains("Never sent to b:")
   })
 }
 

@@ -51,7 +51,13 @@ pub fn run(settings: Settings, interrupts: SignalQueue) -> Bool {
   }
 
   session.terminals.close()
-  if not tasks.is_canceled() { io.write_stdout(report.unsent(session.fleet)) }
+  unsent = report.unsent(session.fleet)
+  if tasks.is_canceled() {
+    as_cleanup(() => io.write_stdout(unsent))
+  } else {
+    io.write_stdout(unsent)
+  }
+
   is_finished and session.is_in_step()
 }
 

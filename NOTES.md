@@ -29,5 +29,5 @@
 - When a console's terminal reads a line with echo off, what you type is hidden, there and in lists of missed lines. A console that hides a password in some other way isn't noticed.
 - What a console prints while you type is shown in the next report.
 - Colors and spaces at the end of a line don't count as differences.
-- A report shows only the last 20 lines of a silent console. A reply over 8 MiB loses its start, and the report says so. A line is broken after about a million characters.
+- A report shows only the last 20 lines of a silent console, and the last 200 bytes of its unfinished line. A reply over 8 MiB loses its start, and the report says so. A line is broken after about a million characters.
 - On the way out, each console's terminal is hung up, and it's killed if it's still running 3 seconds later. At a terminal, the program ends when every console is dead.

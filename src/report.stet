@@ -5,6 +5,7 @@ import ./groups { Group, Likeness, View }
 
 // A console without a prompt may be printing without end, so only this much of it is shown.
 const max_silent_lines = 20
+const max_heading_bytes = 200
 
 // `sorted` is the grouping of `views`.
 pub fn render(views: [View], sorted: [Group]) -> Text {
@@ -76,6 +77,8 @@ fn status(likeness: Likeness) -> Text {
   parts.push(match standing.activity {
     :asking => "at \"{last_line}\""
     :silent if last_line.is_empty() => "silent"
+    :silent if last_line.size > max_heading_bytes =>
+      "silent after \"...{last_line.last_bytes(max_heading_bytes)}\""
     :silent => "silent after \"{last_line}\""
     :dead(ending) => "dead, {describe_ending(ending)}"
   })

@@ -72,6 +72,11 @@ test "a reply isn't compared with an unfinished one" {
   ]) == "#1 (2) silent: a b\n  | x\n#2 (1) at \">\": c\n  | x\n  | y"
 }
 
+test "an endless line doesn't swamp a heading" {
+  expect report_on([view("a", "", "y".repeat(999), Standing { activity: :silent })])
+    == "#1 (1) silent after \"...{"y".repeat(200)}\": a"
+}
+
 table Reply | text: Str {
   empty     | ""
   plain     | "ok\n"

@@ -10,12 +10,15 @@ import time
 PROGRAM = os.environ["PROGRAM"]
 PATIENCE = 30
 
-# Writes down each line that it's given, and then runs it.
+# Writes down each line that it's given, and then runs it. `slow` lasts until Admin.release.
 CONSOLE = r"""
 trap : INT
 trap 'sleep 0.5; touch "$name.closed"; exit' HUP
 name=$1
 secret() { stty -echo; printf 'Password: '; read -r word; stty echo; echo; echo "$word" >> "$name.log"; }
+slow() { until [ -e "$name.go" ]; do sleep 0.05; done; rm "$name.go"; }
+wipe() { slow; printf 'Wipe? [y/N] '; read -r word; echo "$word" >> "$name.log"; }
+login() { slow; secret; }
 while printf '%s> ' "$name" && read -r line; do echo "$line" >> "$name.log"; eval "$line"; done
 """
 
@@ -37,6 +40,7 @@ class Admin:
     def __init__(self, folder, *names):
         os.mkdir(folder)
         self.folder = folder
+        self.names = names
         self.unread = self.transcript = ""
         self.pid, self.terminal = pty.fork()
         if self.pid == 0:
@@ -58,9 +62,28 @@ class Admin:
         os.write(self.terminal, keys.encode())
         self.expect(then)
 
+    def begin(self, keys):
+        """Types while the consoles are busy, and waits until the terminal has the keys."""
+        self.type(keys, keys)
+
+    def release(self, then):
+        for name in self.names:
+            open(f"{self.folder}/{name}.go", "w").close()
+        self.expect(then)
+
+    def quit(self):
+        self.type(":quit\n", "\n")
+        return self.exit_code()
+
     def received(self, name):
+        if not os.path.exists(f"{self.folder}/{name}.log"):
+            return []
         with open(f"{self.folder}/{name}.log") as log:
             return log.read().splitlines()
+
+    def expect_received(self, *lines):
+        for name in self.names:
+            assert self.received(name) == list(lines), f"{name} had {self.received(name)}"
 
     def echoes(self):
         return bool(termios.tcgetattr(self.terminal)[3] & termios.ECHO)
@@ -131,6 +154,88 @@ def a_console_with_job_control_sees_the_hangup():
     assert os.path.exists("jobs/closed")
 
 
+def begin_early(folder, line, keys, prompt):
+    """Sends the line to three consoles, and types the keys before they show the next prompt."""
+    admin = Admin(folder, "aa", "bb", "cc")
+    admin.expect("[3/3] {name}> ")
+    admin.type(f"{line}\r", "\n")
+    admin.begin(keys)
+    admin.release(f"[3/3] {prompt} ")
+    return admin
+
+
+def refusal(prompt):
+    return f'not sent: it was typed before the prompt "{prompt}" appeared'
+
+
+def a_line_begun_early_does_not_answer_a_question():
+    for early, late in [("y", ""), ("appl", "y")]:
+        admin = begin_early(f"early-{early}", "wipe", early, "Wipe? [y/N]")
+        admin.type(f"{late}\r", "[3/3] ")
+        admin.expect_received("wipe")
+        assert refusal("Wipe? [y/N]") in admin.transcript
+        admin.type("n\r", "[3/3] {name}> ")
+        admin.expect_received("wipe", "n")
+        assert admin.quit() == 0
+
+
+def a_line_begun_early_can_be_edited_when_its_prompt_is_back():
+    admin = begin_early("early-same", "slow", "savx", "{name}>")
+    admin.type("\x7fe\r", "[3/3] {name}> ")
+    admin.expect_received("slow", "save")
+    assert admin.quit() == 0
+
+
+def a_line_begun_early_is_not_a_password():
+    admin = begin_early("early-password", "login", "sav", "Password:")
+    admin.type("hunter2\r", "[3/3] ")
+    admin.expect_received("login")
+    assert refusal("Password:") in admin.transcript
+    admin.type("hunter2\r", "[3/3] {name}> ")
+    admin.expect_received("login", "hunter2")
+    assert "hunter2" not in admin.transcript
+    assert admin.quit() == 0
+
+
+def a_private_line_begun_early_does_not_answer_a_question():
+    admin = Admin("early-only", "aa", "bb", "cc")
+    admin.expect("[3/3] {name}> ")
+    admin.type(":only bb\r", "[only bb] {name}> ")
+    admin.type("wipe\r", "\n")
+    admin.begin("y")
+    admin.release("[only bb] Wipe? [y/N] ")
+    admin.type("\r", "[only bb] ")
+    assert [admin.received(name) for name in admin.names] == [[], ["wipe"], []]
+    assert refusal("Wipe? [y/N]") in admin.transcript
+    assert admin.quit() == 1
+
+
+def a_line_begun_early_is_owed_to_nobody():
+    admin = Admin("early-hold", "aa", "bb", "cc")
+    admin.expect("[3/3] {name}> ")
+    admin.type(":hold cc\r", "[2/3] {name}> ")
+    admin.type("wipe\r", "\n")
+    admin.begin("y")
+    admin.release("[2/3] Wipe? [y/N] ")
+    admin.type("\r", "[2/3] ")
+    assert refusal("Wipe? [y/N]") in admin.transcript
+    admin.type("n\r", "[2/3] {name}> ")
+    admin.type(":show cc\r", "[2/3] {name}> ")
+    missed = [line for line in admin.transcript.splitlines() if line.startswith("  missed")]
+    assert missed == ['  missed "wipe" at "{name}>"', '  missed "n" at "Wipe? [y/N]"']
+    admin.type(":catchup\r", "[3/3] {name}> ")
+    admin.expect_received("wipe", "n")
+    assert admin.quit() == 0
+
+
+def a_command_begun_early_works_at_any_prompt():
+    admin = begin_early("early-command", "wipe", ":sta", "Wipe? [y/N]")
+    admin.type("tus\r", '#1 (3) at "Wipe? [y/N]": aa bb cc')
+    admin.expect("[3/3] Wipe? [y/N] ")
+    admin.expect_received("wipe")
+    assert admin.quit() == 0
+
+
 with open("console.sh", "w") as script:
     script.write(CONSOLE)
 with open("job_control.py", "w") as script:
@@ -141,3 +246,9 @@ a_paste_does_not_answer_a_question()
 ctrl_c_reaches_a_console_only_when_asked()
 consoles_can_clean_up_after_a_signal()
 a_console_with_job_control_sees_the_hangup()
+a_line_begun_early_does_not_answer_a_question()
+a_line_begun_early_can_be_edited_when_its_prompt_is_back()
+a_line_begun_early_is_not_a_password()
+a_private_line_begun_early_does_not_answer_a_question()
+a_line_begun_early_is_owed_to_nobody()
+a_command_begun_early_works_at_any_prompt()

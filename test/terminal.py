@@ -1,7 +1,9 @@
 #!/usr/bin/env python3
 """Types at the built program through a real terminal, with real consoles behind it."""
+import multiprocessing
 import os
 import pty
+import random
 import select
 import signal
 import termios
@@ -22,6 +24,17 @@ login() { slow; secret; }
 while printf '%s> ' "$name" && read -r line; do echo "$line" >> "$name.log"; eval "$line"; done
 """
 
+# Writes down each line that it's given, and then waits to be told its next prompt.
+PUPPET = r"""
+prompt='main>'
+while printf '%s ' "$prompt" && IFS= read -r line; do
+  stty echo; echo; echo "$line" >> "$1.log"
+  until [ -s "$1.go" ]; do sleep 0.05; done
+  prompt=$(cat "$1.go"); rm "$1.go"
+  if [ "$prompt" = Password: ]; then stty -echo; fi
+done
+"""
+
 # Leaves its process group, as an interactive shell does, and cleans up when its input ends.
 JOB_CONTROL = r"""
 import os, signal, time
@@ -37,7 +50,7 @@ except (EOFError, OSError):
 
 
 class Admin:
-    def __init__(self, folder, *names):
+    def __init__(self, folder, *names, console="console.sh"):
         os.mkdir(folder)
         self.folder = folder
         self.names = names
@@ -45,7 +58,7 @@ class Admin:
         self.pid, self.terminal = pty.fork()
         if self.pid == 0:
             os.chdir(folder)
-            command = "sh ../console.sh {name}"
+            command = f"sh ../{console} {{name}}"
             os.execv(PROGRAM, [PROGRAM, "--timeout", f"{PATIENCE}s", "-c", command, *names])
 
     def expect(self, text):
@@ -66,9 +79,10 @@ class Admin:
         """Types while the consoles are busy, and waits until the terminal has the keys."""
         self.type(keys, keys)
 
-    def release(self, then):
+    def release(self, then, prompt=""):
         for name in self.names:
-            open(f"{self.folder}/{name}.go", "w").close()
+            with open(f"{self.folder}/{name}.go", "w") as go:
+                go.write(prompt)
         self.expect(then)
 
     def quit(self):
@@ -82,7 +96,10 @@ class Admin:
             return log.read().splitlines()
 
     def expect_received(self, *lines):
+        deadline = time.monotonic() + PATIENCE
         for name in self.names:
+            while len(self.received(name)) < len(lines) and time.monotonic() < deadline:
+                time.sleep(0.02)
             assert self.received(name) == list(lines), f"{name} had {self.received(name)}"
 
     def echoes(self):
@@ -236,6 +253,65 @@ def a_command_begun_early_works_at_any_prompt():
     assert admin.quit() == 0
 
 
+class Typist:
+    """What a person knows: the line so far, and the prompt that each of its keys was typed at."""
+
+    def __init__(self, seed):
+        self.random = random.Random(seed)
+        self.prompt = "main>"
+        self.line = []
+
+    def draw_keys(self):
+        count = self.random.choice([0, 0, 1, 2, 4])
+        keys = self.random.choices("abcdefg\x7f\x7f\x15", k=count)
+        for key in keys:
+            if key == "\x7f":
+                del self.line[-1:]
+            elif key == "\x15":
+                self.line = []
+            else:
+                self.line.append((key, self.prompt))
+        return "".join(keys)
+
+    def enter(self):
+        """Returns the line, or None if any of it was typed for another prompt."""
+        line, self.line = self.line, []
+        if any(prompt != self.prompt for _, prompt in line):
+            return None
+        return "".join(key for key, _ in line)
+
+
+def play_drawn_session(seed):
+    """Types and erases at prompts, in one burst with Enter, and while the consoles are busy."""
+    admin = Admin(f"drawn-{seed}", "aa", "bb", console="puppet.sh")
+    typist = Typist(seed)
+    sent = []
+    admin.expect(f"[2/2] {typist.prompt} ")
+    for _ in range(30):
+        keys = typist.draw_keys()
+        line = typist.enter()
+        admin.type(f"{keys}\r{typist.draw_keys()}", "\n")
+        if line is None:
+            admin.expect(refusal(typist.prompt))
+            admin.expect(f"[2/2] {typist.prompt} ")
+        else:
+            sent.append(line)
+            admin.expect_received(*sent)
+            os.write(admin.terminal, typist.draw_keys().encode())
+            typist.prompt = typist.random.choice([typist.prompt, "main>", "Sure?", "Password:"])
+            admin.release(f"[2/2] {typist.prompt} ", typist.prompt)
+    os.write(admin.terminal, b"\x15")
+    assert admin.quit() == 0
+    admin.expect_received(*sent)
+
+
+def a_console_gets_exactly_the_lines_typed_wholly_for_its_prompt():
+    with multiprocessing.get_context("fork").Pool(8) as pool:
+        pool.map(play_drawn_session, range(8))
+
+
+with open("puppet.sh", "w") as script:
+    script.write(PUPPET)
 with open("console.sh", "w") as script:
     script.write(CONSOLE)
 with open("job_control.py", "w") as script:
@@ -252,3 +328,4 @@ a_line_begun_early_is_not_a_password()
 a_private_line_begun_early_does_not_answer_a_question()
 a_line_begun_early_is_owed_to_nobody()
 a_command_begun_early_works_at_any_prompt()
+a_console_gets_exactly_the_lines_typed_wholly_for_its_prompt()

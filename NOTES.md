@@ -6,11 +6,11 @@
 - **What if a console never asks the question that a missed line answers?** Then "each missed line" and "only to the prompt it was typed for" conflict. The prompt wins: catching up stops there until the administrator skips that line by hand.
 
 ## Rules that must always hold
-1. A line goes only to consoles that show the prompt I typed it for.
+1. A line goes only to consoles that show the prompt I typed it for. Nothing that I typed for one prompt reaches a console that shows another.
 2. Catching up sends each missed line once, in the order I typed them. None is left out unless I skip it.
 3. Every console is in exactly one displayed group, even if it's silent or dead.
 4. A console that was set aside gets no shared line until I catch it up.
-5. A console gets my line whole, as one line, with its own name and never another's.
+5. A console gets my line whole, as one line, with its own name and never another's, or gets none of it.
 6. Consoles are shown together only if they said the same thing, apart from their own names.
 7. Nothing that a console prints can control my terminal.
 
@@ -21,12 +21,17 @@
 - No shared line is sent while more of the consoles in step are silent than show the commonest prompt.
 - A silent console is set aside once a line goes without it, even if its prompt came just after the report. With `--strict` it's set aside at once.
 - A line that no console can take is refused, and isn't owed to any. Private lines are never owed.
-- At a terminal, a line belongs to the prompt that was displayed when Enter was pressed. So a paste goes on while the prompt stays the same, and the rest is dropped when it changes or a line is refused.
+- At a terminal, a line belongs to the prompt that was displayed when it was begun. If the prompt is another at Enter, the whole line is refused, under `:only` and at a password prompt too. So is one that was begun before the first prompt. A command works at any prompt.
+- If the same prompt comes back, the line goes whole, and any of it can be erased until Enter.
+- If you erase all of a line, or give it up with Ctrl-C, what you type afresh is sent for the new prompt.
+- When the prompt changes, a line that you had begun is shown again after the new one. If it was begun at a password prompt it's shown as `(hidden)`, and at a password prompt it isn't shown.
+- In such a line, and in a password, the keys that erase are Backspace, Ctrl-W and Ctrl-U, whatever `stty` says. Ctrl-Z and Ctrl-\ give the line up, as Ctrl-C does.
+- A paste goes on while the prompt stays the same, and its other whole lines are dropped when it changes or a line is refused. An unfinished last line is kept, and belongs to the prompt that it was pasted at.
 - A line from a pipe belongs to whatever prompt the consoles agree on. A refused line or Ctrl-C ends the run.
 - A line is refused if it isn't UTF-8, has a control character (a tab too), or is over 4,095 bytes with any console's name. At a terminal, one of 4,095 is refused too, as the terminal may have cut it.
 - `:catchup` by itself takes the consoles of `:only`, or else all that are set aside. It compares only prompts, even with `--strict`.
 - Prompts have to match exactly, so one that has a clock or a counter may keep a console from catching up.
-- When a console's terminal reads a line with echo off, what you type is hidden, there and in lists of missed lines. A console that hides a password in some other way isn't noticed.
+- When a console's terminal reads a line with echo off, what you type is hidden, there and in lists of missed lines. A console that hides a password in some other way isn't noticed. Your terminal still echoes what you type while the consoles are busy.
 - What a console prints while you type is shown in the next report.
 - Colors and spaces at the end of a line don't count as differences.
 - A report shows only the last 20 lines of a silent console, and the last 200 bytes of its unfinished line. A reply over 8 MiB loses its start, and the report says so. A line is broken after about a million characters.

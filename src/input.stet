@@ -1,21 +1,30 @@
 // Splits standard input into lines, and remembers which prompt each was typed for.
-import system
+//
+// A terminal keeps an unfinished line to itself, and edits it. That's left to it while the prompt
+// stays the same. Before another is displayed, the keyboard has to be taken, which makes the
+// terminal hand over any line that was begun. The rest of that line is then read key by key.
 import tasks
-import terminal
+import ./keys { Key, Keyboard }
 import ./pattern { Pattern }
 
 // Long enough for the next piece of a paste to arrive.
 const paste_gap = 20ms
 
-// `prompt` is the one that was last displayed when the line arrived.
-pub data Entry { bytes: List<u8>, prompt: Pattern? }
+pub data Prompt { text: Pattern, is_secret: Bool }
+
+// `prompt` is the one that was displayed when the line was begun.
+pub data Entry { bytes: List<u8>, prompt: Prompt? }
+
+pub fn Entry.is_secret(self) -> Bool { @prompt is some(prompt) and prompt.is_secret }
 
 pub type Input {
   pub readonly is_terminal: Bool,
   pub readonly has_ended: Bool = false,
+  pub readonly displayed: Prompt? = none,
   entries: Deque<Entry> = Deque(),
-  partial: List<u8> = [],
-  displayed: Pattern? = none,
+  unfinished: Entry? = none,
+  keyboard: Keyboard? = none,
+  is_interrupted: Bool = false,
 }
 
 pub data Unreadable { reason: Text }
@@ -28,11 +37,16 @@ pub fn read() -> Stdin.read { Stdin.read(1 << 16) }
 // Takes what `read` returned.
 pub fn Input.add(edit self, result: Stdin.read) {
   match result {
-    :ok(bytes) => for byte in bytes {
-      if byte == '\n' { @finish_line() } else { @partial.push(byte) }
+    :ok(bytes) => if edit @keyboard is some(keyboard) {
+      pressed = keyboard.decode(bytes)
+      for key in pressed { @press(key) }
+    } else {
+      for byte in bytes {
+        if byte == '\n' { @finish_line() } else { @extend_line([byte]) }
+      }
     }
     :closed => {
-      if not @partial.is_empty() { @finish_line() }
+      if @unfinished is not none and @keyboard is none { @finish_line() }
       @has_ended = true
     }
     :timed_out | :canceled => {}
@@ -41,18 +55,48 @@ pub fn Input.add(edit self, result: Stdin.read) {
   }
 }
 
+fn Input.press(edit self, key: Key) {
+  match key {
+    :text(bytes) => @extend_line(bytes)
+    :erase(extent) => if edit @unfinished is some(line) {
+      keys.erase(edit line.bytes, extent)
+      if line.bytes.is_empty() { @unfinished = none }
+    }
+    :enter => @finish_line()
+    :end_of_input => if @unfinished is none { @has_ended = true }
+    :interrupt => @interrupt()
+  }
+}
+
+fn Input.take_line(edit self) -> Entry {
+  @unfinished.take() else Entry { bytes: [], prompt: @displayed }
+}
+
+fn Input.extend_line(edit self, bytes: [u8]) {
+  var line = @take_line()
+  line.bytes.extend(bytes)
+  @unfinished = line
+}
+
 fn Input.finish_line(edit self) {
-  @entries.push_back(Entry { bytes: @partial.strip_suffix("\r") else @partial, prompt: @displayed })
-  @partial.clear()
+  line = @take_line()
+  @entries.push_back(Entry { ..line, bytes: line.bytes.strip_suffix("\r") else line.bytes })
 }
 
 pub fn Input.is_waiting(self) -> Bool { @entries.is_empty() and not @has_ended }
 
 pub fn Input.next(edit self) -> Entry? { @entries.pop_front() }
 
+// The next line, as far as it has been read.
+pub fn Input.peek(self) -> Entry? { @entries.first() else @unfinished }
+
+// Whether the terminal has handed over the start of a line, which it can then no longer erase.
+pub fn Input.is_mid_line(self) -> Bool { @is_terminal and @unfinished is not none }
+
 // Reads what has been typed at the terminal so far. Call it before displaying a new prompt, so that
 // those lines aren't taken for answers to a question that nobody has seen.
 pub fn Input.collect_typed_ahead(edit self) {
+  if @is_mid_line() and @keyboard is none { return }  // The rest has to come key by key.
   while @is_terminal and not @has_ended {
     result = tasks.limit_waits(paste_gap, () => read())
     @add(result)
@@ -60,24 +104,39 @@ pub fn Input.collect_typed_ahead(edit self) {
   }
 }
 
-pub fn Input.note_displayed(edit self, take prompt: Pattern?) { @displayed = prompt }
+pub fn Input.note_displayed(edit self, take prompt: Prompt?) { @displayed = prompt }
 
-// Returns how many lines that was.
+// Returns how many lines that was. An unfinished one is kept, or its end would pass for a line.
 pub fn Input.drop_typed_ahead(edit self) -> Size {
   @collect_typed_ahead()
   count = @entries.size
   @entries.clear()
-  @partial.clear()
   count
 }
 
-// Reads one line from the terminal without showing it. Returns none after a key such as Ctrl-C, or
-// a paste of several lines.
-pub fn Input.read_secret(edit self, prompt_text: Str) -> Entry? {
-  typed = terminal.read_secret(system.unquoted_line(prompt_text)) catch e {
-    if e is system.FsError(:too_large) { return none }
-    fail Unreadable { reason: "{e}" }
+pub fn Input.drop_lines_after_next(edit self) {
+  while @entries.size > 1 { @entries.pop_back() }
+}
+
+// Ctrl-C gives up the unfinished line, as it does any part that the terminal has.
+pub fn Input.interrupt(edit self) {
+  @unfinished = none
+  @is_interrupted = true
+}
+
+pub fn Input.take_interrupt(edit self) -> Bool { replace(edit @is_interrupted, false) }
+
+// Until `release_keyboard`, nothing is echoed, and a printed line has to end with CR LF.
+pub fn Input.take_keyboard(edit self, is_secret: Bool) {
+  if Terminal.set_input_mode(:raw) is :failed(cause) { fail Unreadable { reason: "{cause}" } }
+  @keyboard = Keyboard.new(is_secret)
+  if is_secret { keys.show(keys.mark_pastes) }
+}
+
+pub fn Input.release_keyboard(edit self) {
+  if @keyboard.take() is some(keyboard) and keyboard.is_secret {
+    as_cleanup(() => keys.show(keys.unmark_pastes))
   }
 
-  Entry { bytes: try typed, prompt: @displayed }
+  if Terminal.set_input_mode(:normal) is :failed(cause) { fail Unreadable { reason: "{cause}" } }
 }

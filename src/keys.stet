@@ -10,7 +10,7 @@ pub const unmark_pastes = "\u{1b}[?2004l"
 pub type Extent = char | word | line
 pub type Key = text(List<u8>) | erase(Extent) | enter | end_of_input | interrupt
 
-pub type Keyboard { is_secret: Bool, parser: tui.InputParser }
+pub type Keyboard { pub readonly is_secret: Bool, parser: tui.InputParser }
 
 pub fn Keyboard.new(is_secret: Bool) -> Keyboard {
   Keyboard { is_secret, parser: tui.InputParser.new(Size.largest()) }

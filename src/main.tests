@@ -249,6 +249,42 @@ test "pasted lines go on until the prompt changes, and don't answer a question n
   })
 }
 
+test "a line that was begun early is shown at the new prompt, and refused whole" {
+  on_machine(() => {
+    console("a", ["> ", "Sure? ", "> "])
+    process = at_terminal("a")
+    enter(process, each("wipe\rappl", "wipe\rrefused\rdropped\rappl", "wipe\r:status\rappl"))
+    expect process.terminal_output().ends_with("[1/1] Sure? appl")
+
+    enter(process, "y\r")
+    expect process.terminal_output().ends_with("\"Sure?\" appeared\r\n[1/1] Sure? ")
+    enter(process, "n\r")
+    expect Exec.stdin_of(0) == "wipe\rn\r"
+  })
+}
+
+test "once an early line is erased or given up, the next is for the new prompt" {
+  on_machine(() => {
+    console("a", ["> ", "Sure? ", "> "])
+    process = at_terminal("a")
+    enter(process, "wipe\ryé")
+    enter(process, each("\u{7f}\u{7f}", "\u{15}", "\u{17}", "\u{3}"))
+    enter(process, "n\r")
+    expect Exec.stdin_of(0) == "wipe\rn\r"
+  })
+}
+
+test "a line that was begun before the first prompt is refused" {
+  on_machine(() => {
+    play("a", [:sleep(2s), :stdout("> "), :read_to_end])
+    process = at_terminal("a")
+    enter(process, "sa")
+    enter(process, "ve\r")
+    expect process.terminal_output().contains(`typed before the prompt ">" appeared`)
+    expect Exec.stdin_of(0) == ""
+  })
+}
+
 test "a console that moves on while a line is being typed doesn't get it" {
   on_machine(() => {
     console("a", ["> ", "> "])

@@ -6,7 +6,8 @@ import tasks
 import ./command { Refusal, Verb }
 import ./fleet { Delivery, Fleet, Line }
 import ./groups { Standing, View }
-import ./input { Entry, Input }
+import ./input { Entry, Input, Prompt }
+import ./keys
 import ./pattern { Pattern, Sample }
 import ./report
 import ./terminals { Launch, PromptRule, Terminals }
@@ -100,42 +101,119 @@ fn Session.is_in_step(self) -> Bool {
 }
 
 fn Session.read_line(edit self) -> Entry? {
-  is_secret = @aim is some(aim) and aim.is_secret
   @input.collect_typed_ahead()
-  if @input.is_terminal and @input.is_waiting() { return @ask(is_secret) }
+  if @input.is_terminal and @input.is_waiting() and @needs_keyboard() {
+    has_asked = @with_keyboard(@is_secret(), (edit session) => session.ask_key_by_key())
+    if has_asked { return @input.next() }
+  }
+
+  if @input.is_terminal and @input.is_waiting() { return @ask() }
 
   // Nobody saw this line typed at a prompt, so show it there.
   @wait_for_line()
   entry = try @input.next()
-  text = printf.replace_control_chars(entry.bytes.utf8_lossy())
-  io.write_stdout("{@prompt_text()}{if is_secret { report.hidden } else { text }}\n")
+  io.write_stdout("{@prompt_text()}{@echo_of(entry)}\n")
   entry
 }
 
-fn Session.ask(edit self, is_secret: Bool) -> Entry? {
-  @input.note_displayed(@aim?.prompt)
-  if is_secret {
-    entry = @input.read_secret(@prompt_text()) else fail Interrupted {}
-    return entry
-  }
+fn Session.needs_keyboard(self) -> Bool {
+  @input.displayed != @prompt() or @input.is_mid_line() or @is_secret()
+}
 
+fn Session.ask(edit self) -> Entry? {
+  @input.note_displayed(@prompt())
   io.write_stdout(@prompt_text())
   @wait_for_line()
   if @input.has_ended { io.write_stdout("\n") }
   @input.next()
 }
 
-fn Session.wait_for_line(edit self) {
-  interrupts = @interrupts
-  while @input.is_waiting() {
-    (_, result, signal) =
-      tasks.race(() => @terminals.keep_reading(), () => input.read(), () => interrupts.next())
-    @input.add(result)
-    if signal is not none or tasks.is_canceled() {
-      @observe()
-      fail Interrupted {}
-    }
+// Asks for a password, or for the rest of a line. Returns false if there's neither to ask for.
+fn Session.ask_key_by_key(edit self) -> Bool {
+  @input.collect_typed_ahead()
+  @stop_if_interrupted()
+  if not @input.is_waiting() or not (@is_secret() or @input.is_mid_line()) { return false }
+
+  @input.note_displayed(@prompt())
+  keys.show(@prompt_text())
+  var shown = ""
+  loop {
+    wanted = if not @is_secret() and @input.peek() is some(entry) { @echo_of(entry) } else { "" }
+    keys.show(keys.redraw(shown, wanted))
+    if not @input.is_waiting() { break }
+    shown = wanted
+    @wait_for_input()
   }
+
+  // A paste's later lines are no further tries at a password.
+  if @is_secret() { @input.drop_lines_after_next() }
+
+  // Keys that have come by now weren't edited by the terminal, so they can't be left to it.
+  @input.collect_typed_ahead()
+  keys.show("\r\n")
+  @stop_if_interrupted()
+  true
+}
+
+fn Session.with_keyboard<R: Plain, E>(
+  edit self,
+  is_secret: Bool,
+  work: fn(edit Session) -> R fails E,
+) -> R {
+  @input.take_keyboard(is_secret)
+
+  // A shell resets the terminal while the program is stopped.
+  result = sockets.receive_signals([:cont], resumes => {
+    tasks.cancel_when(
+      () => work(edit self),
+      () => {
+        while resumes.next() is not none { _ = Terminal.set_input_mode(:raw) }
+      },
+    )
+  }) catch e {
+    @input.release_keyboard()
+    fail e
+  }
+
+  @input.release_keyboard()
+  result
+}
+
+fn Session.wait_for_line(edit self) {
+  while @input.is_waiting() { @wait_for_input() }
+}
+
+fn Session.wait_for_input(edit self) { _ = @listen((edit terminals) => terminals.keep_reading()) }
+
+// Does the work until it ends or some input comes. Returns whether some came.
+fn Session.listen(edit self, work: fn(edit Terminals)) -> Bool {
+  interrupts = @interrupts
+  (_, result, signal) =
+    tasks.race(() => work(edit @terminals), () => input.read(), () => interrupts.next())
+  @input.add(result)
+  if signal is not none { @input.interrupt() }
+  @stop_if_interrupted()
+  result is :ok(_)
+}
+
+fn Session.stop_if_interrupted(edit self) {
+  if @input.take_interrupt() or tasks.is_canceled() {
+    @observe()
+    fail Interrupted {}
+  }
+}
+
+fn Session.is_secret(self) -> Bool { @aim is some(aim) and aim.is_secret }
+
+// Whether the line was begun or ended at a password prompt.
+fn Session.hides(self, entry: Entry) -> Bool { entry.is_secret() or @is_secret() }
+
+fn Session.echo_of(self, entry: Entry) -> Text {
+  if @hides(entry) { report.hidden } else { printf.replace_control_chars(entry.bytes.utf8_lossy()) }
+}
+
+fn Session.prompt(self) -> Prompt? {
+  @aim.map(aim => Prompt { text: aim.prompt, is_secret: aim.is_secret })
 }
 
 fn Session.prompt_text(self) -> Text {
@@ -168,7 +246,7 @@ fn Session.obey(edit self, entry: Entry) {
   }
 
   match command.parse(entry.bytes) {
-    :line(text) => @send(text, entry.prompt)
+    :line(text) => @send(text, entry.prompt?.text)
     :command(verb, operands) => {
       @run_command(verb, command.resolve(operands, @names(@everyone()), @groups))
     }
@@ -204,11 +282,11 @@ fn Session.run_command(edit self, verb: Verb, chosen: [Size]) {
   @report()
 }
 
-fn Session.send(edit self, text: Pattern, displayed: Pattern?) {
+fn Session.send(edit self, text: Pattern, begun_at: Pattern?) {
   aim = @aim else fail Refusal { message: "not sent: there's no prompt to send it to" }
 
   // A script sees no prompts, so each of its lines is for the one that the consoles agree on.
-  if @input.is_terminal and displayed != aim.prompt {
+  if @input.is_terminal and begun_at != aim.prompt {
     fail Refusal { message: "not sent: it was typed before the prompt \"{aim.prompt}\" appeared" }
   }
 
@@ -323,10 +401,21 @@ fn Session.refresh(edit self, consoles: [Size]) {
 
 // Waits for these consoles' prompts, and then looks at what every console shows.
 fn Session.wait_for(edit self, names: [Text], limit: Duration) {
-  interrupts = @interrupts
-  (_, signal) = tasks.race(() => @terminals.wait_for(names, limit), () => interrupts.next())
+  if @input.is_mid_line() {
+    @with_keyboard(false, (edit session) => session.wait_reading_keys(names, limit))
+  } else {
+    interrupts = @interrupts
+    (_, signal) = tasks.race(() => @terminals.wait_for(names, limit), () => interrupts.next())
+    if signal is not none { @input.interrupt() }
+  }
+
+  @stop_if_interrupted()
   @observe()
-  if signal is not none or tasks.is_canceled() { fail Interrupted {} }
+}
+
+fn Session.wait_reading_keys(edit self, names: [Text], limit: Duration) {
+  deadline = Clock.monotonic() + limit
+  while @listen((edit terminals) => terminals.wait_for(names, deadline - Clock.monotonic())) {}
 }
 
 fn Session.observe(edit self) {

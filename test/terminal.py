@@ -125,6 +125,26 @@ def a_password_is_never_shown():
     assert admin.exit_code() == 0
 
 
+def a_password_stays_hidden_after_a_stop_and_is_pasted_as_one_line():
+    admin = Admin("pasted-password", "a")
+    admin.expect("[1/1] {name}> ")
+    usual_modes = termios.tcgetattr(admin.terminal)
+    admin.type("secret\n", "\x1b[?2004h[1/1] Password: ")
+    os.kill(admin.pid, signal.SIGSTOP)
+    os.waitpid(admin.pid, os.WUNTRACED)
+    termios.tcsetattr(admin.terminal, termios.TCSANOW, usual_modes)
+    os.kill(admin.pid, signal.SIGCONT)
+    deadline = time.monotonic() + PATIENCE
+    while admin.echoes():
+        assert time.monotonic() < deadline
+        time.sleep(0.02)
+    admin.type("\x1b[200~two\rlines\x1b[201~", "[1/1] Password: ")
+    admin.type("\x1b[200~hunter2\r\x1b[201~", "\x1b[?2004l")
+    admin.expect("[1/1] {name}> ")
+    admin.expect_received("secret", "hunter2")
+    assert admin.quit() == 0
+
+
 def a_paste_does_not_answer_a_question():
     admin = Admin("paste", "a")
     admin.expect("[1/1] {name}> ")
@@ -246,11 +266,12 @@ def a_line_begun_early_is_owed_to_nobody():
 
 
 def a_command_begun_early_works_at_any_prompt():
-    admin = begin_early("early-command", "wipe", ":sta", "Wipe? [y/N]")
-    admin.type("tus\r", '#1 (3) at "Wipe? [y/N]": aa bb cc')
-    admin.expect("[3/3] Wipe? [y/N] ")
-    admin.expect_received("wipe")
-    assert admin.quit() == 0
+    for early, late in [(":sta", "tus"), (":stx", "\x7fatus"), ("y", "\x15:status")]:
+        admin = begin_early(f"command-{early}", "wipe", early, "Wipe? [y/N]")
+        admin.type(f"{late}\r", '#1 (3) at "Wipe? [y/N]": aa bb cc')
+        admin.expect("[3/3] Wipe? [y/N] ")
+        admin.expect_received("wipe")
+        assert admin.quit() == 0
 
 
 class Typist:
@@ -318,6 +339,7 @@ with open("job_control.py", "w") as script:
     script.write(JOB_CONTROL)
 
 a_password_is_never_shown()
+a_password_stays_hidden_after_a_stop_and_is_pasted_as_one_line()
 a_paste_does_not_answer_a_question()
 ctrl_c_reaches_a_console_only_when_asked()
 consoles_can_clean_up_after_a_signal()

@@ -31,7 +31,7 @@
 - A line is refused if it isn't UTF-8, has a control character (a tab too), or is over 4,095 bytes with any console's name. At a terminal, one of 4,095 is refused too, as the terminal may have cut it.
 - `:catchup` by itself takes the consoles of `:only`, or else all that are set aside. It compares only prompts, even with `--strict`.
 - Prompts have to match exactly, so one that has a clock or a counter may keep a console from catching up.
-- When a console's terminal reads a line with echo off, what you type is hidden, there and in lists of missed lines. A console that hides a password in some other way isn't noticed. Your terminal still echoes what you type while the consoles are busy.
+- When a console's terminal reads a line with echo off, what you type is hidden, there, in refusals and in lists of missed lines. A console that hides a password in some other way isn't noticed. Your terminal still echoes what you type while the consoles are busy.
 - What a console prints while you type is shown in the next report.
 - Colors and spaces at the end of a line don't count as differences.
 - A report shows only the last 20 lines of a silent console, and the last 200 bytes of its unfinished line. A reply over 8 MiB loses its start, and the report says so. A line is broken after about a million characters.

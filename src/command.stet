@@ -58,8 +58,14 @@ pub fn help() -> Text {
   out + "WHO is a console's name, or a group from the last report, such as #2.\n"
 }
 
-// Finds the consoles that the operands name, each once and in the order of `names`.
-pub fn resolve(operands: [Text], names: [Text], groups: [List<Size>]) -> List<Size> {
+// Finds the consoles that the operands name, each once and in the order of `names`. With
+// `is_secret`, a refusal doesn't repeat an operand, since it may be a password.
+pub fn resolve(
+  operands: [Text],
+  names: [Text],
+  groups: [List<Size>],
+  is_secret: Bool = false,
+) -> List<Size> {
   var chosen = Set<Size>()
   for operand in operands {
     if operand.strip_prefix("#") is some(digits)
@@ -67,8 +73,10 @@ pub fn resolve(operands: [Text], names: [Text], groups: [List<Size>]) -> List<Si
         and 1 <= number <= groups.size {
       chosen.extend(groups[number - 1])
     } else {
-      index = names.find(operand)
-        else fail Refusal { message: "there's no console or group called {operand}" }
+      index = names.find(operand) else {
+        shown = if is_secret { "that" } else { operand }
+        fail Refusal { message: "there's no console or group called {shown}" }
+      }
 
       chosen.add(index)
     }

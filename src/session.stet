@@ -248,7 +248,8 @@ fn Session.obey(edit self, entry: Entry) {
   match command.parse(entry.bytes) {
     :line(text) => @send(text, entry.prompt?.text)
     :command(verb, operands) => {
-      @run_command(verb, command.resolve(operands, @names(@everyone()), @groups))
+      chosen = command.resolve(operands, @names(@everyone()), @groups, is_secret: @hides(entry))
+      @run_command(verb, chosen)
     }
   }
 }

@@ -234,6 +234,18 @@ def a_line_begun_early_is_not_a_password():
     assert admin.quit() == 0
 
 
+def a_refusal_shows_nothing_typed_at_a_password_prompt():
+    admin = begin_early("refused-password", "login", ":show ", "Password:")
+    admin.type("hunter2\r", "there's no console or group")
+    admin.expect("[3/3] Password: ")
+    admin.type("word\rhunt", "[3/3] {name}> (hidden)")
+    admin.type("er2\r", refusal("{name}>"))
+    admin.expect("[3/3] {name}> ")
+    admin.expect_received("login", "word")
+    assert "hunt" not in admin.transcript and "er2" not in admin.transcript
+    assert admin.quit() == 0
+
+
 def a_private_line_begun_early_does_not_answer_a_question():
     admin = Admin("early-only", "aa", "bb", "cc")
     admin.expect("[3/3] {name}> ")
@@ -347,6 +359,7 @@ a_console_with_job_control_sees_the_hangup()
 a_line_begun_early_does_not_answer_a_question()
 a_line_begun_early_can_be_edited_when_its_prompt_is_back()
 a_line_begun_early_is_not_a_password()
+a_refusal_shows_nothing_typed_at_a_password_prompt()
 a_private_line_begun_early_does_not_answer_a_question()
 a_line_begun_early_is_owed_to_nobody()
 a_command_begun_early_works_at_any_prompt()

@@ -1,9 +1,7 @@
 # Notes
 
 ## Open questions about the spec
-- **Has a console "stopped agreeing" when its reply differs but its prompt is the same?** Taken as no, since replies to a question such as `show uptime` always differ. The difference is shown, and the console gets the next line. `--strict` takes the other reading.
-- **What is a prompt?** The spec doesn't say, and a terminal doesn't mark one. It's taken to be an unfinished last line that ends like a prompt and is followed by a pause. Only that line is compared, so two questions that differ only on an earlier line count as the same prompt.
-- **What if a console never asks the question that a missed line answers?** Then "each missed line" and "only to the prompt it was typed for" conflict. The prompt wins: catching up stops there until the administrator skips that line by hand.
+None.
 
 ## Rules that must always hold
 1. A line goes only to consoles that show the prompt I typed it for. Nothing that I typed for one prompt reaches a console that shows another.
@@ -15,6 +13,9 @@
 7. Nothing that a console prints can control my terminal.
 
 ## Other rules
+- A prompt is an unfinished last line that has a prompt's ending and is followed by a pause. Only that line is compared, so two questions that differ only on an earlier line are the same prompt.
+- A different reply at the same prompt is shown, and holds a console back only with `--strict`.
+- Catching up stops at a line whose question the console hasn't asked, until `:skip`.
 - A name starts with a letter or a digit, and has only those, `-`, `_` and `.`. No two are the same.
 - Commands run under `/bin/sh` with `TERM=dumb`, so a console that's killed usually shows the shell's exit code, 128 plus the signal.
 - The commonest prompt among the consoles in step leads. A tie goes to the previous prompt, and then to the one that more of all the consoles show, and then to the first console's.

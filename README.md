@@ -22,6 +22,8 @@ Type `show`, `level debug`, `save`, `:only app07`, `y` and `:catchup`. Here's pa
 
 `[19/20] {name}>` says that your next line is for the prompt `{name}>`, and goes to 19 consoles. In a command or a typed line, `{name}` becomes each console's name, and `\{name}` stays as `{name}`. In a prompt or a reply, it marks where each console printed its own.
 
+You can type while the consoles are busy. A line belongs to the prompt that was displayed when you began it. If that prompt comes back, the line goes as usual. If the consoles ask something else, the whole line is refused at Enter, unless you erase all of it first (Ctrl-U) and type afresh.
+
 ## Running it
 
     typeonce [options] NAME[=COMMAND]...
@@ -65,6 +67,6 @@ Proved:
 
 Checked on every line: it has no control character, and fits a terminal's line.
 
-Only tested: reading prompts and replies from the terminals, finding `{name}` in what you type, choosing the commonest prompt and reply, tying typed-ahead lines to their prompt, the commands, printing the groups, hiding passwords, signals, and keeping a console's escape sequences off your terminal. The whole program is compared with a plain model on generated sessions, and the scripts in test/ run it on real terminals.
+Only tested: reading prompts and replies from the terminals, finding `{name}` in what you type, choosing the commonest prompt and reply, tying a line to the prompt at which you began it, editing it, the commands, printing the groups, hiding passwords, signals, and keeping a console's escape sequences off your terminal. The whole program is compared with a plain model on generated sessions, and the scripts in test/ run it on real terminals. There, drawn sessions of typing and erasing check that each console gets exactly the lines that were typed wholly for its prompt.
 
-No program can rule out a console changing its prompt in the instant between being read and being typed at.
+No program can rule out a console changing its prompt in the instant between being read and being typed at, or a key being pressed in the instant that a new prompt is printed.

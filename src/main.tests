@@ -317,6 +317,45 @@ test "if they all move on, the line is refused and isn't owed to anyone" {
   })
 }
 
+test "a private line doesn't go to a console that has moved on" {
+  on_machine(() => {
+    console("a", ["> ", "> "])
+    play("b", [:stdout("> "), :sleep(5s), :stdout("\nlogin: "), :read_to_end])
+    process = at_terminal("a b")
+    enter(process, each(":only b\r", ":only a b\r"), 10s)
+    enter(process, "drop\r")
+    expect Exec.stdin_of(1) == ""
+    expect process.terminal_output().contains(`set aside, at "login:": b`)
+  })
+}
+
+test "a missed line doesn't go to a console that has moved on since the last report" {
+  on_machine(() => {
+    console("a", ["> ", "> "])
+    play("b", [:stdout("> "), :sleep(5s), :stdout("\nlogin: "), :read_to_end])
+    process = at_terminal("a b")
+    enter(process, ":hold b\rdrop\r", 10s)
+    enter(process, ":catchup\r")
+    expect Exec.stdin_of(0) == "drop\r" and Exec.stdin_of(1) == ""
+    expect not process.terminal_output().contains("[catch up")
+  })
+}
+
+test "an accepted prompt is gone once the console prints anything more" {
+  on_machine(() => {
+    more = each("\nErase all? ", "\nerasing", ".")
+    play("a", [:stdout("Press Enter"), :sleep(20s), :stdout(more), :read_to_end])
+    process = at_terminal("a")
+    enter(process, "", 10s)
+    enter(process, ":accept a\r", 20s)
+    expect process.terminal_output().ends_with("[1/1] Press Enter ")
+
+    enter(process, "\r")
+    expect process.terminal_output().contains(`it was typed for "Press Enter", which has gone`)
+    expect Exec.stdin_of(0) == ""
+  })
+}
+
 test "Ctrl-C stops a catch-up, which can go on later without repeating a line" {
   on_machine(() => {
     console("a", ["> ", "> ", "> "])

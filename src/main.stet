@@ -6,6 +6,7 @@ import sockets
 import system
 import tasks
 import unix
+import ./fleet
 import ./input
 import ./pattern { Pattern }
 import ./session
@@ -15,6 +16,25 @@ import ./terminals { Launch, PromptRule }
 claim never uses children.Children.send except [
   terminals.Terminals.send,
   terminals.Terminals.interrupt,
+]
+
+// These are the only ways to a Delivery, so their claims of a fresh look cover every line.
+claim never uses fleet.Fleet.broadcast except [session.Session.send]
+claim never uses fleet.Fleet.send_alone except [session.Session.send]
+claim never uses fleet.Fleet.catch_up except [session.Session.catch_up]
+
+claim never uses fleet.Member.answer except [
+  fleet.Fleet.broadcast,
+  fleet.Fleet.send_alone,
+  fleet.Fleet.catch_up,
+]
+
+// The fleet is told what the consoles show only at the end of a wait.
+claim never uses fleet.Fleet.observe except [session.Session.observe]
+
+claim never uses session.Session.observe except [
+  session.Session.wait_for,
+  session.Session.stop_if_interrupted,
 ]
 
 const usual_endings: List<Text> = [">", "$", "#", "%", ":", "?", "]", ")"]

@@ -283,7 +283,35 @@ fn Session.run_command(edit self, verb: Verb, chosen: [Size]) {
   @report()
 }
 
+// Whether this console was among the last to be refreshed, with nothing printed since then.
+// Printing may block for any length of time.
+spec fn is_fresh(index: Size) -> Bool {
+  (last Session.refresh(_, seen) returned _ and seen.has(index))
+    and after io.write_stdout returned _ { Session.observe returned _ }
+}
+
+// Whether `line` is what was typed, for the prompt that's displayed, and this console was counted
+// there. At a terminal, it also has to have been begun at that prompt.
+spec fn Session.is_meant(self, text: Pattern, begun_at: Pattern?, line: Line, index: Size) -> Bool {
+  @aim is some(aim)
+    and aim.consoles.has(index)
+    and line.text == text
+    and line.prompt == aim.prompt
+    and (not @input.is_terminal or begun_at == line.prompt)
+}
+
 fn Session.send(edit self, text: Pattern, begun_at: Pattern?) {
+  // A line, shared or private, is offered only to consoles that it's meant for, after a fresh look.
+  claim before Fleet.broadcast(_, line, among) {
+    old @focus is none and every index in among {
+      (old self).is_meant(text, begun_at, line, index) and is_fresh(index)
+    }
+  }
+
+  claim before Fleet.send_alone(_, index, line) {
+    old @focus is not none and (old self).is_meant(text, begun_at, line, index) and is_fresh(index)
+  }
+
   aim = @aim else fail Refusal { message: "not sent: there's no prompt to send it to" }
 
   // A script sees no prompts, so each of its lines is for the one that the consoles agree on.
@@ -333,6 +361,9 @@ fn Session.deliver(edit self, take deliveries: List<Delivery>) {
 
 // The consoles that are furthest behind go first, so that they all come to take a line together.
 fn Session.catch_up(edit self, chosen: [Size]) {
+  // Each missed line follows a fresh look at its console.
+  claim before Fleet.catch_up(_, index) { is_fresh(index) }
+
   aside = @fleet.select(console => console.is_aside)
   targets: List<Size> = if chosen.is_empty() { @focus else aside } else { chosen }
   @focus = none
@@ -397,6 +428,11 @@ fn Session.show(self, chosen: [Size]) {
 
 // Looks at the consoles again. Any of these that's redrawing its prompt gets a moment to finish.
 fn Session.refresh(edit self, consoles: [Size]) {
+  // The terminals are read, and then the fleet is told what they show.
+  claim if succeeds {
+    Terminals.poll called and after Terminals.poll returned _ { Session.observe returned _ }
+  }
+
   @wait_for(@names(consoles), @settings.rule.settle * 2)
 }
 
@@ -420,6 +456,8 @@ fn Session.wait_reading_keys(edit self, names: [Text], limit: Duration) {
 }
 
 fn Session.observe(edit self) {
+  claim every console in @fleet.consoles { console.showing == @terminals.showing(console.name) }
+
   for index in 0..@fleet.consoles.size { @fleet.observe(index, @terminals.showing(@name(index))) }
 }
 

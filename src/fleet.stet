@@ -46,6 +46,36 @@ pub type Fleet {
     console.next <= @lines.size and (console.is_aside or console.next == @lines.size)
   }
 
+  // The consoles keep their names and places, and only `broadcast` touches the shared lines.
+  claim every method {
+    @consoles.size == old @consoles.size
+      and every i, before in old @consoles { @consoles[i].name == before.name }
+  }
+
+  claim every method except [broadcast] { @lines == old @lines }
+
+  // Only `skip` gives up on a line.
+  claim every method except [skip] {
+    every i, before in old @consoles { @consoles[i].skipped == before.skipped }
+  }
+
+  // Only these two count a line as sent, and they say when.
+  claim every method except [broadcast, catch_up] {
+    every i, before in old @consoles { @consoles[i].sent == before.sent }
+  }
+
+  // Only `rejoin` puts a console back in step.
+  claim every method except [rejoin] {
+    every i, before in old @consoles { @consoles[i].is_aside or not before.is_aside }
+  }
+
+  // Only `observe` can say that a console shows a prompt.
+  claim every method except [observe] {
+    every i, before in old @consoles {
+      @consoles[i].showing == before.showing or @consoles[i].showing is :no_prompt
+    }
+  }
+
 // Whether a terminal passes this on as it is. A control character could end the line early, or
 // edit it.
 pub fn is_one_line(text: Str) -> Bool {
@@ -108,7 +138,20 @@ pub fn Fleet.observe(edit self, index: Size, take showing: Showing) {
   @consoles[index].showing = showing
 }
 
-pub fn Fleet.set_aside(edit self, index: Size) { @consoles[index].is_aside = true }
+pub fn Fleet.set_aside(edit self, index: Size) {
+  require index < @consoles.size
+  claim every i, before in old @consoles {
+    @consoles[i].is_aside == (before.is_aside or i == index)
+  }
+
+  @consoles[index].is_aside = true
+}
+
+// Whether this is the only console that may have changed.
+spec fn Fleet.differs_only_at(self, before: Fleet, index: Size) -> Bool {
+  @consoles.size == before.consoles.size
+    and every i in 0..@consoles.size { i == index or identical(@consoles[i], before.consoles[i]) }
+}
 
 // The indexes of the consoles that pass the test.
 pub fn Fleet.select(self, test: fn(Member) -> Bool) -> List<Size> {
@@ -181,8 +224,12 @@ pub fn Fleet.broadcast(edit self, line: Line, among: [Size]) -> List<Delivery?>?
           is_due(before[i], i, line, among)
             and delivers(delivery, line, before[i])
             and not @consoles[i].is_aside
+            and @consoles[i].showing is :no_prompt
+            and @consoles[i].sent == before[i].sent + [before[i].next]
         } else {
-          not is_due(before[i], i, line, among) and @consoles[i].next == before[i].next
+          not is_due(before[i], i, line, among)
+            and @consoles[i].next == before[i].next
+            and @consoles[i].sent == before[i].sent
         }
       }
   }
@@ -217,7 +264,7 @@ pub fn Fleet.can_catch_up(self, index: Size) -> Bool {
 pub fn Fleet.catch_up(edit self, index: Size) -> Delivery? {
   require index < @consoles.size
   spec before = (old @consoles)[index]
-  claim @lines == old @lines and @consoles.size == old @consoles.size
+  claim @differs_only_at(old self, index)
   claim (result is not none)
     == (before.next < @lines.size and is_showing(before, @lines[before.next].prompt))
   claim if result is some(delivery) {
@@ -225,7 +272,7 @@ pub fn Fleet.catch_up(edit self, index: Size) -> Delivery? {
       and @consoles[index].sent == before.sent + [before.next]
       and @consoles[index].next == before.next + 1
   } else {
-    @consoles[index].next == before.next
+    identical(@consoles[index], before)
   }
 
   @consoles[index].take_next(@lines)
@@ -233,6 +280,17 @@ pub fn Fleet.catch_up(edit self, index: Size) -> Delivery? {
 
 // Gives up on the oldest line that a console missed, and returns it.
 pub fn Fleet.skip(edit self, index: Size) -> Line? {
+  require index < @consoles.size
+  spec before = (old @consoles)[index]
+  claim @differs_only_at(old self, index)
+  claim result == @lines.get(before.next)
+  claim if result is none {
+    identical(self, old self)
+  } else {
+    @consoles[index].next == before.next + 1
+      and @consoles[index].skipped == before.skipped + [before.next]
+  }
+
   line = copy try @missed(index).first()
   edit console = @consoles[index]
   spec skipped = console.skipped + [console.next]
@@ -243,6 +301,11 @@ pub fn Fleet.skip(edit self, index: Size) -> Line? {
 // Puts back in step those of these consoles that have missed nothing and show the agreed prompt.
 // If nobody is left to agree with, any prompt will do.
 pub fn Fleet.rejoin(edit self, among: [Size]) {
+  claim every i, before in old @consoles {
+    @consoles[i].is_aside
+      == (before.is_aside and not (among.has(i) and (old self).may_rejoin(before)))
+  }
+
   is_led = @consoles.any(console => not console.is_aside and console.showing is not :dead(_))
   for index in among {
     edit console = @consoles[index]
@@ -256,14 +319,24 @@ pub fn Fleet.rejoin(edit self, among: [Size]) {
   }
 }
 
+spec fn Fleet.may_rejoin(self, console: Member) -> Bool {
+  is_alone = every other in @consoles { other.is_aside or other.showing is :dead(_) }
+  console.next == @lines.size
+    and console.showing is :prompt(_)
+    and (is_alone or if @agreed is some(prompt) { is_showing(console, prompt) })
+}
+
 // Gives a line to one console that's set aside, if it shows the line's prompt. Nobody else is owed
 // that line.
 pub fn Fleet.send_alone(edit self, index: Size, line: Line) -> Delivery? {
   require index < @consoles.size
   spec before = (old @consoles)[index]
   claim (result is not none) == (before.is_aside and is_showing(before, line.prompt))
-  claim if result is some(delivery) { delivers(delivery, line, before) }
-  claim @lines == old @lines and @consoles[index].next == before.next
+  claim if result is some(delivery) {
+    delivers(delivery, line, before) and @consoles[index].showing is :no_prompt
+  }
+
+  claim @differs_only_at(old self, index) and @consoles[index].next == before.next
 
   if not @consoles[index].is_aside { return none }
   @consoles[index].answer(line)

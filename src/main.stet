@@ -29,6 +29,12 @@ claim never uses fleet.Member.answer except [
   fleet.Fleet.catch_up,
 ]
 
+// A console is put back in step only by `:catchup`, and a line is given up only by `:skip`.
+claim never uses fleet.Fleet.rejoin except [session.Session.catch_up]
+claim never uses fleet.Fleet.skip except [session.Session.skip]
+claim never uses session.Session.catch_up except [session.Session.run_command]
+claim never uses session.Session.skip except [session.Session.run_command]
+
 // The fleet is told what the consoles show only at the end of a wait.
 claim never uses fleet.Fleet.observe except [session.Session.observe]
 

@@ -255,6 +255,9 @@ fn Session.obey(edit self, entry: Entry) {
 }
 
 fn Session.run_command(edit self, verb: Verb, chosen: [Size]) {
+  claim before Session.catch_up(_, named) { verb is :catchup and named == chosen }
+  claim before Fleet.skip(_, index) { verb is :skip and chosen.has(index) }
+
   match verb {
     :status => {}
     :hold => for index in chosen { @fleet.set_aside(index) }
@@ -364,6 +367,12 @@ fn Session.catch_up(edit self, chosen: [Size]) {
   // Each missed line follows a fresh look at its console.
   claim before Fleet.catch_up(_, index) { is_fresh(index) }
 
+  // If consoles were named, here or by `:only`, no other is caught up or put back in step.
+  claim before Fleet.catch_up(_, index) { (old self).is_target(chosen, index) }
+  claim before Fleet.rejoin(_, among) {
+    every index in among { (old self).is_target(chosen, index) }
+  }
+
   aside = @fleet.select(console => console.is_aside)
   targets: List<Size> = if chosen.is_empty() { @focus else aside } else { chosen }
   @focus = none
@@ -398,6 +407,14 @@ fn Session.catch_up(edit self, chosen: [Size]) {
 
       io.write_stdout("{console.name} is still set aside: {reason}.\n")
     }
+  }
+}
+
+spec fn Session.is_target(self, chosen: [Size], index: Size) -> Bool {
+  if chosen.size > 0 {
+    chosen.has(index)
+  } else {
+    if @focus is some(focus) { focus.has(index) }
   }
 }
 

@@ -89,6 +89,20 @@ test "a script stops at a line that can't be sent whole" {
   })
 }
 
+test "a console that exits is a success only with code 0, and if it's owed nothing" {
+  on_machine(() => {
+    code = each(0, 7)
+    console("a", ["> ", "> ", "> "])
+    play("b", [:stdout("> "), :read_until("\r")], code: code)
+    expect typeonce("a b", "one\n").exit_code == if code == 0 { 0 } else { 1 }
+    expect typeonce("a b", "one\ntwo\n:skip b\n").exit_code == if code == 0 { 0 } else { 1 }
+
+    owed = typeonce("a b", "one\ntwo\n")
+    expect owed.exit_code == 1
+    expect owed.stdout.ends_with("Never sent to b:\n  \"two\" at \">\"\n")
+  })
+}
+
 test "a wrong command line opens nothing" {
   on_machine(() => {
     arguments = each("", "a", "a=x a=y", "'a;b=x'", "=x", "a=x --timeout 100ms", "a=x -p ' '")

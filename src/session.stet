@@ -93,6 +93,11 @@ fn Session.recover(edit self) -> Bool {
 }
 
 fn Session.is_in_step(self) -> Bool {
+  // The program never reports success while a console is owed a line.
+  claim if result {
+    every console in @fleet.consoles { console.next == @fleet.lines.size }
+  }
+
   @fleet.consoles.all(console => match console.showing {
     :prompt(_) => not console.is_aside
     :no_prompt => false

@@ -11,9 +11,16 @@ pub type Showing = prompt(Text) | no_prompt | dead(Ending)
 // A typed line, and the prompt that it was typed for.
 pub data Line { text: Pattern, prompt: Pattern, is_secret: Bool = false }
 
-// The keys for one console, which is known by its name.
+// The keys for one console, which is known by its name. The line already counts as sent, so this
+// can be neither copied nor dropped.
 pub unique type Delivery { pub readonly name: Text, pub readonly text: Text }
-  where is_one_line(text)
+  where is_one_line(text) must finish
+
+// Returns the console's name and the line, for the caller to type.
+pub fn Delivery.open(take self) -> (Text, Text) {
+  Delivery { name, text } = take self
+  (name, text)
+}
 
 // One of the consoles.
 pub type Member {

@@ -18,11 +18,20 @@ fn line(text: Str, prompt: Str) -> Line {
   Line { text: Pattern.parse(text), prompt: Pattern.parse(prompt) }
 }
 
-fn Fleet.share(edit self, text: Str, prompt: Str) -> Text {
-  deliveries = @broadcast(line(text, prompt), @select(_ => true)) else return "refused"
+fn text_of(take offer: Delivery?) -> Text? {
+  delivery = try take offer
+  delivery.open().1
+}
+
+fn Fleet.share(edit self, text: Str, prompt: Str, among: [Size]? = none) -> Text {
+  everyone = @select(_ => true)
+  offers = @broadcast(line(text, prompt), among else everyone) else return "refused"
   var sent = List<Text>()
-  for each in deliveries {
-    if each is some(delivery) { sent.push("{delivery.name}: {delivery.text}") }
+  for offer in take offers {
+    if take offer is some(delivery) {
+      (name, keys) = delivery.open()
+      sent.push("{name}: {keys}")
+    }
   }
 
   sent.join(", ")
@@ -50,7 +59,7 @@ test "a console that was set aside stays so, even at the right prompt" {
 
 test "a console that wasn't counted doesn't get the line" {
   var fleet = fleet_at([">", ">"])
-  _ = fleet.broadcast(line("go", ">"), [1])
+  expect fleet.share("go", ">", among: [1]) == "b: go"
   expect fleet.aside() == [0]
 }
 
@@ -81,8 +90,7 @@ test "only a whole, single line can be typed" {
 fn Fleet.catch_up_at(edit self, prompt: Str) -> Text? {
   last = @consoles.size - 1
   @observe(last, :prompt(prompt))
-  delivery = try @catch_up(last)
-  copy delivery.text
+  text_of(@catch_up(last))
 }
 
 // Console b has missed a command, the answer to its question, and another command.
@@ -143,8 +151,8 @@ test "a console can lead once the others are dead" {
 test "a line for one console is sent only if it's set aside, and isn't owed to the others" {
   var fleet = fleet_at([">", ">"])
   fleet.set_aside(1)
-  expect fleet.send_alone(0, line("fix", ">")) is none
-  expect fleet.send_alone(1, line("fix", "Sure?")) is none
-  expect fleet.send_alone(1, line("fix", ">")) is not none
+  expect text_of(fleet.send_alone(0, line("fix", ">"))) is none
+  expect text_of(fleet.send_alone(1, line("fix", "Sure?"))) is none
+  expect text_of(fleet.send_alone(1, line("fix", ">"))) == "fix"
   expect fleet.missed(0).is_empty()
 }

@@ -18,6 +18,9 @@ claim never uses children.Children.send except [
   terminals.Terminals.interrupt,
 ]
 
+// A Delivery can only end by being typed.
+claim never uses fleet.Delivery.open except [terminals.Terminals.send]
+
 // These are the only ways to a Delivery, so their claims of a fresh look cover every line.
 claim never uses fleet.Fleet.broadcast except [session.Session.send]
 claim never uses fleet.Fleet.send_alone except [session.Session.send]

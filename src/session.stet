@@ -336,6 +336,7 @@ fn Session.send(edit self, text: Pattern, begun_at: Pattern?) {
   @refresh(aim.consoles)
   deliveries = @address(Line { text, prompt: aim.prompt, is_secret: aim.is_secret }, aim.consoles)
   if deliveries.is_empty() {
+    deliveries.drop_empty()
     @report()
     fail Refusal { message: "not sent: it was typed for \"{aim.prompt}\", which has gone" }
   }
@@ -347,23 +348,28 @@ fn Session.send(edit self, text: Pattern, begun_at: Pattern?) {
 
 fn Session.address(edit self, line: Line, among: [Size]) -> List<Delivery> {
   var deliveries = List<Delivery>()
-  offers = if @focus is none {
-    @fleet.broadcast(line, among) else []
+  if @focus is none {
+    offers = @fleet.broadcast(line, among) else []
+    for offer in take offers { add_offer(edit deliveries, offer) }
   } else {
-    among.map(index => @fleet.send_alone(index, line))
-  }
-
-  for offer in take offers {
-    if take offer is some(delivery) { deliveries.push(delivery) }
+    for index in among { add_offer(edit deliveries, @fleet.send_alone(index, line)) }
   }
 
   deliveries
 }
 
+fn add_offer(edit deliveries: List<Delivery>, take offer: Delivery?) {
+  if take offer is some(delivery) { deliveries.push(delivery) }
+}
+
 // Types the lines, and waits for the prompts that follow.
 fn Session.deliver(edit self, take deliveries: List<Delivery>) {
-  names = deliveries.map(delivery => copy delivery.name)
-  for delivery in take deliveries { @terminals.send(delivery) }
+  var names = List<Text>()
+  for delivery in take deliveries {
+    names.push(delivery.name)
+    @terminals.send(delivery)
+  }
+
   @wait_for(names, @settings.timeout)
 }
 
@@ -395,7 +401,9 @@ fn Session.catch_up(edit self, chosen: [Size]) {
 
     // That write may have been slow.
     @refresh(round)
-    @deliver(round.filter_map(index => @fleet.catch_up(index)))
+    var deliveries = List<Delivery>()
+    for index in round { add_offer(edit deliveries, @fleet.catch_up(index)) }
+    @deliver(deliveries)
     @fleet.rejoin(targets)
     @report()
     @refresh(round)

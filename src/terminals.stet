@@ -93,8 +93,15 @@ pub fn Terminals.wants_secret(self, name: Text) -> Bool { @children.is_reading_p
 
 // Types the line, and presses Enter.
 pub fn Terminals.send(edit self, take delivery: Delivery) {
-  @stations[delivery.name].screen.start_reply(delivery.text)
-  @press(delivery.name, "{delivery.text}\r")
+  // The whole line is queued once, for its own console, with one Enter.
+  claim Children.send.calls.size == 1
+  claim before Children<Text>.send(_, key, bytes) {
+    key == (old delivery).name and bytes == (old delivery).text.bytes + ['\r']
+  }
+
+  (name, text) = delivery.open()
+  @stations[name].screen.start_reply(text)
+  @press(name, "{text}\r")
 }
 
 pub fn Terminals.interrupt(edit self, name: Text) {

@@ -28,11 +28,12 @@ None.
 - When the prompt changes, a line that you had begun is shown again after the new one. If it was begun at a password prompt it's shown as `(hidden)`, and at a password prompt it isn't shown.
 - In such a line, and in a password, the keys that erase are Backspace, Ctrl-W and Ctrl-U, whatever `stty` says. Ctrl-Z and Ctrl-\ give the line up, as Ctrl-C does.
 - A paste goes on while the prompt stays the same, and its other whole lines are dropped when it changes or a line is refused. An unfinished last line is kept, and belongs to the prompt that it was pasted at.
+- At a password prompt, only a paste's first line is taken. Keys that come within 20 ms of each other count as one paste.
 - A line from a pipe belongs to whatever prompt the consoles agree on. A refused line or Ctrl-C ends the run.
 - A line is refused if it isn't UTF-8, has a control character (a tab too), or is over 4,095 bytes with any console's name. At a terminal, one of 4,095 is refused too, as the terminal may have cut it.
 - `:catchup` by itself takes the consoles of `:only`, or else all that are set aside. It compares only prompts, even with `--strict`.
 - Prompts have to match exactly, so one that has a clock or a counter may keep a console from catching up.
-- When a console's terminal reads a line with echo off, what you type is hidden, there, in refusals and in lists of missed lines. A console that hides a password in some other way isn't noticed. Your terminal still echoes what you type while the consoles are busy.
+- When a console's terminal reads a line with echo off, what you type is hidden, there, in refusals and in lists of missed lines. One console at the prompt is enough, and a line that was begun there stays hidden. A console that hides a password in some other way isn't noticed. Your terminal still echoes what you type while the consoles are busy.
 - What a console prints while you type is shown in the next report.
 - Colors and spaces at the end of a line don't count as differences.
 - A report shows only the last 20 lines of a silent console, and the last 200 bytes of its unfinished line. A reply over 8 MiB loses its start, and the report says so. A line is broken after about a million characters.

@@ -1,5 +1,5 @@
 // These tests run the real main on a simulated machine, where each console plays a script.
-import exec { Script, ScriptStep }
+import exec { Script, ScriptStep, TerminalModes }
 import tasks
 import server/scenarios { CommandResult, HostProcess, run_command, start_command }
 
@@ -382,6 +382,53 @@ test "Ctrl-C stops a catch-up, which can go on later without repeating a line" {
 
     enter(process, ":catchup\r:quit\r")
     expect process.wait_for_exit(5s) == 0 and Exec.stdin_of(1) == "one\rtwo\r"
+  })
+}
+
+// The fake has one set of modes for all the consoles' terminals.
+fn set_console_echo(is_on: Bool) {
+  var modes = TerminalModes {}
+  modes.set([:echo], is_on)
+  Exec.terminal = modes
+}
+
+test "a paste's later lines are no further tries at a password" {
+  on_machine(() => {
+    console("a", ["Password: ", "wrong\nPassword: ", "wrong\nPassword: ", "> "])
+    set_console_echo(false)
+    process = at_terminal("a")
+    for piece in each("one\rtwo\rthree\r", "one\r|two\r|three\r", "one\rtw|o\r").split('|') {
+      enter(process, piece, 5ms)
+    }
+
+    enter(process, "", 5s)
+    expect Exec.stdin_of(0) == "one\r"
+    enter(process, "again\r")
+    expect Exec.stdin_of(0) == "one\ragain\r"
+  })
+}
+
+test "a password stays hidden if its prompt comes back with echo on" {
+  on_machine(() => {
+    for name in ["a", "b"] { console(name, ["Password: ", "> "]) }
+    set_console_echo(false)
+    process = at_terminal("a b")
+    set_console_echo(true)
+    enter(process, ":hold b\rhunt")
+    enter(process, "er2\r:show b\r:catchup\r")
+    expect Exec.stdin_of(each(0, 1)) == "hunter2\r"
+    expect not process.terminal_output().contains("hunt")
+  })
+}
+
+test "a password from a pipe isn't shown either" {
+  on_machine(() => {
+    for name in ["a", "b", "c"] { console(name, ["Password: ", "> "]) }
+    set_console_echo(false)
+    result = typeonce("a b c", ":hold b c\nhunter2\n:show b\n:catchup b\n")
+    expect Exec.stdin_of(each(0, 1)) == "hunter2\r"
+    expect result.stdout.ends_with("Never sent to c:\n  \"(hidden)\" at \"Password:\"\n")
+    expect not (result.stdout + result.stderr).contains("hunt")
   })
 }
 

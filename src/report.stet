@@ -50,6 +50,8 @@ fn last_lines(reply: Str) -> Text {
 pub const hidden = "(hidden)"
 
 pub fn line_text(line: Line) -> Text {
+  claim if line.is_secret { result == hidden }
+
   if line.is_secret { hidden } else { line.text.text() }
 }
 

@@ -150,11 +150,11 @@ fn Session.ask_key_by_key(edit self) -> Bool {
     @wait_for_input()
   }
 
-  // A paste's later lines are no further tries at a password.
-  if @is_secret() { @input.drop_lines_after_next() }
-
   // Keys that have come by now weren't edited by the terminal, so they can't be left to it.
   @input.collect_typed_ahead()
+
+  // A paste's later lines are no further tries at a password, even if it came in pieces.
+  if @is_secret() { @input.drop_lines_after_next() }
   keys.show("\r\n")
   @stop_if_interrupted()
   true
@@ -251,7 +251,7 @@ fn Session.obey(edit self, entry: Entry) {
   }
 
   match command.parse(entry.bytes) {
-    :line(text) => @send(text, entry.prompt?.text)
+    :line(text) => @send(text, entry)
     :command(verb, operands) => {
       chosen = command.resolve(operands, @names(@everyone()), @groups, is_secret: @hides(entry))
       @run_command(verb, chosen)
@@ -300,30 +300,35 @@ spec fn is_fresh(index: Size) -> Bool {
 
 // Whether `line` is what was typed, for the prompt that's displayed, and this console was counted
 // there. At a terminal, it also has to have been begun at that prompt.
-spec fn Session.is_meant(self, text: Pattern, begun_at: Pattern?, line: Line, index: Size) -> Bool {
+spec fn Session.is_meant(self, text: Pattern, entry: Entry, line: Line, index: Size) -> Bool {
   @aim is some(aim)
     and aim.consoles.has(index)
     and line.text == text
     and line.prompt == aim.prompt
-    and (not @input.is_terminal or begun_at == line.prompt)
+    and (not @input.is_terminal or entry.prompt?.text == line.prompt)
 }
 
-fn Session.send(edit self, text: Pattern, begun_at: Pattern?) {
+fn Session.send(edit self, text: Pattern, entry: Entry) {
   // A line, shared or private, is offered only to consoles that it's meant for, after a fresh look.
   claim before Fleet.broadcast(_, line, among) {
     old @focus is none and every index in among {
-      (old self).is_meant(text, begun_at, line, index) and is_fresh(index)
+      (old self).is_meant(text, entry, line, index) and is_fresh(index)
     }
   }
 
   claim before Fleet.send_alone(_, index, line) {
-    old @focus is not none and (old self).is_meant(text, begun_at, line, index) and is_fresh(index)
+    old @focus is not none and (old self).is_meant(text, entry, line, index) and is_fresh(index)
+  }
+
+  // A shared line that was begun or ended at a password prompt is kept as a secret.
+  claim before Fleet.broadcast(_, line, _) {
+    line.is_secret == (entry.prompt?.is_secret == true or (old @aim)?.is_secret == true)
   }
 
   aim = @aim else fail Refusal { message: "not sent: there's no prompt to send it to" }
 
   // A script sees no prompts, so each of its lines is for the one that the consoles agree on.
-  if @input.is_terminal and begun_at != aim.prompt {
+  if @input.is_terminal and entry.prompt?.text != aim.prompt {
     fail Refusal { message: "not sent: it was typed before the prompt \"{aim.prompt}\" appeared" }
   }
 
@@ -332,9 +337,11 @@ fn Session.send(edit self, text: Pattern, begun_at: Pattern?) {
     fail Refusal { message: "not sent: the line has a control character or is over {limit} bytes" }
   }
 
+  is_secret = @hides(entry)
+
   // A console may have moved on while the line was being typed.
   @refresh(aim.consoles)
-  deliveries = @address(Line { text, prompt: aim.prompt, is_secret: aim.is_secret }, aim.consoles)
+  deliveries = @address(Line { text, prompt: aim.prompt, is_secret }, aim.consoles)
   if deliveries.is_empty() {
     deliveries.drop_empty()
     @report()

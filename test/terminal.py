@@ -18,6 +18,9 @@ trap : INT
 trap 'sleep 0.5; touch "$name.closed"; exit' HUP
 name=$1
 secret() { stty -echo; printf 'Password: '; read -r word; stty echo; echo; echo "$word" >> "$name.log"; }
+secret_on() {
+  if [ "$name" = "$1" ]; then secret; else printf 'Password: '; read -r word; echo "$word" >> "$name.log"; fi
+}
 slow() { until [ -e "$name.go" ]; do sleep 0.05; done; rm "$name.go"; }
 wipe() { slow; printf 'Wipe? [y/N] '; read -r word; echo "$word" >> "$name.log"; }
 login() { slow; secret; }
@@ -123,6 +126,30 @@ def a_password_is_never_shown():
     assert admin.received("a") == admin.received("b") == ["secret", "hunter2"]
     admin.type("\x04", "\n")
     assert admin.exit_code() == 0
+
+
+def a_password_is_hidden_if_any_console_hides_it():
+    for hider in ["aa", "bb", "cc"]:
+        admin = Admin(f"mixed-{hider}", "aa", "bb", "cc")
+        admin.expect("[3/3] {name}> ")
+        admin.type(f"secret_on {hider}\n", "[3/3] Password: ")
+        assert not admin.echoes()
+        admin.type("hunter2\n", "[3/3] {name}> ")
+        admin.type(":show aa bb cc\n", "[3/3] {name}> ")
+        admin.expect_received(f"secret_on {hider}", "hunter2")
+        assert "hunt" not in admin.transcript
+        assert admin.quit() == 0
+
+
+def a_long_paste_is_one_try_at_a_password():
+    """A terminal hands over at most 4,095 bytes at a time, so this comes in pieces."""
+    admin = Admin("long-paste", "a")
+    admin.expect("[1/1] {name}> ")
+    admin.type("secret; secret\n", "[1/1] Password: ")
+    admin.type("first\r" + "more\r" * 1000, "[1/1] Password: ")
+    admin.type("second\r", "[1/1] {name}> ")
+    admin.expect_received("secret; secret", "first", "second")
+    assert admin.quit() == 0
 
 
 def a_password_stays_hidden_after_a_stop_and_is_pasted_as_one_line():
@@ -351,6 +378,8 @@ with open("job_control.py", "w") as script:
     script.write(JOB_CONTROL)
 
 a_password_is_never_shown()
+a_password_is_hidden_if_any_console_hides_it()
+a_long_paste_is_one_try_at_a_password()
 a_password_stays_hidden_after_a_stop_and_is_pasted_as_one_line()
 a_paste_does_not_answer_a_question()
 ctrl_c_reaches_a_console_only_when_asked()

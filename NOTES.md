@@ -23,6 +23,7 @@ None.
 - A silent console is set aside once a line goes without it, even if its prompt came just after the report. With `--strict` it's set aside at once.
 - A line that no console can take is refused, and isn't owed to any. Private lines are never owed.
 - At a terminal, a line belongs to the prompt that was displayed when it was begun. If the prompt is another at Enter, the whole line is refused, under `:only` and at a password prompt too. So is one that was begun before the first prompt. A command works at any prompt.
+- A prompt that's printed with a line you typed ahead counts as displayed. One in a report or a `[catch up …]` line doesn't.
 - If the same prompt comes back, the line goes whole, and any of it can be erased until Enter.
 - If you erase all of a line, or give it up with Ctrl-C, what you type afresh is sent for the new prompt.
 - When the prompt changes, a line that you had begun is shown again after the new one. If it was begun at a password prompt it's shown as `(hidden)`, and at a password prompt it isn't shown.

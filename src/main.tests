@@ -288,6 +288,25 @@ test "once an early line is erased or given up, the next is for the new prompt" 
   })
 }
 
+test "a prompt that's shown with a pasted command counts as displayed" {
+  on_machine(() => {
+    asks: List<ScriptStep> = [:stdout("> "), :read_until("\r"), :stdout("Sure? "), :sleep(5s)]
+    play("a", asks + [:stdout("\ntoo late\n> "), :read_to_end])
+    play("b", [:stdout("> "), :read_to_end])
+    process = at_terminal("a b")
+    enter(process, ":hold b\r")
+    enter(process, "wipe\r:interrupt b\r")
+    expect process.terminal_output().ends_with("[1/2] Sure? :interrupt b\r\n")
+
+    // This answers the question on the screen, which is gone when the command ends.
+    (early, late) = each(("y\r", ""), ("y", "\r"))
+    enter(process, early, 20s)
+    enter(process, late)
+    expect Exec.stdin_of(0) == "wipe\r"
+    expect process.terminal_output().contains(`typed before the prompt ">" appeared`)
+  })
+}
+
 test "a line that was begun before the first prompt is refused" {
   on_machine(() => {
     play("a", [:sleep(2s), :stdout("> "), :read_to_end])

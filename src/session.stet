@@ -116,9 +116,18 @@ fn Session.read_line(edit self) -> Entry? {
 
   // Nobody saw this line typed at a prompt, so show it there.
   @wait_for_line()
+  if @input.is_terminal and @input.displayed != @prompt() { @change_displayed() }
   entry = try @input.next()
   io.write_stdout("{@prompt_text()}{@echo_of(entry)}\n")
   entry
+}
+
+// What has been typed so far stays with the old prompt, and what's begun from now on is for the
+// new.
+fn Session.change_displayed(edit self) {
+  @with_keyboard(false, (edit session) => session.input.collect_typed_ahead())
+  @stop_if_interrupted()
+  @input.note_displayed(@prompt())
 }
 
 fn Session.needs_keyboard(self) -> Bool {

@@ -23,6 +23,7 @@ secret_on() {
 }
 slow() { until [ -e "$name.go" ]; do sleep 0.05; done; rm "$name.go"; }
 wipe() { slow; printf 'Wipe? [y/N] '; read -r word; echo "$word" >> "$name.log"; }
+fleeting() { printf 'Wipe? [y/N] '; slow; echo; touch "$name.gave-up"; }
 login() { slow; secret; }
 while printf '%s> ' "$name" && read -r line; do echo "$line" >> "$name.log"; eval "$line"; done
 """
@@ -88,6 +89,15 @@ class Admin:
                 go.write(prompt)
         self.expect(then)
 
+    def touch(self, name):
+        open(f"{self.folder}/{name}", "w").close()
+
+    def wait_for_file(self, name):
+        deadline = time.monotonic() + PATIENCE
+        while not os.path.exists(f"{self.folder}/{name}"):
+            assert time.monotonic() < deadline, f"no {name} after:\n{self.transcript}"
+            time.sleep(0.02)
+
     def quit(self):
         self.type(":quit\n", "\n")
         return self.exit_code()
@@ -109,7 +119,11 @@ class Admin:
         return bool(termios.tcgetattr(self.terminal)[3] & termios.ECHO)
 
     def exit_code(self):
-        return os.waitstatus_to_exitcode(os.waitpid(self.pid, 0)[1])
+        deadline = time.monotonic() + PATIENCE
+        while (ended := os.waitpid(self.pid, os.WNOHANG))[0] == 0:
+            assert time.monotonic() < deadline, f"still running after:\n{self.transcript}"
+            time.sleep(0.02)
+        return os.waitstatus_to_exitcode(ended[1])
 
 
 def a_password_is_never_shown():
@@ -313,6 +327,37 @@ def a_command_begun_early_works_at_any_prompt():
         assert admin.quit() == 0
 
 
+def a_line_begun_behind_a_pasted_command_keeps_its_prompt():
+    admin = Admin("behind-command", "aa")
+    admin.expect("[1/1] {name}> ")
+    admin.type("wipe\r:status\rappl", "appl")
+    admin.release("[1/1] Wipe? [y/N] appl")
+    admin.type("y\r", refusal("Wipe? [y/N]"))
+    admin.expect("[1/1] Wipe? [y/N] ")
+    admin.expect_received("wipe")
+    assert admin.quit() == 0
+
+
+def a_prompt_shown_with_a_pasted_command_counts_as_displayed():
+    admin = Admin("pasted-command", "aa", "bb")
+    admin.expect("[2/2] {name}> ")
+    admin.type(":only bb\r", "[only bb] {name}> ")
+    admin.type("trap '' INT; touch bb.busy; until [ -e bb.free ]; do sleep 0.05; done\r", "\n")
+    admin.wait_for_file("bb.busy")
+    admin.type("\x03", "(no prompt) ")
+    admin.type(":back\r", "[1/2] {name}> ")
+    admin.type("fleeting\r:interrupt bb\r", "[1/2] Wipe? [y/N] :interrupt bb")
+    admin.begin("y")
+    admin.touch("aa.go")
+    admin.wait_for_file("aa.gave-up")
+    admin.touch("bb.free")
+    admin.expect("[1/2] {name}> y")
+    admin.type("\r", refusal("{name}>"))
+    admin.expect("[1/2] {name}> ")
+    assert admin.received("aa") == ["fleeting"]
+    assert admin.quit() == 1
+
+
 class Typist:
     """What a person knows: the line so far, and the prompt that each of its keys was typed at."""
 
@@ -392,4 +437,6 @@ a_refusal_shows_nothing_typed_at_a_password_prompt()
 a_private_line_begun_early_does_not_answer_a_question()
 a_line_begun_early_is_owed_to_nobody()
 a_command_begun_early_works_at_any_prompt()
+a_line_begun_behind_a_pasted_command_keeps_its_prompt()
+a_prompt_shown_with_a_pasted_command_counts_as_displayed()
 a_console_gets_exactly_the_lines_typed_wholly_for_its_prompt()

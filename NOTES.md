@@ -14,7 +14,7 @@ None.
 
 ## Other rules
 - A prompt is an unfinished last line that has a prompt's ending and is followed by a pause. Only that line is compared, so two questions that differ only on an earlier line are the same prompt.
-- A different reply at the same prompt is shown, and holds a console back only with `--strict`.
+- A different reply at the same prompt is shown, and holds a console back only with `--strict`. Replies are compared once, when a prompt has been chosen after a shared line, and a tie goes to the first console's.
 - Catching up stops at a line whose question the console hasn't asked, until `:skip`.
 - A name starts with a letter or a digit, and has only those, `-`, `_` and `.`. No two are the same.
 - Commands run under `/bin/sh` with `TERM=dumb`, so a console that's killed usually shows the shell's exit code, 128 plus the signal.

@@ -237,6 +237,17 @@ test "with --strict, a different reply is enough to be set aside" {
   })
 }
 
+test "catching up compares only prompts, even while --strict awaits a silent console's reply" {
+  on_machine(() => {
+    console("a", ["> ", "working"])
+    console("b", ["> ", "saved\n> ", "> "])
+    console("c", ["> ", "the disk is full\n> ", "> "])
+    result = typeonce("--strict a b c", ":hold b c\nsave\n:catchup\nnext\n")
+    expect Exec.stdin_of(0) == "save\r" and Exec.stdin_of(each(1, 2)) == "save\rnext\r"
+    expect not result.stdout.contains("still set aside")
+  })
+}
+
 // Starts the program on a terminal, and gives the consoles time to show their prompts.
 fn at_terminal(arguments: Str) -> HostProcess {
   process = start_command("-c \{name} {arguments}", has_terminal: true)
@@ -464,135 +475,326 @@ test "a signal to end hangs up on the consoles, and lists what they missed" {
 }
 
 // A plain model of the whole program. Each console goes through a list of states, moving on by one
-// for each line that it's sent, and then stays at its usual prompt.
-table State | output: Str {
-  usual     | "NAME> "
-  question  | "Sure, NAME? "
-  other     | "Retry? "
-  silent    | "working"
-  dead      | "crash"
+// for each line or Ctrl-C that it's sent, and then stays at its usual prompt.
+table State | reply: Str    | last_line: Str | exit_code: Int? {
+  usual     | ""            | "NAME>"        | none
+  question  | ""            | "Sure, NAME?"  | none
+  other     | ""            | "Retry?"       | none
+  unlike    | "disk full\n" | "NAME>"        | none
+  silent    | ""            | "working"      | none
+  slow      | ""            | "thinking"     | none
+  dead      | "crash\n"     | ""             | 1
+  done      | "bye\n"       | ""             | 0
 }
 
+// A slow console outlasts one wait that times out, and shows its usual prompt during the next.
+const model_timeout = 1h
+const nap = 90m
+
 type Who = Int where 0 <= it < 3
-type Step = share | share_twice | hold(Who) | alone(Who) | skip(Who) | catch_up(Who) | catch_up_all
+
+type Step =
+  | share
+  | share_twice
+  | hold(Who)
+  | alone(Who)
+  | skip(Who)
+  | catch_up(Who)
+  | catch_up_all
+  | wait
+  | accept(Who)
+  | interrupt(Who)
 
 data Pretend {
   name: Text,
   states: List<State>,
+  // The keys of each line, and of each Ctrl-C.
   received: List<Text> = [],
-  owed: List<(Text, State)> = [],
+  // Each missed line, and its prompt.
+  owed: List<(Text, Text)> = [],
+  reply: Text = "",
+  last_line: Text = "",
+  is_asking: Bool = false,
   is_aside: Bool = false,
+  // With --strict, whether its reply to a shared line has yet to be compared.
+  is_on_trial: Bool = false,
 }
 
 fn Pretend.state(self) -> State { @states.get(@received.size) else :usual }
-fn Pretend.asks(self) -> Bool { @state() is :usual | :question | :other }
+fn Pretend.is_dead(self) -> Bool { @state().exit_code is not none }
+fn Pretend.is_silent(self) -> Bool { not @is_asking and not @is_dead() }
+fn Pretend.is_napping(self) -> Bool { @state() is :slow and not @is_asking }
+fn Pretend.asks(self, prompt: Str) -> Bool { @is_asking and @last_line == prompt }
 
-fn Pretend.can_catch_up(self) -> Bool { @owed.first() is some((_, prompt)) and prompt == @state() }
+fn Pretend.can_catch_up(self) -> Bool { @owed.first() is some((_, prompt)) and @asks(prompt) }
+
+fn Pretend.print(edit self) {
+  state = @state()
+  @reply.add(state.reply)
+  @last_line = state.last_line
+  @is_asking = state is :usual | :question | :other | :unlike
+}
+
+fn Pretend.take_line(edit self, text: Str) {
+  @received.push("{text}\r")
+  @reply = ""
+  @print()
+}
+
+fn Pretend.take_ctrl_c(edit self) {
+  @received.push("\u{3}")
+  @reply.add("{@last_line}\n")
+  @print()
+}
+
+fn Pretend.wake(edit self) {
+  @reply.add("{@last_line}\n")
+  @last_line = State.usual.last_line
+  @is_asking = true
+}
+
+fn Pretend.set_aside(edit self) {
+  @is_aside = true
+  @is_on_trial = false
+}
+
+// What the heading of its group says.
+fn Pretend.status(self) -> Text {
+  aside = if @is_aside and not @is_dead() { "set aside, " } else { "" }
+  behind = if @owed.is_empty() { "" } else { ", {@owed.size.with_noun("line", "lines")} behind" }
+  activity = if @state().exit_code is some(code) {
+    "dead, exit code {code}"
+  } else {
+    "{if @is_asking { "at" } else { "silent after" }} \"{@last_line}\""
+  }
+
+  "{aside}{activity}{behind}".replace("NAME", pattern.hole)
+}
 
 fn Pretend.script(self) -> List<ScriptStep> {
   var steps = List<ScriptStep>()
-  for state in @states + List.filled(4 * max_steps, State.usual) {
-    steps.push(:stdout(state.output.replace("NAME", @name)))
-    if state is :dead { break }
-    steps.push(:read_until("\r"))
+  for at in 0..=@received.size {
+    state = @states.get(at) else :usual
+    steps.push(:stdout("{state.reply}{state.last_line}".replace("NAME", @name)))
+    if state is :slow { steps.append([:sleep(nap), :stdout("\n{@name}>")]) }
+    if @received.get(at) is some(keys) { steps.push(:read_until(keys.last_bytes(1))) }
   }
 
+  if not @is_dead() { steps.push(:read_to_end) }
   steps
 }
 
 const max_steps = 20
+const everyone: List<Int> = [0, 1, 2]
 
-data Model { consoles: List<Pretend>, agreed: State? = none, input: Text = "" }
+data Model {
+  consoles: List<Pretend>,
+  is_strict: Bool,
+  agreed: Text? = none,
+  can_share: Bool = false,
+  input: Text = "",
+  // For each report, each console's name and status.
+  reports: List<List<(Text, Text)>> = [],
+}
 
-fn Model.votes(self, state: State) -> Int {
-  @consoles.count(each => not each.is_aside and each.state() == state)
+fn Model.votes(self, prompt: Str) -> Int {
+  @consoles.count(each => not each.is_aside and each.asks(prompt))
 }
 
 // Returns whether there's a prompt to type for.
 fn Model.regroup(edit self) -> Bool {
-  prompts = @consoles.filter(each => each.asks()).map(each => each.state())
-  winner = prompts.min_by(state => {
-    (-@votes(state), @agreed != state, -prompts.count(each => each == state))
+  prompts = @consoles.filter(each => each.is_asking).map(each => copy each.last_line)
+  winner = prompts.min_by(prompt => {
+    (-@votes(prompt), @agreed != prompt, -prompts.count(each => each == prompt))
   }) else return false
 
-  if @votes(winner) == 0 or @votes(winner) < @votes(:silent) { return false }
+  silent_count = @consoles.count(each => not each.is_aside and each.is_silent())
+  if @votes(winner) == 0 or @votes(winner) < silent_count { return false }
 
   @agreed = winner
   for edit each in @consoles {
-    if each.asks() and each.state() != winner { each.is_aside = true }
+    if each.is_asking and not each.asks(winner) { each.set_aside() }
   }
 
   true
 }
 
+fn Model.compare_replies(edit self) {
+  replies =
+    @consoles.filter(each => each.is_on_trial and each.is_asking).map(each => copy each.reply)
+  commonest = replies.min_by(reply => -replies.count(each => each == reply))
+  for edit each in @consoles {
+    is_unlike = each.is_silent() or (each.is_asking and commonest != each.reply)
+    if each.is_on_trial and is_unlike { each.set_aside() }
+    each.is_on_trial = false
+  }
+}
+
+fn Model.report(edit self) {
+  @can_share = @regroup()
+  if @can_share { @compare_replies() }
+  @reports.push(@consoles.map(each => (copy each.name, each.status())))
+}
+
+// Waits for consoles that have just been sent something. If one stays silent, earlier naps end.
+fn Model.wait_for(edit self, busy: [Int]) {
+  if not busy.any(who => @consoles[who].is_silent()) { return }
+  for who, edit each in @consoles {
+    if each.is_napping() and not busy.has(who) { each.wake() }
+  }
+}
+
 fn Model.share(edit self) {
-  if not @regroup() { return }
+  if not @can_share { return }
   prompt = @agreed else panic("there is a prompt")
   word = "line{@input.size}"
   @input.add("{word} \{name}\n")
-  for edit each in @consoles {
+  var takers = List<Int>()
+  for who, edit each in @consoles {
     text = "{word} {each.name}"
-    if each.state() != prompt { each.is_aside = true }
-    if each.is_aside { each.owed.push((text, prompt)) } else { each.received.push(text) }
+    if each.is_aside or not each.asks(prompt) {
+      each.set_aside()
+      each.owed.push((text, prompt))
+    } else {
+      each.take_line(text)
+      each.is_on_trial = @is_strict
+      takers.push(who)
+    }
   }
+
+  @wait_for(takers)
+  @report()
 }
 
 // Of the consoles that show their next line's prompt, those that are owed most go first.
 fn Model.catch_up(edit self, targets: [Int]) {
-  if not targets.any(who => @consoles[who].can_catch_up()) { @rejoin(targets) }
+  if not targets.any(who => @consoles[who].can_catch_up()) {
+    @rejoin(targets)
+    @report()
+  }
+
   loop {
     able = targets.filter(who => @consoles[who].can_catch_up())
     most = able.map(who => @consoles[who].owed.size).max() else return
-    for who in able {
-      edit each = @consoles[who]
-      if each.owed.size == most { each.received.push(each.owed.remove(0).0) }
+    round = able.filter(who => @consoles[who].owed.size == most)
+    for who in round {
+      (text, _) = @consoles[who].owed.remove(0)
+      @consoles[who].take_line(text)
     }
 
+    @wait_for(round)
     @rejoin(targets)
-    _ = @regroup()
+    @report()
   }
 }
 
 fn Model.rejoin(edit self, targets: [Int]) {
-  is_free = @agreed is none or @consoles.all(each => each.is_aside or each.state() is :dead)
+  is_free = @agreed is none or @consoles.all(each => each.is_aside or each.is_dead())
   for who in targets {
     edit each = @consoles[who]
-    if each.owed.is_empty() and each.asks() and (is_free or each.state() == @agreed) {
+    if each.owed.is_empty() and each.is_asking and (is_free or @agreed == each.last_line) {
       each.is_aside = false
     }
   }
 }
 
-// Adds the step to the input, unless it would be refused, which would end the script.
+fn Model.command(edit self, verb: Str, who: Who) { @input.add(":{verb} {@consoles[who].name}\n") }
+
+// Adds the step to the input, unless it would be refused, which would end the script. A napping
+// console's script can't take keys, so it's neither accepted nor interrupted.
 fn Model.take_step(edit self, step: Step) {
   match step {
     :share => @share()
     :share_twice => for _ in 0..2 { @share() }
     :hold(who) => {
-      @input.add(":hold {@consoles[who].name}\n")
-      @consoles[who].is_aside = true
+      @command("hold", who)
+      @consoles[who].set_aside()
+      @report()
     }
-    :alone(who) => if @consoles[who].asks() {
-      @input.add(":only {@consoles[who].name}\nprivate\n:back\n")
-      @consoles[who].is_aside = true
-      @consoles[who].received.push("private")
+    :alone(who) => if @consoles[who].is_asking {
+      @command("only", who)
+      @consoles[who].set_aside()
+      @report()
+      @input.add("private\n")
+      @consoles[who].take_line("private")
+      @wait_for([who])
+      @report()
+      @input.add(":back\n")
+      @report()
     }
     :skip(who) => if not @consoles[who].owed.is_empty() {
-      @input.add(":skip {@consoles[who].name}\n")
+      @command("skip", who)
       _ = @consoles[who].owed.remove(0)
+      @report()
     }
     :catch_up(who) => {
-      @input.add(":catchup {@consoles[who].name}\n")
+      @command("catchup", who)
       @catch_up([who])
     }
     :catch_up_all => {
       @input.add(":catchup\n")
-      all: List<Int> = [0, 1, 2]
-      @catch_up(all.filter(who => @consoles[who].is_aside))
+      @catch_up(everyone.filter(who => @consoles[who].is_aside))
+    }
+    :wait => {
+      @input.add(":wait\n")
+      for edit each in @consoles {
+        if each.is_napping() { each.wake() }
+      }
+
+      @report()
+    }
+    :accept(who) => if not @consoles[who].is_napping() {
+      @command("accept", who)
+      @consoles[who].is_asking = not @consoles[who].is_dead()
+      @report()
+    }
+    :interrupt(who) => if not @consoles[who].is_napping() {
+      @command("interrupt", who)
+      if not @consoles[who].is_dead() { @consoles[who].take_ctrl_c() }
+      @wait_for([who])
+      @report()
     }
   }
+}
 
-  _ = @regroup()
+// For each report, the names in its headings, each with the status that's given there.
+fn reports_in(output: Str) -> List<List<(Text, Text)>> {
+  var reports = List<List<(Text, Text)>>()
+  for line in output.lines() {
+    if not line.starts_with("#") { continue }
+    if line.starts_with("#1 ") { reports.push([]) }
+    (_, some(rest)) = line.cut_text(") ") else panic("a heading has a count")
+    (status, some(names)) = rest.cut_last(':') else panic("a heading has names")
+    for name in names.words() { reports[reports.size - 1].push((name, status)) }
+  }
+
+  reports.map(report => report.sorted())
+}
+
+fn expect_as_modeled(paths: [List<State>], steps: [Step], is_strict: Bool) {
+  var model = Model { consoles: [], is_strict }
+  for who, name in ["a", "b", "c"] { model.consoles.push(Pretend { name, states: paths[who] }) }
+  for edit each in model.consoles { each.print() }
+  model.report()
+  for step in steps { model.take_step(step) }
+
+  on_machine(() => {
+    for each in model.consoles {
+      play(each.name, each.script(), code: each.state().exit_code else 0)
+    }
+
+    strict = if is_strict { "--strict" } else { "" }
+    result = typeonce("--timeout {model_timeout} {strict} a b c", model.input)
+    expect result.stderr == ""
+    for who, each in model.consoles { expect Exec.stdin_of(who) == each.received.join("") }
+    expect reports_in(result.stdout) == model.reports
+
+    is_success = model.consoles.all(each => {
+      (each.is_asking and not each.is_aside) or (each.state() is :done and each.owed.is_empty())
+    })
+
+    expect result.exit_code == if is_success { 0 } else { 1 }
+  })
 }
 
 type Steps = List<Step> where it.size <= max_steps
@@ -607,31 +809,23 @@ test "each console receives just what the model says, and is in one group of eac
   steps: Steps,
 ) {
   set_time_limit(120s)
-  var model = Model { consoles: [] }
-  for who, name in ["a", "b", "c"] {
+  paths = strays.map(own => {
     var states = asks_at.map(asks => if asks { State.question } else { State.usual })
-    for (place, state) in strays[who].at.first_items(2) { states[place] = state }
-    model.consoles.push(Pretend { name, states })
-  }
-
-  _ = model.regroup()
-  for step in steps { model.take_step(step) }
-
-  on_machine(() => {
-    for each in model.consoles { play(each.name, each.script(), code: 1) }
-    result = typeonce("a b c", model.input)
-    expect result.stderr == ""
-    for who, each in model.consoles {
-      expect Exec.stdin_of(who) == each.received.map(line => "{line}\r").join("")
-    }
-
-    is_in_step = model.consoles.all(each => each.asks() and not each.is_aside)
-    expect result.exit_code == if is_in_step { 0 } else { 1 }
-
-    for listing in "\n{result.stdout}".split_text("\n#1 ")[1..] {
-      headings = "#1 {listing}".lines().filter(line => line.starts_with("#")).map(line => copy line)
-      names = headings.map(line => copy (line.cut_last(':').1 else "")).join("")
-      expect names.words().list().sorted() == ["a", "b", "c"]
-    }
+    for (place, state) in own.at.first_items(2) { states[place] = state }
+    states
   })
+
+  expect_as_modeled(paths, steps, is_strict: each(false, true))
+}
+
+// Drawn sessions seldom have several consoles stray at once.
+test "the model holds when every console strays at the first line" (
+  first: [State; 3],
+  second: [State; 3],
+  steps: Steps,
+) {
+  set_time_limit(120s)
+  paths = everyone.map(who => copy [State.usual, first[who], second[who]][..])
+  opening: List<Step> = [:share]
+  expect_as_modeled(paths, opening + steps, is_strict: each(false, true))
 }

@@ -31,8 +31,8 @@ type Session {
   focus: List<Size>? = none,
   // The members of each group in the last report.
   groups: List<List<Size>> = [],
-  // With --strict, whether the replies to the last shared line have yet to be compared.
-  is_comparison_due: Bool = false,
+  // With --strict, the consoles whose replies to the last shared line have yet to be compared.
+  uncompared: List<Size> = [],
   has_quit: Bool = false,
 }
 
@@ -357,7 +357,7 @@ fn Session.send(edit self, text: Pattern, entry: Entry) {
     fail Refusal { message: "not sent: it was typed for \"{aim.prompt}\", which has gone" }
   }
 
-  if @focus is none { @is_comparison_due = @settings.is_strict }
+  if @focus is none and @settings.is_strict { @uncompared = @in_step() }
   @deliver(deliveries)
   @report()
 }
@@ -403,6 +403,9 @@ fn Session.catch_up(edit self, chosen: [Size]) {
   aside = @fleet.select(console => console.is_aside)
   targets: List<Size> = if chosen.is_empty() { @focus else aside } else { chosen }
   @focus = none
+
+  // Catching up compares only prompts.
+  @uncompared = @uncompared.filter(index => not aside.has(index))
   @refresh(targets)
   if @next_to_catch_up(targets).is_empty() {
     @fleet.rejoin(targets)
@@ -513,6 +516,8 @@ fn Session.names(self, consoles: [Size]) -> List<Text> { consoles.map(index => @
 
 fn Session.everyone(self) -> List<Size> { @fleet.select(_ => true) }
 
+fn Session.in_step(self) -> List<Size> { @fleet.select(console => not console.is_aside) }
+
 // Shows the groups, and takes aim for the next line.
 fn Session.report(edit self) {
   @aim = @take_aim()
@@ -530,7 +535,7 @@ fn Session.is_everyone_dead(self) -> Bool {
 
 // What to do when there's no prompt to type for.
 fn Session.advice(self) -> Str {
-  audience = @focus else @fleet.select(console => not console.is_aside)
+  audience = @focus else @in_step()
   if audience.any(index => @fleet.consoles[index].showing is :no_prompt) {
     "Too many consoles are silent to go on. Use :wait, :accept, :interrupt or :hold."
   } else if @focus is not none {
@@ -542,7 +547,7 @@ fn Session.advice(self) -> Str {
 
 fn Session.take_aim(edit self) -> Aim? {
   agreed = @fleet.regroup()
-  if @is_comparison_due and agreed is not none { @hold_unlike_replies() }
+  if agreed is not none { @hold_unlike_replies() }
   if @focus is some(focus) {
     prompt = try @fleet.commonest_prompt(focus)
     return @aim_at(prompt, focus.filter(index => @fleet.consoles[index].shows(prompt)))
@@ -554,13 +559,17 @@ fn Session.take_aim(edit self) -> Aim? {
 
 // A silent console is held too, since its reply can't be compared yet.
 fn Session.hold_unlike_replies(edit self) {
-  @is_comparison_due = false
-  in_step = @fleet.select(console => not console.is_aside and console.showing is not :dead(_))
+  in_step = @uncompared.filter(index => {
+    console = @fleet.consoles[index]
+    not console.is_aside and console.showing is not :dead(_)
+  })
+
+  @uncompared.clear()
   answered = in_step.filter(index => @fleet.consoles[index].showing is :prompt(_))
   replies = @names(answered).map(name => Sample { name, text: @terminals.screen(name).reply })
-  commonest = pattern.ranked(replies)[0]
+  ranked = pattern.ranked(replies)
   for index in in_step {
-    is_alike = answered.find(index) is some(at) and commonest.matches(replies[at])
+    is_alike = answered.find(index) is some(at) and ranked[0].matches(replies[at])
     if not is_alike { @fleet.set_aside(index) }
   }
 }

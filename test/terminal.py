@@ -1,16 +1,11 @@
 #!/usr/bin/env python3
 """Types at the built program through a real terminal, with real consoles behind it."""
-import multiprocessing
 import os
-import pty
-import random
-import select
 import signal
 import termios
 import time
 
-PROGRAM = os.environ["PROGRAM"]
-PATIENCE = 30
+from admin import PATIENCE, Admin, refusal
 
 # Writes down each line that it's given, and then runs it. `slow` lasts until Admin.release.
 CONSOLE = r"""
@@ -28,17 +23,6 @@ login() { slow; secret; }
 while printf '%s> ' "$name" && read -r line; do echo "$line" >> "$name.log"; eval "$line"; done
 """
 
-# Writes down each line that it's given, and then waits to be told its next prompt.
-PUPPET = r"""
-prompt='main>'
-while printf '%s ' "$prompt" && IFS= read -r line; do
-  stty echo; echo; echo "$line" >> "$1.log"
-  until [ -s "$1.go" ]; do sleep 0.05; done
-  prompt=$(cat "$1.go"); rm "$1.go"
-  if [ "$prompt" = Password: ]; then stty -echo; fi
-done
-"""
-
 # Leaves its process group, as an interactive shell does, and cleans up when its input ends.
 JOB_CONTROL = r"""
 import os, signal, time
@@ -51,79 +35,6 @@ except (EOFError, OSError):
     time.sleep(0.5)
     open("closed", "w").close()
 """
-
-
-class Admin:
-    def __init__(self, folder, *names, console="console.sh"):
-        os.mkdir(folder)
-        self.folder = folder
-        self.names = names
-        self.unread = self.transcript = ""
-        self.pid, self.terminal = pty.fork()
-        if self.pid == 0:
-            os.chdir(folder)
-            command = f"sh ../{console} {{name}}"
-            os.execv(PROGRAM, [PROGRAM, "--timeout", f"{PATIENCE}s", "-c", command, *names])
-
-    def expect(self, text):
-        deadline = time.monotonic() + PATIENCE
-        while text not in self.unread:
-            assert time.monotonic() < deadline, f"no {text!r} in:\n{self.transcript}"
-            if select.select([self.terminal], [], [], 1)[0]:
-                output = os.read(self.terminal, 65536).decode()
-                self.unread += output
-                self.transcript += output
-        self.unread = self.unread.split(text, 1)[1]
-
-    def type(self, keys, then):
-        os.write(self.terminal, keys.encode())
-        self.expect(then)
-
-    def begin(self, keys):
-        """Types while the consoles are busy, and waits until the terminal has the keys."""
-        self.type(keys, keys)
-
-    def release(self, then, prompt=""):
-        for name in self.names:
-            with open(f"{self.folder}/{name}.go", "w") as go:
-                go.write(prompt)
-        self.expect(then)
-
-    def touch(self, name):
-        open(f"{self.folder}/{name}", "w").close()
-
-    def wait_for_file(self, name):
-        deadline = time.monotonic() + PATIENCE
-        while not os.path.exists(f"{self.folder}/{name}"):
-            assert time.monotonic() < deadline, f"no {name} after:\n{self.transcript}"
-            time.sleep(0.02)
-
-    def quit(self):
-        self.type(":quit\n", "\n")
-        return self.exit_code()
-
-    def received(self, name):
-        if not os.path.exists(f"{self.folder}/{name}.log"):
-            return []
-        with open(f"{self.folder}/{name}.log") as log:
-            return log.read().splitlines()
-
-    def expect_received(self, *lines):
-        deadline = time.monotonic() + PATIENCE
-        for name in self.names:
-            while len(self.received(name)) < len(lines) and time.monotonic() < deadline:
-                time.sleep(0.02)
-            assert self.received(name) == list(lines), f"{name} had {self.received(name)}"
-
-    def echoes(self):
-        return bool(termios.tcgetattr(self.terminal)[3] & termios.ECHO)
-
-    def exit_code(self):
-        deadline = time.monotonic() + PATIENCE
-        while (ended := os.waitpid(self.pid, os.WNOHANG))[0] == 0:
-            assert time.monotonic() < deadline, f"still running after:\n{self.transcript}"
-            time.sleep(0.02)
-        return os.waitstatus_to_exitcode(ended[1])
 
 
 def a_password_is_never_shown():
@@ -242,10 +153,6 @@ def begin_early(folder, line, keys, prompt):
     return admin
 
 
-def refusal(prompt):
-    return f'not sent: it was typed before the prompt "{prompt}" appeared'
-
-
 def a_line_begun_early_does_not_answer_a_question():
     for early, late in [("y", ""), ("appl", "y")]:
         admin = begin_early(f"early-{early}", "wipe", early, "Wipe? [y/N]")
@@ -358,65 +265,6 @@ def a_prompt_shown_with_a_pasted_command_counts_as_displayed():
     assert admin.quit() == 1
 
 
-class Typist:
-    """What a person knows: the line so far, and the prompt that each of its keys was typed at."""
-
-    def __init__(self, seed):
-        self.random = random.Random(seed)
-        self.prompt = "main>"
-        self.line = []
-
-    def draw_keys(self):
-        count = self.random.choice([0, 0, 1, 2, 4])
-        keys = self.random.choices("abcdefg\x7f\x7f\x15", k=count)
-        for key in keys:
-            if key == "\x7f":
-                del self.line[-1:]
-            elif key == "\x15":
-                self.line = []
-            else:
-                self.line.append((key, self.prompt))
-        return "".join(keys)
-
-    def enter(self):
-        """Returns the line, or None if any of it was typed for another prompt."""
-        line, self.line = self.line, []
-        if any(prompt != self.prompt for _, prompt in line):
-            return None
-        return "".join(key for key, _ in line)
-
-
-def play_drawn_session(seed):
-    """Types and erases at prompts, in one burst with Enter, and while the consoles are busy."""
-    admin = Admin(f"drawn-{seed}", "aa", "bb", console="puppet.sh")
-    typist = Typist(seed)
-    sent = []
-    admin.expect(f"[2/2] {typist.prompt} ")
-    for _ in range(30):
-        keys = typist.draw_keys()
-        line = typist.enter()
-        admin.type(f"{keys}\r{typist.draw_keys()}", "\n")
-        if line is None:
-            admin.expect(refusal(typist.prompt))
-            admin.expect(f"[2/2] {typist.prompt} ")
-        else:
-            sent.append(line)
-            admin.expect_received(*sent)
-            os.write(admin.terminal, typist.draw_keys().encode())
-            typist.prompt = typist.random.choice([typist.prompt, "main>", "Sure?", "Password:"])
-            admin.release(f"[2/2] {typist.prompt} ", typist.prompt)
-    os.write(admin.terminal, b"\x15")
-    assert admin.quit() == 0
-    admin.expect_received(*sent)
-
-
-def a_console_gets_exactly_the_lines_typed_wholly_for_its_prompt():
-    with multiprocessing.get_context("fork").Pool(8) as pool:
-        pool.map(play_drawn_session, range(8))
-
-
-with open("puppet.sh", "w") as script:
-    script.write(PUPPET)
 with open("console.sh", "w") as script:
     script.write(CONSOLE)
 with open("job_control.py", "w") as script:
@@ -439,4 +287,3 @@ a_line_begun_early_is_owed_to_nobody()
 a_command_begun_early_works_at_any_prompt()
 a_line_begun_behind_a_pasted_command_keeps_its_prompt()
 a_prompt_shown_with_a_pasted_command_counts_as_displayed()
-a_console_gets_exactly_the_lines_typed_wholly_for_its_prompt()

@@ -39,10 +39,14 @@ class Admin:
         """Types while the consoles are busy, and waits until the terminal has the keys."""
         self.type(keys, keys)
 
-    def release(self, then, prompt=""):
+    def tell(self, name, prompt=""):
+        """Lets a console that's busy go on."""
+        with open(f"{self.folder}/{name}.go", "w") as go:
+            go.write(prompt)
+
+    def release(self, then):
         for name in self.names:
-            with open(f"{self.folder}/{name}.go", "w") as go:
-                go.write(prompt)
+            self.tell(name)
         self.expect(then)
 
     def touch(self, name):
@@ -64,9 +68,9 @@ class Admin:
         with open(f"{self.folder}/{name}.log") as log:
             return log.read().splitlines()
 
-    def expect_received(self, *lines):
+    def expect_received(self, *lines, names=None):
         deadline = time.monotonic() + PATIENCE
-        for name in self.names:
+        for name in names or self.names:
             while len(self.received(name)) < len(lines) and time.monotonic() < deadline:
                 time.sleep(0.02)
             assert self.received(name) == list(lines), f"{name} had {self.received(name)}"

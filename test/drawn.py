@@ -17,18 +17,26 @@ while printf '%s ' "$prompt" && IFS= read -r line; do
 done
 """
 
+PASSWORD = "Password:"
+PROMPTS = ["main>", "Sure?", PASSWORD]
+
+# Only passwords have these, and the program has no other reason to print them.
+SECRET_LETTERS = "GJKQVXZ"
+
 
 class Typist:
     """What a person knows: the line so far, and the prompt that each of its keys was typed at."""
 
-    def __init__(self, seed):
-        self.random = random.Random(seed)
+    def __init__(self, chance):
+        self.chance = chance
         self.prompt = "main>"
         self.line = []
 
-    def draw_keys(self):
-        count = self.random.choice([0, 0, 1, 2, 4])
-        keys = self.random.choices("abcdefg\x7f\x7f\x15", k=count)
+    def draw_keys(self, is_busy=False):
+        """While the consoles are busy, the terminal echoes, so nothing secret is typed then."""
+        letters = SECRET_LETTERS if self.prompt == PASSWORD and not is_busy else "abcdefg"
+        count = self.chance.choice([0, 0, 1, 2, 4])
+        keys = self.chance.choices(letters + "\x7f\x7f\x15", k=count)
         for key in keys:
             if key == "\x7f":
                 del self.line[-1:]
@@ -46,36 +54,138 @@ class Typist:
         return "".join(key for key, _ in line)
 
 
+class Session:
+    """Consoles aa and bb always agree. Console cc strays, or is held, and is caught up."""
+
+    def __init__(self, seed):
+        self.chance = random.Random(seed)
+        self.admin = Admin(f"drawn-{seed}", "aa", "bb", "cc", console="puppet.sh")
+        self.typist = Typist(self.chance)
+        self.prompts = {name: "main>" for name in self.admin.names}
+        self.received = {name: [] for name in self.admin.names}
+        self.is_aside = self.is_alone = False
+        # The lines that cc has missed, each with its prompt.
+        self.owed = []
+        self.events = set()
+
+    def audience(self):
+        return ["cc"] if self.is_alone else ["aa", "bb"] if self.is_aside else ["aa", "bb", "cc"]
+
+    def expect_prompt(self):
+        audience = self.audience()
+        self.typist.prompt = self.prompts[audience[0]]
+        count = "only cc" if self.is_alone else f"{len(audience)}/3"
+        self.admin.expect(f"[{count}] {self.typist.prompt} ")
+        self.expect_received()
+        if self.typist.prompt == PASSWORD:
+            assert not self.admin.echoes()
+
+    def expect_received(self):
+        for name, lines in self.received.items():
+            self.admin.expect_received(*lines, names=[name])
+
+    def answer(self, line, next_prompts):
+        """These consoles get the line. More keys are typed, and then they show their next prompts."""
+        for name in next_prompts:
+            self.received[name].append(line)
+        self.expect_received()
+        os.write(self.admin.terminal, self.typist.draw_keys(is_busy=True).encode())
+        self.prompts.update(next_prompts)
+        for name, prompt in next_prompts.items():
+            self.admin.tell(name, prompt)
+
+    def draw_for_straggler(self):
+        """It mostly asks what it has to, in order to get on."""
+        needed = self.owed[0][1] if self.owed else self.prompts["aa"]
+        return self.chance.choice([needed] * 6 + PROMPTS)
+
+    def note(self, event, prompt):
+        self.events.add((event, prompt == PASSWORD))
+
+    def type_line(self):
+        keys, prompt = self.typist.draw_keys(), self.typist.prompt
+        line = self.typist.enter()
+        self.admin.type(f"{keys}\r{self.typist.draw_keys()}", "\n")
+        if line is None:
+            self.note("refused alone" if self.is_alone else "refused", prompt)
+            self.admin.expect(refusal(prompt))
+        elif self.is_alone:
+            self.note("sent alone", prompt)
+            self.answer(line, {"cc": self.draw_for_straggler()})
+        else:
+            self.note("shared", prompt)
+            next_prompts = dict.fromkeys(self.audience(), self.chance.choice([prompt, *PROMPTS]))
+            if self.is_aside:
+                self.owed.append((line, prompt))
+            elif self.chance.random() < 0.2:
+                next_prompts["cc"] = self.chance.choice(PROMPTS)
+            self.answer(line, next_prompts)
+            self.is_aside |= self.prompts["cc"] != self.prompts["aa"]
+        self.expect_prompt()
+
+    def type_command(self):
+        command = self.chance.choice([":hold cc", ":only cc", ":back", ":show cc", *[":catchup"] * 3])
+        self.typist.line = []
+        self.admin.type(f"\x15{command}\r{self.typist.draw_keys()}", "\n")
+        if command == ":hold cc":
+            self.is_aside = True
+        elif command == ":only cc":
+            self.is_aside = self.is_alone = True
+        elif command == ":back":
+            self.is_alone = False
+        elif command == ":show cc":
+            for line, prompt in self.owed:
+                self.note("listed", prompt)
+                self.admin.expect(f'missed "{shown(line, prompt)}" at "{prompt}"')
+        else:
+            self.catch_up()
+        self.expect_prompt()
+
+    def catch_up(self):
+        self.is_alone = False
+        while self.owed and self.owed[0][1] == self.prompts["cc"]:
+            line, prompt = self.owed.pop(0)
+            self.note("caught up", prompt)
+            self.admin.expect(f"[catch up cc] {prompt} {shown(line, prompt)}\r\n")
+            self.answer(line, {"cc": self.draw_for_straggler()})
+        self.is_aside = bool(self.owed) or self.prompts["cc"] != self.prompts["aa"]
+
+    def quit(self):
+        self.admin.type("\x15:quit\r", "\n")
+        for line, prompt in self.owed:
+            self.admin.expect(f'  "{shown(line, prompt)}" at "{prompt}"')
+        assert self.admin.exit_code() == (1 if self.is_aside else 0)
+        self.expect_received()
+
+
+def shown(line, prompt):
+    return "(hidden)" if prompt == PASSWORD else line
+
+
 def play_drawn_session(seed):
     """Types and erases at prompts, in one burst with Enter, and while the consoles are busy."""
-    admin = Admin(f"drawn-{seed}", "aa", "bb", console="puppet.sh")
-    typist = Typist(seed)
-    sent = []
-    admin.expect(f"[2/2] {typist.prompt} ")
-    for _ in range(30):
-        keys = typist.draw_keys()
-        line = typist.enter()
-        admin.type(f"{keys}\r{typist.draw_keys()}", "\n")
-        if line is None:
-            admin.expect(refusal(typist.prompt))
-            admin.expect(f"[2/2] {typist.prompt} ")
-        else:
-            sent.append(line)
-            admin.expect_received(*sent)
-            os.write(admin.terminal, typist.draw_keys().encode())
-            typist.prompt = typist.random.choice([typist.prompt, "main>", "Sure?", "Password:"])
-            admin.release(f"[2/2] {typist.prompt} ", typist.prompt)
-    os.write(admin.terminal, b"\x15")
-    assert admin.quit() == 0
-    admin.expect_received(*sent)
+    session = Session(seed)
+    session.expect_prompt()
+    for _ in range(40):
+        if session.chance.random() < 0.5:
+            session.type_command()
+        session.type_line()
+    session.quit()
+    transcript = session.admin.transcript
+    assert not set(SECRET_LETTERS) & set(transcript), f"a password shows in:\n{transcript}"
+    return session.events
 
 
-def a_console_gets_exactly_the_lines_typed_wholly_for_its_prompt():
+def a_console_gets_exactly_the_lines_typed_wholly_for_its_prompt_and_no_password_shows():
     with multiprocessing.get_context("fork").Pool(8) as pool:
-        pool.map(play_drawn_session, range(8))
+        events = set().union(*pool.map(play_drawn_session, range(8)))
+
+    # Between them, the sessions did each of these, at a password prompt and at another.
+    kinds = ["shared", "refused", "sent alone", "refused alone", "listed", "caught up"]
+    assert events == {(kind, is_secret) for kind in kinds for is_secret in [False, True]}, events
 
 
 with open("puppet.sh", "w") as script:
     script.write(PUPPET)
 
-a_console_gets_exactly_the_lines_typed_wholly_for_its_prompt()
+a_console_gets_exactly_the_lines_typed_wholly_for_its_prompt_and_no_password_shows()

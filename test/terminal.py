@@ -255,7 +255,7 @@ def a_prompt_shown_with_a_pasted_command_counts_as_displayed():
     admin.type(":back\r", "[1/2] {name}> ")
     admin.type("fleeting\r:interrupt bb\r", "[1/2] Wipe? [y/N] :interrupt bb")
     admin.begin("y")
-    admin.touch("aa.go")
+    admin.tell("aa")
     admin.wait_for_file("aa.gave-up")
     admin.touch("bb.free")
     admin.expect("[1/2] {name}> y")

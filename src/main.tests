@@ -474,6 +474,47 @@ test "a signal to end hangs up on the consoles, and lists what they missed" {
   })
 }
 
+table Hostile | text: Str {
+  escape      | "\u{1b}"
+  clear       | "\u{1b}[2J"
+  clipboard   | "\u{1b}]52;c;eA==\u{7}"
+  bell        | "\u{7}"
+  back        | "\u{8}"
+  shift       | "\u{e}"
+  delete      | "\u{7f}"
+  wide_csi    | "\u{9b}"
+  reversed    | "\u{202e}"
+  start       | "\r"
+  heading     | "\n#1 (1) dead: z\n"
+  letter      | "x"
+}
+
+test "no report, prompt or list passes on a console's control characters or headings" (
+  pieces: List<Hostile>,
+) {
+  noise = pieces.map(piece => piece.text).join("")
+
+  reply = "{noise}\n"
+
+  // The reset at its end closes any sequence that the noise leaves open.
+  last_line = "{noise}\n{noise.replace("\n", "")}\u{1b}[m"
+  on_machine(() => {
+    console("a", ["{reply}{last_line}-", "{reply}more\n{last_line}-"])
+    console("b", ["{reply}{last_line}-", "{reply}{reply}{last_line}-"])
+    play("c", [:stdout(last_line)])
+    input = ":accept a b\n:hold b\nsave\n:show a b c\n:catchup\n:accept a b\n:only b\nprivate\n"
+    result = typeonce("-p never a b c", input)
+    expect Exec.stdin_of(0) == "save\r" and Exec.stdin_of(1) == "save\rprivate\r"
+    expect result.stdout.contains("Never sent to c:")
+    expect (result.stdout + result.stderr).char_list()
+      .all(char => { char == '\n' or not char.is_unsafe_to_print() })
+
+    for report in reports_in(result.stdout) {
+      expect report.map(((name, _)) => copy name) == ["a", "b", "c"]
+    }
+  })
+}
+
 // A plain model of the whole program. Each console goes through a list of states, moving on by one
 // for each line or Ctrl-C that it's sent, and then stays at its usual prompt.
 table State | reply: Str    | last_line: Str | exit_code: Int? {

@@ -32,6 +32,23 @@ pub type Screen {
   partial_char: List<u8> = [],
   echo: Echo? = none,
 }
+  // Whatever the console prints, nothing is kept that could control a terminal.
+  claim is_harmless(@reply)
+  claim every char in @line { not is_control(char) }
+
+// ASCII's control characters apart from the tab, and the 32 that follow them in Unicode.
+spec fn is_control(char: Char) -> Bool {
+  (Int(char) < 0x20 and char != '\t') or 0x7f <= Int(char) < 0xa0
+}
+
+// Whether this has none of those, except to end a line. In UTF-8, the later 32 are C2 80 to C2 9F.
+spec fn is_harmless(text: [u8]) -> Bool {
+  every at in 0..text.size {
+    (text[at] >= 0x20 or text[at] is '\t' | '\n')
+      and text[at] != 0x7f
+      and (text[at] != 0xc2 or (at + 1 < text.size and text[at + 1] >= 0xa0))
+  }
+}
 
 pub fn Screen.new() -> Screen { Screen {} }
 
@@ -56,14 +73,25 @@ pub fn Screen.push(edit self, chunk: [u8]) {
 
 // The line that the cursor is on, unless that's only an echo.
 pub fn Screen.unfinished_line(self) -> Text {
+  claim is_harmless(result)
+
   var text = ""
-  for char in @line { text.push_char(char) }
+  for char in @line {
+    invariant is_harmless(text)
+
+    text.push_char(char)
+  }
+
   shown = text.trim_end()
   if @echo is some(echo) and echo.explains(shown) { "" } else { shown }
 }
 
 // The finished lines since the last `mark_reported`.
-pub fn Screen.news(self) -> Str { @reply[@reported_bytes..] }
+pub fn Screen.news(self) -> Str {
+  claim is_harmless(result)
+
+  @reply[@reported_bytes..]
+}
 
 pub fn Screen.mark_reported(edit self) {
   @reported_bytes = @reply.size
@@ -157,10 +185,14 @@ fn Screen.run_control(edit self, command: Char, count: Size) {
 }
 
 fn Screen.write_text(edit self, text: Str) {
+  proved require every byte in text.bytes { 0x20 <= byte < 0x7f }
+
   for char in text.chars { @write(char) }
 }
 
 fn Screen.write(edit self, char: Char) {
+  proved require not is_control(char)
+
   if @cursor >= max_line_chars { @finish_line() }
   if @cursor >= @line.size { @line.grow_to(@cursor + 1, ' ') }
   @line[@cursor] = char

@@ -84,9 +84,10 @@ pub type Fleet {
   }
 
 // Whether a terminal passes this on as it is. A control character could end the line early, or
-// edit it.
+// edit it. That goes for those beyond ASCII too, since some programs end a line at U+0085.
 pub fn is_one_line(text: Str) -> Bool {
-  text.size <= max_line_bytes and text.bytes.all(byte => byte >= ' ' and byte != 0x7f)
+  text.size <= max_line_bytes
+    and text.chars.all(char => char is not '\0'..='\u{1f}' | '\u{7f}'..='\u{9f}')
 }
 
 spec fn is_showing(console: Member, prompt: Pattern) -> Bool {

@@ -86,6 +86,13 @@ test "only a whole, single line can be typed" {
   expect not is_one_line("x".repeat(4096))
 }
 
+test "every control character is refused, and no other that's near them" {
+  for code in 0..0x100 {
+    char = Char.of(u32(code)) else panic("these are characters")
+    expect is_one_line("a{char}b") == (0x20 <= code < 0x7f or code >= 0xa0)
+  }
+}
+
 // Shows a prompt on the last console, and returns the missed line that it then gets.
 fn Fleet.catch_up_at(edit self, prompt: Str) -> Text? {
   last = @consoles.size - 1

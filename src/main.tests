@@ -89,6 +89,15 @@ test "a script stops at a line that can't be sent whole" {
   })
 }
 
+test "a line is refused if it couldn't later be sent to a console that's set aside" {
+  on_machine(() => {
+    for name in ["a", "long-name"] { console(name, ["> ", "> "]) }
+    result = typeonce("a long-name", ":hold long-name\n{"x".repeat(4087)}\{name}\n:catchup\n")
+    expect result.exit_code == 1 and result.stderr.contains("not sent")
+    expect Exec.stdin_of(each(0, 1)) == ""
+  })
+}
+
 test "a console that exits is a success only with code 0, and if it's owed nothing" {
   on_machine(() => {
     code = each(0, 7)

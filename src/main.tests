@@ -75,7 +75,15 @@ test "a prompt has to end in the right way, and stand still" {
     play("a", [:stdout("Loading:"), :sleep(100ms), :stdout(" done\n> "), :read_to_end])
     expect typeonce("a", "").stdout == "#1 (1) at \">\": a\n  | Loading: done\n"
     expect typeonce("--settle 50ms a", "").stdout == "#1 (1) at \"Loading:\": a\n"
+    expect typeonce("--settle 50ms --timeout 80ms -p Load a", "").stdout.contains("silent after")
     expect typeonce("-p ready a", "").stdout.starts_with("#1 (1) silent after \">\": a\n")
+  })
+}
+
+test "a reply is reported once" {
+  on_machine(() => {
+    console("a", ["> ", "saved\n> "])
+    expect typeonce("a", "save\n:status\n").stdout.count("| saved") == 1
   })
 }
 
@@ -85,7 +93,7 @@ test "a script stops at a line that can't be sent whole" {
     line = each("one\rtwo", "x".repeat(4087) + "\{name}")
     result = typeonce("long-name", "{line}\nnext\n")
     expect result.exit_code == 1 and result.stderr.contains("not sent")
-    expect Exec.stdin_of(0) == ""
+    expect Exec.stdin_of(0) == "" and not result.stdout.contains("\r")
   })
 }
 
@@ -114,9 +122,28 @@ test "a console that exits is a success only with code 0, and if it's owed nothi
 
 test "a wrong command line opens nothing" {
   on_machine(() => {
-    arguments = each("", "a", "a=x a=y", "'a;b=x'", "=x", "a=x --timeout 100ms", "a=x -p ' '")
-    expect run_command(arguments).exit_code == 2
+    (arguments, complaint) = each(
+      ("", "CONSOLE"),
+      ("a", "a has no command"),
+      ("a=x a=y", "two consoles are named a"),
+      ("'a;b=x'", "has to start with"),
+      ("=x", "has to start with"),
+      ("a=x --timeout 100ms", "shorter than --timeout"),
+      ("a=x -p ' '", "can't be blank"),
+    )
+
+    // Without an option before it, `a=x` would set a variable, as in a shell.
+    result = run_command("--strict {arguments}")
+    expect result.exit_code == 2 and result.stderr.contains(complaint)
     expect Exec.calls.is_empty()
+  })
+}
+
+test "a console's own command comes before the common one" {
+  on_machine(() => {
+    console("a", ["common> "])
+    console("own 2b", ["own> "])
+    expect typeonce("a '2b=own \{name}'", "").stdout.contains(`at "own>": 2b`)
   })
 }
 
@@ -168,11 +195,29 @@ test "consoles that fell behind at different lines catch up together" {
   })
 }
 
+test ":catchup under :only leaves the other consoles set aside" {
+  on_machine(() => {
+    for name in ["a", "b", "c"] { console(name, ["> ", "> ", "> "]) }
+    _ = typeonce("a b c", ":hold b c\none\n:only b\n:catchup\ntwo\n")
+    expect Exec.stdin_of(each(0, 1)) == "one\rtwo\r" and Exec.stdin_of(2) == ""
+  })
+}
+
+test ":skip skips nothing unless each console has missed a line, and all that's owed is listed" {
+  on_machine(() => {
+    for name in ["a", "b"] { console(name, ["> ", "> ", "> "]) }
+    result = typeonce("a b", ":hold a\none\ntwo\n:skip a b\n")
+    expect result.stderr == "typeonce: nothing skipped: b hasn't missed a line\n"
+    expect result.stdout.ends_with("Never sent to a:\n  \"one\" at \">\"\n  \"two\" at \">\"\n")
+  })
+}
+
 test "a line for a few consoles goes only to those at the prompt that's shown" {
   on_machine(() => {
     for name in ["a", "b", "c"] { console(name, ["> ", "> ", "> "]) }
     console("d", ["login: "])
-    _ = typeonce("a b c d", ":only b c d\nprivate\n:back\nshared\n:quit\nlate\n")
+    result = typeonce("a b c d", ":only b c d\nprivate\n:back\nshared\n:quit\nlate\n")
+    expect result.stdout.contains("[only b c] > private\n")
     expect Exec.stdin_of(0) == "shared\r" and Exec.stdin_of(each(1, 2)) == "private\r"
     expect Exec.stdin_of(3) == ""
   })
@@ -324,6 +369,38 @@ test "a prompt that's shown with a pasted command counts as displayed" {
     enter(process, late)
     expect Exec.stdin_of(0) == "wipe\r"
     expect process.terminal_output().contains(`typed before the prompt ">" appeared`)
+  })
+}
+
+test "the end of the input doesn't send the start of a line" {
+  on_machine(() => {
+    console("a", ["> ", "> ", "> "])
+    process = at_terminal("a")
+    enter(process, "one\rdrop al")
+    if each(false, true) { process.close_input() } else { enter(process, "\u{4}") }
+    enter(process, "")
+    expect Exec.stdin_of(0) == "one\r"
+  })
+}
+
+test "a line that a terminal may have cut is refused" {
+  on_machine(() => {
+    console("a", ["> ", "> "])
+    process = at_terminal("a")
+    enter(process, "{"x".repeat(4095)}\r")
+    enter(process, "{"y".repeat(4094)}\r")
+    expect Exec.stdin_of(0) == "{"y".repeat(4094)}\r"
+  })
+}
+
+test "a console that's redrawing its prompt at Enter still gets the line" {
+  on_machine(() => {
+    redraws: List<ScriptStep> = [:stdout("> "), :sleep(5s), :stdout("\nnew mail\n> ")]
+    play("a", redraws + [:read_to_end])
+    process = at_terminal("a")
+    enter(process, "", 4100ms)
+    enter(process, "save\r")
+    expect Exec.stdin_of(0) == "save\r"
   })
 }
 

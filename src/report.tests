@@ -101,6 +101,37 @@ test "each console is named in one heading, with all that are like it" (
   }
 }
 
+table ReplyLine | text: Str {
+  lower         | "ok"
+  upper         | "OK"
+  blank         | ""
+  indented      | " ok"
+  own_name      | "NAME"
+  hole          | `{name}`
+}
+
+test "two replies are shown as alike only if they are, and no added line is left out" (
+  first: List<ReplyLine>,
+  second: List<ReplyLine>,
+) {
+  text = report_on([("a", first), ("b", second)].map(((name, lines)) => {
+    reply = lines.map(line => "{line.text}\n").join("").replace("NAME", name)
+    view(name, reply, ">", Standing { is_aside: name == "b" })
+  }))
+
+  (_, some(rest)) = text.cut_text(": b") else panic("b has a heading")
+  expect rest.contains("the same reply") == (first == second and not first.is_empty())
+  for line in second {
+    if line is :lower | :upper | :indented and not first.has(line) {
+      expect rest.lines().any(row => row == "  + {line.text}" or row == "  | {line.text}")
+    }
+  }
+}
+
+test "a reply that prints a hole isn't the same as one with the console's name" {
+  expect not report_on([view("a", "a\n"), view("b", "\{name}\n")]).contains("the same reply")
+}
+
 test "a password isn't shown among the missed lines" {
   line = Line { text: Pattern.parse("hunter2"), prompt: Pattern.parse("Password:") }
   expect describe_line(line) == `"hunter2" at "Password:"`

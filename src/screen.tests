@@ -39,6 +39,7 @@ test "an echo isn't part of the reply" {
   expect reply_to("show", "show\r\nshow\r\napp> ") == "show\napp>"
   expect reply_to("show", "\rapp> show\r\nok\r\napp> ") == "ok\napp>"
   expect reply_to("show", "nothing to show\r\napp> ") == "nothing to show\napp>"
+  expect reply_to(" word ", " word \r\napp> ") == "app>"
   expect reply_to("", "\r\napp> ") == "app>"
   expect reply_to("", "app> ") == "app>"
 }

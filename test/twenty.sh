@@ -38,6 +38,11 @@ expect_count 50000 '^  | [0-9]* {name}$'
 expect_count 1 '^  + odd$'
 expect_count 1 '^  | 4083$'
 
+# Replies that differ only in a start that was too long to keep are said not to have been compared.
+echo 'echo {name}{name}; yes $(printf %0999d 0) | head -n 9000' |
+  expect_exit 0 --timeout 120s -c "$shell" a b
+expect_count 1 'too long to keep'
+
 # One console prints without end, one is killed, and one never starts. The rest go on.
 printf '%s\n' '[ {name} = app01 ] && kill -9 $$' 'echo still here' |
   expect_exit 1 --timeout 5s -c "$shell" $names flood=yes missing=./nothing

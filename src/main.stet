@@ -108,6 +108,8 @@ fn report_error(exit_code: u8, message: Str) -> u8 {
 }
 
 fn run(options: Options) -> u8 {
+  claim if result == 0 { session.run returned true }
+
   launches = options.launches() catch e { return report_error(2, e.message) }
   settings = session.Settings {
     launches,

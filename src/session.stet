@@ -38,6 +38,8 @@ type Session {
 
 // Returns whether every console had every line, and ended in step with the others.
 pub fn run(settings: Settings, interrupts: SignalQueue) -> Bool {
+  claim if succeeds and result { last Session.is_in_step returned true }
+
   var session = Session {
     interrupts,
     settings,

@@ -60,13 +60,23 @@ It's for consoles that work by lines, and not for full-screen programs. NOTES.md
 
 Proved:
 - A line, whether shared, caught up or private, is given to a console only if the prompt last read from it is the line's own. The line has that console's name in it wherever you wrote `{name}`.
+- The consoles are read again just before each such line, after any report or `[catch up …]` line has been printed. Telling a prompt from other output, and when it's gone, is only tested.
+- At a terminal, a line is sent only if the prompt that was noted when you began it is the one that it's sent for. Noting the right prompt is only tested.
 - A shared line is given to exactly the consoles that were counted, are in step and still show its prompt. One that's set aside doesn't get it.
-- Once a prompt is chosen, every console that asks something else is set aside.
-- No console is given a shared line twice or out of order, and none is passed over unless it's skipped. A console that has missed a line stays set aside, and catching up gives it the oldest one whenever it shows that line's prompt.
-- Every console is in exactly one group, and a group's reply and prompt are exactly each member's, apart from its own name.
+- Once a prompt is chosen, every console that asks something else is set aside. That a prompt gets chosen, and is the commonest, is only tested.
+- Only `:catchup` puts a console back in step, and if you named consoles, there or by `:only`, then only those. It has to have missed nothing, and show the prompt that was last agreed on, or any prompt if there's none or no live console is in step.
+- No console is given a shared line twice or out of order, and none is passed over unless it's skipped. A console that has missed a line stays set aside, and the line that catching up gives it is the oldest. That `:catchup` goes on through all of them is only tested.
+- Only `:skip` gives up a line, and only for the consoles that it names. Each skip gives up the oldest missed line and no other.
+- A line that's given to a console is queued for its terminal once, whole and with one Enter. Nothing else is typed there but Ctrl-C. A console that dies in that instant still counts as having had it.
+- A session doesn't end with exit code 0 while a console is owed a line.
+- Every console is in exactly one group, and a group's reply and prompt are exactly each member's, apart from its own name. Collecting the replies and printing the groups are only tested.
+- What's kept of a console's output has no control character but tabs and line ends. That nothing else of it reaches your terminal, and that marks which reverse text are spelled out, is only tested.
+- A shared line that's noted as begun or ended at a password prompt is kept as a secret, and a secret's text is given as `(hidden)`. Noticing such a prompt, and keeping a password off the screen as a whole, are only tested.
 
 Checked on every line: it has no control character, and fits a terminal's line.
 
-Only tested: reading prompts and replies from the terminals, finding `{name}` in what you type, choosing the commonest prompt and reply, tying a line to the prompt at which you began it, editing it, the commands, printing the groups, hiding passwords, signals, and keeping a console's escape sequences off your terminal. The whole program is compared with a plain model on generated sessions, and the scripts in test/ run it on real terminals. There, drawn sessions of typing and erasing check that each console gets exactly the lines that were typed wholly for its prompt.
+Also only tested: finding `{name}` in what you type, editing a line, reading the commands, `--strict`, `:accept`, `:wait`, `:interrupt`, pastes and signals.
+
+The whole program is compared with a plain model on generated sessions, with and without `--strict`, and with consoles that stray, stall and die. That checks what each console receives, what each report says of its standing, and the exit code. The scripts in test/ run it on real terminals. There, drawn sessions of typing, erasing, `:hold`, `:only` and `:catchup` check that each console gets exactly the lines that were typed wholly for its prompt, and that nothing typed at a password prompt is shown.
 
 No program can rule out a console changing its prompt in the instant between being read and being typed at, or a key being pressed in the instant that a new prompt is printed.

@@ -68,7 +68,7 @@ Proved:
 - No console is given a shared line twice or out of order, and none is passed over unless it's skipped. A console that has missed a line stays set aside, and the line that catching up gives it is the oldest. That `:catchup` goes on through all of them is only tested.
 - Only `:skip` gives up a line, and only for the consoles that it names. Each skip gives up the oldest missed line and no other.
 - A line that's given to a console is queued for its terminal once, whole and with one Enter. Nothing else is typed there but Ctrl-C. A console that dies in that instant still counts as having had it.
-- A session doesn't end with exit code 0 while a console is owed a line.
+- A session is never given exit code 0 while a console is owed a line. That main passes the code on, and that a good session gets 0, is only tested.
 - Every console is in exactly one group, and a group's reply and prompt are exactly each member's, apart from its own name. Collecting the replies and printing the groups are only tested.
 - What's kept of a console's output has no control character but tabs and line ends. That nothing else of it reaches your terminal, and that marks which reverse text are spelled out, is only tested.
 - A shared line that's noted as begun or ended at a password prompt is kept as a secret, and a secret's text is given as `(hidden)`. Noticing such a prompt, and keeping a password off the screen as a whole, are only tested.

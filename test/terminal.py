@@ -111,6 +111,15 @@ def a_paste_does_not_answer_a_question():
     assert admin.exit_code() == 0
 
 
+def ctrl_d_does_not_send_the_start_of_a_line():
+    admin = Admin("ctrl-d", "a")
+    admin.expect("[1/1] {name}> ")
+    admin.type("echo drop all\x04\x15echo show\r", "[1/1] {name}> ")
+    admin.type("echo drop al\x04\x04", "\n")
+    assert admin.exit_code() == 0
+    assert admin.received("a") == []
+
+
 def ctrl_c_reaches_a_console_only_when_asked():
     admin = Admin("interrupt", "a", "b")
     admin.expect("[2/2] {name}> ")
@@ -275,6 +284,7 @@ a_password_is_hidden_if_any_console_hides_it()
 a_long_paste_is_one_try_at_a_password()
 a_password_stays_hidden_after_a_stop_and_is_pasted_as_one_line()
 a_paste_does_not_answer_a_question()
+ctrl_d_does_not_send_the_start_of_a_line()
 ctrl_c_reaches_a_console_only_when_asked()
 consoles_can_clean_up_after_a_signal()
 a_console_with_job_control_sees_the_hangup()

@@ -35,8 +35,11 @@ pub fn Input.new() -> Input { Input { is_terminal: Terminal.is_terminal(:input) 
 pub fn read() -> Stdin.read { Stdin.read(1 << 16) }
 
 // Takes what `read` returned.
-pub fn Input.add(edit self, result: Stdin.read) {
-  match result {
+pub fn Input.add(edit self, outcome: Stdin.read) {
+  // At a terminal, it takes a key to end a line.
+  claim if @is_terminal and outcome is not :ok(_) { @entries == old @entries }
+
+  match outcome {
     :ok(bytes) => if edit @keyboard is some(keyboard) {
       pressed = keyboard.decode(bytes)
       for key in pressed { @press(key) }

@@ -28,6 +28,7 @@ None.
 - If you erase all of a line, or give it up with Ctrl-C, what you type afresh is sent for the new prompt.
 - When the prompt changes, a line that you had begun is shown again after the new one. If it was begun at a password prompt it's shown as `(hidden)`, and at a password prompt it isn't shown.
 - In such a line, and in a password, the keys that erase are Backspace, Ctrl-W and Ctrl-U, whatever `stty` says. Ctrl-Z and Ctrl-\ give the line up, as Ctrl-C does.
+- At a terminal, only Enter sends a line. Ctrl-D inside a line doesn't end it. If you press it while the consoles are busy, your terminal won't erase what came before it until the prompt is back, and a second one quits.
 - A paste goes on while the prompt stays the same, and its other whole lines are dropped when it changes or a line is refused. An unfinished last line is kept, and belongs to the prompt that it was pasted at.
 - At a password prompt, only a paste's first line is taken. Keys that come within 20 ms of each other count as one paste.
 - A line from a pipe belongs to whatever prompt the consoles agree on. A refused line or Ctrl-C ends the run.

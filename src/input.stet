@@ -2,7 +2,8 @@
 //
 // A terminal keeps an unfinished line to itself, and edits it. That's left to it while the prompt
 // stays the same. Before another is displayed, the keyboard has to be taken, which makes the
-// terminal hand over any line that was begun. The rest of that line is then read key by key.
+// terminal hand over any line that was begun. Ctrl-D does that too. The rest of that line is then
+// read key by key.
 import tasks
 import ./keys { Key, Keyboard }
 import ./pattern { Pattern }
@@ -49,7 +50,8 @@ pub fn Input.add(edit self, outcome: Stdin.read) {
       }
     }
     :closed => {
-      if @unfinished is not none and @keyboard is none { @finish_line() }
+      if @unfinished is not none and not @is_terminal { @finish_line() }
+      @unfinished = none
       @has_ended = true
     }
     :timed_out | :canceled => {}

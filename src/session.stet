@@ -117,7 +117,7 @@ fn Session.read_line(edit self) -> Entry? {
   if @input.is_terminal and @input.is_waiting() { return @ask() }
 
   // Nobody saw this line typed at a prompt, so show it there.
-  @wait_for_line()
+  while @input.is_waiting() { @wait_for_input() }
   if @input.is_terminal and @input.displayed != @prompt() { @change_displayed() }
   entry = try @input.next()
   io.write_stdout("{@prompt_text()}{@echo_of(entry)}\n")
@@ -139,8 +139,14 @@ fn Session.needs_keyboard(self) -> Bool {
 fn Session.ask(edit self) -> Entry? {
   @input.note_displayed(@prompt())
   io.write_stdout(@prompt_text())
-  @wait_for_line()
-  if @input.has_ended { io.write_stdout("\n") }
+  while @input.is_waiting() and not @input.is_mid_line() { @wait_for_input() }
+  if @input.is_waiting() {
+    // After Ctrl-D, the terminal can't erase what it has echoed.
+    @with_keyboard(false, (edit session) => session.edit_line(shown: session.echo_so_far()))
+  } else if @input.has_ended {
+    io.write_stdout("\n")
+  }
+
   @input.next()
 }
 
@@ -152,12 +158,18 @@ fn Session.ask_key_by_key(edit self) -> Bool {
 
   @input.note_displayed(@prompt())
   keys.show(@prompt_text())
-  var shown = ""
+  @edit_line(shown: "")
+  true
+}
+
+// Reads and echoes keys until the line ends. `shown` is as much of it as is on the screen already.
+fn Session.edit_line(edit self, take shown: Text) {
+  var on_screen = shown
   loop {
-    wanted = if not @is_secret() and @input.peek() is some(entry) { @echo_of(entry) } else { "" }
-    keys.show(keys.redraw(shown, wanted))
+    wanted = @echo_so_far()
+    keys.show(keys.redraw(on_screen, wanted))
     if not @input.is_waiting() { break }
-    shown = wanted
+    on_screen = wanted
     @wait_for_input()
   }
 
@@ -168,7 +180,10 @@ fn Session.ask_key_by_key(edit self) -> Bool {
   if @is_secret() { @input.drop_lines_after_next() }
   keys.show("\r\n")
   @stop_if_interrupted()
-  true
+}
+
+fn Session.echo_so_far(self) -> Text {
+  if not @is_secret() and @input.peek() is some(entry) { @echo_of(entry) } else { "" }
 }
 
 fn Session.with_keyboard<R: Plain, E>(
@@ -193,10 +208,6 @@ fn Session.with_keyboard<R: Plain, E>(
 
   @input.release_keyboard()
   result
-}
-
-fn Session.wait_for_line(edit self) {
-  while @input.is_waiting() { @wait_for_input() }
 }
 
 fn Session.wait_for_input(edit self) { _ = @listen((edit terminals) => terminals.keep_reading()) }

@@ -78,6 +78,12 @@ class Admin:
     def echoes(self):
         return bool(termios.tcgetattr(self.terminal)[3] & termios.ECHO)
 
+    def wait_until_read_key_by_key(self):
+        deadline = time.monotonic() + PATIENCE
+        while self.echoes():
+            assert time.monotonic() < deadline, f"still echoing after:\n{self.transcript}"
+            time.sleep(0.02)
+
     def exit_code(self):
         deadline = time.monotonic() + PATIENCE
         while (ended := os.waitpid(self.pid, os.WNOHANG))[0] == 0:

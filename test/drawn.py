@@ -186,45 +186,40 @@ def a_console_gets_exactly_the_lines_typed_wholly_for_its_prompt_and_no_password
 
 
 def play_until_ctrl_d_quits(seed):
-    """Types, erases and presses Ctrl-D at one prompt, where the terminal does the editing."""
+    """Types, erases and presses Ctrl-D at one prompt. Returns how often that was inside a line."""
     chance = random.Random(seed)
     admin = Admin(f"ctrl-d-{seed}", "aa", console="puppet.sh")
     admin.expect("[1/1] main> ")
-    received = []
-    line, has_ctrl_d = "", False
+    received, line, inside_count = [], "", 0
     while True:
         key = chance.choice("abcdefg\x7f\x15\x04\r\r")
         os.write(admin.terminal, key.encode())
         if key == "\r":
-            if has_ctrl_d:
-                admin.expect("not sent")
-            else:
-                received.append(line)
-                admin.tell("aa", "main>")
+            received.append(line)
+            line = ""
+            admin.tell("aa", "main>")
             admin.expect("[1/1] main> ")
             admin.expect_received(*received)
-            line, has_ctrl_d = "", False
         elif key == "\x04" and not line:
             break
         elif key == "\x04":
-            line, has_ctrl_d = "", True
+            inside_count += 1
+            admin.wait_until_read_key_by_key()
         else:
             line = line[:-1] if key == "\x7f" else "" if key == "\x15" else line + key
 
-    admin.tell("aa", "main>")
     assert admin.exit_code() == 0
     admin.expect_received(*received)
-    return has_ctrl_d
+    return inside_count
 
 
-def only_enter_sends_a_line_and_only_if_all_of_it_could_be_erased():
+def only_enter_sends_a_line_and_all_of_it_can_be_erased_until_then():
     with multiprocessing.get_context("fork").Pool(8) as pool:
-        has_quit_mid_line = pool.map(play_until_ctrl_d_quits, range(16))
-    assert set(has_quit_mid_line) == {False, True}
+        assert sum(pool.map(play_until_ctrl_d_quits, range(16))) > 0
 
 
 with open("puppet.sh", "w") as script:
     script.write(PUPPET)
 
 a_console_gets_exactly_the_lines_typed_wholly_for_its_prompt_and_no_password_shows()
-only_enter_sends_a_line_and_only_if_all_of_it_could_be_erased()
+only_enter_sends_a_line_and_all_of_it_can_be_erased_until_then()

@@ -5,7 +5,7 @@ import signal
 import termios
 import time
 
-from admin import PATIENCE, Admin, refusal
+from admin import Admin, refusal
 
 # Writes down each line that it's given, and then runs it. `slow` lasts until Admin.release.
 CONSOLE = r"""
@@ -86,10 +86,7 @@ def a_password_stays_hidden_after_a_stop_and_is_pasted_as_one_line():
     os.waitpid(admin.pid, os.WUNTRACED)
     termios.tcsetattr(admin.terminal, termios.TCSANOW, usual_modes)
     os.kill(admin.pid, signal.SIGCONT)
-    deadline = time.monotonic() + PATIENCE
-    while admin.echoes():
-        assert time.monotonic() < deadline
-        time.sleep(0.02)
+    admin.wait_until_read_key_by_key()
     admin.type("\x1b[200~two\rlines\x1b[201~", "[1/1] Password: ")
     admin.type("\x1b[200~hunter2\r\x1b[201~", "\x1b[?2004l")
     admin.expect("[1/1] {name}> ")
@@ -114,10 +111,14 @@ def a_paste_does_not_answer_a_question():
 def ctrl_d_does_not_send_the_start_of_a_line():
     admin = Admin("ctrl-d", "a")
     admin.expect("[1/1] {name}> ")
-    admin.type("echo drop all\x04\x15echo show\r", "[1/1] {name}> ")
-    admin.type("echo drop al\x04\x04", "\n")
+    admin.type("echo drop all\x04", "all")
+    admin.wait_until_read_key_by_key()
+    admin.type("\x04\x15echo show\r", "[1/1] {name}> ")
+    admin.type("slow\r", "\n")
+    admin.type("echo drop al\x04\x04", "al")
+    admin.release("#1")
     assert admin.exit_code() == 0
-    assert admin.received("a") == []
+    assert admin.received("a") == ["echo show", "slow"]
 
 
 def ctrl_c_reaches_a_console_only_when_asked():

@@ -447,6 +447,20 @@ test "if they all move on, the line is refused and isn't owed to anyone" {
   })
 }
 
+test "a console that crashes after the last report is reported, and isn't a success" {
+  on_machine(() => {
+    console("a", ["> ", "saving\n> "])
+    saves: List<ScriptStep> = [:stdout("> "), :read_until("\r"), :stdout("saving\n> ")]
+    play("b", saves + [:sleep(5s), :stdout("\nout of memory\n")], code: 7)
+    process = at_terminal("a b")
+    enter(process, "save\r", 10s)
+    if each(false, true) { process.close_input() } else { enter(process, ":quit\r") }
+    expect process.wait_for_exit(5s) == 1
+    expect process.terminal_output().contains("dead, exit code 7: b")
+    expect process.terminal_output().contains("| out of memory")
+  })
+}
+
 test "a private line doesn't go to a console that has moved on" {
   on_machine(() => {
     console("a", ["> ", "> "])

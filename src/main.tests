@@ -898,6 +898,14 @@ fn Model.take_step(edit self, step: Step) {
   }
 }
 
+fn Model.exit_code(self) -> Int {
+  is_success = @consoles.all(each => {
+    (each.is_asking and not each.is_aside) or (each.state() is :done and each.owed.is_empty())
+  })
+
+  if is_success { 0 } else { 1 }
+}
+
 // For each report, the names in its headings, each with the status that's given there.
 fn reports_in(output: Str) -> List<List<(Text, Text)>> {
   var reports = List<List<(Text, Text)>>()
@@ -929,12 +937,7 @@ fn expect_as_modeled(paths: [List<State>], steps: [Step], is_strict: Bool) {
     expect result.stderr == ""
     for who, each in model.consoles { expect Exec.stdin_of(who) == each.received.join("") }
     expect reports_in(result.stdout) == model.reports
-
-    is_success = model.consoles.all(each => {
-      (each.is_asking and not each.is_aside) or (each.state() is :done and each.owed.is_empty())
-    })
-
-    expect result.exit_code == if is_success { 0 } else { 1 }
+    expect result.exit_code == model.exit_code()
   })
 }
 
@@ -969,4 +972,27 @@ test "the model holds when every console strays at the first line" (
   paths = everyone.map(who => copy [State.usual, first[who], second[who]][..])
   opening: List<Step> = [:share]
   expect_as_modeled(paths, opening + steps, is_strict: each(false, true))
+}
+
+test "the exit code and the last report say how the consoles stand at the end" (late: [State; 3]) {
+  names: List<Text> = ["a", "b", "c"]
+  ends = late.map(state => if state is :slow { State.silent } else { state })
+  var model = Model { consoles: [], is_strict: false, agreed: State.usual.last_line }
+  for who, name in names { model.consoles.push(Pretend { name, states: [ends[who]] }) }
+  for edit each in model.consoles { each.print() }
+  model.report()
+
+  on_machine(() => {
+    for each in model.consoles {
+      idles: List<ScriptStep> = [:stdout("{each.name}>"), :sleep(5s), :stdout("\n")]
+      play(each.name, idles + each.script(), code: each.state().exit_code else 0)
+    }
+
+    process = at_terminal("a b c")
+    enter(process, "", 10s)
+    enter(process, ":quit\r")
+    expect process.wait_for_exit(5s) == model.exit_code()
+    expect reports_in(process.terminal_output().replace("[3/3] \{name}> ", "")).last()
+      == model.reports.last()
+  })
 }

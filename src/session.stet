@@ -66,6 +66,11 @@ pub fn run(settings: Settings, interrupts: SignalQueue) -> Bool {
 
 // Returns false if it stopped before the end of the input.
 fn Session.converse(edit self) -> Bool {
+  // The session is judged by a look at the consoles that follows all waiting for the input.
+  claim if succeeds and result {
+    after Session.read_line returned _ { Session.refresh returned _ }
+  }
+
   @wait_for(@names(@everyone()), @settings.timeout) catch Interrupted(_) {}
   @report()
   while not @has_quit and not (@input.is_terminal and @is_everyone_dead()) {

@@ -36,7 +36,7 @@ None.
 - `:catchup` by itself takes the consoles of `:only`, or else all that are set aside. It compares only prompts, even with `--strict`.
 - Prompts have to match exactly, so one that has a clock or a counter may keep a console from catching up.
 - When a console's terminal reads a line with echo off, what you type is hidden, there, in refusals and in lists of missed lines. One console at the prompt is enough, and a line that was begun there stays hidden. A console that hides a password in some other way isn't noticed. Your terminal still echoes what you type while the consoles are busy.
-- What a console prints while you type is shown in the next report.
+- What a console prints while you type is shown in the next report, and so is its death. When you quit or the input ends, there's a last report if there's anything new, and the exit code goes by that.
 - Colors and spaces at the end of a line don't count as differences.
 - A report shows only the last 20 lines of a silent console, and the last 200 bytes of its unfinished line. A reply over 8 MiB loses its start, and the report says so. A line is broken after about a million characters.
-- On the way out, each console's terminal is hung up, and it's killed if it's still running 3 seconds later. At a terminal, the program ends when every console is dead.
+- On the way out, each console's terminal is hung up, and it's killed if it's still running 3 seconds later. At a terminal, the program ends when a report finds every console dead.

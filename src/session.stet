@@ -84,7 +84,14 @@ fn Session.converse(edit self) -> Bool {
     if not is_done and not @recover() { return false }
   }
 
+  @take_last_look() catch Interrupted(_) { return false }
   true
+}
+
+// A console may have died, or asked something else, since the last report.
+fn Session.take_last_look(edit self) {
+  @refresh(@everyone())
+  if @terminals.has_news() { @report() } else { _ = @fleet.regroup() }
 }
 
 // After a line has gone wrong, those that follow it can't be trusted. So a script has to stop, and

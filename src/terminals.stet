@@ -76,6 +76,8 @@ pub fn Terminals.close(edit self) {
 
 pub fn Terminals.screen(self, name: Str) -> read Screen { @stations[name].screen }
 
+pub fn Terminals.has_news(self) -> Bool { @stations.any((_, station) => station.screen.has_news) }
+
 pub fn Terminals.mark_reported(edit self) {
   for _, edit station in @stations { station.screen.mark_reported() }
 }

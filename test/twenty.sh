@@ -44,11 +44,12 @@ echo 'echo {name}{name}; yes $(printf %0999d 0) | head -n 9000' |
 expect_count 1 'too long to keep'
 
 # One console prints without end, one is killed, and one never starts. The rest go on.
+# The first always has news, so there's a last report.
 printf '%s\n' '[ {name} = app01 ] && kill -9 $$' 'echo still here' |
   expect_exit 1 --timeout 5s -c "$shell" $names flood=yes missing=./nothing
 expect_count 2 '^#1 (19) at "{name}>": app02 .* app20$'
 expect_count 1 '^  | still here$'
-expect_count 3 'silent.*: flood$'
-expect_count 3 'dead, exit code 127.*: missing$'
-expect_count 2 'dead, .*: app01$'
-[ "$(wc -l < out)" -lt 100 ]
+expect_count 4 'silent.*: flood$'
+expect_count 4 'dead, exit code 127.*: missing$'
+expect_count 3 'dead, .*: app01$'
+[ "$(wc -l < out)" -lt 125 ]

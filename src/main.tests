@@ -538,6 +538,31 @@ test "a paste's later lines are no further tries at a password" {
   })
 }
 
+// Takes three seconds to turn down each of this many passwords.
+fn unforgiving_console(command: Str, tries: Size) {
+  var steps: List<ScriptStep> = [:stdout("Password: ")]
+  for _ in 0..tries {
+    steps.append([:read_until("\r"), :sleep(3s), :stdout("wrong\nPassword: ")])
+  }
+
+  play(command, steps + [:read_to_end])
+  set_console_echo(false)
+}
+
+test "lines that are typed ahead after a wrong password are no further tries" {
+  on_machine(() => {
+    unforgiving_console("a", 3)
+    process = at_terminal("a")
+    for keys in ["mistyped\r", "show\r", "save\r"] { enter(process, keys, 1s) }
+    enter(process, "", 10s)
+    expect Exec.stdin_of(0) == "mistyped\r"
+    expect process.terminal_output().contains(`typed before the prompt "Password:" appeared`)
+
+    enter(process, "hunter2\r")
+    expect Exec.stdin_of(0) == "mistyped\rhunter2\r"
+  })
+}
+
 test "a password stays hidden if its prompt comes back with echo on" {
   on_machine(() => {
     for name in ["a", "b"] { console(name, ["Password: ", "> "]) }

@@ -563,6 +563,36 @@ test "lines that are typed ahead after a wrong password are no further tries" {
   })
 }
 
+table Gap | time: Duration {
+  pasted  | 7ms
+  lagging | 53ms
+  typed   | 1009ms
+  waited  | 5s
+}
+
+type Gaps = List<Gap> where it.size <= 12
+
+test "each try at a password is the first line that's entered after it was asked for" (gaps: Gaps) {
+  on_machine(() => {
+    unforgiving_console("a", gaps.size)
+    process = at_terminal("a")
+    var tries = "", answered_count = 0
+    for number, gap in gaps {
+      screen = process.terminal_output()
+      asked_count = screen.count("[1/1] Password: ")
+      if screen.ends_with("[1/1] Password: ") and asked_count > answered_count {
+        tries.add("line{number}\r")
+        answered_count = asked_count
+      }
+
+      enter(process, "line{number}\r", gap.time)
+    }
+
+    enter(process, "", 60s)
+    expect Exec.stdin_of(0) == tries
+  })
+}
+
 test "a password stays hidden if its prompt comes back with echo on" {
   on_machine(() => {
     for name in ["a", "b"] { console(name, ["Password: ", "> "]) }

@@ -133,7 +133,9 @@ fn Session.read_line(edit self) -> Entry? {
   if @input.is_terminal and @input.displayed != @prompt() { @change_displayed() }
   entry = try @input.next()
   io.write_stdout("{@prompt_text()}{@echo_of(entry)}\n")
-  entry
+
+  // A password prompt that comes back is a new question, and a wrong answer may lock an account.
+  if @input.is_terminal and @is_secret() { Entry { ..entry, prompt: none } } else { entry }
 }
 
 // What has been typed so far stays with the old prompt, and what's begun from now on is for the

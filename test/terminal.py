@@ -66,6 +66,20 @@ def a_password_is_hidden_if_any_console_hides_it():
         assert admin.quit() == 0
 
 
+def a_password_that_is_retyped_early_is_not_shown():
+    admin = Admin("retyped", "a")
+    admin.expect("[1/1] {name}> ")
+    admin.type("secret; login\n", "[1/1] Password: ")
+    admin.type("mistyped\r", "\n")
+    admin.expect_received("secret; login", "mistyped")
+    os.write(admin.terminal, b"hunt")
+    admin.release("[1/1] Password: ")
+    admin.type("er2\r", "[1/1] {name}> ")
+    admin.expect_received("secret; login", "mistyped", "hunter2")
+    assert "hunt" not in admin.transcript
+    assert admin.quit() == 0
+
+
 def a_long_paste_is_one_try_at_a_password():
     """A terminal hands over at most 4,095 bytes at a time, so this comes in pieces."""
     admin = Admin("long-paste", "a")
@@ -282,6 +296,7 @@ with open("job_control.py", "w") as script:
 
 a_password_is_never_shown()
 a_password_is_hidden_if_any_console_hides_it()
+a_password_that_is_retyped_early_is_not_shown()
 a_long_paste_is_one_try_at_a_password()
 a_password_stays_hidden_after_a_stop_and_is_pasted_as_one_line()
 a_paste_does_not_answer_a_question()

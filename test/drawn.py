@@ -32,9 +32,8 @@ class Typist:
         self.prompt = "main>"
         self.line = []
 
-    def draw_keys(self, is_busy=False):
-        """While the consoles are busy, the terminal echoes, so nothing secret is typed then."""
-        letters = SECRET_LETTERS if self.prompt == PASSWORD and not is_busy else "abcdefg"
+    def draw_keys(self):
+        letters = SECRET_LETTERS if self.prompt == PASSWORD else "abcdefg"
         count = self.chance.choice([0, 0, 1, 2, 4])
         keys = self.chance.choices(letters + "\x7f\x7f\x15", k=count)
         for key in keys:
@@ -89,7 +88,7 @@ class Session:
         for name in next_prompts:
             self.received[name].append(line)
         self.expect_received()
-        os.write(self.admin.terminal, self.typist.draw_keys(is_busy=True).encode())
+        os.write(self.admin.terminal, self.typist.draw_keys().encode())
         self.prompts.update(next_prompts)
         for name, prompt in next_prompts.items():
             self.admin.tell(name, prompt)

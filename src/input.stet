@@ -98,10 +98,16 @@ pub fn Input.peek(self) -> Entry? { @entries.first() else @unfinished }
 // Whether the terminal has handed over the start of a line, which it can then no longer erase.
 pub fn Input.is_mid_line(self) -> Bool { @is_terminal and @unfinished is not none }
 
+// Whether what's typed next can't be left to the terminal, which would mis-edit it or show a
+// password.
+pub fn Input.is_key_by_key(self) -> Bool {
+  @is_mid_line() or (@is_terminal and @displayed?.is_secret == true)
+}
+
 // Reads what has been typed at the terminal so far. Call it before displaying a new prompt, so that
 // those lines aren't taken for answers to a question that nobody has seen.
 pub fn Input.collect_typed_ahead(edit self) {
-  if @is_mid_line() and @keyboard is none { return }  // The rest has to come key by key.
+  if @is_key_by_key() and @keyboard is none { return }
   while @is_terminal and not @has_ended {
     result = tasks.limit_waits(paste_gap, () => read())
     @add(result)

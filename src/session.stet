@@ -514,7 +514,7 @@ fn Session.refresh(edit self, consoles: [Size]) {
 
 // Waits for these consoles' prompts, and then looks at what every console shows.
 fn Session.wait_for(edit self, names: [Text], limit: Duration) {
-  if @input.is_mid_line() {
+  if @input.is_key_by_key() {
     @with_keyboard(false, (edit session) => session.wait_reading_keys(names, limit))
   } else {
     interrupts = @interrupts

@@ -40,6 +40,9 @@ type Session {
 pub fn run(settings: Settings, interrupts: SignalQueue) -> Bool {
   claim if succeeds and result { last Session.is_in_step returned true }
 
+  // However the session ends, the lines that are still owed are listed.
+  claim report.unsent called
+
   var session = Session {
     interrupts,
     settings,

@@ -1,6 +1,8 @@
 #!/usr/bin/env python3
 """Ends a session in each way that the program can notice, while a console is owed a line."""
 import os
+import resource
+import signal
 import socket
 import subprocess
 
@@ -39,4 +41,22 @@ def the_input_fails():
     run.expect_end(3, run.program.stdout)
 
 
+def the_output_is_closed(last_line):
+    run = Run()
+    run.program.stdout.close()
+    run.input.send(last_line)
+    run.expect_end(3, run.program.stderr)
+
+
+def a_signal_comes(kind):
+    run = Run()
+    run.program.send_signal(kind)
+    run.expect_end(-kind, run.program.stdout)
+
+
+resource.setrlimit(resource.RLIMIT_CORE, (0, 0))
 the_input_fails()
+for last_line in [b":status\n", b":quit\n"]:
+    the_output_is_closed(last_line)
+for kind in [signal.SIGTERM, signal.SIGHUP, signal.SIGINT, signal.SIGQUIT]:
+    a_signal_comes(kind)

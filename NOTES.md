@@ -39,4 +39,5 @@ None.
 - What a console prints while you type is shown in the next report, and so is its death. When you quit or the input ends, there's a last report if there's anything new, and the exit code goes by that.
 - Colors and spaces at the end of a line don't count as differences.
 - A report shows only the last 20 lines of a silent console, and the last 200 bytes of its unfinished line. A reply over 8 MiB loses its start, and the report says so. A line is broken after about a million characters.
+- The lines that were never sent are listed after a signal or a failed read too, and on standard error if the output is lost.
 - On the way out, each console's terminal is hung up, and it's killed if it's still running 3 seconds later. At a terminal, the program ends when a report finds every console dead.

@@ -133,7 +133,7 @@ fn main() -> u8 {
   options = cli.read<Options>("typeonce") catch e { return cli.report(e) }
 
   // At a terminal, Ctrl-C only stops a wait.
-  var fatal: List<unix.SignalKind> = [:term, :hup]
+  var fatal: List<unix.SignalKind> = [:term, :hup, :quit]
   if not Terminal.is_terminal(:input) { fatal.push(:int) }
   (exit_code, received) =
     sockets.until_signal(fatal, terminals.hangup_grace * 2, () => run(options))

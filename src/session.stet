@@ -52,19 +52,28 @@ pub fn run(settings: Settings, interrupts: SignalQueue) -> Bool {
   }
 
   is_finished = session.converse() catch e {
-    session.terminals.close()
+    session.close() catch _ {}  // The first failure is the one to report.
     fail e
   }
 
-  session.terminals.close()
-  unsent = report.unsent(session.fleet)
-  if tasks.is_canceled() {
-    as_cleanup(() => io.write_stdout(unsent))
-  } else {
-    io.write_stdout(unsent)
-  }
-
+  session.close()
   is_finished and session.is_in_step()
+}
+
+// Hangs up, and lists the lines that are still owed. If the output is lost, they go with the
+// errors.
+fn Session.close(edit self) {
+  @terminals.close()
+  unsent = report.unsent(@fleet)
+  if unsent.is_empty() { return }
+  print_at_end(unsent) catch e {
+    io.print_error(unsent.trim_end())
+    fail e
+  }
+}
+
+fn print_at_end(text: Str) {
+  if tasks.is_canceled() { as_cleanup(() => io.write_stdout(text)) } else { io.write_stdout(text) }
 }
 
 // Returns false if it stopped before the end of the input.

@@ -59,4 +59,5 @@ the_input_fails()
 for last_line in [b":status\n", b":quit\n"]:
     the_output_is_closed(last_line)
 for kind in [signal.SIGTERM, signal.SIGHUP, signal.SIGINT, signal.SIGQUIT]:
+    signal.signal(kind, signal.SIG_DFL)  # In case this script inherited it as ignored.
     a_signal_comes(kind)

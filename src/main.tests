@@ -291,6 +291,24 @@ test "with --strict, a different reply is enough to be set aside" {
   })
 }
 
+test "consoles that print their own name and a list of them all have said the same thing" {
+  on_machine(() => {
+    for name in ["a", "b", "c"] { console(name, ["> ", "I am {name}\nmembers: a b c\n> "]) }
+    result = typeonce("--strict a b c", "status\n")
+    expect result.stdout.ends_with("#1 (3) at \">\": a b c\n  | I am \{name}\n  | members: a b c\n")
+    expect result.exit_code == 0
+  })
+}
+
+test "with --strict, a tie goes to the first console's reply, even if that names it" {
+  on_machine(() => {
+    for name in ["a", "b"] { console(name, ["> ", "members: a b\n> ", "> "]) }
+    for name in ["c", "d"] { console(name, ["> ", "no members\n> ", "> "]) }
+    _ = typeonce("--strict a b c d", "status\nnext\n")
+    expect Exec.stdin_of(0) == "status\rnext\r" and Exec.stdin_of(2) == "status\r"
+  })
+}
+
 test "catching up compares only prompts, even while --strict awaits a silent console's reply" {
   on_machine(() => {
     console("a", ["> ", "working"])

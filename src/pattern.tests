@@ -37,3 +37,26 @@ test "generalizing loses nothing" (name: Text, parts: List<Text>) {
   sample = Sample { name, text: parts.join(name) }
   expect generalize(sample).matches(sample)
 }
+
+// The consoles' names start and end one another, to make the holes hard to find.
+const names: List<Text> = ["db", "db-1", "db1", "old-db"]
+
+table Word | text: Str {
+  own      | `{name}`
+  first    | "db"
+  second   | "db-1"
+  third    | "db1"
+  fourth   | "old-db"
+  plain    | "up"
+}
+
+test "consoles that print one text, with their own names in it, all get one pattern" (
+  words: List<Word>,
+  has_odd_one: Bool,
+) {
+  printed = Pattern.parse(words.map(word => word.text).join(" "))
+  alike = names[..each(2, 3, 4)].map(name => Sample { name, text: printed.fill(name) })
+  odd: List<Sample> = if has_odd_one { [Sample { name: "odd", text: "error" }] } else { [] }
+  patterns = describe(odd + alike)
+  expect Set.of(patterns[odd.size..]).size == 1
+}

@@ -1,5 +1,6 @@
 // These tests run the real main on a simulated machine, where each console plays a script.
 import exec { Script, ScriptStep, TerminalModes }
+import sim
 import tasks
 import server/scenarios { CommandResult, HostProcess, run_command, start_command }
 
@@ -581,16 +582,19 @@ test "lines that are typed ahead after a wrong password are no further tries" {
   })
 }
 
+// The odd microsecond keeps a line from coming at the very moment that a prompt is printed.
 table Gap | time: Duration {
-  pasted  | 7ms
-  lagging | 53ms
-  typed   | 1009ms
+  pasted  | 7001us
+  lagging | 53_001us
+  typed   | 1_009_001us
   waited  | 5s
 }
 
 type Gaps = List<Gap> where it.size <= 12
 
 test "each try at a password is the first line that's entered after it was asked for" (gaps: Gaps) {
+  // Otherwise printing a prompt takes 2 ms, and no program could tell which side a key came on.
+  sim.set_max_delay(0ms)
   on_machine(() => {
     unforgiving_console("a", gaps.size)
     process = at_terminal("a")

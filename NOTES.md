@@ -37,6 +37,7 @@ None.
 - Prompts have to match exactly, so one that has a clock or a counter may keep a console from catching up.
 - When a console's terminal reads a line with echo off, what you type is hidden, there, in refusals and in lists of missed lines. One console at the prompt is enough, and a line that was begun there stays hidden. A console that hides a password in some other way isn't noticed. Your typing stays hidden while the consoles work on a password, until the next prompt is displayed, apart from any time that it takes to print a report. One that you type before it's first asked for is echoed.
 - What a console prints while you type is shown in the next report, and so is its death. When you quit or the input ends, there's a last report if there's anything new, and the exit code goes by that.
+- A console's name counts as its own only where it's a whole word, so name it `app01` and not `01` if its prompt is `app01>`.
 - Colors and spaces at the end of a line don't count as differences.
 - A report shows only the last 20 lines of a silent console, and the last 200 bytes of its unfinished line. A reply over 8 MiB loses its start, and the report says so. A line is broken after about a million characters.
 - The lines that were never sent are listed after a signal or a failed read too, and on standard error if the output is lost.

@@ -69,13 +69,47 @@ fn is_in_word(text: Str, at: Int) -> Bool {
   text.get(at) is some(byte) and (byte.is_letter() or byte.is_digit())
 }
 
+// Puts `name` back in those holes where the other console printed it too, and not its own. Returns
+// none if the other console said something else.
+fn Pattern.shared_with(self, name: Str, other: Sample) -> Pattern? {
+  var are_own = List<Bool>(), rest = try other.text.strip_prefix(@pieces[0])
+  for piece in @pieces[1..] {
+    after_own = rest.strip_prefix(other.name)?.strip_prefix(piece)
+    after_name = rest.strip_prefix(name)?.strip_prefix(piece)
+
+    // If both fit, one name starts the other, and it's the longer that was printed.
+    is_own = after_own is not none and (after_name is none or other.name.size > name.size)
+    rest = try if is_own { after_own } else { after_name }
+    are_own.push(is_own)
+  }
+
+  if not rest.is_empty() { return none }
+  var pieces: List<Text> = [@pieces[0]]
+  for at, piece in @pieces[1..] {
+    if are_own[at] { pieces.push(piece) } else { pieces[pieces.size - 1].add("{name}{piece}") }
+  }
+
+  Pattern { pieces }
+}
+
 // Returns the patterns that might describe the samples, starting with the one that matches most.
 // A name isn't always a hole: every console may print "the primary is db1", db1 among them. So
-// each text is also tried as it stands. Ties go to patterns with holes, and then to earlier
-// samples.
+// each text is also tried with just the holes that it shares with another, and as it stands. Ties
+// go to earlier samples, and then to patterns with more holes.
 pub fn ranked(samples: [Sample]) -> List<Pattern> {
-  var candidates = Set.of(samples.map(generalize))
-  for sample in samples { candidates.add(Pattern.literal(sample.text)) }
+  var candidates = Set<Pattern>()
+  for sample in samples {
+    general = generalize(sample)
+    candidates.add(general)
+    for other in samples {
+      if other.name != sample.name and general.shared_with(sample.name, other) is some(shared) {
+        candidates.add(shared)
+        break
+      }
+    }
+
+    candidates.add(Pattern.literal(sample.text))
+  }
 
   var counted = candidates.map(pattern => (samples.count(each => pattern.matches(each)), pattern))
   counted.sort_by(((count, _)) => -count)

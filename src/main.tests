@@ -98,6 +98,15 @@ test "a script stops at a line that can't be sent whole" {
   })
 }
 
+test "a script works the same however its editor marks the file and ends its lines" {
+  on_machine(() => {
+    for name in ["a", "b"] { console(name, ["> ", "> "]) }
+    (mark, end) = (each("", "\u{feff}"), each("\n", "\r\n"))
+    _ = typeonce("a b", "{mark}:hold b{end}save{each("", end)}")
+    expect Exec.stdin_of(0) == "save\r" and Exec.stdin_of(1) == ""
+  })
+}
+
 test "a line is refused if it couldn't later be sent to a console that's set aside" {
   on_machine(() => {
     for name in ["a", "long-name"] { console(name, ["> ", "> "]) }

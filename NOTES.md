@@ -31,7 +31,7 @@ None.
 - At a terminal, only Enter sends a line. Ctrl-D inside a line doesn't end it. If you press it while the consoles are busy, your terminal won't erase what came before it until the prompt is back, and a second one quits.
 - A paste goes on while the prompt stays the same, and its other whole lines are dropped when it changes or a line is refused. An unfinished last line is kept, and belongs to the prompt that it was pasted at.
 - At a terminal, a password prompt takes only the first line that's entered after it's displayed, even if it's the same prompt as before. A line that was entered earlier is refused, and a paste's later lines are dropped.
-- A line from a pipe belongs to whatever prompt the consoles agree on. A refused line or Ctrl-C ends the run.
+- A line from a pipe belongs to whatever prompt the consoles agree on. A refused line or Ctrl-C ends the run. Its last line needs no line end, and a byte-order mark at a line's start is dropped.
 - A line is refused if it isn't UTF-8, has a control character (a tab too), or is over 4,095 bytes with any console's name. At a terminal, one of 4,095 is refused too, as the terminal may have cut it.
 - `:catchup` by itself takes the consoles of `:only`, or else all that are set aside. It compares only prompts, even with `--strict`.
 - Prompts have to match exactly, so one that has a clock or a counter may keep a console from catching up.

@@ -11,6 +11,8 @@ import ./pattern { Pattern }
 // Long enough for the next piece of a paste to arrive.
 const paste_gap = 20ms
 
+const byte_order_mark = "\u{feff}"
+
 pub data Prompt { text: Pattern, is_secret: Bool }
 
 // `prompt` is the one that was displayed when the line was begun.
@@ -85,7 +87,8 @@ fn Input.extend_line(edit self, bytes: [u8]) {
 
 fn Input.finish_line(edit self) {
   line = @take_line()
-  @entries.push_back(Entry { ..line, bytes: line.bytes.strip_suffix("\r") else line.bytes })
+  bytes = line.bytes.strip_prefix(byte_order_mark) else line.bytes
+  @entries.push_back(Entry { ..line, bytes: bytes.strip_suffix("\r") else bytes })
 }
 
 pub fn Input.is_waiting(self) -> Bool { @entries.is_empty() and not @has_ended }

@@ -76,6 +76,9 @@ pub type Fleet {
     every i, before in old @consoles { @consoles[i].is_aside or not before.is_aside }
   }
 
+  // Only `regroup` changes the prompt that a console has to show in order to rejoin.
+  claim every method except [regroup] { @agreed == old @agreed }
+
   // Only `observe` can say that a console shows a prompt.
   claim every method except [observe] {
     every i, before in old @consoles {
@@ -202,6 +205,7 @@ pub fn Fleet.regroup(edit self) -> Pattern? {
   }
 
   claim if result is none { @consoles == old @consoles }
+  claim @agreed == (result else old @agreed)
 
   in_step = @select(console => not console.is_aside)
   prompt = try @commonest_prompt(in_step)

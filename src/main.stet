@@ -18,6 +18,8 @@ claim never uses children.Children.send except [
   terminals.Terminals.interrupt,
 ]
 
+claim never uses terminals.Terminals.interrupt except [session.Session.run_command]
+
 // A Delivery can only end by being typed.
 claim never uses fleet.Delivery.open except [terminals.Terminals.send]
 

@@ -310,6 +310,8 @@ fn Session.obey(edit self, entry: Entry) {
 fn Session.run_command(edit self, verb: Verb, chosen: [Size]) {
   claim before Session.catch_up(_, named) { verb is :catchup and named == chosen }
   claim before Fleet.skip(_, index) { verb is :skip and chosen.has(index) }
+  claim Fleet.skip.calls.size <= chosen.size
+  claim before Terminals.interrupt(_, _) { verb is :interrupt }
 
   match verb {
     :status => {}
@@ -363,6 +365,9 @@ fn Session.send(edit self, text: Pattern, entry: Entry) {
       (old self).is_meant(text, entry, line, index) and is_fresh(index)
     }
   }
+
+  // No console that was counted is left out of a shared line.
+  claim before Fleet.broadcast(_, _, among) { old @aim is some(aim) and among == aim.consoles }
 
   claim before Fleet.send_alone(_, index, line) {
     old @focus is not none and (old self).is_meant(text, entry, line, index) and is_fresh(index)

@@ -107,6 +107,8 @@ pub fn Terminals.send(edit self, take delivery: Delivery) {
 }
 
 pub fn Terminals.interrupt(edit self, name: Text) {
+  claim before Children<Text>.send(_, key, bytes) { key == name and bytes == [3] }
+
   @stations[name].screen.start_interrupt()
   @press(name, "\u{3}")
 }

@@ -1,7 +1,13 @@
 # Notes
 
 ## Open questions about the spec
-None.
+Each of these has been tried, and can do harm as it stands.
+1. Should catching up compare the reply before a question? The others said "This deletes 0 records. Sure?" and got `y`. A late console says "This deletes 9000 live records." on the line above the same `Sure?`, and gets that `y` with no pause, even with `--strict`. It could stop there, at the cost of stopping at harmless differences too.
+2. Should a pause after `50%` or `Loading:` count as a prompt? It does, so a script's next line is sent early, and the console reads it at whatever it asks next. Fewer default endings would be safer, but more consoles would need `-p`.
+3. Should a script be able to say which prompt a line is for? If most consoles ask an unexpected `Sure?`, its next command is sent as the answer.
+4. Should a prompt with "password" in it always hide the line? One that's read key by key, as through ssh, isn't noticed, so the password shows as it's typed and in lists of missed lines.
+5. Should the way out kill everything that a console started? A program that has its own process group and ignores the hangup, such as `bash -i` with a trap, is left running. Killing the whole tree would also kill any service that you started from a console.
+6. Should the end of a script wait for silent consoles? They're hung up on after `--timeout`, even in the middle of a change, and the exit code is 1.
 
 ## Rules that must always hold
 1. A line goes only to consoles that show the prompt I typed it for. Nothing that I typed for one prompt reaches a console that shows another.
@@ -16,6 +22,7 @@ None.
 - A prompt is an unfinished last line that has a prompt's ending and is followed by a pause. Only that line is compared, so two questions that differ only on an earlier line are the same prompt.
 - A different reply at the same prompt is shown, and holds a console back only with `--strict`. Replies are compared once, when a prompt has been chosen after a shared line, and a tie goes to the first console's.
 - Catching up stops at a line whose question the console hasn't asked, until `:skip`.
+- A group's number is looked up when the command runs, and every report numbers the groups afresh. So use names in a script, or when you type ahead.
 - A name starts with a letter or a digit, and has only those, `-`, `_` and `.`. No two are the same.
 - Commands run under `/bin/sh` with `TERM=dumb`, so a console that's killed usually shows the shell's exit code, 128 plus the signal.
 - The commonest prompt among the consoles in step leads. A tie goes to the previous prompt, and then to the one that more of all the consoles show, and then to the first console's.
@@ -33,7 +40,7 @@ None.
 - At a terminal, a password prompt takes only the first line that's entered after it's displayed, even if it's the same prompt as before. A line that was entered earlier is refused, and a paste's later lines are dropped.
 - A line from a pipe belongs to whatever prompt the consoles agree on. A refused line or Ctrl-C ends the run. Its last line needs no line end, and a byte-order mark at a line's start is dropped.
 - A line is refused if it isn't UTF-8, has a control character (a tab too), or is over 4,095 bytes with any console's name. At a terminal, one of 4,095 is refused too, as the terminal may have cut it.
-- `:catchup` by itself takes the consoles of `:only`, or else all that are set aside. It compares only prompts, even with `--strict`.
+- `:catchup` by itself takes the consoles of `:only`, or else all that are set aside. It compares only prompts, even with `--strict`. Any `:catchup` ends `:only`, even one that names other consoles or gets nowhere.
 - Prompts have to match exactly, so one that has a clock or a counter may keep a console from catching up.
 - When a console's terminal reads a line with echo off, what you type is hidden, there, in refusals and in lists of missed lines. One console at the prompt is enough, and a line that was begun there stays hidden. A console that hides a password in some other way isn't noticed. Your typing stays hidden while the consoles work on a password, until the next prompt is displayed, apart from any time that it takes to print a report. One that you type before it's first asked for is echoed.
 - What a console prints while you type is shown in the next report, and so is its death. When you quit or the input ends, there's a last report if there's anything new, and the exit code goes by that.
@@ -41,4 +48,4 @@ None.
 - Colors and spaces at the end of a line don't count as differences.
 - A report shows only the last 20 lines of a silent console, and the last 200 bytes of its unfinished line. A reply over 8 MiB loses its start, and the report says so. A line is broken after about a million characters.
 - The lines that were never sent are listed after a signal or a failed read too, and on standard error if the output is lost.
-- On the way out, each console's terminal is hung up, and it's killed if it's still running 3 seconds later. At a terminal, the program ends when a report finds every console dead.
+- On the way out, each console's terminal is hung up, and its process group is killed if it's still running 3 seconds later. At a terminal, the program ends when a report finds every console dead.

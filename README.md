@@ -46,7 +46,7 @@ A line that starts with a colon is a command, so type `::` to send one. WHO is a
 | `:hold WHO` | Set these aside |
 | `:wait`, `:accept WHO`, `:interrupt WHO` | For silent consoles: wait longer, take their last line as a prompt, or press Ctrl-C there |
 | `:status`, `:show WHO` | Show the groups again; show last replies in full, and missed lines |
-| `:help`, `:quit` | Ctrl-D quits too |
+| `:help`, `:quit` | Ctrl-D on an empty line quits too |
 
 Your own Ctrl-C stops a wait or a catch-up, and doesn't reach the consoles. Lines can also come from a pipe:
 
@@ -61,22 +61,22 @@ It's for consoles that work by lines, and not for full-screen programs. NOTES.md
 Proved:
 - A line, whether shared, caught up or private, is given to a console only if the prompt last read from it is the line's own. The line has that console's name in it wherever you wrote `{name}`.
 - The consoles are read again just before each such line, after any report or `[catch up …]` line has been printed. Telling a prompt from other output, and when it's gone, is only tested.
-- At a terminal, a line is sent only if the prompt that was noted when you began it is the one that it's sent for. Noting the right prompt is only tested.
+- At a terminal, a line is sent only if the prompt that was noted when you began it is the one that it's sent for. The end of the input never finishes a line there. Noting the right prompt, and that a password prompt takes no line entered before it was displayed, are only tested.
 - A shared line is given to exactly the consoles that were counted, are in step and still show its prompt. One that's set aside doesn't get it.
 - Once a prompt is chosen, every console that asks something else is set aside. That a prompt gets chosen, and is the commonest, is only tested.
 - Only `:catchup` puts a console back in step, and if you named consoles, there or by `:only`, then only those. It has to have missed nothing, and show the prompt that was last agreed on, or any prompt if there's none or no live console is in step.
 - No console is given a shared line twice or out of order, and none is passed over unless it's skipped. A console that has missed a line stays set aside, and the line that catching up gives it is the oldest. That `:catchup` goes on through all of them is only tested.
 - Only `:skip` gives up a line, and only for the consoles that it names. Each skip gives up the oldest missed line and no other.
-- A line that's given to a console is queued for its terminal once, whole and with one Enter. Nothing else is typed there but Ctrl-C. A console that dies in that instant still counts as having had it.
-- A session is never given exit code 0 while a console is owed a line. That main passes the code on, and that a good session gets 0, is only tested.
-- Every console is in exactly one group, and a group's reply and prompt are exactly each member's, apart from its own name. Collecting the replies and printing the groups are only tested.
+- A line that's given to a console is queued for its terminal once, whole and with one Enter. Nothing else is typed there but the Ctrl-C of `:interrupt`. A console that dies in that instant still counts as having had the line, and the instant lasts 200 ms if something that it started keeps its terminal open.
+- A session is never given exit code 0 while a console is owed a line, or without a look at the consoles after the last line of input. That a console which has crashed or strayed gets it a 1, that a good session gets 0, and that main passes the code on, are only tested.
+- Every console is in exactly one group, and a group's reply and prompt are exactly each member's, apart from its own name. Collecting the replies, putting all that are alike in the same group, and printing the groups are only tested.
 - What's kept of a console's output has no control character but tabs and line ends. That nothing else of it reaches your terminal, and that marks which reverse text are spelled out, is only tested.
 - A shared line that's noted as begun or ended at a password prompt is kept as a secret, and a secret's text is given as `(hidden)`. Noticing such a prompt, and keeping a password off the screen as a whole, are only tested.
 
 Checked on every line: it has no control character, and fits a terminal's line.
 
-Also only tested: finding `{name}` in what you type, editing a line, reading the commands, `--strict`, `:accept`, `:wait`, `:interrupt`, pastes and signals.
+Also only tested: finding `{name}` in what you type, editing a line, reading the commands, `--strict`, `:accept`, `:wait`, what `:interrupt` does to a console, pastes, signals, and printing the lines that were never sent.
 
-The whole program is compared with a plain model on generated sessions, with and without `--strict`, and with consoles that stray, stall and die. That checks what each console receives, what each report says of its standing, and the exit code. The scripts in test/ run it on real terminals. There, drawn sessions of typing, erasing, `:hold`, `:only` and `:catchup` check that each console gets exactly the lines that were typed wholly for its prompt, and that nothing typed at a password prompt is shown.
+The whole program is compared with a plain model on generated sessions, with and without `--strict`, and with consoles that stray, stall and die. That checks what each console receives, what each report says of its standing, and the exit code. The scripts in test/ run it on real terminals. There, drawn sessions of typing, erasing, Ctrl-D, `:hold`, `:only` and `:catchup` check that each console gets exactly the lines that were typed wholly for its prompt, and that nothing typed at a password prompt is shown.
 
 No program can rule out a console changing its prompt in the instant between being read and being typed at, or a key being pressed in the instant that a new prompt is printed.

@@ -330,6 +330,59 @@ test "catching up compares only prompts, even while --strict awaits a silent con
   })
 }
 
+// Asks before it deletes this many records, and then takes an answer and one more line.
+fn purging_console(name: Str, record_count: Int) {
+  warning = "This deletes {record_count} records.\nSure? "
+  console(name, ["{name}> ", warning, "done\n{name}> ", "ok on {name}\n{name}> "])
+}
+
+fn stop_message(name: Str, line: Str) -> Text {
+  reason = "its reply differs from those that \"{line}\" was typed for"
+  "{name} is still set aside: {reason}. Use :catchup to go on, or :only.\n"
+}
+
+test "catching up doesn't answer a warning that differs, until it has been shown" {
+  on_machine(() => {
+    for name in ["aa", "bb"] { purging_console(name, 0) }
+    purging_console("cc", 9000)
+    arguments = "{each("", "--strict")} aa bb cc"
+    script = ":hold bb cc\npurge\ny\nnote\n:catchup\n"
+    stopped = typeonce(arguments, script)
+    expect Exec.stdin_of(each(0, 1)) == "purge\ry\rnote\r" and Exec.stdin_of(2) == "purge\r"
+    expect stopped.exit_code == 1 and stopped.stdout.count("This deletes 9000 records.") == 1
+    expect stopped.stdout.ends_with(
+      stop_message("cc", "y")
+        + "Never sent to cc:\n  \"y\" at \"Sure?\"\n  \"note\" at \"\{name}>\"\n"
+    )
+
+    expect typeonce(arguments, "{script}:catchup\n").exit_code == 0
+    expect Exec.stdin_of(each(3, 4, 5)) == "purge\ry\rnote\r"
+  })
+}
+
+test "catching up stops after an error at the usual prompt, but only if a line follows" {
+  on_machine(() => {
+    for name in ["aa", "bb", "cc"] {
+      reply = if name == "cc" { "error: disk full" } else { "saved {name}" }
+      console(name, ["{name}> ", "{reply}\n{name}> ", "ok on {name}\n{name}> "])
+    }
+
+    stopped = typeonce("aa bb cc", ":hold cc\nsave\nrestart\n:catchup\n")
+    expect Exec.stdin_of(2) == "save\r" and stopped.exit_code == 1
+    expect stopped.stdout.contains(stop_message("cc", "restart"))
+    expect typeonce("aa bb cc", ":hold cc\nsave\n:catchup\n").exit_code == 0
+  })
+}
+
+test "catching up answers a warning that any console had when it got that answer" {
+  on_machine(() => {
+    for name in ["aa", "bb"] { purging_console(name, 0) }
+    for name in ["cc", "dd"] { purging_console(name, 9000) }
+    expect typeonce("aa bb cc dd", ":hold dd\npurge\ny\n:catchup\n").exit_code == 0
+    expect Exec.stdin_of(each(0..4)) == "purge\ry\r"
+  })
+}
+
 // Starts the program on a terminal, and gives the consoles time to show their prompts.
 fn at_terminal(arguments: Str) -> HostProcess {
   process = start_command("-c \{name} {arguments}", has_terminal: true)
@@ -540,6 +593,37 @@ test "Ctrl-C stops a catch-up, which can go on later without repeating a line" {
 
     enter(process, ":catchup\r:quit\r")
     expect process.wait_for_exit(5s) == 0 and Exec.stdin_of(1) == "one\rtwo\r"
+  })
+}
+
+// Like `purging_console`, but it takes four seconds before it says anything.
+fn slow_purging_console(name: Str, record_count: Int) {
+  var steps: List<ScriptStep> = [:stdout("{name}> "), :read_until("\r"), :sleep(4s)]
+  for output in ["This deletes {record_count} records.\nSure? ", "done\n{name}> ", "{name}> "] {
+    steps.append([:stdout(output), :read_until("\r")])
+  }
+
+  play(name, steps + [:read_to_end])
+}
+
+test "catching up doesn't answer a warning that came after the last report" {
+  on_machine(() => {
+    for name in ["aa", "bb"] { purging_console(name, 0) }
+    slow_purging_console("cc", 9000)
+    process = at_terminal("--timeout 1s aa bb cc")
+    enter(process, "purge\r", 1200ms)
+    expect process.terminal_output().contains("silent: cc")
+    enter(process, "y\r", 5s)
+    enter(process, ":catchup\r")
+    expect Exec.stdin_of(2) == "purge\r"
+    expect process.terminal_output()
+      .replace("\r", "")
+      .contains(
+        "  | This deletes 9000 records.\n#2 (2) at \"\{name}>\": aa bb\n{stop_message("cc", "y")}"
+      )
+
+    enter(process, ":catchup\r")
+    expect Exec.stdin_of(2) == "purge\ry\r"
   })
 }
 

@@ -627,6 +627,60 @@ test "catching up doesn't answer a warning that came after the last report" {
   })
 }
 
+// The odd microsecond keeps a command from coming at the very moment that a report is printed.
+table Move    | keys: Str              | pause: Duration {
+  linger      | ""                     | 2_000_001us
+  look        | ":status\r"            | 700_001us
+  catch_up    | ":catchup\r"           | 700_001us
+  paste_twice | ":catchup\r:catchup\r" | 1_500_001us
+  wait        | ":wait\r"              | 1001us
+}
+
+type Moves = List<Move> where it.size <= 10
+type Seconds = Int where 0 <= it <= 5
+
+test "a warning is answered only by a :catchup that's entered with it and its prompt on the screen" (
+  moves: Moves,
+  before_warning: Seconds,
+  before_prompt: Seconds,
+  is_long: Bool,
+) {
+  sim.set_max_delay(0ms)
+  set_time_limit(120s)
+  on_machine(() => {
+    for name in ["aa", "bb"] { purging_console(name, 0) }
+    play("cc", [
+      :stdout("cc> "),
+      :read_until("\r"),
+      :sleep(1s * before_warning),
+      :stdout("This deletes 9000 records.\n{"one of them\n".repeat(if is_long { 30 } else { 0 })}"),
+      :sleep(1s * before_prompt),
+      :stdout("Sure? "),
+      :read_until("\r"),
+      :stdout("cc> "),
+      :read_to_end,
+    ])
+
+    process = at_terminal("--timeout 1s aa bb cc")
+    for line in [":hold cc", "purge", "y"] { enter(process, "{line}\r") }
+    expect Exec.stdin_of(0) == "purge\ry\r"
+    var is_meant = false
+    for move in [Move.catch_up] + moves {
+      screen = process.terminal_output()
+      is_shown = screen.contains("9000") and screen.contains(`at "Sure?", 1 line behind: cc`)
+      if is_shown and move is :catch_up | :paste_twice { is_meant = true }
+      enter(process, move.keys, move.pause)
+    }
+
+    enter(process, "", 60s)
+    expect Exec.stdin_of(2) == if is_meant { "purge\ry\r" } else { "purge\r" }
+
+    // It never stops at a reply without showing it.
+    (before, stop) = process.terminal_output().cut_text("its reply differs")
+    expect stop is none or before.contains("9000")
+  })
+}
+
 // The fake has one set of modes for all the consoles' terminals.
 fn set_console_echo(is_on: Bool) {
   var modes = TerminalModes {}
@@ -792,6 +846,7 @@ table State | reply: Str    | last_line: Str | exit_code: Int? {
   question  | ""            | "Sure, NAME?"  | none
   other     | ""            | "Retry?"       | none
   unlike    | "disk full\n" | "NAME>"        | none
+  warning   | "NAME too\n"  | "Sure, NAME?"  | none
   silent    | ""            | "working"      | none
   slow      | ""            | "thinking"     | none
   dead      | "crash\n"     | ""             | 1
@@ -816,19 +871,23 @@ type Step =
   | accept(Who)
   | interrupt(Who)
 
+// A missed line, its prompt, and the last replies of the consoles that got it when it was typed.
+data Owed { text: Text, prompt: Text, replies: List<Text> }
+
 data Pretend {
   name: Text,
   states: List<State>,
   // The keys of each line, and of each Ctrl-C.
   received: List<Text> = [],
-  // Each missed line, and its prompt.
-  owed: List<(Text, Text)> = [],
+  owed: List<Owed> = [],
   reply: Text = "",
   last_line: Text = "",
   is_asking: Bool = false,
   is_aside: Bool = false,
   // With --strict, whether its reply to a shared line has yet to be compared.
   is_on_trial: Bool = false,
+  // Whether its reply and prompt had been reported before the `:catchup` that's under way.
+  is_read: Bool = false,
 }
 
 fn Pretend.state(self) -> State { @states.get(@received.size) else :usual }
@@ -837,18 +896,21 @@ fn Pretend.is_silent(self) -> Bool { not @is_asking and not @is_dead() }
 fn Pretend.is_napping(self) -> Bool { @state() is :slow and not @is_asking }
 fn Pretend.asks(self, prompt: Str) -> Bool { @is_asking and @last_line == prompt }
 
-fn Pretend.can_catch_up(self) -> Bool { @owed.first() is some((_, prompt)) and @asks(prompt) }
+fn Pretend.can_catch_up(self) -> Bool {
+  @owed.first() is some(line) and @asks(line.prompt) and (@is_read or line.replies.has(@reply))
+}
 
 fn Pretend.print(edit self) {
   state = @state()
   @reply.add(state.reply)
   @last_line = state.last_line
-  @is_asking = state is :usual | :question | :other | :unlike
+  @is_asking = state is :usual | :question | :other | :unlike | :warning
 }
 
 fn Pretend.take_line(edit self, text: Str) {
   @received.push("{text}\r")
   @reply = ""
+  @is_read = false
   @print()
 }
 
@@ -906,6 +968,8 @@ data Model {
   input: Text = "",
   // For each report, each console's name and status.
   reports: List<List<(Text, Text)>> = [],
+  // What's said each time that catching up stops at a reply.
+  stops: List<Text> = [],
 }
 
 fn Model.votes(self, prompt: Str) -> Int {
@@ -960,12 +1024,14 @@ fn Model.share(edit self) {
   prompt = @agreed else panic("there is a prompt")
   word = "line{@input.size}"
   @input.add("{word} \{name}\n")
+  ready = @consoles.filter(each => not each.is_aside and each.asks(prompt))
+  replies = ready.map(each => copy each.reply)
   var takers = List<Int>()
   for who, edit each in @consoles {
     text = "{word} {each.name}"
     if each.is_aside or not each.asks(prompt) {
       each.set_aside()
-      each.owed.push((text, prompt))
+      each.owed.push(Owed { text, prompt, replies })
     } else {
       each.take_line(text)
       each.is_on_trial = @is_strict
@@ -977,8 +1043,10 @@ fn Model.share(edit self) {
   @report()
 }
 
-// Of the consoles that show their next line's prompt, those that are owed most go first.
+// Of the consoles that can take their next line, those that are owed most go first.
 fn Model.catch_up(edit self, targets: [Int]) {
+  // Every step ends with a report, so each prompt that's showing has been in one.
+  for edit each in @consoles { each.is_read = each.is_asking }
   if not targets.any(who => @consoles[who].can_catch_up()) {
     @rejoin(targets)
     @report()
@@ -986,16 +1054,23 @@ fn Model.catch_up(edit self, targets: [Int]) {
 
   loop {
     able = targets.filter(who => @consoles[who].can_catch_up())
-    most = able.map(who => @consoles[who].owed.size).max() else return
+    most = able.map(who => @consoles[who].owed.size).max() else break
     round = able.filter(who => @consoles[who].owed.size == most)
     for who in round {
-      (text, _) = @consoles[who].owed.remove(0)
-      @consoles[who].take_line(text)
+      line = @consoles[who].owed.remove(0)
+      @consoles[who].take_line(line.text)
     }
 
     @wait_for(round)
     @rejoin(targets)
     @report()
+  }
+
+  for who in targets {
+    each = @consoles[who]
+    if each.owed.first() is some(line) and each.asks(line.prompt) {
+      @stops.push(stop_message(each.name, "{line.text.cut(' ').0} \{name}"))
+    }
   }
 }
 
@@ -1107,6 +1182,10 @@ fn expect_as_modeled(paths: [List<State>], steps: [Step], is_strict: Bool) {
     expect result.stderr == ""
     for who, each in model.consoles { expect Exec.stdin_of(who) == each.received.join("") }
     expect reports_in(result.stdout) == model.reports
+    expect result.stdout.lines()
+        .filter(line => line.contains("its reply differs"))
+        .map(line => "{line}\n")
+      == model.stops
     expect result.exit_code == model.exit_code()
   })
 }
@@ -1141,6 +1220,24 @@ test "the model holds when every console strays at the first line" (
   set_time_limit(120s)
   paths = everyone.map(who => copy [State.usual, first[who], second[who]][..])
   opening: List<Step> = [:share]
+  expect_as_modeled(paths, opening + steps, is_strict: each(false, true))
+}
+
+// The replies that a console can give on its way to each of these prompts.
+const replies_by_prompt = [[State.usual, State.unlike], [State.question, State.warning]]
+
+// Drawn sessions seldom leave a console several lines behind, with the right prompts ahead of it.
+test "the model holds when consoles catch up through replies that differ" (
+  asks_at: [Bool; 5],
+  is_odd_at: [[Bool; 5]; 3],
+  steps: Steps,
+) {
+  set_time_limit(120s)
+  paths = is_odd_at.map(is_odd => {
+    List.filled_by(5, at => replies_by_prompt[Int(asks_at[at])][Int(is_odd[at])])
+  })
+
+  opening: List<Step> = [:hold(2), :share_twice, :hold(each(1, 2)), :share_twice, :catch_up_all]
   expect_as_modeled(paths, opening + steps, is_strict: each(false, true))
 }
 

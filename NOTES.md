@@ -2,26 +2,30 @@
 
 ## Open questions about the spec
 Each of these has been tried, and can do harm as it stands.
-1. Should catching up compare the reply before a question? The others said "This deletes 0 records. Sure?" and got `y`. A late console says "This deletes 9000 live records." on the line above the same `Sure?`, and gets that `y` with no pause, even with `--strict`. It could stop there, at the cost of stopping at harmless differences too.
-2. Should a pause after `50%` or `Loading:` count as a prompt? It does, so a script's next line is sent early, and the console reads it at whatever it asks next. Fewer default endings would be safer, but more consoles would need `-p`.
-3. Should a script be able to say which prompt a line is for? If most consoles ask an unexpected `Sure?`, its next command is sent as the answer.
-4. Should a prompt with "password" in it always hide the line? One that's read key by key, as through ssh, isn't noticed, so the password shows as it's typed and in lists of missed lines.
-5. Should the way out kill everything that a console started? A program that has its own process group and ignores the hangup, such as `bash -i` with a trap, is left running. Killing the whole tree would also kill any service that you started from a console.
-6. Should the end of a script wait for silent consoles? They're hung up on after `--timeout`, even in the middle of a change, and the exit code is 1.
+1. Should a pause after `50%` or `Loading:` count as a prompt? It does, so a script's next line is sent early, and the console reads it at whatever it asks next. Fewer default endings would be safer, but more consoles would need `-p`.
+2. Should a script be able to say which prompt a line is for? If most consoles ask an unexpected `Sure?`, its next command is sent as the answer.
+3. Should a prompt with "password" in it always hide the line? One that's read key by key, as through ssh, isn't noticed, so the password shows as it's typed and in lists of missed lines.
+4. Should the way out kill everything that a console started? A program that has its own process group and ignores the hangup, such as `bash -i` with a trap, is left running. Killing the whole tree would also kill any service that you started from a console.
+5. Should the end of a script wait for silent consoles? They're hung up on after `--timeout`, even in the middle of a change, and the exit code is 1.
 
 ## Rules that must always hold
 1. A line goes only to consoles that show the prompt I typed it for. Nothing that I typed for one prompt reaches a console that shows another.
-2. Catching up sends each missed line once, in the order I typed them. None is left out unless I skip it.
+2. Catching up sends each missed line once, in the order I typed them, however often it stops. None is left out unless I skip it.
 3. Every console is in exactly one displayed group, even if it's silent or dead.
 4. A console that was set aside gets no shared line until I catch it up.
 5. A console gets my line whole, as one line, with its own name and never another's, or gets none of it.
 6. Consoles are shown together only if they said the same thing, apart from their own names.
 7. Nothing that a console prints can control my terminal.
+8. Catching up never sends a line after a reply that I haven't been shown, unless the line was typed for a reply like it.
 
 ## Other rules
 - A prompt is an unfinished last line that has a prompt's ending and is followed by a pause. Only that line is compared, so two questions that differ only on an earlier line are the same prompt.
-- A different reply at the same prompt is shown, and holds a console back only with `--strict`. Replies are compared once, when a prompt has been chosen after a shared line, and a tie goes to the first console's.
+- A different reply at the same prompt is shown, and sets a console aside only with `--strict`. That compares them once, when a prompt has been chosen after a shared line, and a tie goes to the first console's.
 - Catching up stops at a line whose question the console hasn't asked, until `:skip`.
+- A console's last reply is the finished lines since it was last sent a line, with any that it printed unasked. A line was typed for the last replies of the consoles that got it at once, and not of those that caught up later.
+- For catching up, a reply is like those if it would share a group with one of them. As in a group, the lost start of a reply over 8 MiB isn't compared. The reply to the last missed line isn't compared at all.
+- A reply has been shown once reports have given all of it, and then its prompt. `:show` doesn't count, and nor does a report that left out some of a silent console's lines. If catching up stops at a reply that hasn't been shown, a report gives all of it.
+- At a terminal, a `:catchup` is given when I press Enter, so one that's typed ahead doesn't pass a reply that's reported after that. From a pipe, it's given when its turn comes.
 - A group's number is looked up when the command runs, and every report numbers the groups afresh. So use names in a script, or when you type ahead.
 - A name starts with a letter or a digit, and has only those, `-`, `_` and `.`. No two are the same.
 - Commands run under `/bin/sh` with `TERM=dumb`, so a console that's killed usually shows the shell's exit code, 128 plus the signal.
@@ -40,7 +44,7 @@ Each of these has been tried, and can do harm as it stands.
 - At a terminal, a password prompt takes only the first line that's entered after it's displayed, even if it's the same prompt as before. A line that was entered earlier is refused, and a paste's later lines are dropped.
 - A line from a pipe belongs to whatever prompt the consoles agree on. A refused line or Ctrl-C ends the run. Its last line needs no line end, and a byte-order mark at a line's start is dropped.
 - A line is refused if it isn't UTF-8, has a control character (a tab too), or is over 4,095 bytes with any console's name. At a terminal, one of 4,095 is refused too, as the terminal may have cut it.
-- `:catchup` by itself takes the consoles of `:only`, or else all that are set aside. It compares only prompts, even with `--strict`. Any `:catchup` ends `:only`, even one that names other consoles or gets nowhere.
+- `:catchup` by itself takes the consoles of `:only`, or else all that are set aside. It works the same with `--strict`. Any `:catchup` ends `:only`, even one that names other consoles or gets nowhere.
 - Prompts have to match exactly, so one that has a clock or a counter may keep a console from catching up.
 - When a console's terminal reads a line with echo off, what you type is hidden, there, in refusals and in lists of missed lines. One console at the prompt is enough, and a line that was begun there stays hidden. A console that hides a password in some other way isn't noticed. Your typing stays hidden while the consoles work on a password, until the next prompt is displayed, apart from any time that it takes to print a report. One that you type before it's first asked for is echoed.
 - What a console prints while you type is shown in the next report, and so is its death. When you quit or the input ends, there's a last report if there's anything new, and the exit code goes by that.

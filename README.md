@@ -24,6 +24,8 @@ Type `show`, `level debug`, `save`, `:only app07`, `y` and `:catchup`. Here's pa
 
 You can type while the consoles are busy. A line belongs to the prompt that was displayed when you began it. If that prompt comes back, the line goes as usual. If the consoles ask something else, the whole line is refused at Enter, unless you erase all of it first (Ctrl-U) and type afresh.
 
+Catching up also looks at what a console said before its prompt. If the others got your `y` after `This deletes 0 records.`, and this one says `This deletes 9000 records.`, it stops there and shows you, while the rest go on. Another `:catchup` goes past a reply that a report has shown you, so in a script, two in a row pass one such reply unread.
+
 ## Running it
 
     typeonce [options] NAME[=COMMAND]...

@@ -1,6 +1,6 @@
 // Decides which console gets which line. Nothing can be typed at a console without a `Delivery`,
 // and only this module can make one.
-import ./pattern { Pattern, Sample }
+import ./pattern { Chorus, Pattern, Sample }
 
 // Linux silently cuts a longer line short.
 pub const max_line_bytes = 4095
@@ -9,7 +9,16 @@ pub type Ending = exited(Int) | killed(Int) | failed(Text)
 pub type Showing = prompt(Text) | no_prompt | dead(Ending)
 
 // A typed line, and the prompt that it was typed for.
-pub data Line { text: Pattern, prompt: Pattern, is_secret: Bool = false }
+pub data Line {
+  text: Pattern,
+  prompt: Pattern,
+  is_secret: Bool = false,
+  // The last replies of the consoles that got it then, if another may catch up with it.
+  typed_for: Chorus = Chorus {},
+}
+
+// A console's last reply, and whether a report had shown it, with its prompt, before `:catchup`.
+pub data Reply { text: Text, was_shown: Bool }
 
 // The keys for one console, which is known by its name. The line already counts as sent, so this
 // can be neither copied nor dropped.
@@ -268,17 +277,27 @@ spec fn is_due(console: Member, index: Int, line: Line, among: [Size]) -> Bool {
 // The shared lines that a console has yet to get, oldest first.
 pub fn Fleet.missed(self, index: Size) -> [Line] { @lines[@consoles[index].next..] }
 
-pub fn Fleet.can_catch_up(self, index: Size) -> Bool {
+pub fn Fleet.is_at_missed_prompt(self, index: Size) -> Bool {
   @missed(index).first() is some(line) and @consoles[index].shows(line.prompt)
 }
 
-// Gives a console the oldest line that it missed, if it shows that line's prompt.
-pub fn Fleet.catch_up(edit self, index: Size) -> Delivery? {
+// Whether the oldest line that a console missed may follow this reply of its.
+pub fn Fleet.may_follow(self, index: Size, reply: Reply) -> Bool {
+  line = @missed(index).first() else return false
+  sample = Sample { name: @consoles[index].name, text: reply.text }
+  reply.was_shown or pattern.is_like_any(sample, line.typed_for.samples())
+}
+
+// Gives a console the oldest line that it missed, if it shows that line's prompt, after a reply
+// that the line may follow.
+pub fn Fleet.catch_up(edit self, index: Size, reply: Reply) -> Delivery? {
   require index < @consoles.size
   spec before = (old @consoles)[index]
   claim @differs_only_at(old self, index)
   claim (result is not none)
-    == (before.next < @lines.size and is_showing(before, @lines[before.next].prompt))
+    == (before.next < @lines.size
+      and is_showing(before, @lines[before.next].prompt)
+      and (old self).may_follow(index, reply))
   claim if result is some(delivery) {
     delivers(delivery, @lines[before.next], before)
       and @consoles[index].sent == before.sent + [before.next]
@@ -287,6 +306,14 @@ pub fn Fleet.catch_up(edit self, index: Size) -> Delivery? {
     identical(@consoles[index], before)
   }
 
+  // No line follows a reply that wasn't shown, unless it was typed for a reply like that.
+  claim if result is not none and not reply.was_shown {
+    any other in @lines[before.next].typed_for.samples() {
+      pattern.are_alike(Sample { name: before.name, text: reply.text }, other)
+    }
+  }
+
+  if not @may_follow(index, reply) { return none }
   @consoles[index].take_next(@lines)
 }
 

@@ -97,7 +97,7 @@ test "every control character is refused, and no other that's near them" {
 fn Fleet.catch_up_at(edit self, prompt: Str) -> Text? {
   last = @consoles.size - 1
   @observe(last, :prompt(prompt))
-  text_of(@catch_up(last))
+  text_of(@catch_up(last, Reply { text: "", was_shown: true }))
 }
 
 // Console b has missed a command, the answer to its question, and another command.
@@ -121,6 +121,18 @@ test "catching up sends each missed line once, in order, at its own prompt" {
   expect fleet.catch_up_at("Sure?") == "y"
   expect fleet.catch_up_at(">") == "save"
   expect fleet.catch_up_at(">") is none
+}
+
+test "a missed line follows a reply that was shown, or one like those that it was typed for" {
+  var fleet = fleet_at([">", ">"])
+  typed_for = Chorus.of([Sample { name: "a", text: "saved a" }])
+  for offer in take (fleet.broadcast(Line { ..line("go", ">"), typed_for }, [0]) else []) {
+    _ = text_of(offer)
+  }
+
+  expect text_of(fleet.catch_up(1, Reply { text: "disk full", was_shown: false })) is none
+  (text, was_shown) = each(("disk full", true), ("saved b", false))
+  expect text_of(fleet.catch_up(1, Reply { text, was_shown })) == "go"
 }
 
 test "a skipped line is never sent" {

@@ -11,12 +11,16 @@ import ./pattern { Pattern }
 // Long enough for the next piece of a paste to arrive.
 const paste_gap = 20ms
 
+// Long enough to read what has come already.
+const glance = 1ms
+
 const byte_order_mark = "\u{feff}"
 
 pub data Prompt { text: Pattern, is_secret: Bool }
 
-// `prompt` is the one that was displayed when the line was begun.
-pub data Entry { bytes: List<u8>, prompt: Prompt? }
+// `prompt` is the one that was displayed when the line was begun, and `last_report` is the number
+// of the last one that was printed before it was entered.
+pub data Entry { bytes: List<u8>, prompt: Prompt?, last_report: Size = 0 }
 
 pub fn Entry.is_secret(self) -> Bool { @prompt is some(prompt) and prompt.is_secret }
 
@@ -24,6 +28,7 @@ pub type Input {
   pub readonly is_terminal: Bool,
   pub readonly has_ended: Bool = false,
   pub readonly displayed: Prompt? = none,
+  pub readonly last_report: Size = 0,
   entries: Deque<Entry> = Deque(),
   unfinished: Entry? = none,
   keyboard: Keyboard? = none,
@@ -88,12 +93,17 @@ fn Input.extend_line(edit self, bytes: [u8]) {
 fn Input.finish_line(edit self) {
   line = @take_line()
   bytes = line.bytes.strip_prefix(byte_order_mark) else line.bytes
-  @entries.push_back(Entry { ..line, bytes: bytes.strip_suffix("\r") else bytes })
+  typed = bytes.strip_suffix("\r") else bytes
+  @entries.push_back(Entry { ..line, bytes: typed, last_report: @last_report })
 }
 
 pub fn Input.is_waiting(self) -> Bool { @entries.is_empty() and not @has_ended }
 
-pub fn Input.next(edit self) -> Entry? { @entries.pop_front() }
+// A script's line counts as entered when its turn comes.
+pub fn Input.next(edit self) -> Entry? {
+  entry = try @entries.pop_front()
+  if @is_terminal { entry } else { Entry { ..entry, last_report: @last_report } }
+}
 
 // The next line, as far as it has been read.
 pub fn Input.peek(self) -> Entry? { @entries.first() else @unfinished }
@@ -109,16 +119,22 @@ pub fn Input.is_key_by_key(self) -> Bool {
 
 // Reads what has been typed at the terminal so far. Call it before displaying a new prompt, so that
 // those lines aren't taken for answers to a question that nobody has seen.
-pub fn Input.collect_typed_ahead(edit self) {
+pub fn Input.collect_typed_ahead(edit self, gap: Duration = paste_gap) {
   if @is_key_by_key() and @keyboard is none { return }
   while @is_terminal and not @has_ended {
-    result = tasks.limit_waits(paste_gap, () => read())
+    result = tasks.limit_waits(gap, () => read())
     @add(result)
     if result is not :ok(_) { return }
   }
 }
 
 pub fn Input.note_displayed(edit self, take prompt: Prompt?) { @displayed = prompt }
+
+// Call it just before printing a report, which the lines that have been entered by now didn't see.
+pub fn Input.note_report(edit self) {
+  @collect_typed_ahead(glance)
+  @last_report += 1
+}
 
 // Returns how many lines that was. An unfinished one is kept, or its end would pass for a line.
 pub fn Input.drop_typed_ahead(edit self) -> Size {

@@ -319,7 +319,7 @@ test "with --strict, a tie goes to the first console's reply, even if that names
   })
 }
 
-test "catching up compares only prompts, even while --strict awaits a silent console's reply" {
+test "the reply to the last missed line isn't compared, even while --strict awaits another's" {
   on_machine(() => {
     console("a", ["> ", "working"])
     console("b", ["> ", "saved\n> ", "> "])
@@ -583,7 +583,7 @@ test "an accepted prompt is gone once the console prints anything more" {
 
 test "Ctrl-C stops a catch-up, which can go on later without repeating a line" {
   on_machine(() => {
-    console("a", ["> ", "> ", "> "])
+    console("a", ["> ", "done\n> ", "> "])
     slow_console("b", 5s)
     process = at_terminal("a b")
     enter(process, ":hold b\rone\rtwo\r:catchup\rthree\r")
@@ -624,6 +624,32 @@ test "catching up doesn't answer a warning that came after the last report" {
 
     enter(process, ":catchup\r")
     expect Exec.stdin_of(2) == "purge\ry\r"
+  })
+}
+
+test "a like reply that no report has shown stops nothing, and isn't taken as part of the next" {
+  on_machine(() => {
+    for name in ["aa", "bb"] { purging_console(name, 0) }
+    slow_purging_console("cc", 0)
+    process = at_terminal("--timeout 1s aa bb cc")
+    enter(process, "purge\r", 1200ms)
+    enter(process, "y\r", 500ms)
+    enter(process, "note\r", 5s)
+    expect process.terminal_output().count("This deletes") == 1
+    enter(process, ":catchup\r")
+    expect Exec.stdin_of(2) == "purge\ry\rnote\r"
+  })
+}
+
+test "a warning that comes just after a round of catching up is reported before the stop" {
+  on_machine(() => {
+    purging_console("aa", 0)
+    asks: List<ScriptStep> = [:stdout("cc> "), :read_until("\r"), :sleep(900ms)]
+    play("cc", asks + [:stdout("This deletes 9000 records.\nSure? "), :read_to_end])
+    result = typeonce("--timeout 1s aa cc", ":hold cc\npurge\ny\n:catchup\n")
+    (before, some(_)) = result.stdout.cut_text(stop_message("cc", "y")) else panic("it stops")
+    expect before.contains("at \"Sure?\", 1 line behind: cc\n  | This deletes 9000 records.\n")
+    expect Exec.stdin_of(1) == "purge\r"
   })
 }
 

@@ -127,3 +127,42 @@ pub fn describe(samples: [Sample]) -> List<Pattern> {
     patterns.first_where(pattern => pattern.matches(sample)) else Pattern.literal(sample.text)
   })
 }
+
+// Whether one pattern describes both.
+pub spec fn are_alike(one: Sample, other: Sample) -> Bool {
+  any both: Pattern {
+    both.reads_as(one.name, one.text) and both.reads_as(other.name, other.text)
+  }
+}
+
+// Whether the sample would share a group with any of the others.
+pub fn is_like_any(sample: Sample, others: [Sample]) -> Bool {
+  claim if result {
+    any other in others { are_alike(sample, other) }
+  }
+
+  patterns = describe(others + [sample])
+  patterns[..others.size].has(patterns[others.size])
+}
+
+// Samples that have to be kept, with one copy of those that are alike.
+pub data Chorus { voices: List<Voice> = [] }
+pub data Voice { said: Pattern, names: List<Text> }
+
+pub fn Chorus.of(samples: [Sample]) -> Chorus {
+  var voices = List<Voice>()
+  for index, said in describe(samples) {
+    name = samples[index].name
+    if voices.find_where(voice => voice.said == said) is some(at) {
+      voices[at].names.push(name)
+    } else {
+      voices.push(Voice { said, names: [name] })
+    }
+  }
+
+  Chorus { voices }
+}
+
+pub fn Chorus.samples(self) -> List<Sample> {
+  @voices.flat_map(voice => voice.names.map(name => Sample { name, text: voice.said.fill(name) }))
+}

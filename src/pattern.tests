@@ -60,3 +60,30 @@ test "consoles that print one text, with their own names in it, all get one patt
   patterns = describe(odd + alike)
   expect Set.of(patterns[odd.size..]).size == 1
 }
+
+test "a text is like another that has its own name in the same places, whatever others it names" (
+  words: List<Word>,
+) {
+  printed = Pattern.parse(words.map(word => word.text).join(" "))
+  samples = names.map(name => Sample { name, text: printed.fill(name) })
+  others = Chorus.of(samples[..each(1, 2, 3)]).samples()
+  expect is_like_any(samples[3], others)
+  expect not is_like_any(Sample { ..samples[3], text: "{samples[3].text}!" }, others)
+}
+
+test "a text is like none if it would have a group to itself" {
+  others = ["a", "b", "c"].map(name => Sample { name, text: "this deletes a" })
+  expect is_like_any(Sample { name: "d", text: "this deletes a" }, others)
+  expect not is_like_any(Sample { name: "d", text: "this deletes d" }, others)
+  expect not is_like_any(Sample { name: "d", text: "" }, [])
+}
+
+test "a chorus gives back the samples that it was made of" (texts: [List<Word>; 4]) {
+  samples = List.filled_by(4, at => {
+    printed = Pattern.parse(texts[at].first_items(2).map(word => word.text).join(" "))
+    Sample { name: names[at], text: printed.fill(names[at]) }
+  })
+
+  kept = Chorus.of(samples).samples()
+  expect kept.size == 4 and Set.of(kept) == Set.of(samples)
+}

@@ -1,7 +1,7 @@
 // Writes the groups out: one copy of the commonest reply, and how the others differ from it.
 import diff
 import ./fleet { Ending, Fleet, Line }
-import ./groups { Group, Likeness, View }
+import ./groups { Group, Likeness, Standing, View }
 
 // A console without a prompt may be printing without end, so only this much of it is shown.
 const max_silent_lines = 20
@@ -18,7 +18,7 @@ pub fn render(views: [View], sorted: [Group]) -> Text {
     }
 
     reply = group.likeness.reply.text()
-    if group.likeness.standing.activity is :silent and reply.count("\n") > max_silent_lines {
+    if is_shortened(group.likeness.standing, reply) {
       out.add(last_lines(reply))
     } else if index == 0 or sorted[0].likeness.standing.activity is :silent {
       // An unfinished reply is nothing to compare with.
@@ -29,6 +29,11 @@ pub fn render(views: [View], sorted: [Group]) -> Text {
   }
 
   out
+}
+
+// Whether a report shows only the end of this reply.
+pub fn is_shortened(standing: Standing, reply: Str) -> Bool {
+  standing.activity is :silent and reply.count("\n") > max_silent_lines
 }
 
 // Every line of a console's has a margin, so that none can pass for a heading.

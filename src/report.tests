@@ -1,4 +1,3 @@
-import ./groups { Standing }
 import ./pattern { Pattern }
 
 fn view(name: Str, reply: Str, last_line: Str = ">", standing: Standing = Standing {}) -> View {

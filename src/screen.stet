@@ -19,6 +19,9 @@ type Escape = outside | started | intermediate | control(count: Size) | string
 // What was typed. The console may echo a line with or without its prompt, and Ctrl-C as ^C.
 type Echo = line(prompt: Text, typed: Text) | interrupt
 
+// The first report by which all of a reply had been shown, and the prompt that it gave.
+data Sighting { report: Size, prompt: Text }
+
 pub type Screen {
   // The finished lines since something was last typed, and any from before that weren't reported.
   pub readonly reply: Text = "",
@@ -26,6 +29,11 @@ pub type Screen {
   // Whether lines were dropped before they had been reported.
   pub readonly is_cut: Bool = false,
   reported_bytes: Size = 0,
+  // How much of `reply` is from before something was last typed.
+  earlier_bytes: Size = 0,
+  // Whether a report left out some of `reply`.
+  is_shortened: Bool = false,
+  sighting: Sighting? = none,
   line: List<Char> = [],
   cursor: Size = 0,
   escape: Escape = :outside,
@@ -93,16 +101,39 @@ pub fn Screen.news(self) -> Str {
   @reply[@reported_bytes..]
 }
 
-pub fn Screen.mark_reported(edit self) {
+// The finished lines since something was last typed.
+pub fn Screen.last_reply(self) -> Str { @reply[@earlier_bytes..] }
+
+// The report with this number has shown the news, or only its end, and the prompt if there is one.
+pub fn Screen.mark_reported(edit self, report: Size, prompt: Str?, is_shortened: Bool) {
   @reported_bytes = @reply.size
   @has_news = false
   @is_cut = false
+  if is_shortened { @is_shortened = true }
+  if prompt is some(text) and not @is_shortened and @sighting?.prompt != text {
+    @sighting = Sighting { report, prompt: text }
+  }
+}
+
+// Whether the reports up to this one had shown all of the reply, and this prompt after it.
+pub fn Screen.was_shown(self, prompt: Str, last_report: Size) -> Bool {
+  @sighting is some(seen) and seen.prompt == prompt and seen.report <= last_report
+}
+
+// Makes all of the reply news again.
+pub fn Screen.repeat_reply(edit self) {
+  @reported_bytes = 0
+  @is_shortened = false
+  @has_news = true
 }
 
 // Forgets the prompt that `typed` answers, so that it can't be taken for the next one.
 pub fn Screen.start_reply(edit self, typed: Str) {
   @echo = :line(@unfinished_line(), typed.trim())
   @drop_reply_before(@reported_bytes)
+  @earlier_bytes = @reply.size
+  @is_shortened = false
+  @sighting = none
   @clear_line()
   @has_news = true
 }
@@ -208,7 +239,11 @@ fn Screen.clear_line(edit self) {
 fn Screen.finish_line(edit self) {
   text = @unfinished_line()
   is_echo = @echo is not none and text.is_empty()
-  if not is_echo { @reply.add("{text}\n") }
+  if not is_echo {
+    @reply.add("{text}\n")
+    @sighting = none
+  }
+
   @echo = none
   @clear_line()
 
@@ -223,4 +258,5 @@ fn Screen.finish_line(edit self) {
 fn Screen.drop_reply_before(edit self, end: Size) {
   @reply = copy @reply[end..]
   @reported_bytes = max(@reported_bytes - end, 0)
+  @earlier_bytes = max(@earlier_bytes - end, 0)
 }

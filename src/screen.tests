@@ -9,7 +9,7 @@ fn shown(output: [u8]) -> Text {
 fn reply_to(typed: Str, output: Str) -> Text {
   var screen = Screen.new()
   screen.push("welcome\r\napp> ")
-  screen.mark_reported()
+  screen.mark_reported(1, none, is_shortened: false)
   screen.start_reply(typed)
   screen.push(output)
   screen.text()
@@ -60,7 +60,7 @@ test "the prompt after Ctrl-C stands by itself" {
 test "lines that weren't reported are kept when the next one is typed" {
   var screen = Screen.new()
   screen.push("old\n")
-  screen.mark_reported()
+  screen.mark_reported(1, none, is_shortened: false)
   screen.push("disk is full\napp> ")
   screen.start_reply("show")
   screen.push("show\nok\n")
@@ -101,4 +101,20 @@ test "any output is safe to print, however it's split" (output: List<(Piece, u8?
   for byte in whole { screen.push([byte]) }
   expect screen.text() == shown(whole)
   expect screen.text().char_list().all(char => char is '\n' | '\t' or not char.is_unsafe_to_print())
+}
+
+test "a reply counts as shown from the first report that leaves it whole, with its prompt" {
+  var screen = Screen.new()
+  screen.push("warning\n")
+  screen.mark_reported(1, none, is_shortened: false)
+  screen.push("Sure? ")
+  expect not screen.was_shown("Sure?", 1)
+
+  for report in [2, 3] { screen.mark_reported(report, "Sure?", is_shortened: false) }
+  screen.push("\rSure? ")
+  expect screen.was_shown("Sure?", 2)
+  expect not screen.was_shown("Sure?", 1) and not screen.was_shown("Really?", 2)
+
+  if each(false, true) { screen.push("\rmore to it\nSure? ") } else { screen.start_reply("y") }
+  expect not screen.was_shown("Sure?", 3)
 }

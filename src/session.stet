@@ -4,11 +4,11 @@ import printf
 import sockets { SignalQueue }
 import tasks
 import ./command { Refusal, Verb }
-import ./fleet { Delivery, Fleet, Line }
+import ./fleet { Delivery, Fleet, Line, Reply }
 import ./groups { Standing, View }
 import ./input { Entry, Input, Prompt }
 import ./keys
-import ./pattern { Pattern, Sample }
+import ./pattern { Chorus, Pattern, Sample }
 import ./report
 import ./terminals { Launch, PromptRule, Terminals }
 
@@ -302,13 +302,13 @@ fn Session.obey(edit self, entry: Entry) {
     :line(text) => @send(text, entry)
     :command(verb, operands) => {
       chosen = command.resolve(operands, @names(@everyone()), @groups, is_secret: @hides(entry))
-      @run_command(verb, chosen)
+      @run_command(verb, chosen, entry.last_report)
     }
   }
 }
 
-fn Session.run_command(edit self, verb: Verb, chosen: [Size]) {
-  claim before Session.catch_up(_, named) { verb is :catchup and named == chosen }
+fn Session.run_command(edit self, verb: Verb, chosen: [Size], last_report: Size) {
+  claim before Session.catch_up(_, named, _) { verb is :catchup and named == chosen }
   claim before Fleet.skip(_, index) { verb is :skip and chosen.has(index) }
   claim Fleet.skip.calls.size <= chosen.size
   claim before Terminals.interrupt(_, _) { verb is :interrupt }
@@ -328,7 +328,7 @@ fn Session.run_command(edit self, verb: Verb, chosen: [Size]) {
       for name in @names(chosen) { @terminals.interrupt(name) }
       @wait_for(@names(chosen), @settings.timeout)
     }
-    :catchup => return @catch_up(chosen)
+    :catchup => return @catch_up(chosen, last_report)
     :show => return @show(chosen)
     :help => return io.write_stdout(command.help())
     :quit => {
@@ -394,7 +394,8 @@ fn Session.send(edit self, text: Pattern, entry: Entry) {
 
   // A console may have moved on while the line was being typed.
   @refresh(aim.consoles)
-  deliveries = @address(Line { text, prompt: aim.prompt, is_secret }, aim.consoles)
+  line = Line { text, prompt: aim.prompt, is_secret, typed_for: @replies_to_keep(aim) }
+  deliveries = @address(line, aim.consoles)
   if deliveries.is_empty() {
     deliveries.drop_empty()
     @report()
@@ -404,6 +405,14 @@ fn Session.send(edit self, text: Pattern, entry: Entry) {
   if @focus is none and @settings.is_strict { @uncompared = @in_step() }
   @deliver(deliveries)
   @report()
+}
+
+// The last replies of the consoles that are about to get a shared line, if a live one will miss it.
+fn Session.replies_to_keep(self, aim: Aim) -> Chorus {
+  takers = aim.consoles.filter(index => @fleet.consoles[index].is_ready_for(aim.prompt))
+  live_count = @fleet.consoles.count(console => console.showing is not :dead(_))
+  if takers.size == live_count { return Chorus {} }
+  Chorus.of(@names(takers).map(name => Sample { name, text: @terminals.screen(name).last_reply() }))
 }
 
 fn Session.address(edit self, line: Line, among: [Size]) -> List<Delivery> {
@@ -434,12 +443,13 @@ fn Session.deliver(edit self, take deliveries: List<Delivery>) {
 }
 
 // The consoles that are furthest behind go first, so that they all come to take a line together.
-fn Session.catch_up(edit self, chosen: [Size]) {
+// `last_report` is the last one before the command was given.
+fn Session.catch_up(edit self, chosen: [Size], last_report: Size) {
   // Each missed line follows a fresh look at its console.
-  claim before Fleet.catch_up(_, index) { is_fresh(index) }
+  claim before Fleet.catch_up(_, index, _) { is_fresh(index) }
 
   // If consoles were named, here or by `:only`, no other is caught up or put back in step.
-  claim before Fleet.catch_up(_, index) { (old self).is_target(chosen, index) }
+  claim before Fleet.catch_up(_, index, _) { (old self).is_target(chosen, index) }
   claim before Fleet.rejoin(_, among) {
     every index in among { (old self).is_target(chosen, index) }
   }
@@ -448,16 +458,16 @@ fn Session.catch_up(edit self, chosen: [Size]) {
   targets: List<Size> = if chosen.is_empty() { @focus else aside } else { chosen }
   @focus = none
 
-  // Catching up compares only prompts.
+  // --strict doesn't judge the replies that catching up brings.
   @uncompared = @uncompared.filter(index => not aside.has(index))
   @refresh(targets)
-  if @next_to_catch_up(targets).is_empty() {
+  if @next_to_catch_up(targets, last_report).is_empty() {
     @fleet.rejoin(targets)
-    @report()
+    @report_stops(targets, last_report)
   }
 
   loop {
-    round = @next_to_catch_up(targets)
+    round = @next_to_catch_up(targets, last_report)
     first = round.first() else break
     line = @fleet.missed(first)[0]
     io.write_stdout("[catch up {@names(round).join(" ")}] {line.prompt} {report.line_text(line)}\n")
@@ -465,25 +475,60 @@ fn Session.catch_up(edit self, chosen: [Size]) {
     // That write may have been slow.
     @refresh(round)
     var deliveries = List<Delivery>()
-    for index in round { add_offer(edit deliveries, @fleet.catch_up(index)) }
+    for index in round {
+      reply = @reply(index, last_report)
+      add_offer(edit deliveries, @fleet.catch_up(index, reply))
+    }
+
     @deliver(deliveries)
     @fleet.rejoin(targets)
-    @report()
+    @report_stops(targets, last_report)
     @refresh(round)
   }
 
+  // A reply may have come since the last report.
+  if not @unseen_stops(targets, last_report).is_empty() { @report_stops(targets, last_report) }
   for index in targets {
     console = @fleet.consoles[index]
     if console.is_aside and console.showing is not :dead(_) {
-      reason = if @fleet.missed(index).first() is some(line) {
-        "its next line is {report.describe_line(line)}. Use :only to get it there, or :skip"
-      } else {
-        "it isn't at the others' prompt"
-      }
-
-      io.write_stdout("{console.name} is still set aside: {reason}.\n")
+      io.write_stdout("{console.name} is still set aside: {@why_not_caught_up(index)}.\n")
     }
   }
+}
+
+fn Session.why_not_caught_up(self, index: Size) -> Text {
+  line = @fleet.missed(index).first() else return "it isn't at the others' prompt"
+  if not @fleet.is_at_missed_prompt(index) {
+    return "its next line is {report.describe_line(line)}. Use :only to get it there, or :skip"
+  }
+
+  typed = report.line_text(line)
+  "its reply differs from those that \"{typed}\" was typed for. Use :catchup to go on, or :only"
+}
+
+fn Session.reply(self, index: Size, last_report: Size) -> Reply {
+  text = @terminals.screen(@name(index)).last_reply()
+  Reply { text, was_shown: @was_shown(index, last_report) }
+}
+
+fn Session.was_shown(self, index: Size, last_report: Size) -> Bool {
+  console = @fleet.consoles[index]
+  console.showing is :prompt(text) and @terminals.screen(console.name).was_shown(text, last_report)
+}
+
+// The consoles that are stopped by a reply which no report has yet shown whole, with its prompt.
+fn Session.unseen_stops(self, targets: [Size], last_report: Size) -> List<Size> {
+  targets.filter(index => {
+    @fleet.is_at_missed_prompt(index)
+      and not @was_shown(index, @input.last_report)
+      and not @fleet.may_follow(index, @reply(index, last_report))
+  })
+}
+
+// Reports, with all of each such reply, even if some of it came while its console was silent.
+fn Session.report_stops(edit self, targets: [Size], last_report: Size) {
+  for name in @names(@unseen_stops(targets, last_report)) { @terminals.repeat_reply(name) }
+  @report()
 }
 
 spec fn Session.is_target(self, chosen: [Size], index: Size) -> Bool {
@@ -494,8 +539,11 @@ spec fn Session.is_target(self, chosen: [Size], index: Size) -> Bool {
   }
 }
 
-fn Session.next_to_catch_up(self, targets: [Size]) -> List<Size> {
-  able = targets.filter(index => @fleet.can_catch_up(index))
+fn Session.next_to_catch_up(self, targets: [Size], last_report: Size) -> List<Size> {
+  able = targets.filter(index => {
+    @fleet.is_at_missed_prompt(index) and @fleet.may_follow(index, @reply(index, last_report))
+  })
+
   oldest = able.map(index => @fleet.consoles[index].next).min()
   able.filter(index => @fleet.consoles[index].next == oldest)
 }
@@ -568,8 +616,15 @@ fn Session.report(edit self) {
   views = @everyone().map(index => @view(index))
   sorted = groups.group(views)
   @groups = sorted.map(group => copy group.members)
-  @terminals.mark_reported()
-  io.write_stdout(report.render(views, sorted))
+  text = report.render(views, sorted)
+  @input.note_report()
+  for view in views {
+    prompt: Str? = if view.standing.activity is :asking { view.last_line } else { none }
+    is_shortened = report.is_shortened(view.standing, view.reply)
+    @terminals.mark_reported(view.name, @input.last_report, prompt, is_shortened)
+  }
+
+  io.write_stdout(text)
   if @aim is none and not @is_everyone_dead() { io.write_stdout("{@advice()}\n") }
 }
 

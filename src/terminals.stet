@@ -78,9 +78,17 @@ pub fn Terminals.screen(self, name: Str) -> read Screen { @stations[name].screen
 
 pub fn Terminals.has_news(self) -> Bool { @stations.any((_, station) => station.screen.has_news) }
 
-pub fn Terminals.mark_reported(edit self) {
-  for _, edit station in @stations { station.screen.mark_reported() }
+pub fn Terminals.mark_reported(
+  edit self,
+  name: Str,
+  report: Size,
+  prompt: Str?,
+  is_shortened: Bool,
+) {
+  @stations[name].screen.mark_reported(report, prompt, is_shortened)
 }
+
+pub fn Terminals.repeat_reply(edit self, name: Str) { @stations[name].screen.repeat_reply() }
 
 pub fn Terminals.showing(self, name: Str) -> Showing {
   station = @stations[name]

@@ -812,6 +812,22 @@ test "a password from a pipe isn't shown either" {
   })
 }
 
+test "a password that's read key by key isn't shown, in :show or among the lines never sent" {
+  on_machine(() => {
+    prompt = each("Password:", "Enter PASSPHRASE for key:")
+    for name in ["aa", "bb", "cc"] { console(name, ["{name}> ", "{prompt} ", "\ndone\n{name}> "]) }
+    set_console_echo(true)
+    script = ":hold cc\nlogin\nhunter2\n:show cc\n"
+    owed = typeonce("aa bb cc", script)
+    expect owed.stdout.ends_with("  \"(hidden)\" at \"{prompt}\"\n")
+
+    result = typeonce("aa bb cc", "{script}:catchup\n")
+    expect result.exit_code == 0 and Exec.stdin_of(each(3, 4, 5)) == "login\rhunter2\r"
+    expect result.stdout.contains("  missed \"(hidden)\" at \"{prompt}\"\n")
+    expect not (owed.stdout + owed.stderr + result.stdout + result.stderr).contains("hunt")
+  })
+}
+
 test "a signal to end hangs up on the consoles, and lists what they missed" {
   on_machine(() => {
     for name in ["a", "b"] { console(name, ["> ", "> "]) }

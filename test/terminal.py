@@ -16,6 +16,10 @@ secret() { stty -echo; printf 'Password: '; read -r word; stty echo; echo; echo 
 secret_on() {
   if [ "$name" = "$1" ]; then secret; else printf 'Password: '; read -r word; echo "$word" >> "$name.log"; fi
 }
+by_key() {
+  stty -echo -icanon; printf '%s ' "$prompt"; read -r word; stty echo icanon
+  echo; echo done; echo "$word" >> "$name.log"
+}
 slow() { until [ -e "$name.go" ]; do sleep 0.05; done; rm "$name.go"; }
 wipe() { slow; printf 'Wipe? [y/N] '; read -r word; echo "$word" >> "$name.log"; }
 fleeting() { printf 'Wipe? [y/N] '; slow; echo; touch "$name.gave-up"; }
@@ -51,6 +55,22 @@ def a_password_is_never_shown():
     assert admin.received("a") == admin.received("b") == ["secret", "hunter2"]
     admin.type("\x04", "\n")
     assert admin.exit_code() == 0
+
+
+def a_password_that_is_read_key_by_key_is_never_shown():
+    for number, prompt in enumerate(["Password:", "Enter PASSPHRASE for key:"]):
+        admin = Admin(f"by-key-{number}", "aa", "bb", "cc")
+        admin.expect("[3/3] {name}> ")
+        admin.type(f"prompt='{prompt}'\r", "[3/3] {name}> ")
+        admin.type(":hold cc\r", "[2/3] {name}> ")
+        admin.type("by_key\r", f"[2/3] {prompt} ")
+        assert not admin.echoes()
+        admin.type("hunter2\r", "[2/3] {name}> ")
+        admin.type(":show cc\r", f'missed "(hidden)" at "{prompt}"')
+        admin.type(":catchup\r", "[3/3] {name}> ")
+        admin.expect_received(f"prompt='{prompt}'", "by_key", "hunter2")
+        assert "hunt" not in admin.transcript
+        assert admin.quit() == 0
 
 
 def a_password_is_hidden_if_any_console_hides_it():
@@ -295,6 +315,7 @@ with open("job_control.py", "w") as script:
     script.write(JOB_CONTROL)
 
 a_password_is_never_shown()
+a_password_that_is_read_key_by_key_is_never_shown()
 a_password_is_hidden_if_any_console_hides_it()
 a_password_that_is_retyped_early_is_not_shown()
 a_long_paste_is_one_try_at_a_password()

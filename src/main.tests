@@ -828,6 +828,50 @@ test "a password that's read key by key isn't shown, in :show or among the lines
   })
 }
 
+table PromptWord | text: Str     | asks_for_secret: Bool {
+  password       | "password"    | true
+  passphrase     | "passphrase"  | true
+  in_a_word      | "mypasswords" | true
+  split          | "pass word"   | false
+  short          | "passwd"      | false
+  colon          | "key:"        | false
+  own_name       | `{name}`      | false
+}
+
+type PromptWords = List<PromptWord> where it.size <= 4
+
+test "a line is hidden everywhere if it's typed at a password prompt, and only then" (
+  words: PromptWords,
+  capitals: [Bool; 7],
+  is_echo_off: Bool,
+) {
+  set_time_limit(120s)
+  var text = ""
+  for at, char in words.map(word => word.text).join(" ").char_list() {
+    if capitals[at % 7] { text.add("{char}".upper_ascii()) } else { text.push_char(char) }
+  }
+
+  ending = each(":", " :", "?", ">")
+  prompt = pattern.Pattern.parse("x{text}{ending}")
+  is_secret = is_echo_off or (ending.ends_with(":") and words.any(word => word.asks_for_secret))
+  lines = [":hold bb cc", "hunter2", ":show bb", ":catchup bb", ":quit"]
+  on_machine(() => {
+    for name in ["aa", "bb", "cc"] { console(name, ["{prompt.fill(name)} ", "\n> "]) }
+    set_console_echo(not is_echo_off)
+    printed = if each(false, true) {
+      result = typeonce("aa bb cc", lines.join("\n"))
+      result.stdout + result.stderr
+    } else {
+      process = at_terminal("aa bb cc")
+      for line in lines { enter(process, "{line}\r") }
+      process.terminal_output()
+    }
+
+    expect Exec.stdin_of(0) == "hunter2\r" and Exec.stdin_of(1) == "hunter2\r"
+    expect printed.contains("Never sent to cc") and printed.contains("hunt") == not is_secret
+  })
+}
+
 test "a signal to end hangs up on the consoles, and lists what they missed" {
   on_machine(() => {
     for name in ["a", "b"] { console(name, ["> ", "> "]) }

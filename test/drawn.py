@@ -10,15 +10,19 @@ from admin import Admin, refusal
 PUPPET = r"""
 prompt='main>'
 while printf '%s ' "$prompt" && IFS= read -r line; do
-  stty echo; echo; echo "$line" >> "$1.log"
+  stty echo icanon; echo; echo "$line" >> "$1.log"
   until [ -s "$1.go" ]; do sleep 0.05; done
   prompt=$(cat "$1.go"); rm "$1.go"
-  if [ "$prompt" = Password: ]; then stty -echo; fi
+  case $prompt in
+    PIN:) stty -echo ;;
+    Password:) stty -echo -icanon ;;
+  esac
 done
 """
 
-PASSWORD = "Password:"
-PROMPTS = ["main>", "Sure?", PASSWORD]
+# The first is known only by its terminal's echo, and the second, read key by key, by its words.
+PASSWORD_PROMPTS = ["PIN:", "Password:"]
+PROMPTS = ["main>", "Sure?", *PASSWORD_PROMPTS]
 
 # Only passwords have these, and the program has no other reason to print them.
 SECRET_LETTERS = "GJKQVXZ"
@@ -33,7 +37,7 @@ class Typist:
         self.line = []
 
     def draw_keys(self):
-        letters = SECRET_LETTERS if self.prompt == PASSWORD else "abcdefg"
+        letters = SECRET_LETTERS if self.prompt in PASSWORD_PROMPTS else "abcdefg"
         count = self.chance.choice([0, 0, 1, 2, 4])
         keys = self.chance.choices(letters + "\x7f\x7f\x15", k=count)
         for key in keys:
@@ -76,7 +80,7 @@ class Session:
         count = "only cc" if self.is_alone else f"{len(audience)}/3"
         self.admin.expect(f"[{count}] {self.typist.prompt} ")
         self.expect_received()
-        if self.typist.prompt == PASSWORD:
+        if self.typist.prompt in PASSWORD_PROMPTS:
             assert not self.admin.echoes()
 
     def expect_received(self):
@@ -99,7 +103,7 @@ class Session:
         return self.chance.choice([needed] * 6 + PROMPTS)
 
     def note(self, event, prompt):
-        self.events.add((event, prompt == PASSWORD))
+        self.events.add((event, prompt))
 
     def type_line(self):
         keys, prompt = self.typist.draw_keys(), self.typist.prompt
@@ -158,7 +162,7 @@ class Session:
 
 
 def shown(line, prompt):
-    return "(hidden)" if prompt == PASSWORD else line
+    return "(hidden)" if prompt in PASSWORD_PROMPTS else line
 
 
 def play_drawn_session(seed):
@@ -179,9 +183,9 @@ def a_console_gets_exactly_the_lines_typed_wholly_for_its_prompt_and_no_password
     with multiprocessing.get_context("fork").Pool(8) as pool:
         events = set().union(*pool.map(play_drawn_session, range(8)))
 
-    # Between them, the sessions did each of these, at a password prompt and at another.
+    # Between them, the sessions did each of these at every prompt.
     kinds = ["shared", "refused", "sent alone", "refused alone", "listed", "caught up"]
-    assert events == {(kind, is_secret) for kind in kinds for is_secret in [False, True]}, events
+    assert events == {(kind, prompt) for kind in kinds for prompt in PROMPTS}, events
 
 
 def play_until_ctrl_d_quits(seed):

@@ -4,9 +4,8 @@
 Each of these has been tried, and can do harm as it stands.
 1. Should a pause after `50%` or `Loading:` count as a prompt? It does, so a script's next line is sent early, and the console reads it at whatever it asks next. Fewer default endings would be safer, but more consoles would need `-p`.
 2. Should a script be able to say which prompt a line is for? If most consoles ask an unexpected `Sure?`, its next command is sent as the answer.
-3. Should a prompt with "password" in it always hide the line? One that's read key by key, as through ssh, isn't noticed, so the password shows as it's typed and in lists of missed lines.
-4. Should the way out kill everything that a console started? A program that has its own process group and ignores the hangup, such as `bash -i` with a trap, is left running. Killing the whole tree would also kill any service that you started from a console.
-5. Should the end of a script wait for silent consoles? They're hung up on after `--timeout`, even in the middle of a change, and the exit code is 1.
+3. Should the way out kill everything that a console started? A program that has its own process group and ignores the hangup, such as `bash -i` with a trap, is left running. Killing the whole tree would also kill any service that you started from a console.
+4. Should the end of a script wait for silent consoles? They're hung up on after `--timeout`, even in the middle of a change, and the exit code is 1.
 
 ## Rules that must always hold
 1. A line goes only to consoles that show the prompt I typed it for. Nothing that I typed for one prompt reaches a console that shows another.
@@ -46,7 +45,7 @@ Each of these has been tried, and can do harm as it stands.
 - A line is refused if it isn't UTF-8, has a control character (a tab too), or is over 4,095 bytes with any console's name. At a terminal, one of 4,095 is refused too, as the terminal may have cut it.
 - `:catchup` by itself takes the consoles of `:only`, or else all that are set aside. It works the same with `--strict`. Any `:catchup` ends `:only`, even one that names other consoles or gets nowhere.
 - Prompts have to match exactly, so one that has a clock or a counter may keep a console from catching up.
-- When a console's terminal reads a line with echo off, what you type is hidden, there, in refusals and in lists of missed lines. One console at the prompt is enough, and a line that was begun there stays hidden. A console that hides a password in some other way isn't noticed. Your typing stays hidden while the consoles work on a password, until the next prompt is displayed, apart from any time that it takes to print a report. One that you type before it's first asked for is echoed.
+- At a password prompt, what you type is hidden, there, in refusals and in lists of missed lines. One console at the prompt is enough, and a line that was begun there stays hidden. Your typing stays hidden while the consoles work on a password, until the next prompt is displayed, apart from any time that it takes to print a report. One that you type before it's first asked for is echoed.
 - What a console prints while you type is shown in the next report, and so is its death. When you quit or the input ends, there's a last report if there's anything new, and the exit code goes by that.
 - A console's name counts as its own only where it's a whole word, so name it `app01` and not `01` if its prompt is `app01>`.
 - Colors and spaces at the end of a line don't count as differences.

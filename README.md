@@ -26,6 +26,8 @@ You can type while the consoles are busy. A line belongs to the prompt that was 
 
 Catching up also looks at what a console said before its prompt. If the others got your `y` after `This deletes 0 records.`, and this one says `This deletes 9000 records.`, it stops there and shows you, while the rest go on. Another `:catchup` goes past a reply that a report has shown you, so in a script, two in a row pass one such reply unread.
 
+What you type at a password prompt isn't shown, and is listed as `(hidden)`. That's a prompt where the console's terminal reads a line with echo off, or one that ends with a colon and contains `password` or `passphrase`, in any mix of capitals. Any other secret that's read key by key, such as a `PIN:` through ssh, will show.
+
 ## Running it
 
     typeonce [options] NAME[=COMMAND]...

@@ -790,7 +790,7 @@ test "each try at a password is the first line that's entered after it was asked
 
 test "a password stays hidden if its prompt comes back with echo on" {
   on_machine(() => {
-    for name in ["a", "b"] { console(name, ["Password: ", "> "]) }
+    for name in ["a", "b"] { console(name, ["PIN: ", "> "]) }
     set_console_echo(false)
     process = at_terminal("a b")
     set_console_echo(true)
@@ -803,11 +803,11 @@ test "a password stays hidden if its prompt comes back with echo on" {
 
 test "a password from a pipe isn't shown either" {
   on_machine(() => {
-    for name in ["a", "b", "c"] { console(name, ["Password: ", "> "]) }
+    for name in ["a", "b", "c"] { console(name, ["PIN: ", "> "]) }
     set_console_echo(false)
     result = typeonce("a b c", ":hold b c\nhunter2\n:show b\n:catchup b\n")
     expect Exec.stdin_of(each(0, 1)) == "hunter2\r"
-    expect result.stdout.ends_with("Never sent to c:\n  \"(hidden)\" at \"Password:\"\n")
+    expect result.stdout.ends_with("Never sent to c:\n  \"(hidden)\" at \"PIN:\"\n")
     expect not (result.stdout + result.stderr).contains("hunt")
   })
 }

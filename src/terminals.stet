@@ -99,7 +99,15 @@ pub fn Terminals.showing(self, name: Str) -> Showing {
   if @rule.endings.any(ending => line.ends_with(ending)) { :prompt(line) } else { :no_prompt }
 }
 
-pub fn Terminals.wants_secret(self, name: Text) -> Bool { @children.is_reading_password(name) }
+pub fn Terminals.wants_secret(self, name: Text) -> Bool {
+  @children.is_reading_password(name) or (@showing(name) is :prompt(text) and asks_for_secret(text))
+}
+
+// The terminal's modes don't give away a password that's read key by key, as through ssh.
+fn asks_for_secret(prompt: Str) -> Bool {
+  lower = prompt.lower_ascii()
+  lower.ends_with(":") and (lower.contains("password") or lower.contains("passphrase"))
+}
 
 // Types the line, and presses Enter.
 pub fn Terminals.send(edit self, take delivery: Delivery) {

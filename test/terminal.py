@@ -14,7 +14,8 @@ trap 'sleep 0.5; touch "$name.closed"; exit' HUP
 name=$1
 secret() { stty -echo; printf 'Password: '; read -r word; stty echo; echo; echo "$word" >> "$name.log"; }
 secret_on() {
-  if [ "$name" = "$1" ]; then secret; else printf 'Password: '; read -r word; echo "$word" >> "$name.log"; fi
+  if [ "$name" = "$1" ]; then stty -echo; fi
+  printf 'PIN: '; read -r word; stty echo; echo; echo "$word" >> "$name.log"
 }
 by_key() {
   stty -echo -icanon; printf '%s ' "$prompt"; read -r word; stty echo icanon
@@ -77,7 +78,7 @@ def a_password_is_hidden_if_any_console_hides_it():
     for hider in ["aa", "bb", "cc"]:
         admin = Admin(f"mixed-{hider}", "aa", "bb", "cc")
         admin.expect("[3/3] {name}> ")
-        admin.type(f"secret_on {hider}\n", "[3/3] Password: ")
+        admin.type(f"secret_on {hider}\n", "[3/3] PIN: ")
         assert not admin.echoes()
         admin.type("hunter2\n", "[3/3] {name}> ")
         admin.type(":show aa bb cc\n", "[3/3] {name}> ")

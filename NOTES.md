@@ -1,11 +1,7 @@
 # Notes
 
 ## Open questions about the spec
-Each of these has been tried, and can do harm as it stands.
-1. Should a pause after `50%` or `Loading:` count as a prompt? It does, so a script's next line is sent early, and the console reads it at whatever it asks next. Fewer default endings would be safer, but more consoles would need `-p`.
-2. Should a script be able to say which prompt a line is for? If most consoles ask an unexpected `Sure?`, its next command is sent as the answer.
-3. Should the way out kill everything that a console started? A program that has its own process group and ignores the hangup, such as `bash -i` with a trap, is left running. Killing the whole tree would also kill any service that you started from a console.
-4. Should the end of a script wait for silent consoles? They're hung up on after `--timeout`, even in the middle of a change, and the exit code is 1.
+None.
 
 ## Rules that must always hold
 1. A line goes only to consoles that show the prompt I typed it for. Nothing that I typed for one prompt reaches a console that shows another.
@@ -16,9 +12,11 @@ Each of these has been tried, and can do harm as it stands.
 6. Consoles are shown together only if they said the same thing, apart from their own names.
 7. Nothing that a console prints can control my terminal.
 8. Catching up never sends a line after a reply that I haven't been shown, unless the line was typed for a reply like it.
+9. Under `:expect`, no line that I type goes to a console at another prompt, except by catching up.
 
 ## Other rules
 - A prompt is an unfinished last line that has a prompt's ending and is followed by a pause. Only that line is compared, so two questions that differ only on an earlier line are the same prompt.
+- A pause after `50%` or `Loading:` counts as a prompt, unless `-p` rules that out.
 - A different reply at the same prompt is shown, and sets a console aside only with `--strict`. That compares them once, when a prompt has been chosen after a shared line, and a tie goes to the first console's.
 - Catching up stops at a line whose question the console hasn't asked, until `:skip`.
 - A console's last reply is the finished lines since it was last sent a line, with any that it printed unasked. A line was typed for the last replies of the consoles that got it at once, and not of those that caught up later.
@@ -41,7 +39,10 @@ Each of these has been tried, and can do harm as it stands.
 - At a terminal, only Enter sends a line. Ctrl-D inside a line doesn't end it. If you press it while the consoles are busy, your terminal won't erase what came before it until the prompt is back, and a second one quits.
 - A paste goes on while the prompt stays the same, and its other whole lines are dropped when it changes or a line is refused. An unfinished last line is kept, and belongs to the prompt that it was pasted at.
 - At a terminal, a password prompt takes only the first line that's entered after it's displayed, even if it's the same prompt as before. A line that was entered earlier is refused, and a paste's later lines are dropped.
-- A line from a pipe belongs to whatever prompt the consoles agree on. A refused line or Ctrl-C ends the run. Its last line needs no line end, and a byte-order mark at a line's start is dropped.
+- Under `:expect`, every console that was counted for a line has to show exactly that prompt, with its own name for `{name}`, or the line goes to none. So `:expect aa>` suits `:only aa`, and a prompt that starts with a space can't be expected. `:expect` prints no report.
+- If a line breaks both `:expect` and a rule of the terminal's about prompts, the refusal is that of `:expect`. It says `(hidden)` for an `:expect` that was typed at a terminal's password prompt, unless that names the prompt showing then, or one that a shared line was sent at.
+- Without `:expect`, a line from a pipe belongs to whatever prompt the consoles agree on.
+- From a pipe, a refused line or Ctrl-C ends the run. The last line needs no line end, and a byte-order mark at a line's start is dropped.
 - A line is refused if it isn't UTF-8, has a control character (a tab too), or is over 4,095 bytes with any console's name. At a terminal, one of 4,095 is refused too, as the terminal may have cut it.
 - `:catchup` by itself takes the consoles of `:only`, or else all that are set aside. It works the same with `--strict`. Any `:catchup` ends `:only`, even one that names other consoles or gets nowhere.
 - Prompts have to match exactly, so one that has a clock or a counter may keep a console from catching up.
@@ -51,4 +52,5 @@ Each of these has been tried, and can do harm as it stands.
 - Colors and spaces at the end of a line don't count as differences.
 - A report shows only the last 20 lines of a silent console, and the last 200 bytes of its unfinished line. A reply over 8 MiB loses its start, and the report says so. A line is broken after about a million characters.
 - The lines that were never sent are listed after a signal or a failed read too, and on standard error if the output is lost.
-- On the way out, each console's terminal is hung up, and its process group is killed if it's still running 3 seconds later. At a terminal, the program ends when a report finds every console dead.
+- On the way out, each console's terminal is hung up, and its process group is killed if it's still running 3 seconds later. Nothing in another process group is killed. At a terminal, the program ends when a report finds every console dead.
+- The end of a script hangs up on consoles that are still silent, and the exit code is 1.

@@ -58,7 +58,11 @@ Your own Ctrl-C stops a wait or a catch-up, and doesn't reach the consoles. Line
 
 It exits with 0 if every console had every line that wasn't skipped, and ended in step at a prompt or exited with 0. Otherwise it exits with 1, and lists the lines that were never sent. 2 is for a wrong command line, and 3 for input or output that failed.
 
-It's for consoles that work by lines, and not for full-screen programs. NOTES.md has the finer rules.
+It has these limits, and NOTES.md has the finer rules:
+- It's for consoles that work by lines, and not for full-screen programs.
+- A pause after `50%` counts as a prompt, unless `-p` rules that out. A script's next line is then sent early, and the console reads it at whatever it asks next.
+- The way out kills only a console's own process group. A program that has left that, and ignores the hangup, goes on running.
+- A script's end hangs up on consoles that are still silent, even in the middle of a change. So `--timeout` has to cover the slowest step.
 
 ## What's proved, and what's tested
 

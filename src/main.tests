@@ -81,6 +81,24 @@ test "a prompt has to end in the right way, and stand still" {
   })
 }
 
+test "a pause after 50% is a prompt, unless -p rules that out" {
+  on_machine(() => {
+    play("a", [:stdout("50%"), :sleep(5s), :stdout("\r100%\n> "), :read_to_end])
+    expect typeonce("a", "").stdout == "#1 (1) at \"50%\": a\n"
+    expect typeonce("-p '>' a", "").stdout == "#1 (1) at \">\": a\n  | 100%\n"
+  })
+}
+
+test "a script's end hangs up on a console that --timeout didn't cover" {
+  on_machine(() => {
+    slow_console("a", 15s)
+    hasty = typeonce("a", "build\n")
+    expect hasty.exit_code == 1 and Exec.signals.has(:hup)
+    expect reports_in(hasty.stdout).last() == [("a", "silent")]
+    expect typeonce("--timeout 20s a", "build\n").exit_code == 0
+  })
+}
+
 test "a reply is reported once" {
   on_machine(() => {
     console("a", ["> ", "saved\n> "])

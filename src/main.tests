@@ -870,7 +870,7 @@ test "a line is hidden everywhere if it's typed at a password prompt, and only t
   }
 
   ending = each(":", " :", "?", ">")
-  prompt = pattern.Pattern.parse("x{text}{ending}")
+  prompt = pattern.Pattern.parse("Enter {text}{ending}")
   is_secret = is_echo_off or (ending.ends_with(":") and words.any(word => word.asks_for_secret))
   lines = [":hold bb cc", "hunter2", ":show bb", ":catchup bb", ":quit"]
   on_machine(() => {

@@ -50,11 +50,14 @@ A line that starts with a colon is a command, so type `::` to send one. WHO is a
 | `:hold WHO` | Set these aside |
 | `:wait`, `:accept WHO`, `:interrupt WHO` | For silent consoles: wait longer, take their last line as a prompt, or press Ctrl-C there |
 | `:status`, `:show WHO` | Show the groups again; show last replies in full, and missed lines |
+| `:expect [PROMPT]` | Refuse each line, shared or private, unless it would go to this prompt. By itself, it ends that |
 | `:help`, `:quit` | Ctrl-D on an empty line quits too |
 
 Your own Ctrl-C stops a wait or a catch-up, and doesn't reach the consoles. Lines can also come from a pipe:
 
     printf 'show\nsave\n' | out/typeonce -c 'sh examples/console.sh {name}' east west
+
+A script's line goes to whatever prompt the consoles agree on, even a question that you didn't foresee. So begin with `:expect {name}>`, and give another `:expect` before each answer. A line that would go to any other prompt is then refused, and the script ends there.
 
 It exits with 0 if every console had every line that wasn't skipped, and ended in step at a prompt or exited with 0. Otherwise it exits with 1, and lists the lines that were never sent. 2 is for a wrong command line, and 3 for input or output that failed.
 
@@ -74,6 +77,8 @@ Proved:
 - Once a prompt is chosen, every console that asks something else is set aside. That a prompt gets chosen, and is the commonest, is only tested.
 - Only `:catchup` puts a console back in step, and if you named consoles, there or by `:only`, then only those. It has to have missed nothing, and show the prompt that was last agreed on, or any prompt if there's none or no live console is in step.
 - No console is given a shared line twice or out of order, and none is passed over unless it's skipped. A console that has missed a line stays set aside, and the line that catching up gives it is the oldest. That `:catchup` goes on through all of them is only tested.
+- Catching up gives a console a line only after a reply that's noted as shown, or that's the same as one kept with the line, apart from the consoles' own names. Collecting and keeping those replies, noting what was shown and when, going on after a like reply, and the report and message at a stop are only tested.
+- While a prompt is expected, a shared or private line is given to a console only at that prompt, with the console's own name in it. Reading `:expect`, that it lasts until the next, and that it refuses nothing else are only tested.
 - Only `:skip` gives up a line, and only for the consoles that it names. Each skip gives up the oldest missed line and no other.
 - A line that's given to a console is queued for its terminal once, whole and with one Enter. Nothing else is typed there but the Ctrl-C of `:interrupt`. A console that dies in that instant still counts as having had the line, and the instant lasts 200 ms if something that it started keeps its terminal open.
 - A session is never given exit code 0 while a console is owed a line, or without a look at the consoles after the last line of input. That a console which has crashed or strayed gets it a 1, that a good session gets 0, and that main passes the code on, are only tested.
@@ -85,6 +90,6 @@ Checked on every line: it has no control character, and fits a terminal's line.
 
 Also only tested: finding `{name}` in what you type, editing a line, reading the commands, `--strict`, `:accept`, `:wait`, what `:interrupt` does to a console, pastes, signals, and printing the lines that were never sent.
 
-The whole program is compared with a plain model on generated sessions, with and without `--strict`, and with consoles that stray, stall and die. That checks what each console receives, what each report says of its standing, and the exit code. The scripts in test/ run it on real terminals. There, drawn sessions of typing, erasing, Ctrl-D, `:hold`, `:only` and `:catchup` check that each console gets exactly the lines that were typed wholly for its prompt, and that nothing typed at a password prompt is shown.
+The whole program is compared with a plain model on generated sessions, with and without `--strict`, under `:expect`, and with consoles that stray, warn, stall and die. That checks what each console receives, what each report says of its standing, where catching up stops, and the exit code. The scripts in test/ run it on real terminals. There, drawn sessions of typing, erasing, Ctrl-D, `:hold`, `:only` and `:catchup` check that each console gets exactly the lines that were typed wholly for its prompt, and that nothing typed at a password prompt is shown.
 
-No program can rule out a console changing its prompt in the instant between being read and being typed at, or a key being pressed in the instant that a new prompt is printed.
+No program can rule out a console changing its prompt in the instant between being read and being typed at, or a key being pressed in the instant that a new prompt or a report is printed.

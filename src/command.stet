@@ -18,7 +18,8 @@ pub table Verb | operands: Operands | summary: Str {
   quit         | :none_taken        | "hang up on every console, and exit"
 }
 
-pub type Typed = line(Pattern) | command(Verb, List<Text>)
+// `:expect` isn't a Verb, since it takes a prompt and no consoles.
+pub type Typed = line(Pattern) | command(Verb, List<Text>) | expectation(Pattern?)
 
 // Why something that was typed wasn't carried out.
 pub data Refusal { message: Text }
@@ -28,8 +29,13 @@ pub fn parse(typed: [u8]) -> Typed {
   rest = text.strip_prefix(":") else return :line(Pattern.parse(text))
   if rest.starts_with(":") { return :line(Pattern.parse(rest)) }
 
-  // The word isn't repeated, since it may be a password that starts with a colon.
   words: List<Text> = rest.words().map(word => copy word)
+  if words.first() == "expect" {
+    prompt = rest.trim().trim_prefix("expect").trim()
+    return :expectation(if prompt.is_empty() { none } else { Pattern.parse(prompt) })
+  }
+
+  // The word isn't repeated, since it may be a password that starts with a colon.
   verb = Verb.from_name(words.first() else "")
     else fail Refusal { message: "no such command: try :help, or type :: to send a colon" }
 
@@ -54,9 +60,12 @@ fn Verb.usage(self) -> Text {
 
 pub fn help() -> Text {
   var out = "A line goes to the consoles at the prompt, with {pattern.hole} as each one's name.\n"
-  for verb in Verb.all { out.add("  {verb.usage().pad_end(20)}{verb.summary}\n") }
+  out.add(help_line(":expect [PROMPT]", "refuse lines at any other prompt, until the next :expect"))
+  for verb in Verb.all { out.add(help_line(verb.usage(), verb.summary)) }
   out + "WHO is a console's name, or a group from the last report, such as #2.\n"
 }
+
+fn help_line(usage: Str, summary: Str) -> Text { "  {usage.pad_end(20)}{summary}\n" }
 
 // Finds the consoles that the operands name, each once and in the order of `names`. With
 // `is_secret`, a refusal doesn't repeat an operand, since it may be a password.

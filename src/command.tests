@@ -5,6 +5,14 @@ test "only a single colon at the start makes a command" {
   expect parse("") == :line(Pattern.literal(""))
 }
 
+test ":expect takes the rest of the line, without the spaces around it" {
+  expect parse(`:expect   {name}:  go on? `) == :expectation(Pattern.parse(`{name}:  go on?`))
+  expect parse(":expect expect>") == :expectation(Pattern.literal("expect>"))
+  expect parse(each(":expect", ":expect  ")) == :expectation(none)
+  expect parse("::expect >") == :line(Pattern.literal(":expect >"))
+  expect parse(":expect>") fails Refusal { .. }
+}
+
 test "a mistyped command isn't sent to the consoles" {
   expect parse(each(":", ":qiut", ":quit now", ":only")) fails Refusal { .. }
   expect parse([0xff]) fails Refusal { .. }

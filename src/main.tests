@@ -401,6 +401,44 @@ test "catching up answers a warning that any console had when it got that answer
   })
 }
 
+// Takes this many plain lines, asks about the next, and then takes an answer and one more.
+fn dropping_consoles(plain_count: Size) {
+  for name in ["aa", "bb", "cc"] {
+    ok = "ok on {name}\n{name}> "
+    outputs = ["{name}> "] + List.filled(plain_count, ok) + ["Sure? ", "done\n{name}> ", ok]
+    console(name, outputs.map(output => output[..]))
+  }
+}
+
+test "under :expect, a script's next command doesn't answer a question" {
+  on_machine(() => {
+    dropping_consoles(1)
+    result = typeonce("aa bb cc", ":expect \{name}>\nnote\ndrop\nyank\nmore\n")
+    expect Exec.stdin_of(each(0, 1, 2)) == "note\rdrop\r" and result.exit_code == 1
+    expect result.stderr
+      == "typeonce: not sent: it's for \"\{name}>\", and the prompt is \"Sure?\"\n"
+    expect not result.stdout.contains("Never sent")
+  })
+}
+
+test ":expect lasts until the next, and has no effect on commands or catching up" {
+  on_machine(() => {
+    dropping_consoles(0)
+    script = ":expect \{name}>\n:hold cc\ndrop\n:expect Sure?\ny\n:catchup\n:expect\nnote\n"
+    expect typeonce("aa bb cc", script).exit_code == 0
+    expect Exec.stdin_of(each(0, 1, 2)) == "drop\ry\rnote\r"
+  })
+}
+
+test "an expected prompt may spell out a name, if the line is for that console alone" {
+  on_machine(() => {
+    dropping_consoles(1)
+    result = typeonce("aa bb cc", ":expect aa>\n:only aa\nnote\n:catchup\ndrop\n")
+    expect Exec.stdin_of(0) == "note\r" and Exec.stdin_of(each(1, 2)) == ""
+    expect result.stderr.contains(`it's for "aa>", and the prompt is "{name}>"`)
+  })
+}
+
 // Starts the program on a terminal, and gives the consoles time to show their prompts.
 fn at_terminal(arguments: Str) -> HostProcess {
   process = start_command("-c \{name} {arguments}", has_terminal: true)
@@ -479,6 +517,30 @@ test "the end of the input doesn't send the start of a line" {
     if each(false, true) { process.close_input() } else { enter(process, "\u{4}") }
     enter(process, "")
     expect Exec.stdin_of(0) == "one\r"
+  })
+}
+
+test "at a terminal, a line has to meet :expect as well as the rules there, and the session goes on" {
+  on_machine(() => {
+    dropping_consoles(0)
+    process = at_terminal("aa bb cc")
+    enter(process, ":expect \{name}>\r:hold cc\rdrop\r:expect Sure?\rearly\r")
+    expect process.terminal_output().contains(`typed before the prompt "Sure?" appeared`)
+    for line in ["y", "y", ":expect", "note", ":catchup", ":quit"] { enter(process, "{line}\r") }
+    expect process.terminal_output().contains(`it's for "Sure?", and the prompt is "{name}>"`)
+    expect process.wait_for_exit(5s) == 0 and Exec.stdin_of(each(0, 1, 2)) == "drop\ry\rnote\r"
+  })
+}
+
+test "a refusal doesn't show a password that was typed into an :expect" {
+  on_machine(() => {
+    console("a", ["> ", "Password: "])
+    process = at_terminal("a")
+    for keys in ["login\r:expect ", "hunter2\r", "hunter2\r"] { enter(process, keys) }
+    expect process.terminal_output().contains(`it's for "(hidden)", and the prompt is "Password:"`)
+    for keys in [":expect >\r", "hunter2\r"] { enter(process, keys) }
+    expect process.terminal_output().contains(`it's for ">", and the prompt is "Password:"`)
+    expect Exec.stdin_of(0) == "login\r" and not process.terminal_output().contains("hunt")
   })
 }
 
@@ -975,6 +1037,9 @@ type Step =
   | accept(Who)
   | interrupt(Who)
 
+// What's done about `:expect` before a step.
+type Expecting = as_before | prompt_of(Who) | nothing
+
 // A missed line, its prompt, and the last replies of the consoles that got it when it was typed.
 data Owed { text: Text, prompt: Text, replies: List<Text> }
 
@@ -1074,6 +1139,9 @@ data Model {
   reports: List<List<(Text, Text)>> = [],
   // What's said each time that catching up stops at a reply.
   stops: List<Text> = [],
+  expected: Text? = none,
+  // The refusal that has ended the script.
+  refusal: Text? = none,
 }
 
 fn Model.votes(self, prompt: Str) -> Int {
@@ -1123,11 +1191,21 @@ fn Model.wait_for(edit self, busy: [Int]) {
   }
 }
 
+// Returns whether `:expect` refuses a line at this prompt.
+fn Model.refuses(edit self, prompt: Str) -> Bool {
+  expected = @expected else return false
+  if expected == prompt { return false }
+  message = "typeonce: not sent: it's for \"{expected}\", and the prompt is \"{prompt}\"\n"
+  @refusal = message.replace("NAME", pattern.hole)
+  true
+}
+
 fn Model.share(edit self) {
-  if not @can_share { return }
+  if not @can_share or @refusal is not none { return }
   prompt = @agreed else panic("there is a prompt")
   word = "line{@input.size}"
   @input.add("{word} \{name}\n")
+  if @refuses(prompt) { return }
   ready = @consoles.filter(each => not each.is_aside and each.asks(prompt))
   replies = ready.map(each => copy each.reply)
   var takers = List<Int>()
@@ -1190,8 +1268,8 @@ fn Model.rejoin(edit self, targets: [Int]) {
 
 fn Model.command(edit self, verb: Str, who: Who) { @input.add(":{verb} {@consoles[who].name}\n") }
 
-// Adds the step to the input, unless it would be refused, which would end the script. A napping
-// console's script can't take keys, so it's neither accepted nor interrupted.
+// Adds the step to the input, unless anything but `:expect` would refuse it, and so end the script.
+// A napping console's script can't take keys, so it's neither accepted nor interrupted.
 fn Model.take_step(edit self, step: Step) {
   match step {
     :share => @share()
@@ -1206,6 +1284,7 @@ fn Model.take_step(edit self, step: Step) {
       @consoles[who].set_aside()
       @report()
       @input.add("private\n")
+      if @refuses(@consoles[who].last_line) { return }
       @consoles[who].take_line("private")
       @wait_for([who])
       @report()
@@ -1247,12 +1326,26 @@ fn Model.take_step(edit self, step: Step) {
   }
 }
 
+fn Model.set_expectation(edit self, expecting: Expecting) {
+  match expecting {
+    :as_before => {}
+    :prompt_of(who) => if @consoles[who].is_asking {
+      @expected = @consoles[who].last_line
+      @input.add(":expect {@consoles[who].last_line.replace("NAME", pattern.hole)}\n")
+    }
+    :nothing => {
+      @expected = none
+      @input.add(":expect\n")
+    }
+  }
+}
+
 fn Model.exit_code(self) -> Int {
   is_success = @consoles.all(each => {
     (each.is_asking and not each.is_aside) or (each.state() is :done and each.owed.is_empty())
   })
 
-  if is_success { 0 } else { 1 }
+  if is_success and @refusal is none { 0 } else { 1 }
 }
 
 // For each report, the names in its headings, each with the status that's given there.
@@ -1269,12 +1362,21 @@ fn reports_in(output: Str) -> List<List<(Text, Text)>> {
   reports.map(report => report.sorted())
 }
 
-fn expect_as_modeled(paths: [List<State>], steps: [Step], is_strict: Bool) {
+fn expect_as_modeled(
+  paths: [List<State>],
+  steps: [Step],
+  is_strict: Bool,
+  expectings: [Expecting] = [],
+) {
   var model = Model { consoles: [], is_strict }
   for who, name in ["a", "b", "c"] { model.consoles.push(Pretend { name, states: paths[who] }) }
   for edit each in model.consoles { each.print() }
   model.report()
-  for step in steps { model.take_step(step) }
+  for at, step in steps {
+    if expectings.get(at) is some(expecting) { model.set_expectation(expecting) }
+    model.take_step(step)
+    if model.refusal is not none { break }
+  }
 
   on_machine(() => {
     for each in model.consoles {
@@ -1283,7 +1385,7 @@ fn expect_as_modeled(paths: [List<State>], steps: [Step], is_strict: Bool) {
 
     strict = if is_strict { "--strict" } else { "" }
     result = typeonce("--timeout {model_timeout} {strict} a b c", model.input)
-    expect result.stderr == ""
+    expect result.stderr == (model.refusal else "")
     for who, each in model.consoles { expect Exec.stdin_of(who) == each.received.join("") }
     expect reports_in(result.stdout) == model.reports
     expect result.stdout.lines()
@@ -1343,6 +1445,16 @@ test "the model holds when consoles catch up through replies that differ" (
 
   opening: List<Step> = [:hold(2), :share_twice, :hold(each(1, 2)), :share_twice, :catch_up_all]
   expect_as_modeled(paths, opening + steps, is_strict: each(false, true))
+}
+
+test "the model holds under :expect, up to the first line that's for another prompt" (
+  paths: [[State; 4]; 3],
+  steps: Steps,
+  expectings: [Expecting; max_steps],
+) {
+  set_time_limit(120s)
+  opened = paths.map(path => [State.usual] + path[..])
+  expect_as_modeled(opened, [Step.share] + steps, is_strict: false, expectings: expectings)
 }
 
 test "the exit code and the last report say how the consoles stand at the end" (late: [State; 3]) {

@@ -17,6 +17,9 @@ pub data Settings { launches: List<Launch>, rule: PromptRule, timeout: Duration,
 // The prompt that the administrator was last shown, and the consoles that were counted at it.
 data Aim { prompt: Pattern, consoles: List<Size>, is_secret: Bool }
 
+// The prompt that `:expect` gave. It's a secret if it may be a password, typed there by mistake.
+data Expectation { prompt: Pattern, is_secret: Bool }
+
 // Ctrl-C was pressed, or the program was told to end.
 data Interrupted {}
 
@@ -29,6 +32,7 @@ type Session {
   aim: Aim? = none,
   // The consoles that are being handled individually, after `:only`.
   focus: List<Size>? = none,
+  expected: Expectation? = none,
   // The members of each group in the last report.
   groups: List<List<Size>> = [],
   // With --strict, the consoles whose replies to the last shared line have yet to be compared.
@@ -304,7 +308,14 @@ fn Session.obey(edit self, entry: Entry) {
       chosen = command.resolve(operands, @names(@everyone()), @groups, is_secret: @hides(entry))
       @run_command(verb, chosen, entry.last_report)
     }
+    :expectation(prompt) => @expected = prompt.map(text => @expectation(text, entry))
   }
+}
+
+// A script's `:expect` is no password, and nor is a prompt that's known to have been displayed.
+fn Session.expectation(self, prompt: Pattern, entry: Entry) -> Expectation {
+  is_known = @aim?.prompt == prompt or @fleet.lines.any(line => line.prompt == prompt)
+  Expectation { prompt, is_secret: @input.is_terminal and @hides(entry) and not is_known }
 }
 
 fn Session.run_command(edit self, verb: Verb, chosen: [Size], last_report: Size) {
@@ -358,6 +369,14 @@ spec fn Session.is_meant(self, text: Pattern, entry: Entry, line: Line, index: S
     and (not @input.is_terminal or entry.prompt?.text == line.prompt)
 }
 
+// Whether the line's prompt, on this console, is the one that `:expect` gave, if it gave one.
+spec fn Session.is_expected(self, line: Line, index: Size) -> Bool {
+  if @expected is some(expected) {
+    name = @fleet.consoles[index].name
+    expected.prompt.reads_as(name, line.prompt.fill(name))
+  }
+}
+
 fn Session.send(edit self, text: Pattern, entry: Entry) {
   // A line, shared or private, is offered only to consoles that it's meant for, after a fresh look.
   claim before Fleet.broadcast(_, line, among) {
@@ -373,6 +392,13 @@ fn Session.send(edit self, text: Pattern, entry: Entry) {
     old @focus is not none and (old self).is_meant(text, entry, line, index) and is_fresh(index)
   }
 
+  // Under `:expect`, a line is offered only for that prompt.
+  claim before Fleet.broadcast(_, line, among) {
+    every index in among { (old self).is_expected(line, index) }
+  }
+
+  claim before Fleet.send_alone(_, index, line) { (old self).is_expected(line, index) }
+
   // A shared line that was begun or ended at a password prompt is kept as a secret.
   claim before Fleet.broadcast(_, line, _) {
     line.is_secret == (entry.prompt?.is_secret == true or (old @aim)?.is_secret == true)
@@ -380,7 +406,13 @@ fn Session.send(edit self, text: Pattern, entry: Entry) {
 
   aim = @aim else fail Refusal { message: "not sent: there's no prompt to send it to" }
 
-  // A script sees no prompts, so each of its lines is for the one that the consoles agree on.
+  if @expected is some(expected)
+      and @names(aim.consoles).any(name => expected.prompt.fill(name) != aim.prompt.fill(name)) {
+    wanted = if expected.is_secret { report.hidden } else { expected.prompt.text() }
+    fail Refusal { message: "not sent: it's for \"{wanted}\", and the prompt is \"{aim.prompt}\"" }
+  }
+
+  // A script sees no prompts, so its lines are otherwise for the one that the consoles agree on.
   if @input.is_terminal and entry.prompt?.text != aim.prompt {
     fail Refusal { message: "not sent: it was typed before the prompt \"{aim.prompt}\" appeared" }
   }

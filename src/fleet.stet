@@ -285,7 +285,7 @@ pub fn Fleet.is_at_missed_prompt(self, index: Size) -> Bool {
 pub fn Fleet.may_follow(self, index: Size, reply: Reply) -> Bool {
   line = @missed(index).first() else return false
   sample = Sample { name: @consoles[index].name, text: reply.text }
-  reply.was_shown or pattern.is_like_any(sample, line.typed_for.samples())
+  reply.was_shown or line.typed_for.has_like(sample)
 }
 
 // Gives a console the oldest line that it missed, if it shows that line's prompt, after a reply

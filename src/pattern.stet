@@ -135,19 +135,9 @@ pub spec fn are_alike(one: Sample, other: Sample) -> Bool {
   }
 }
 
-// Whether the sample would share a group with any of the others.
-pub fn is_like_any(sample: Sample, others: [Sample]) -> Bool {
-  claim if result {
-    any other in others { are_alike(sample, other) }
-  }
-
-  patterns = describe(others + [sample])
-  patterns[..others.size].has(patterns[others.size])
-}
-
 // Samples that have to be kept, with one copy of those that are alike.
 pub data Chorus { voices: List<Voice> = [] }
-pub data Voice { said: Pattern, names: List<Text> }
+pub data Voice { said: Pattern, names: List<Text> } where names.size > 0
 
 pub fn Chorus.of(samples: [Sample]) -> Chorus {
   var voices = List<Voice>()
@@ -165,4 +155,18 @@ pub fn Chorus.of(samples: [Sample]) -> Chorus {
 
 pub fn Chorus.samples(self) -> List<Sample> {
   @voices.flat_map(voice => voice.names.map(name => Sample { name, text: voice.said.fill(name) }))
+}
+
+// Whether the sample would share a group with any of these.
+pub fn Chorus.has_like(self, sample: Sample) -> Bool {
+  claim if result {
+    any other in @samples() { are_alike(sample, other) }
+  }
+
+  others = @samples()
+  if @voices.any(voice => voice.said.matches(sample)) { return true }
+
+  // It may still be alike, if a name that was taken for a hole is one that they all print.
+  patterns = describe(others + [sample])
+  patterns[..others.size].has(patterns[others.size])
 }

@@ -66,16 +66,16 @@ test "a text is like another that has its own name in the same places, whatever 
 ) {
   printed = Pattern.parse(words.map(word => word.text).join(" "))
   samples = names.map(name => Sample { name, text: printed.fill(name) })
-  others = Chorus.of(samples[..each(1, 2, 3)]).samples()
-  expect is_like_any(samples[3], others)
-  expect not is_like_any(Sample { ..samples[3], text: "{samples[3].text}!" }, others)
+  others = Chorus.of(samples[..each(1, 2, 3)])
+  expect others.has_like(samples[3])
+  expect not others.has_like(Sample { ..samples[3], text: "{samples[3].text}!" })
 }
 
 test "a text is like none if it would have a group to itself" {
-  others = ["a", "b", "c"].map(name => Sample { name, text: "this deletes a" })
-  expect is_like_any(Sample { name: "d", text: "this deletes a" }, others)
-  expect not is_like_any(Sample { name: "d", text: "this deletes d" }, others)
-  expect not is_like_any(Sample { name: "d", text: "" }, [])
+  others = Chorus.of(["a", "b", "c"].map(name => Sample { name, text: "this deletes a" }))
+  expect others.has_like(Sample { name: "d", text: "this deletes a" })
+  expect not others.has_like(Sample { name: "d", text: "this deletes d" })
+  expect not Chorus.of([]).has_like(Sample { name: "d", text: "" })
 }
 
 test "a chorus gives back the samples that it was made of" (texts: [List<Word>; 4]) {

@@ -38,6 +38,15 @@ expect_count 50000 '^  | [0-9]* {name}$'
 expect_count 1 '^  + odd$'
 expect_count 1 '^  | 4083$'
 
+# Ten consoles catch up through long replies, and the one that differs in one line is stopped.
+printf '%s\n' ":hold $(seq -s ' ' -f 'app%02g' 11 20)" \
+  'seq 50000 | sed "s/$/ {name}/"; [ {name} = app11 ] && echo odd' 'echo next' :catchup |
+  expect_exit 1 --timeout 120s -c "$shell" $names
+expect_count 1 '^\[catch up app12 .* app20\] {name}> echo next$'
+expect_count 1 '^  + odd$'
+expect_count 1 '^app11 is still set aside: its reply differs from those that "echo next" was'
+expect_count 1 '^Never sent to app11:$'
+
 # Replies that differ only in a start that was too long to keep are said not to have been compared.
 echo 'echo {name}{name}; yes $(printf %0999d 0) | head -n 9000' |
   expect_exit 0 --timeout 120s -c "$shell" a b

@@ -40,7 +40,8 @@ None.
 - A paste goes on while the prompt stays the same, and its other whole lines are dropped when it changes or a line is refused. An unfinished last line is kept, and belongs to the prompt that it was pasted at.
 - At a terminal, a password prompt takes only the first line that's entered after it's displayed, even if it's the same prompt as before. A line that was entered earlier is refused, and a paste's later lines are dropped.
 - Under `:expect`, every console that was counted for a line has to show exactly that prompt, with its own name for `{name}`, or the line goes to none. So `:expect aa>` suits `:only aa`, and a prompt that starts with a space can't be expected. `:expect` prints no report.
-- If a line breaks both `:expect` and a rule of the terminal's about prompts, the refusal is that of `:expect`. It says `(hidden)` for an `:expect` that was typed at a terminal's password prompt, unless that names the prompt showing then, or one that a shared line was sent at.
+- If a line breaks both `:expect` and a rule of the terminal's about prompts, the refusal is that of `:expect`.
+- At a terminal, an `:expect` that's typed at a password prompt may have a password in it. So a refusal gives its prompt as `(hidden)`, unless that was the one showing, or one that a shared line had been sent at.
 - Without `:expect`, a line from a pipe belongs to whatever prompt the consoles agree on.
 - From a pipe, a refused line or Ctrl-C ends the run. The last line needs no line end, and a byte-order mark at a line's start is dropped.
 - A line is refused if it isn't UTF-8, has a control character (a tab too), or is over 4,095 bytes with any console's name. At a terminal, one of 4,095 is refused too, as the terminal may have cut it.

@@ -9,10 +9,11 @@ None.
 3. Every console is in exactly one displayed group, even if it's silent or dead.
 4. A console that was set aside gets no shared line until I catch it up.
 5. A console gets my line whole, as one line, with its own name and never another's, or gets none of it.
-6. Consoles are shown together only if they said the same thing, apart from their own names.
+6. Two prompts or replies count as the same, in a group or anywhere else, only if they differ in nothing but the consoles' own names and numbers that a rule in force ignores.
 7. Nothing that a console prints can control my terminal.
 8. Catching up never sends a line after a reply that I haven't been shown, unless the line was typed for a reply like it.
 9. Under `:expect`, no line that I type goes to a console at another prompt, except by catching up.
+10. No change of rules sends a line, loses a missed line, or puts a console back in step.
 
 ## Other rules
 - A prompt is an unfinished last line that has a prompt's ending and is followed by a pause. Only that line is compared, so two questions that differ only on an earlier line are the same prompt.
@@ -22,6 +23,7 @@ None.
 - A console's last reply is the finished lines since it was last sent a line, with any that it printed unasked. A line was typed for the last replies of the consoles that got it at once, and not of those that caught up later.
 - For catching up, a reply is like those if it would share a group with one of them. As in a group, the lost start of a reply over 8 MiB isn't compared. The reply to the last missed line isn't compared at all.
 - A reply has been shown once reports have given all of it, and then its prompt. `:show` doesn't count, and nor does a report that left out some of a silent console's lines. If catching up stops at a reply that hasn't been shown, a report gives all of it.
+- When the rules end, a reply that a report gave with an ignored number no longer counts as shown, even if the same rule is given again. One that was given in full still counts.
 - At a terminal, a `:catchup` is given when I press Enter, so one that's typed ahead doesn't pass a reply that's reported after that. From a pipe, it's given when its turn comes.
 - A group's number is looked up when the command runs, and every report numbers the groups afresh. So use names in a script, or when you type ahead.
 - A name starts with a letter or a digit, and has only those, `-`, `_` and `.`. No two are the same.
@@ -39,14 +41,20 @@ None.
 - At a terminal, only Enter sends a line. Ctrl-D inside a line doesn't end it. If you press it while the consoles are busy, your terminal won't erase what came before it until the prompt is back, and a second one quits.
 - A paste goes on while the prompt stays the same, and its other whole lines are dropped when it changes or a line is refused. An unfinished last line is kept, and belongs to the prompt that it was pasted at.
 - At a terminal, a password prompt takes only the first line that's entered after it's displayed, even if it's the same prompt as before. A line that was entered earlier is refused, and a paste's later lines are dropped.
-- Under `:expect`, every console that was counted for a line has to show exactly that prompt, with its own name for `{name}`, or the line goes to none. So `:expect aa>` suits `:only aa`, and a prompt that starts with a space can't be expected. `:expect` prints no report.
+- Under `:expect`, every console that was counted for a line has to show exactly that prompt, with its own name for `{name}` and a whole run of digits for `{n}`, or the line goes to none. That goes by what it really printed, whatever is ignored. So `:expect aa>` suits `:only aa`, and a prompt that starts with a space can't be expected. `:expect` prints no report.
 - If a line breaks both `:expect` and a rule of the terminal's about prompts, the refusal is that of `:expect`.
 - At a terminal, an `:expect` that's typed at a password prompt may have a password in it. So a refusal gives its prompt as `(hidden)`, unless that was the one showing, or one that a shared line had been sent at.
 - Without `:expect`, a line from a pipe belongs to whatever prompt the consoles agree on.
 - From a pipe, a refused line or Ctrl-C ends the run. The last line needs no line end, and a byte-order mark at a line's start is dropped.
 - A line is refused if it isn't UTF-8, has a control character (a tab too), or is over 4,095 bytes with any console's name. At a terminal, one of 4,095 is refused too, as the terminal may have cut it.
 - `:catchup` by itself takes the consoles of `:only`, or else all that are set aside. It works the same with `--strict`. Any `:catchup` ends `:only`, even one that names other consoles or gets nowhere.
-- Prompts have to match exactly, so one that has a clock or a counter may keep a console from catching up.
+- A prompt that has a clock or a counter may keep a console from catching up, until a rule ignores it.
+- A rule is looked for once colors and the spaces at a line's end are gone, so spaces at the end of an `--ignore` also fit the end of a line. It's looked for in a silent console's unfinished line too.
+- In a rule, `{name}` fits the console's name even inside a word. An ignored number is still part of its word, so `aa1>` on aa isn't like `bb2>` on bb. Ignoring the digits of a name makes `db1>` on db1 unlike `web2>` on web2.
+- A refusal of an `:ignore` doesn't repeat its text, which may have a password in it.
+- If a change of rules alters a missed line's prompt, a console has to show one that would share a group with what one of the line's takers printed. Its reply may be like another taker's. Lists of missed lines give the commonest of those prompts, under the rules in force.
+- After a change of rules, the prompt that was last agreed on is what the consoles in step really printed then, under the new rules. If they no longer agree, it settles no tie.
+- At a terminal, a line that's typed ahead of a new rule goes if that rule makes its prompt the same as the one that's showing. One that was begun at a prompt with an ignored number is refused once that number is displayed again.
 - At a password prompt, what you type is hidden, there, in refusals and in lists of missed lines. One console at the prompt is enough, and a line that was begun there stays hidden. Your typing stays hidden while the consoles work on a password, until the next prompt is displayed, apart from any time that it takes to print a report. One that you type before it's first asked for is echoed.
 - What a console prints while you type is shown in the next report, and so is its death. When you quit or the input ends, there's a last report if there's anything new, and the exit code goes by that.
 - A console's name counts as its own only where it's a whole word, so name it `app01` and not `01` if its prompt is `app01>`.

@@ -1,5 +1,6 @@
 // Tells the program's own commands, which start with a colon, from lines for the consoles.
 import ./pattern { Pattern }
+import ./template { Template }
 
 type Operands = none_taken | optional | required
 
@@ -19,7 +20,7 @@ pub table Verb | operands: Operands | summary: Str {
 }
 
 // `:expect` isn't a Verb, since it takes a prompt and no consoles.
-pub type Typed = line(Pattern) | command(Verb, List<Text>) | expectation(Pattern?)
+pub type Typed = line(Pattern) | command(Verb, List<Text>) | expectation(Template?)
 
 // Why something that was typed wasn't carried out.
 pub data Refusal { message: Text }
@@ -32,7 +33,7 @@ pub fn parse(typed: [u8]) -> Typed {
   words: List<Text> = rest.words().map(word => copy word)
   if words.first() == "expect" {
     prompt = rest.trim().trim_prefix("expect").trim()
-    return :expectation(if prompt.is_empty() { none } else { Pattern.parse(prompt) })
+    return :expectation(if prompt.is_empty() { none } else { Template.parse(prompt) })
   }
 
   // The word isn't repeated, since it may be a password that starts with a colon.
@@ -62,7 +63,8 @@ pub fn help() -> Text {
   var out = "A line goes to the consoles at the prompt, with {pattern.hole} as each one's name.\n"
   out.add(help_line(":expect [PROMPT]", "refuse lines at any other prompt, until the next :expect"))
   for verb in Verb.all { out.add(help_line(verb.usage(), verb.summary)) }
-  out + "WHO is a console's name, or a group from the last report, such as #2.\n"
+  out.add("WHO is a console's name, or a group from the last report, such as #2.\n")
+  out + "In PROMPT, {template.hole} is any number.\n"
 }
 
 fn help_line(usage: Str, summary: Str) -> Text { "  {usage.pad_end(20)}{summary}\n" }

@@ -6,8 +6,8 @@ test "only a single colon at the start makes a command" {
 }
 
 test ":expect takes the rest of the line, without the spaces around it" {
-  expect parse(`:expect   {name}:  go on? `) == :expectation(Pattern.parse(`{name}:  go on?`))
-  expect parse(":expect expect>") == :expectation(Pattern.literal("expect>"))
+  expect parse(`:expect   {name}:  go on? `) == :expectation(Template.parse(`{name}:  go on?`))
+  expect parse(":expect expect>") == :expectation(Template.parse("expect>"))
   expect parse(each(":expect", ":expect  ")) == :expectation(none)
   expect parse("::expect >") == :line(Pattern.literal(":expect >"))
   expect parse(":expect>") fails Refusal { .. }

@@ -113,6 +113,11 @@ spec fn delivers(delivery: Delivery, line: Line, console: Member) -> Bool {
     and line.text.reads_as(console.name, delivery.text)
 }
 
+pub fn Member.prompt(self) -> Sample? {
+  :prompt(text) = @showing else return none
+  Sample { name: @name, text }
+}
+
 pub fn Member.shows(self, prompt: Pattern) -> Bool {
   claim result == is_showing(self, prompt)
 
@@ -183,13 +188,14 @@ pub fn Fleet.select(self, test: fn(Member) -> Bool) -> List<Size> {
   indexes
 }
 
+// The prompts that these consoles show, as they printed them.
+pub fn Fleet.prompts(self, among: [Size]) -> List<Sample> {
+  among.filter_map(index => @consoles[index].prompt())
+}
+
 // The prompt that most of these consoles show. A tie goes to the one that was last agreed on.
 pub fn Fleet.commonest_prompt(self, among: [Size]) -> Pattern? {
-  var candidates = pattern.ranked(@consoles.filter_map(console => {
-    :prompt(text) = console.showing else return none
-    Sample { name: console.name, text }
-  }))
-
+  var candidates = pattern.ranked(@consoles.filter_map(console => console.prompt()))
   if @agreed is some(agreed) { candidates.insert(0, agreed) }
 
   best = try candidates.min_by(prompt => -@count_showing(prompt, among))

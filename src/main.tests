@@ -439,6 +439,53 @@ test "an expected prompt may spell out a name, if the line is for that console a
   })
 }
 
+const trio: List<Text> = ["aa", "bb", "cc"]
+
+// Each console is ready for its lines, and prints a counter and a time. The third has more records.
+fn counting_consoles(lines: [[Str]], names: [Text] = trio) {
+  for who, name in names {
+    (time, record_count) = [(5, 0), (40, 0), (312, 9000)][who]
+    var outputs: List<Text> = ["In [1]: "], count = 1, is_asking = false
+    for line in lines[who] {
+      if is_asking {
+        outputs.push("done\nIn [{count}]: ")
+        is_asking = false
+      } else if line == "purge" {
+        count += 1
+        outputs.push("{record_count} records in {time} ms\nSure? ")
+        is_asking = true
+      } else {
+        count += 1
+        outputs.push("ok in {time} ms\nIn [{count}]: ")
+      }
+    }
+
+    console(name, outputs.map(output => output[..]))
+  }
+}
+
+// Runs a script on counting consoles, which have to receive just these words as their lines.
+fn expect_counted(options: Str, script: [Str], had: [Str], names: [Text] = trio) -> CommandResult {
+  lines = had.map(words => words.words().list())
+  counting_consoles(lines.map(each => each[..]), names)
+  result = typeonce("{options} {names.join(" ")}", script.join("\n"))
+  for who, each in lines {
+    expect Exec.stdin_of(who) == each.map(line => "{line}\r").join("")
+  }
+
+  result
+}
+
+test ":expect takes any number at its hole" {
+  on_machine(() => {
+    script = [`:expect In [{n}]:`, "one", "two", "purge", "yank"]
+    result = expect_counted("", script, ["one two purge"; 3])
+    expect result.exit_code == 1
+    expect result.stderr
+      == "typeonce: not sent: it's for \"In [\{n}]:\", and the prompt is \"Sure?\"\n"
+  })
+}
+
 // Starts the program on a terminal, and gives the consoles time to show their prompts.
 fn at_terminal(arguments: Str) -> HostProcess {
   process = start_command("-c \{name} {arguments}", has_terminal: true)

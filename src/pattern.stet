@@ -13,14 +13,19 @@ pub data Sample { name: Text, text: Text }
 pub fn Pattern.literal(text: Str) -> Pattern { Pattern { pieces: [text] } }
 
 // Reads a typed line, in which `{name}` is a hole and `\{name}` is those six characters.
-pub fn Pattern.parse(typed: Str) -> Pattern {
+pub fn Pattern.parse(typed: Str) -> Pattern { Pattern { pieces: split_at_holes(typed, hole) } }
+
+// A backslash before a hole makes it plain text.
+pub fn split_at_holes(typed: Str, spelling: Str) -> List<Text> {
+  claim result.size > 0
+
   var pieces = List<Text>(), piece = ""
-  parts = typed.split_text(hole)
+  parts = typed.split_text(spelling)
   for index, part in parts {
     if index == parts.size - 1 {
       piece.add(part)
     } else if part.strip_suffix("\\") is some(before) {
-      piece.add("{before}{hole}")
+      piece.add("{before}{spelling}")
     } else {
       pieces.push(piece + part)
       piece = ""
@@ -28,7 +33,7 @@ pub fn Pattern.parse(typed: Str) -> Pattern {
   }
 
   pieces.push(piece)
-  Pattern { pieces }
+  pieces
 }
 
 // Whether `text` is this pattern with `name` in every hole.

@@ -10,15 +10,17 @@ import ./input { Entry, Input, Prompt }
 import ./keys
 import ./pattern { Chorus, Pattern, Sample }
 import ./report
+import ./template { Template }
 import ./terminals { Launch, PromptRule, Terminals }
 
 pub data Settings { launches: List<Launch>, rule: PromptRule, timeout: Duration, is_strict: Bool }
 
-// The prompt that the administrator was last shown, and the consoles that were counted at it.
-data Aim { prompt: Pattern, consoles: List<Size>, is_secret: Bool }
+// The prompt that the administrator was last shown, the consoles that were counted at it, and what
+// each of them had really printed.
+data Aim { prompt: Pattern, consoles: List<Size>, printed: List<Sample>, is_secret: Bool }
 
 // The prompt that `:expect` gave. It's a secret if it may be a password, typed there by mistake.
-data Expectation { prompt: Pattern, is_secret: Bool }
+data Expectation { prompt: Template, is_secret: Bool }
 
 // Ctrl-C was pressed, or the program was told to end.
 data Interrupted {}
@@ -313,8 +315,9 @@ fn Session.obey(edit self, entry: Entry) {
 }
 
 // A script's `:expect` is no password, and nor is a prompt that's known to have been displayed.
-fn Session.expectation(self, prompt: Pattern, entry: Entry) -> Expectation {
-  is_known = @aim?.prompt == prompt or @fleet.lines.any(line => line.prompt == prompt)
+fn Session.expectation(self, prompt: Template, entry: Entry) -> Expectation {
+  text = prompt.text()
+  is_known = @aim?.prompt.text() == text or @fleet.lines.any(line => line.prompt.text() == text)
   Expectation { prompt, is_secret: @input.is_terminal and @hides(entry) and not is_known }
 }
 
@@ -369,11 +372,11 @@ spec fn Session.is_meant(self, text: Pattern, entry: Entry, line: Line, index: S
     and (not @input.is_terminal or entry.prompt?.text == line.prompt)
 }
 
-// Whether the line's prompt, on this console, is the one that `:expect` gave, if it gave one.
-spec fn Session.is_expected(self, line: Line, index: Size) -> Bool {
-  if @expected is some(expected) {
-    name = @fleet.consoles[index].name
-    expected.prompt.reads_as(name, line.prompt.fill(name))
+// Whether this console, if it could take the line, printed the prompt that `:expect` gave, if any.
+spec fn Session.is_expected(self, seen: Fleet, line: Line, index: Size) -> Bool {
+  console = seen.consoles[index]
+  if @expected is some(expected) and console.shows(line.prompt) {
+    console.prompt() is some(printed) and expected.prompt.matches(printed)
   }
 }
 
@@ -393,11 +396,11 @@ fn Session.send(edit self, text: Pattern, entry: Entry) {
   }
 
   // Under `:expect`, a line is offered only for that prompt.
-  claim before Fleet.broadcast(_, line, among) {
-    every index in among { (old self).is_expected(line, index) }
+  claim before Fleet.broadcast(seen, line, among) {
+    every index in among { (old self).is_expected(seen, line, index) }
   }
 
-  claim before Fleet.send_alone(_, index, line) { (old self).is_expected(line, index) }
+  claim before Fleet.send_alone(seen, index, line) { (old self).is_expected(seen, line, index) }
 
   // A shared line that was begun or ended at a password prompt is kept as a secret.
   claim before Fleet.broadcast(_, line, _) {
@@ -405,12 +408,7 @@ fn Session.send(edit self, text: Pattern, entry: Entry) {
   }
 
   aim = @aim else fail Refusal { message: "not sent: there's no prompt to send it to" }
-
-  if @expected is some(expected)
-      and @names(aim.consoles).any(name => expected.prompt.fill(name) != aim.prompt.fill(name)) {
-    wanted = if expected.is_secret { report.hidden } else { expected.prompt.text() }
-    fail Refusal { message: "not sent: it's for \"{wanted}\", and the prompt is \"{aim.prompt}\"" }
-  }
+  @check_expected(aim.prompt, aim.printed)
 
   // A script sees no prompts, so its lines are otherwise for the one that the consoles agree on.
   if @input.is_terminal and entry.prompt?.text != aim.prompt {
@@ -437,6 +435,14 @@ fn Session.send(edit self, text: Pattern, entry: Entry) {
   if @focus is none and @settings.is_strict { @uncompared = @in_step() }
   @deliver(deliveries)
   @report()
+}
+
+// Refuses a line unless `:expect` allows each of these, which are displayed as `prompt`.
+fn Session.check_expected(self, prompt: Pattern, printed: [Sample]) {
+  expected = @expected else return
+  if printed.all(each => expected.prompt.matches(each)) { return }
+  wanted = if expected.is_secret { report.hidden } else { expected.prompt.text() }
+  fail Refusal { message: "not sent: it's for \"{wanted}\", and the prompt is \"{prompt}\"" }
 }
 
 // The last replies of the consoles that are about to get a shared line, if a live one will miss it.
@@ -706,7 +712,8 @@ fn Session.hold_unlike_replies(edit self) {
 }
 
 fn Session.aim_at(self, prompt: Pattern, consoles: [Size]) -> Aim {
-  Aim { prompt, consoles, is_secret: @names(consoles).any(name => @terminals.wants_secret(name)) }
+  is_secret = @names(consoles).any(name => @terminals.wants_secret(name))
+  Aim { prompt, consoles, printed: @fleet.prompts(consoles), is_secret }
 }
 
 fn Session.view(self, index: Size) -> View {

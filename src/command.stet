@@ -64,7 +64,7 @@ pub fn help() -> Text {
   out.add(help_line(":expect [PROMPT]", "refuse lines at any other prompt, until the next :expect"))
   for verb in Verb.all { out.add(help_line(verb.usage(), verb.summary)) }
   out.add("WHO is a console's name, or a group from the last report, such as #2.\n")
-  out + "In PROMPT, {template.hole} is any number.\n"
+  out + "In PROMPT, {pattern.number_hole} is any number.\n"
 }
 
 fn help_line(usage: Str, summary: Str) -> Text { "  {usage.pad_end(20)}{summary}\n" }

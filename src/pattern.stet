@@ -1,8 +1,15 @@
 // Text with holes for a console's name. Typed lines, prompts and replies are all patterns, so that
 // `db1>` on db1 and `db2>` on db2 count as the same prompt.
 
-// How a hole is typed and shown.
+// How the holes for a name and for a number are typed and shown.
 pub const hole = `{name}`
+pub const number_hole = `{n}`
+
+// What stands for an ignored number. It's a control character, so no console's text can have it.
+pub const number_mark: u8 = 1
+
+// The bytes that a number is made of, whether it's ignored or not.
+pub const numerals = ascii_set("0123456789\u{1}")
 
 // The text between the holes. A pattern without holes has one piece.
 pub data Pattern { pieces: List<Text> }

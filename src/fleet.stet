@@ -1,5 +1,6 @@
 // Decides which console gets which line. Nothing can be typed at a console without a `Delivery`,
 // and only this module can make one.
+import ./ignore { Rules }
 import ./pattern { Chorus, Pattern, Sample }
 
 // Linux silently cuts a longer line short.
@@ -13,7 +14,7 @@ pub data Line {
   text: Pattern,
   prompt: Pattern,
   is_secret: Bool = false,
-  // The last replies of the consoles that got it then, if another may catch up with it.
+  // The last replies of the consoles that got it then, unmasked, if another may catch up with it.
   typed_for: Chorus = Chorus {},
 }
 
@@ -54,6 +55,7 @@ pub type Fleet {
   pub readonly consoles: List<Member>,
   // The shared lines, in the order in which they were typed.
   pub readonly lines: List<Line> = [],
+  pub readonly rules: Rules,
   // The prompt that the consoles last agreed on.
   agreed: Pattern? = none,
 }
@@ -69,6 +71,7 @@ pub type Fleet {
   }
 
   claim every method except [broadcast] { @lines == old @lines }
+  claim every method { @rules == old @rules }
 
   // Only `skip` gives up on a line.
   claim every method except [skip] {
@@ -102,15 +105,14 @@ pub fn is_one_line(text: Str) -> Bool {
     and text.chars.all(char => char is not '\0'..='\u{1f}' | '\u{7f}'..='\u{9f}')
 }
 
-spec fn is_showing(console: Member, prompt: Pattern) -> Bool {
-  console.showing is :prompt(shown) and prompt.reads_as(console.name, shown)
+spec fn is_showing(console: Member, prompt: Pattern, rules: Rules) -> Bool {
+  console.showing is :prompt(shown)
+    and prompt.reads_as(console.name, rules.mask(console.name, shown))
 }
 
-// Whether `delivery` gives `line` to this console, with its own name, at the right prompt.
+// Whether `delivery` gives `line` to this console, with its own name.
 spec fn delivers(delivery: Delivery, line: Line, console: Member) -> Bool {
-  is_showing(console, line.prompt)
-    and delivery.name == console.name
-    and line.text.reads_as(console.name, delivery.text)
+  delivery.name == console.name and line.text.reads_as(console.name, delivery.text)
 }
 
 pub fn Member.prompt(self) -> Sample? {
@@ -118,17 +120,18 @@ pub fn Member.prompt(self) -> Sample? {
   Sample { name: @name, text }
 }
 
-pub fn Member.shows(self, prompt: Pattern) -> Bool {
-  claim result == is_showing(self, prompt)
+pub fn Member.shows(self, prompt: Pattern, rules: Rules) -> Bool {
+  claim result == is_showing(self, prompt, rules)
 
-  @showing is :prompt(shown) and prompt.fill(@name) == shown
+  @showing is :prompt(shown) and prompt.fill(@name) == rules.mask(@name, shown)
 }
 
-pub fn Member.is_ready_for(self, prompt: Pattern) -> Bool { not @is_aside and @shows(prompt) }
+pub fn Member.is_ready_for(self, prompt: Pattern, rules: Rules) -> Bool {
+  not @is_aside and @shows(prompt, rules)
+}
 
 // A prompt is good for one line, so the console shows none until it's next observed.
-fn Member.answer(edit self, line: Line) -> Delivery? {
-  if not @shows(line.prompt) { return none }
+fn Member.answer(edit self, line: Line) -> Delivery {
   @showing = :no_prompt
 
   // allow(slow-guard): a line is short, and this is the last check before it's typed.
@@ -136,28 +139,21 @@ fn Member.answer(edit self, line: Line) -> Delivery? {
 }
 
 // Every shared line is sent through here, whether on time or late.
-fn Member.take_next(edit self, lines: [Line]) -> Delivery? {
+fn Member.take_next(edit self, lines: [Line]) -> Delivery {
+  require @next < lines.size
   spec before = old self
-  claim (result is not none)
-    == (before.next < lines.size and is_showing(before, lines[before.next].prompt))
-  claim if result is some(delivery) {
-    delivers(delivery, lines[before.next], before)
-      and @showing is :no_prompt
-      and @next == before.next + 1
-      and @sent == before.sent + [before.next]
-  } else {
-    identical(self, before)
-  }
-
+  claim delivers(result, lines[before.next], before) and @showing is :no_prompt
+  claim @next == before.next + 1 and @sent == before.sent + [before.next]
   claim @name == before.name and @is_aside == before.is_aside and @skipped == before.skipped
 
-  line = try lines.get(@next)
-  delivery = try @answer(line)
+  delivery = @answer(lines[@next])
   self = Member { ..self, next: @next + 1, sent: proof_only(@sent + [@next]) }
   delivery
 }
 
-pub fn Fleet.new(names: [Text]) -> Fleet { Fleet { consoles: names.map(name => Member { name }) } }
+pub fn Fleet.new(names: [Text], rules: Rules = Rules {}) -> Fleet {
+  Fleet { consoles: names.map(name => Member { name }), rules }
+}
 
 pub fn Fleet.observe(edit self, index: Size, take showing: Showing) {
   @consoles[index].showing = showing
@@ -195,7 +191,7 @@ pub fn Fleet.prompts(self, among: [Size]) -> List<Sample> {
 
 // The prompt that most of these consoles show. A tie goes to the one that was last agreed on.
 pub fn Fleet.commonest_prompt(self, among: [Size]) -> Pattern? {
-  var candidates = pattern.ranked(@consoles.filter_map(console => console.prompt()))
+  var candidates = pattern.ranked(@rules.mask_all(@prompts(@select(_ => true))))
   if @agreed is some(agreed) { candidates.insert(0, agreed) }
 
   best = try candidates.min_by(prompt => -@count_showing(prompt, among))
@@ -203,7 +199,7 @@ pub fn Fleet.commonest_prompt(self, among: [Size]) -> Pattern? {
 }
 
 fn Fleet.count_showing(self, prompt: Pattern, among: [Size]) -> Int {
-  among.count(index => @consoles[index].shows(prompt))
+  among.count(index => @consoles[index].shows(prompt, @rules))
 }
 
 // Chooses the prompt for the next shared line, and sets aside the consoles that ask something else.
@@ -215,7 +211,7 @@ pub fn Fleet.regroup(edit self) -> Pattern? {
     every i in 0..@consoles.size {
       @consoles[i].is_aside
         == ((old @consoles)[i].is_aside
-          or (@consoles[i].showing is :prompt(_) and not is_showing(@consoles[i], prompt)))
+          or (@consoles[i].showing is :prompt(_) and not is_showing(@consoles[i], prompt, @rules)))
     }
   }
 
@@ -228,7 +224,9 @@ pub fn Fleet.regroup(edit self) -> Pattern? {
   if silent_count > @count_showing(prompt, in_step) { return none }
 
   for edit console in @consoles {
-    if console.showing is :prompt(_) and not console.shows(prompt) { console.is_aside = true }
+    if console.showing is :prompt(_) and not console.shows(prompt, @rules) {
+      console.is_aside = true
+    }
   }
 
   @agreed = prompt
@@ -240,35 +238,37 @@ pub fn Fleet.regroup(edit self) -> Pattern? {
 // the result is none.
 pub fn Fleet.broadcast(edit self, line: Line, among: [Size]) -> List<Delivery?>? {
   spec before = old @consoles
-  claim (result is not none)
-    == any i in among { i < before.size and is_due(before[i], i, line, among) }
+  claim (result is not none) == any i in among {
+    i < before.size and is_due(before[i], i, line, among, @rules)
+  }
+
   claim if result is none { identical(self, old self) }
   claim if result is some(deliveries) {
     @lines == old @lines + [line]
       and deliveries.size == before.size == @consoles.size
       and every i in 0..before.size {
         if deliveries[i] is some(delivery) {
-          is_due(before[i], i, line, among)
+          is_due(before[i], i, line, among, @rules)
             and delivers(delivery, line, before[i])
             and not @consoles[i].is_aside
             and @consoles[i].showing is :no_prompt
             and @consoles[i].sent == before[i].sent + [before[i].next]
         } else {
-          not is_due(before[i], i, line, among)
+          not is_due(before[i], i, line, among, @rules)
             and @consoles[i].next == before[i].next
             and @consoles[i].sent == before[i].sent
         }
       }
   }
 
-  if not among.any(index => @consoles[index].is_ready_for(line.prompt)) { return none }
+  if not among.any(index => @consoles[index].is_ready_for(line.prompt, @rules)) { return none }
 
   var deliveries = List<Delivery?>()
   @lines.push(line)
   for index in 0..@consoles.size {
     edit console = @consoles[index]
-    is_asked = among.has(index) and not console.is_aside
-    delivery = if is_asked { console.take_next(@lines) } else { none }
+    is_taker = among.has(index) and console.is_ready_for(line.prompt, @rules)
+    delivery: Delivery? = if is_taker { console.take_next(@lines) } else { none }
     if delivery is none { console.is_aside = true }
     deliveries.push(delivery)
   }
@@ -276,22 +276,25 @@ pub fn Fleet.broadcast(edit self, line: Line, among: [Size]) -> List<Delivery?>?
   deliveries
 }
 
-spec fn is_due(console: Member, index: Int, line: Line, among: [Size]) -> Bool {
-  not console.is_aside and is_showing(console, line.prompt) and any each in among { each == index }
+spec fn is_due(console: Member, index: Int, line: Line, among: [Size], rules: Rules) -> Bool {
+  not console.is_aside
+    and is_showing(console, line.prompt, rules)
+    and any each in among { each == index }
 }
 
 // The shared lines that a console has yet to get, oldest first.
 pub fn Fleet.missed(self, index: Size) -> [Line] { @lines[@consoles[index].next..] }
 
 pub fn Fleet.is_at_missed_prompt(self, index: Size) -> Bool {
-  @missed(index).first() is some(line) and @consoles[index].shows(line.prompt)
+  @missed(index).first() is some(line) and @consoles[index].shows(line.prompt, @rules)
 }
 
 // Whether the oldest line that a console missed may follow this reply of its.
 pub fn Fleet.may_follow(self, index: Size, reply: Reply) -> Bool {
   line = @missed(index).first() else return false
-  sample = Sample { name: @consoles[index].name, text: reply.text }
-  reply.was_shown or line.typed_for.has_like(sample)
+  if reply.was_shown { return true }
+  sample = @rules.mask_sample(Sample { name: @consoles[index].name, text: reply.text })
+  @rules.mask_chorus(line.typed_for).has_like(sample)
 }
 
 // Gives a console the oldest line that it missed, if it shows that line's prompt, after a reply
@@ -302,7 +305,7 @@ pub fn Fleet.catch_up(edit self, index: Size, reply: Reply) -> Delivery? {
   claim @differs_only_at(old self, index)
   claim (result is not none)
     == (before.next < @lines.size
-      and is_showing(before, @lines[before.next].prompt)
+      and is_showing(before, @lines[before.next].prompt, @rules)
       and (old self).may_follow(index, reply))
   claim if result is some(delivery) {
     delivers(delivery, @lines[before.next], before)
@@ -315,11 +318,11 @@ pub fn Fleet.catch_up(edit self, index: Size, reply: Reply) -> Delivery? {
   // No line follows a reply that wasn't shown, unless it was typed for a reply like that.
   claim if result is not none and not reply.was_shown {
     any other in @lines[before.next].typed_for.samples() {
-      pattern.are_alike(Sample { name: before.name, text: reply.text }, other)
+      @rules.are_alike(Sample { name: before.name, text: reply.text }, other)
     }
   }
 
-  if not @may_follow(index, reply) { return none }
+  if not (@is_at_missed_prompt(index) and @may_follow(index, reply)) { return none }
   @consoles[index].take_next(@lines)
 }
 
@@ -355,7 +358,7 @@ pub fn Fleet.rejoin(edit self, among: [Size]) {
   for index in among {
     edit console = @consoles[index]
     agrees = if is_led and @agreed is some(prompt) {
-      console.shows(prompt)
+      console.shows(prompt, @rules)
     } else {
       console.showing is :prompt(_)
     }
@@ -368,7 +371,7 @@ spec fn Fleet.may_rejoin(self, console: Member) -> Bool {
   is_alone = every other in @consoles { other.is_aside or other.showing is :dead(_) }
   console.next == @lines.size
     and console.showing is :prompt(_)
-    and (is_alone or if @agreed is some(prompt) { is_showing(console, prompt) })
+    and (is_alone or if @agreed is some(prompt) { is_showing(console, prompt, @rules) })
 }
 
 // Gives a line to one console that's set aside, if it shows the line's prompt. Nobody else is owed
@@ -376,13 +379,13 @@ spec fn Fleet.may_rejoin(self, console: Member) -> Bool {
 pub fn Fleet.send_alone(edit self, index: Size, line: Line) -> Delivery? {
   require index < @consoles.size
   spec before = (old @consoles)[index]
-  claim (result is not none) == (before.is_aside and is_showing(before, line.prompt))
+  claim (result is not none) == (before.is_aside and is_showing(before, line.prompt, @rules))
   claim if result is some(delivery) {
     delivers(delivery, line, before) and @consoles[index].showing is :no_prompt
   }
 
   claim @differs_only_at(old self, index) and @consoles[index].next == before.next
 
-  if not @consoles[index].is_aside { return none }
-  @consoles[index].answer(line)
+  edit console = @consoles[index]
+  if console.is_aside and console.shows(line.prompt, @rules) { console.answer(line) } else { none }
 }

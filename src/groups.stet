@@ -13,7 +13,7 @@ pub data Standing {
   is_cut: Bool = false,
 }
 
-// What there is to report about one console.
+// What there is to report about one console, with its ignored numbers masked.
 pub data View { name: Text, standing: Standing, reply: Text, last_line: Text }
 
 // What a group's members have in common.

@@ -7,6 +7,7 @@ import system
 import tasks
 import unix
 import ./fleet
+import ./ignore { Rule, Rules }
 import ./input
 import ./pattern { Pattern }
 import ./session
@@ -58,6 +59,8 @@ data Options {
   settle: Pause = 200ms,  // how long a prompt must stand still
   timeout: Pause = 10s,   // how long to wait for a prompt
   strict: Bool,           // also set aside a console whose reply differs from the commonest
+  // ignore the numbers at each {n} in this text, as in 'In [{n}]:', which can only be digits
+  ignored: List<cli.AnyText>,
 } where settle < timeout, "--settle has to be shorter than --timeout"
 
 type Consoles = List<Text> where it.size > 0
@@ -65,10 +68,13 @@ type Ending = Text where not it.is_blank(), "can't be blank"
 type Pause = Duration where it > 0s, "has to be more than 0s"
 
 Options is cli.Cli {
-  consoles as "CONSOLE", command as "-c --command COMMAND", endings as "-p --prompt ENDING"
+  consoles as "CONSOLE",
+  command as "-c --command COMMAND",
+  endings as "-p --prompt ENDING",
+  ignored as "--ignore TEXT"
 }
 
-data BadConsole { message: Text }
+data BadOption { message: Text }
 
 // A name goes into shell commands and typed lines unquoted, so it has to be a plain word.
 fn is_name(name: Str) -> Bool {
@@ -83,16 +89,16 @@ fn Options.launches(self) -> List<Launch> {
     (name, own_command) = console.cut('=')
     if not is_name(name) {
       rule = "start with a letter or digit, and have only those, -, _ and ."
-      fail BadConsole { message: "the name \"{name}\" has to {rule}" }
+      fail BadOption { message: "the name \"{name}\" has to {rule}" }
     }
 
     if launches.any(launch => launch.name == name) {
-      fail BadConsole { message: "two consoles are named {name}" }
+      fail BadOption { message: "two consoles are named {name}" }
     }
 
     command = own_command
       else @command
-      else fail BadConsole { message: "{name} has no command: give --command, or {name}=COMMAND" }
+      else fail BadOption { message: "{name} has no command: give --command, or {name}=COMMAND" }
 
     launches.push(Launch { name, command: Pattern.parse(command).fill(name) })
   }
@@ -105,6 +111,14 @@ fn Options.rule(self) -> PromptRule {
   PromptRule { endings: if endings.is_empty() { usual_endings } else { endings }, settle: @settle }
 }
 
+fn Options.ignore_rules(self) -> Rules {
+  Rules {
+    all: @ignored.map(typed => Rule.parse(typed.text()) catch e {
+      fail BadOption { message: "--ignore \"{typed.text()}\" {e.reason}" }
+    }),
+  }
+}
+
 fn report_error(exit_code: u8, message: Str) -> u8 {
   io.report(exit_code, "typeonce: {system.unquoted_line(message)}")
 }
@@ -113,6 +127,7 @@ fn run(options: Options) -> u8 {
   claim if result == 0 { session.run returned true }
 
   launches = options.launches() catch e { return report_error(2, e.message) }
+  rules = options.ignore_rules() catch e { return report_error(2, e.message) }
   settings = session.Settings {
     launches,
     rule: options.rule(),
@@ -120,7 +135,10 @@ fn run(options: Options) -> u8 {
     is_strict: options.strict,
   }
 
-  is_in_step = sockets.receive_signals([:int], queue => session.run(settings, queue)) catch e {
+  is_in_step = sockets.receive_signals(
+    [:int],
+    queue => session.run(settings, rules, queue),
+  ) catch e {
     if tasks.is_canceled() { return 1 }
     return match e {
       input.Unreadable(error) => report_error(3, "the input can't be read: {error.reason}")

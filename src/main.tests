@@ -158,6 +158,12 @@ test "a wrong command line opens nothing" {
       ("=x", "has to start with"),
       ("a=x --timeout 100ms", "shorter than --timeout"),
       ("a=x -p ' '", "can't be blank"),
+      (`a=x --ignore 'in {n}' --ignore ms`, `--ignore "ms" has no {n}`),
+      (`a=x --ignore 'v\{n}'`, `has no {n}`),
+      (`a=x --ignore '{n}'`, `has nothing but {n} and spaces`),
+      (`a=x --ignore '{n} {n}'`, `has nothing but {n} and spaces`),
+      (`a=x --ignore 'v{n}{n}'`, "touches a digit or another"),
+      (`a=x --ignore 'v1{n}'`, "touches a digit or another"),
     )
 
     // Without an option before it, `a=x` would set a variable, as in a shell.
@@ -464,9 +470,9 @@ fn counting_consoles(lines: [[Str]], names: [Text] = trio) {
   }
 }
 
-// Runs a script on counting consoles, which have to receive just these words as their lines.
+// Runs a script on counting consoles, which have to receive just the lines between these commas.
 fn expect_counted(options: Str, script: [Str], had: [Str], names: [Text] = trio) -> CommandResult {
-  lines = had.map(words => words.words().list())
+  lines = had.map(each => each.split_text(", "))
   counting_consoles(lines.map(each => each[..]), names)
   result = typeonce("{options} {names.join(" ")}", script.join("\n"))
   for who, each in lines {
@@ -479,10 +485,97 @@ fn expect_counted(options: Str, script: [Str], had: [Str], names: [Text] = trio)
 test ":expect takes any number at its hole" {
   on_machine(() => {
     script = [`:expect In [{n}]:`, "one", "two", "purge", "yank"]
-    result = expect_counted("", script, ["one two purge"; 3])
+    result = expect_counted("", script, ["one, two, purge"; 3])
     expect result.exit_code == 1
     expect result.stderr
       == "typeonce: not sent: it's for \"In [\{n}]:\", and the prompt is \"Sure?\"\n"
+  })
+}
+
+const both_rules = `--ignore 'In [{n}]:' --ignore 'in {n} ms'`
+
+test "a console catches up through a counter and a time that are ignored" {
+  on_machine(() => {
+    names: List<Text> = each(trio, ["1", "2", "3"])
+    last = names[2]
+    script = ":only {last}|fix|:back|one|two|:catchup|three \{n}|:show {last}".split_text("|")
+    had = [`one, two, three {n}`, `one, two, three {n}`, `fix, one, two, three {n}`]
+    result = expect_counted("{both_rules} {each("", "--strict")}", script, had, names)
+    expect result.exit_code == 0
+    expect result.stdout.ends_with("""
+      [3/3] In [\{n}]: three \{n}
+      #1 (3) at "In [\{n}]:": {names.join(" ")}
+        | ok in \{n} ms
+      [3/3] In [\{n}]: :show {last}
+      {last}:
+        | ok in 312 ms
+        | In [5]:
+
+      """)
+  })
+}
+
+test "a number that no rule ignores still stops catching up" {
+  on_machine(() => {
+    script = [":hold cc", "purge", "y", ":catchup"]
+    result = expect_counted(both_rules, script, ["purge, y", "purge, y", "purge"])
+    expect result.exit_code == 1 and result.stdout.contains("  | 9000 records in \{n} ms\n")
+  })
+}
+
+fn consoles_at_ports() {
+  for who, address in ["127.0.0.1:7001> ", "127.0.0.1:7002> ", "10.0.0.9:7003> "] {
+    console(trio[who], [address, address])
+  }
+}
+
+test "a port that's ignored sets no console aside, but another host does" {
+  on_machine(() => {
+    consoles_at_ports()
+    result = typeonce(`--ignore '127.0.0.1:{n}>' aa bb cc`, "note\n")
+    expect Exec.stdin_of(each(0, 1)) == "note\r" and Exec.stdin_of(2) == ""
+    expect result.exit_code == 1 and result.stdout.contains(`set aside, at "10.0.0.9:7003>": cc`)
+  })
+}
+
+test ":expect compares a number that's ignored" {
+  on_machine(() => {
+    expect expect_counted(both_rules, [":expect In [1]:", "one", "two"], ["one"; 3]).exit_code == 1
+  })
+}
+
+test "an ignored number is like another in the same place, and like nothing else" {
+  on_machine(() => {
+    for who, version in ["v1.2.3", "v10.20.30", "v1.2", `v{n}.{n}.{n}`] {
+      console("c{who}", ["> ", "app\n{version}\n> "])
+    }
+
+    expect typeonce(`--ignore '{n}.{n}' c0 c1 c2 c3`, "version\n").stdout.ends_with("""
+      #1 (2) at ">": c0 c1
+        | app
+        | v\{n}.\{n}.\{n}
+      #2 (1) at ">": c2
+          app
+        - v\{n}.\{n}.\{n}
+        + v\{n}.\{n}
+      #3 (1) at ">": c3
+          app
+        - v\{n}.\{n}.\{n}
+        + v\{n}.\{n}.\{n}
+
+      """)
+  })
+}
+
+test "a rule may start with a dash, and holds for silent and dead consoles too" {
+  on_machine(() => {
+    for name in ["1", "2"] { console("a{name}", ["-{name}0"]) }
+    for name in ["3", "4"] { play("a{name}", [:stdout("-{name}0")]) }
+    expect typeonce(`--ignore '-{n}' a1 a2 a3 a4`, "").stdout.starts_with("""
+      #1 (2) silent after "-\{n}": a1 a2
+      #2 (2) dead, exit code 0: a3 a4
+        | -\{n}
+      """)
   })
 }
 
@@ -509,6 +602,27 @@ test "pasted lines go on until the prompt changes, and don't answer a question n
 
     enter(process, "y\r:quit\r")
     expect process.wait_for_exit(5s) == 0 and Exec.stdin_of(1) == "one\rtwo\ry\r"
+  })
+}
+
+test "a paste goes on through a counter that's ignored, and stops at a question" {
+  on_machine(() => {
+    counting_consoles([["one", "two", "purge"][..]; 3])
+    process = at_terminal("{both_rules} aa bb cc")
+    enter(process, "one\rtwo\rpurge\ry\r")
+    expect Exec.stdin_of(each(0, 1, 2)) == "one\rtwo\rpurge\r"
+  })
+}
+
+test ":expect sees an ignored number that changes while a line is being typed" {
+  on_machine(() => {
+    console("a", ["[1]> "])
+    play("b", [:stdout("[1]> "), :sleep(5s), :stdout("\r[2]> "), :read_to_end])
+    process = at_terminal(`--ignore '[{n}]' a b`)
+    enter(process, ":expect [1]>\r", 10s)
+    enter(process, "drop\r")
+    expect process.terminal_output().contains(`not sent: it's for "[1]>"`)
+    expect Exec.stdin_of(each(0, 1)) == ""
   })
 }
 

@@ -55,8 +55,10 @@ pub fn Pattern.fill(self, name: Str) -> Text {
 pub fn Pattern.matches(self, sample: Sample) -> Bool { @fill(sample.name) == sample.text }
 
 Pattern is Shown {
-  fn text(self) -> Text { @fill(hole) }
+  fn text(self) -> Text { spell_numbers(@fill(hole)) }
 }
+
+pub fn spell_numbers(masked: Str) -> Text { masked.replace("{Char(number_mark)}", number_hole) }
 
 // Makes a hole wherever the name is a whole word, so db1 isn't found in db10.
 fn generalize(sample: Sample) -> Pattern {
@@ -78,7 +80,7 @@ fn generalize(sample: Sample) -> Pattern {
 }
 
 fn is_in_word(text: Str, at: Int) -> Bool {
-  text.get(at) is some(byte) and (byte.is_letter() or byte.is_digit())
+  text.get(at) is some(byte) and (byte.is_letter() or numerals.has(byte))
 }
 
 // Puts `name` back in those holes where the other console printed it too, and not its own. Returns

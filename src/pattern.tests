@@ -87,3 +87,7 @@ test "a chorus gives back the samples that it was made of" (texts: [List<Word>; 
   kept = Chorus.of(samples).samples()
   expect kept.size == 4 and Set.of(kept) == Set.of(samples)
 }
+
+test "a name that touches an ignored number is inside a word" {
+  expect described([("db", "db\u{1} db")]) == [`db{n} {name}`]
+}

@@ -2,6 +2,7 @@
 import diff
 import ./fleet { Ending, Fleet, Line }
 import ./groups { Group, Likeness, Standing, View }
+import ./pattern
 
 // A console without a prompt may be printing without end, so only this much of it is shown.
 const max_silent_lines = 20
@@ -24,7 +25,7 @@ pub fn render(views: [View], sorted: [Group]) -> Text {
       // An unfinished reply is nothing to compare with.
       out.add(quote(reply))
     } else if group.likeness.standing.has_news {
-      out.add(differences(sorted[0].likeness, group.likeness))
+      out.add(pattern.spell_numbers(differences(sorted[0].likeness, group.likeness)))
     }
   }
 
@@ -107,8 +108,9 @@ fn describe_ending(ending: Ending) -> Text {
 
 // A reply that shares no line with the commonest one is clearer in full.
 fn differences(commonest: Likeness, other: Likeness) -> Text {
-  before = commonest.reply.text()
-  after = other.reply.text()
+  // Numbers are spelled out last, so that an ignored one differs from the very characters.
+  before = commonest.reply.fill(pattern.hole)
+  after = other.reply.fill(pattern.hole)
   if commonest.reply == other.reply {
     return if after.is_empty() { "" } else { "  (the same reply as #1)\n" }
   }

@@ -6,6 +6,7 @@ import tasks
 import ./command { Refusal, Verb }
 import ./fleet { Delivery, Fleet, Line, Reply }
 import ./groups { Standing, View }
+import ./ignore { Rules }
 import ./input { Entry, Input, Prompt }
 import ./keys
 import ./pattern { Chorus, Pattern, Sample }
@@ -43,7 +44,7 @@ type Session {
 }
 
 // Returns whether every console had every line, and ended in step with the others.
-pub fn run(settings: Settings, interrupts: SignalQueue) -> Bool {
+pub fn run(settings: Settings, rules: Rules, interrupts: SignalQueue) -> Bool {
   claim if succeeds and result { last Session.is_in_step returned true }
 
   // However the session ends, the lines that are still owed are listed.
@@ -52,7 +53,7 @@ pub fn run(settings: Settings, interrupts: SignalQueue) -> Bool {
   var session = Session {
     interrupts,
     settings,
-    fleet: Fleet.new(settings.launches.map(launch => launch.name)),
+    fleet: Fleet.new(settings.launches.map(launch => launch.name), rules),
     terminals: Terminals.open(settings.launches, settings.rule),
     input: Input.new(),
   }
@@ -375,7 +376,7 @@ spec fn Session.is_meant(self, text: Pattern, entry: Entry, line: Line, index: S
 // Whether this console, if it could take the line, printed the prompt that `:expect` gave, if any.
 spec fn Session.is_expected(self, seen: Fleet, line: Line, index: Size) -> Bool {
   console = seen.consoles[index]
-  if @expected is some(expected) and console.shows(line.prompt) {
+  if @expected is some(expected) and console.shows(line.prompt, seen.rules) {
     console.prompt() is some(printed) and expected.prompt.matches(printed)
   }
 }
@@ -424,6 +425,11 @@ fn Session.send(edit self, text: Pattern, entry: Entry) {
 
   // A console may have moved on while the line was being typed.
   @refresh(aim.consoles)
+
+  // That may have changed just a number that's ignored, which still matters to `:expect`.
+  staying = aim.consoles.filter(index => @fleet.consoles[index].shows(aim.prompt, @fleet.rules))
+  @check_expected(aim.prompt, @fleet.prompts(staying))
+
   line = Line { text, prompt: aim.prompt, is_secret, typed_for: @replies_to_keep(aim) }
   deliveries = @address(line, aim.consoles)
   if deliveries.is_empty() {
@@ -447,7 +453,8 @@ fn Session.check_expected(self, prompt: Pattern, printed: [Sample]) {
 
 // The last replies of the consoles that are about to get a shared line, if a live one will miss it.
 fn Session.replies_to_keep(self, aim: Aim) -> Chorus {
-  takers = aim.consoles.filter(index => @fleet.consoles[index].is_ready_for(aim.prompt))
+  takers =
+    aim.consoles.filter(index => @fleet.consoles[index].is_ready_for(aim.prompt, @fleet.rules))
   live_count = @fleet.consoles.count(console => console.showing is not :dead(_))
   if takers.size == live_count { return Chorus {} }
   Chorus.of(@names(takers).map(name => Sample { name, text: @terminals.screen(name).last_reply() }))
@@ -551,7 +558,8 @@ fn Session.reply(self, index: Size, last_report: Size) -> Reply {
 
 fn Session.was_shown(self, index: Size, last_report: Size) -> Bool {
   console = @fleet.consoles[index]
-  console.showing is :prompt(text) and @terminals.screen(console.name).was_shown(text, last_report)
+  :prompt(text) = console.showing else return false
+  @terminals.screen(console.name).was_shown(@fleet.rules.mask(console.name, text), last_report)
 }
 
 // The consoles that are stopped by a reply which no report has yet shown whole, with its prompt.
@@ -687,11 +695,14 @@ fn Session.take_aim(edit self) -> Aim? {
   if agreed is not none { @hold_unlike_replies() }
   if @focus is some(focus) {
     prompt = try @fleet.commonest_prompt(focus)
-    return @aim_at(prompt, focus.filter(index => @fleet.consoles[index].shows(prompt)))
+    return @aim_at(
+      prompt,
+      focus.filter(index => @fleet.consoles[index].shows(prompt, @fleet.rules)),
+    )
   }
 
   prompt = try agreed
-  @aim_at(prompt, @fleet.select(console => console.is_ready_for(prompt)))
+  @aim_at(prompt, @fleet.select(console => console.is_ready_for(prompt, @fleet.rules)))
 }
 
 // A silent console is held too, since its reply can't be compared yet.
@@ -703,7 +714,10 @@ fn Session.hold_unlike_replies(edit self) {
 
   @uncompared.clear()
   answered = in_step.filter(index => @fleet.consoles[index].showing is :prompt(_))
-  replies = @names(answered).map(name => Sample { name, text: @terminals.screen(name).reply })
+  replies = @names(answered).map(name => {
+    Sample { name, text: @fleet.rules.mask(name, @terminals.screen(name).reply) }
+  })
+
   ranked = pattern.ranked(replies)
   for index in in_step {
     is_alike = answered.find(index) is some(at) and ranked[0].matches(replies[at])
@@ -732,5 +746,10 @@ fn Session.view(self, index: Size) -> View {
   }
 
   last_line = if console.showing is :prompt(text) { copy text } else { screen.unfinished_line() }
-  View { name: console.name, standing, reply: screen.news(), last_line }
+  View {
+    name: console.name,
+    standing,
+    reply: @fleet.rules.mask(console.name, screen.news()),
+    last_line: @fleet.rules.mask(console.name, last_line),
+  }
 }

@@ -1,4 +1,5 @@
 // Tells the program's own commands, which start with a colon, from lines for the consoles.
+import ./ignore { Rule }
 import ./pattern { Pattern }
 import ./template { Template }
 
@@ -19,8 +20,8 @@ pub table Verb | operands: Operands | summary: Str {
   quit         | :none_taken        | "hang up on every console, and exit"
 }
 
-// `:expect` isn't a Verb, since it takes a prompt and no consoles.
-pub type Typed = line(Pattern) | command(Verb, List<Text>) | expectation(Template?)
+// `:expect` and `:ignore` aren't Verbs, since they take a text and no consoles.
+pub type Typed = line(Pattern) | command(Verb, List<Text>) | expectation(Template?) | rule(Rule?)
 
 // Why something that was typed wasn't carried out.
 pub data Refusal { message: Text }
@@ -34,6 +35,13 @@ pub fn parse(typed: [u8]) -> Typed {
   if words.first() == "expect" {
     prompt = rest.trim().trim_prefix("expect").trim()
     return :expectation(if prompt.is_empty() { none } else { Template.parse(prompt) })
+  }
+
+  if words.first() == "ignore" {
+    wanted = rest.trim().trim_prefix("ignore").trim()
+    if wanted.is_empty() { return :rule(none) }
+    rule = Rule.parse(wanted) catch e { fail Refusal { message: "no rule added: it {e.reason}" } }
+    return :rule(rule)
   }
 
   // The word isn't repeated, since it may be a password that starts with a colon.
@@ -62,9 +70,10 @@ fn Verb.usage(self) -> Text {
 pub fn help() -> Text {
   var out = "A line goes to the consoles at the prompt, with {pattern.hole} as each one's name.\n"
   out.add(help_line(":expect [PROMPT]", "refuse lines at any other prompt, until the next :expect"))
+  out.add(help_line(":ignore [TEXT]", "ignore the numbers in this text, or end all such rules"))
   for verb in Verb.all { out.add(help_line(verb.usage(), verb.summary)) }
   out.add("WHO is a console's name, or a group from the last report, such as #2.\n")
-  out + "In PROMPT, {pattern.number_hole} is any number.\n"
+  out + `In PROMPT and TEXT, {n} is a number, as in "In [{n}]:". Only digits can be ignored.` + "\n"
 }
 
 fn help_line(usage: Str, summary: Str) -> Text { "  {usage.pad_end(20)}{summary}\n" }

@@ -24,3 +24,10 @@ test "consoles are chosen by name or by group, each once" {
   expect resolve(["c", "#1"], names, groups) == [0, 2]
   expect resolve([each("d", "#0", "#3", "#")], names, groups) fails Refusal { .. }
 }
+
+test ":ignore takes the rest of the line, without the spaces around it" {
+  expect parse(`:ignore   ignore  {n} ms `) == :rule(Rule.parse(`ignore  {n} ms`))
+  expect parse(each(":ignore", ":ignore  ")) == :rule(none)
+  expect parse(`::ignore v{n}`) == :line(Pattern.literal(`:ignore v{n}`))
+  expect parse(":ignore hunter") fails Refusal { message: `no rule added: it has no {n}` }
+}

@@ -13,9 +13,22 @@ pub type Showing = prompt(Text) | no_prompt | dead(Ending)
 pub data Line {
   text: Pattern,
   prompt: Pattern,
+  // That prompt as each console that got the line then had printed it, in case the rules change.
+  printed: List<Sample> = [],
   is_secret: Bool = false,
   // The last replies of the consoles that got it then, unmasked, if another may catch up with it.
   typed_for: Chorus = Chorus {},
+}
+
+// Whether the prompt still describes what these consoles printed, under these rules.
+fn still_describes(prompt: Pattern, printed: [Sample], rules: Rules) -> Bool {
+  printed.all(each => prompt.matches(rules.mask_sample(each)))
+}
+
+// The line's prompt, as it's reported under these rules.
+pub fn Line.prompt_under(self, rules: Rules) -> Pattern {
+  if still_describes(@prompt, @printed, rules) { return @prompt }
+  pattern.ranked(rules.mask_all(@printed))[0]
 }
 
 // A console's last reply, and whether a report had shown it, with its prompt, before `:catchup`.
@@ -58,6 +71,8 @@ pub type Fleet {
   pub readonly rules: Rules,
   // The prompt that the consoles last agreed on.
   agreed: Pattern? = none,
+  // That prompt as each console in step had printed it.
+  agreed_as: List<Sample> = [],
 }
   // A console that has missed a line is set aside, so no later line can overtake that one.
   claim every console in @consoles {
@@ -71,7 +86,7 @@ pub type Fleet {
   }
 
   claim every method except [broadcast] { @lines == old @lines }
-  claim every method { @rules == old @rules }
+  claim every method except [set_rules] { @rules == old @rules }
 
   // Only `skip` gives up on a line.
   claim every method except [skip] {
@@ -88,8 +103,8 @@ pub type Fleet {
     every i, before in old @consoles { @consoles[i].is_aside or not before.is_aside }
   }
 
-  // Only `regroup` changes the prompt that a console has to show in order to rejoin.
-  claim every method except [regroup] { @agreed == old @agreed }
+  // Only these change the prompt that a console has to show in order to rejoin.
+  claim every method except [regroup, set_rules] { @agreed == old @agreed }
 
   // Only `observe` can say that a console shows a prompt.
   claim every method except [observe] {
@@ -110,6 +125,12 @@ spec fn is_showing(console: Member, prompt: Pattern, rules: Rules) -> Bool {
     and prompt.reads_as(console.name, rules.mask(console.name, shown))
 }
 
+// Whether the console shows the line's prompt, or one like a prompt that the line was sent at.
+spec fn asks_for(console: Member, line: Line, rules: Rules) -> Bool {
+  (line.printed.is_empty() and is_showing(console, line.prompt, rules))
+    or (console.prompt() is some(own) and any other in line.printed { rules.are_alike(own, other) })
+}
+
 // Whether `delivery` gives `line` to this console, with its own name.
 spec fn delivers(delivery: Delivery, line: Line, console: Member) -> Bool {
   delivery.name == console.name and line.text.reads_as(console.name, delivery.text)
@@ -124,6 +145,16 @@ pub fn Member.shows(self, prompt: Pattern, rules: Rules) -> Bool {
   claim result == is_showing(self, prompt, rules)
 
   @showing is :prompt(shown) and prompt.fill(@name) == rules.mask(@name, shown)
+}
+
+// Whether it shows the prompt of a line that it missed. If the rules have changed that prompt, it
+// has to be like what one of the line's takers printed.
+fn Member.is_at(self, line: Line, rules: Rules) -> Bool {
+  claim if result { asks_for(self, line, rules) }
+
+  if still_describes(line.prompt, line.printed, rules) { return @shows(line.prompt, rules) }
+  @prompt() is some(own)
+    and Chorus.of(rules.mask_all(line.printed)).has_like(rules.mask_sample(own))
 }
 
 pub fn Member.is_ready_for(self, prompt: Pattern, rules: Rules) -> Bool {
@@ -157,6 +188,20 @@ pub fn Fleet.new(names: [Text], rules: Rules = Rules {}) -> Fleet {
 
 pub fn Fleet.observe(edit self, index: Size, take showing: Showing) {
   @consoles[index].showing = showing
+}
+
+pub fn Fleet.set_rules(edit self, take rules: Rules) {
+  // No console is given a line, loses one that it missed, or is put back in step.
+  claim identical(@consoles, old @consoles) and @rules == old rules
+
+  @rules = rules
+  if @agreed is some(agreed) and not still_describes(agreed, @agreed_as, @rules) {
+    // As in choosing a prompt, every console helps to tell a name from text that they all print.
+    candidates = pattern.ranked(@rules.mask_all(@agreed_as + @prompts(@select(_ => true))))
+    if candidates.first_where(each => still_describes(each, @agreed_as, @rules)) is some(same) {
+      @agreed = same
+    }
+  }
 }
 
 pub fn Fleet.set_aside(edit self, index: Size) {
@@ -230,6 +275,7 @@ pub fn Fleet.regroup(edit self) -> Pattern? {
   }
 
   @agreed = prompt
+  @agreed_as = @prompts(@select(console => not console.is_aside))
   prompt
 }
 
@@ -286,7 +332,7 @@ spec fn is_due(console: Member, index: Int, line: Line, among: [Size], rules: Ru
 pub fn Fleet.missed(self, index: Size) -> [Line] { @lines[@consoles[index].next..] }
 
 pub fn Fleet.is_at_missed_prompt(self, index: Size) -> Bool {
-  @missed(index).first() is some(line) and @consoles[index].shows(line.prompt, @rules)
+  @missed(index).first() is some(line) and @consoles[index].is_at(line, @rules)
 }
 
 // Whether the oldest line that a console missed may follow this reply of its.
@@ -305,7 +351,7 @@ pub fn Fleet.catch_up(edit self, index: Size, reply: Reply) -> Delivery? {
   claim @differs_only_at(old self, index)
   claim (result is not none)
     == (before.next < @lines.size
-      and is_showing(before, @lines[before.next].prompt, @rules)
+      and before.is_at(@lines[before.next], @rules)
       and (old self).may_follow(index, reply))
   claim if result is some(delivery) {
     delivers(delivery, @lines[before.next], before)
@@ -314,6 +360,8 @@ pub fn Fleet.catch_up(edit self, index: Size, reply: Reply) -> Delivery? {
   } else {
     identical(@consoles[index], before)
   }
+
+  claim if result is not none { asks_for(before, @lines[before.next], @rules) }
 
   // No line follows a reply that wasn't shown, unless it was typed for a reply like that.
   claim if result is not none and not reply.was_shown {

@@ -175,3 +175,34 @@ test "a line for one console is sent only if it's set aside, and isn't owed to t
   expect text_of(fleet.send_alone(1, line("fix", ">"))) == "fix"
   expect fleet.missed(0).is_empty()
 }
+
+fn counter_rules() -> Rules { Rules { all: [ignore.Rule.parse(`[{n}]`)] } }
+
+test "a tie still goes to the last prompt after a change of rules" {
+  var fleet = fleet_at(["[1]", "[1]"])
+  _ = fleet.regroup()
+  fleet.set_rules(counter_rules())
+  fleet.show(["Sure?", "[1]"])
+  if each(false, true) { fleet.set_rules(Rules {}) }
+  _ = fleet.regroup()
+  expect fleet.aside() == [0]
+}
+
+test "a console rejoins by the rules in force, even while those in step are silent" {
+  var fleet = fleet_at(["[1]", "[2]"])
+  _ = fleet.regroup()
+  fleet.show([""])
+  fleet.set_rules(counter_rules())
+  has_ended = each(false, true)
+  if has_ended { fleet.set_rules(Rules {}) }
+  fleet.rejoin([1])
+  expect fleet.consoles[1].is_aside == has_ended
+}
+
+test "a rule that leaves a missed line's prompt alone doesn't let another stand for it" {
+  var fleet = fleet_at(["a>", "a>"])
+  missed = Line { ..line("go", `{name}>`), printed: fleet.prompts([0]) }
+  for offer in take (fleet.broadcast(missed, [0]) else []) { _ = text_of(offer) }
+  fleet.set_rules(counter_rules())
+  expect fleet.catch_up_at("a>") is none and fleet.catch_up_at("b>") == "go"
+}

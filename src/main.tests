@@ -579,6 +579,87 @@ test "a rule may start with a dash, and holds for silent and dead consoles too" 
   })
 }
 
+test "rules that are added later hold for lines that were missed before" {
+  on_machine(() => {
+    stuck = `:only cc|fix|:back|one|two|:catchup|:ignore In [{n}]:`
+    had = ["one, two", "one, two", "fix, one"]
+    result = expect_counted("", "{stuck}|:catchup".split_text("|"), had)
+    expect result.exit_code == 1 and result.stdout.contains(`[catch up cc] In [{n}]: one`)
+    expect result.stdout.ends_with(
+      stop_message("cc", "two") + "Never sent to cc:\n  \"two\" at \"In [\{n}]:\"\n"
+    )
+  })
+}
+
+test "two rules that are added later let a stuck console catch up" {
+  on_machine(() => {
+    script = `:only cc|fix|:back|one|two|:catchup|:ignore In [{n}]:|:ignore in {n} ms|:catchup`
+    had = ["one, two", "one, two", "fix, one, two"]
+    expect expect_counted("", script.split_text("|"), had).exit_code == 0
+  })
+}
+
+test "a new rule puts no console back in step, until :catchup" {
+  on_machine(() => {
+    consoles_at_ports()
+
+    // The name 1 is a word of the first console's prompt.
+    consoles = each("aa bb cc", "-- 1=aa 2=bb 3=cc")
+    script = each(":ignore 127.0.0.1:\{n}>\nnote\n", "note\n:ignore 127.0.0.1:\{n}>\n")
+    expect typeonce(consoles, script).exit_code == 1
+    expect Exec.stdin_of(0) == "note\r" and Exec.stdin_of(each(1, 2)) == ""
+    expect typeonce(consoles, "{script}:catchup\n").exit_code == 1
+    expect Exec.stdin_of(each(3, 4)) == "note\r" and Exec.stdin_of(5) == ""
+  })
+}
+
+test "when the rules end, a console whose prompt differs is set aside" {
+  on_machine(() => {
+    script = [":only cc", "fix", ":catchup", ":ignore", "one"]
+    result = expect_counted(both_rules, script, ["one", "one", "fix"])
+    expect result.exit_code == 1 and result.stdout.contains(`set aside, at "In [2]:": cc`)
+    expect result.stdout.ends_with("Never sent to cc:\n  \"one\" at \"In [1]:\"\n")
+  })
+}
+
+test "when the rules end, a reply that was seen only with a number ignored is shown afresh" {
+  on_machine(() => {
+    script = ["purge", ":hold cc", "y", ":ignore", ":catchup"]
+    had = ["purge, y", "purge, y", "purge"]
+    result = expect_counted(`--ignore '{n} records in {n} ms'`, script, had)
+    expect result.exit_code == 1 and result.stdout.contains("  | 9000 records in 312 ms\n")
+  })
+}
+
+test "a reply counts as shown while its rule lasts, or if it was seen in full" {
+  on_machine(() => {
+    rule = `:ignore {n} records in {n} ms`
+    script = each(
+      "{rule}|purge|:hold cc|y|:catchup",
+      "purge|{rule}|:hold cc|y|:ignore|:catchup",
+      "{rule}|purge|:hold cc|y|:ignore|:catchup|:catchup",
+    )
+
+    expect expect_counted("", script.split_text("|"), ["purge, y"; 3]).exit_code == 0
+  })
+}
+
+test "when the rules end, a missed line needs a prompt that one of its takers really printed" {
+  on_machine(() => {
+    // The line is sent at In [1]: and In [2]:, and cc is then at In [2]: or In [3]:.
+    (fixes, had) = each(("fix", "fix, one"), ("fix|fix", "fix, fix"))
+    script = ":only bb|fix|:catchup|:only cc|{fixes}|:back|one|:ignore|:catchup|:catchup"
+    _ = expect_counted(both_rules, script.split_text("|"), ["one", "fix, one", had])
+  })
+}
+
+test "a wrong :ignore ends a script" {
+  on_machine(() => {
+    result = expect_counted("", ["one", `:ignore v1{n}`, "two"], ["one"; 3])
+    expect result.exit_code == 1 and result.stderr.starts_with("typeonce: no rule added: it has")
+  })
+}
+
 // Starts the program on a terminal, and gives the consoles time to show their prompts.
 fn at_terminal(arguments: Str) -> HostProcess {
   process = start_command("-c \{name} {arguments}", has_terminal: true)

@@ -2,6 +2,7 @@
 import diff
 import ./fleet { Ending, Fleet, Line }
 import ./groups { Group, Likeness, Standing, View }
+import ./ignore { Rules }
 import ./pattern
 
 // A console without a prompt may be printing without end, so only this much of it is shown.
@@ -61,7 +62,9 @@ pub fn line_text(line: Line) -> Text {
   if line.is_secret { hidden } else { line.text.text() }
 }
 
-pub fn describe_line(line: Line) -> Text { "\"{line_text(line)}\" at \"{line.prompt}\"" }
+pub fn describe_line(line: Line, rules: Rules) -> Text {
+  "\"{line_text(line)}\" at \"{line.prompt_under(rules)}\""
+}
 
 // The lines that are still owed at the end, so that the change can be finished by hand.
 pub fn unsent(fleet: Fleet) -> Text {
@@ -69,7 +72,7 @@ pub fn unsent(fleet: Fleet) -> Text {
   for next, consoles in fleet.consoles.group_by(console => console.next) {
     if next == fleet.lines.size { continue }
     out.add("Never sent to {consoles.map(console => copy console.name).join(" ")}:\n")
-    for line in fleet.lines[next..] { out.add("  {describe_line(line)}\n") }
+    for line in fleet.lines[next..] { out.add("  {describe_line(line, fleet.rules)}\n") }
   }
 
   out

@@ -133,6 +133,6 @@ test "a reply that prints a hole isn't the same as one with the console's name" 
 
 test "a password isn't shown among the missed lines" {
   line = Line { text: Pattern.parse("hunter2"), prompt: Pattern.parse("Password:") }
-  expect describe_line(line) == `"hunter2" at "Password:"`
-  expect describe_line(Line { ..line, is_secret: true }) == `"(hidden)" at "Password:"`
+  expect describe_line(line, Rules {}) == `"hunter2" at "Password:"`
+  expect describe_line(Line { ..line, is_secret: true }, Rules {}) == `"(hidden)" at "Password:"`
 }

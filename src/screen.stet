@@ -19,7 +19,7 @@ type Escape = outside | started | intermediate | control(count: Size) | string
 // What was typed. The console may echo a line with or without its prompt, and Ctrl-C as ^C.
 type Echo = line(prompt: Text, typed: Text) | interrupt
 
-// The first report by which all of a reply had been shown, and the prompt that it gave.
+// The first report by which all of a reply had been shown, and its prompt, unmasked.
 data Sighting { report: Size, prompt: Text }
 
 pub type Screen {
@@ -33,6 +33,8 @@ pub type Screen {
   earlier_bytes: Size = 0,
   // Whether a report left out some of `reply`.
   is_shortened: Bool = false,
+  // Whether a report gave some of `reply` with a number ignored.
+  is_masked: Bool = false,
   sighting: Sighting? = none,
   line: List<Char> = [],
   cursor: Size = 0,
@@ -115,15 +117,26 @@ pub fn Screen.mark_reported(edit self, report: Size, prompt: Str?, is_shortened:
   }
 }
 
-// Whether the reports up to this one had shown all of the reply, and this prompt after it.
-pub fn Screen.was_shown(self, prompt: Str, last_report: Size) -> Bool {
-  @sighting is some(seen) and seen.prompt == prompt and seen.report <= last_report
+// A report has left out a number of the reply's.
+pub fn Screen.mark_masked(edit self) { @is_masked = true }
+
+// Those numbers matter again, so the reply hasn't been shown until all of it is repeated.
+pub fn Screen.end_masking(edit self) {
+  if not @is_masked { return }
+  @is_shortened = true
+  @sighting = none
+}
+
+// If the reports up to this one had shown all of the reply, the prompt that they gave after it.
+pub fn Screen.shown_with(self, last_report: Size) -> Text? {
+  if @sighting is some(seen) and seen.report <= last_report { seen.prompt } else { none }
 }
 
 // Makes all of the reply news again.
 pub fn Screen.repeat_reply(edit self) {
   @reported_bytes = 0
   @is_shortened = false
+  @is_masked = false
   @has_news = true
 }
 
@@ -133,6 +146,7 @@ pub fn Screen.start_reply(edit self, typed: Str) {
   @drop_reply_before(@reported_bytes)
   @earlier_bytes = @reply.size
   @is_shortened = false
+  @is_masked = false
   @sighting = none
   @clear_line()
   @has_news = true

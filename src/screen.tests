@@ -1,5 +1,9 @@
 fn Screen.text(self) -> Text { "{@news()}{@unfinished_line()}" }
 
+fn Screen.was_shown(self, prompt: Str, last_report: Size) -> Bool {
+  @shown_with(last_report) == prompt
+}
+
 fn shown(output: [u8]) -> Text {
   var screen = Screen.new()
   screen.push(output)
@@ -117,4 +121,22 @@ test "a reply counts as shown from the first report that leaves it whole, with i
 
   if each(false, true) { screen.push("\rmore to it\nSure? ") } else { screen.start_reply("y") }
   expect not screen.was_shown("Sure?", 3)
+}
+
+test "once masking ends, a reply that was masked isn't shown until it's repeated" {
+  var screen = Screen.new()
+  screen.push("9000 records\nSure? ")
+  screen.mark_reported(1, "Sure?", is_shortened: false)
+  screen.end_masking()
+  expect screen.was_shown("Sure?", 1)
+
+  screen.mark_masked()
+  screen.end_masking()
+  screen.mark_reported(2, "Sure?", is_shortened: false)
+  expect not screen.was_shown("Sure?", 2)
+
+  screen.repeat_reply()
+  screen.mark_reported(3, "Sure?", is_shortened: false)
+  screen.end_masking()
+  expect screen.was_shown("Sure?", 3)
 }

@@ -6,7 +6,7 @@ import tasks
 import ./command { Refusal, Verb }
 import ./fleet { Delivery, Fleet, Line, Reply }
 import ./groups { Standing, View }
-import ./ignore { Rules }
+import ./ignore { Rule, Rules }
 import ./input { Entry, Input, Prompt }
 import ./keys
 import ./pattern { Chorus, Pattern, Sample }
@@ -312,7 +312,24 @@ fn Session.obey(edit self, entry: Entry) {
       @run_command(verb, chosen, entry.last_report)
     }
     :expectation(prompt) => @expected = prompt.map(text => @expectation(text, entry))
+    :rule(rule) => @change_rules(rule)
   }
+}
+
+// Adds the rule, or ends them all if there's none.
+fn Session.change_rules(edit self, rule: Rule?) {
+  // It sends no line, gives up none, and puts no console back in step.
+  claim Terminals.send never called and Fleet.skip never called and Fleet.rejoin never called
+
+  if rule is some(added) {
+    @fleet.set_rules(Rules { all: @fleet.rules.all + [added] })
+  } else {
+    @fleet.set_rules(Rules {})
+    @terminals.end_masking()
+  }
+
+  @refresh(@everyone())
+  @report()
 }
 
 // A script's `:expect` is no password, and nor is a prompt that's known to have been displayed.
@@ -430,7 +447,9 @@ fn Session.send(edit self, text: Pattern, entry: Entry) {
   staying = aim.consoles.filter(index => @fleet.consoles[index].shows(aim.prompt, @fleet.rules))
   @check_expected(aim.prompt, @fleet.prompts(staying))
 
-  line = Line { text, prompt: aim.prompt, is_secret, typed_for: @replies_to_keep(aim) }
+  takers = staying.filter(index => not @fleet.consoles[index].is_aside)
+  printed = @fleet.prompts(takers)
+  line = Line { text, prompt: aim.prompt, printed, is_secret, typed_for: @replies_to_keep(takers) }
   deliveries = @address(line, aim.consoles)
   if deliveries.is_empty() {
     deliveries.drop_empty()
@@ -452,9 +471,7 @@ fn Session.check_expected(self, prompt: Pattern, printed: [Sample]) {
 }
 
 // The last replies of the consoles that are about to get a shared line, if a live one will miss it.
-fn Session.replies_to_keep(self, aim: Aim) -> Chorus {
-  takers =
-    aim.consoles.filter(index => @fleet.consoles[index].is_ready_for(aim.prompt, @fleet.rules))
+fn Session.replies_to_keep(self, takers: [Size]) -> Chorus {
   live_count = @fleet.consoles.count(console => console.showing is not :dead(_))
   if takers.size == live_count { return Chorus {} }
   Chorus.of(@names(takers).map(name => Sample { name, text: @terminals.screen(name).last_reply() }))
@@ -515,7 +532,8 @@ fn Session.catch_up(edit self, chosen: [Size], last_report: Size) {
     round = @next_to_catch_up(targets, last_report)
     first = round.first() else break
     line = @fleet.missed(first)[0]
-    io.write_stdout("[catch up {@names(round).join(" ")}] {line.prompt} {report.line_text(line)}\n")
+    prompt = line.prompt_under(@fleet.rules)
+    io.write_stdout("[catch up {@names(round).join(" ")}] {prompt} {report.line_text(line)}\n")
 
     // That write may have been slow.
     @refresh(round)
@@ -544,12 +562,14 @@ fn Session.catch_up(edit self, chosen: [Size], last_report: Size) {
 fn Session.why_not_caught_up(self, index: Size) -> Text {
   line = @fleet.missed(index).first() else return "it isn't at the others' prompt"
   if not @fleet.is_at_missed_prompt(index) {
-    return "its next line is {report.describe_line(line)}. Use :only to get it there, or :skip"
+    return "its next line is {@describe(line)}. Use :only to get it there, or :skip"
   }
 
   typed = report.line_text(line)
   "its reply differs from those that \"{typed}\" was typed for. Use :catchup to go on, or :only"
 }
+
+fn Session.describe(self, line: Line) -> Text { report.describe_line(line, @fleet.rules) }
 
 fn Session.reply(self, index: Size, last_report: Size) -> Reply {
   text = @terminals.screen(@name(index)).last_reply()
@@ -559,7 +579,8 @@ fn Session.reply(self, index: Size, last_report: Size) -> Reply {
 fn Session.was_shown(self, index: Size, last_report: Size) -> Bool {
   console = @fleet.consoles[index]
   :prompt(text) = console.showing else return false
-  @terminals.screen(console.name).was_shown(@fleet.rules.mask(console.name, text), last_report)
+  seen = @terminals.screen(console.name).shown_with(last_report) else return false
+  @fleet.rules.mask(console.name, seen) == @fleet.rules.mask(console.name, text)
 }
 
 // The consoles that are stopped by a reply which no report has yet shown whole, with its prompt.
@@ -601,7 +622,7 @@ fn Session.skip(edit self, chosen: [Size]) {
 
   for index in chosen {
     line = @fleet.skip(index) else panic("each has missed a line")
-    io.write_stdout("{@name(index)} won't get {report.describe_line(line)}.\n")
+    io.write_stdout("{@name(index)} won't get {@describe(line)}.\n")
   }
 }
 
@@ -609,7 +630,7 @@ fn Session.show(self, chosen: [Size]) {
   for index in chosen {
     screen = @terminals.screen(@name(index))
     io.write_stdout("{@name(index)}:\n{report.quote(screen.reply + screen.unfinished_line())}")
-    for line in @fleet.missed(index) { io.write_stdout("  missed {report.describe_line(line)}\n") }
+    for line in @fleet.missed(index) { io.write_stdout("  missed {@describe(line)}\n") }
   }
 }
 
@@ -664,14 +685,18 @@ fn Session.report(edit self) {
   @groups = sorted.map(group => copy group.members)
   text = report.render(views, sorted)
   @input.note_report()
-  for view in views {
-    prompt: Str? = if view.standing.activity is :asking { view.last_line } else { none }
-    is_shortened = report.is_shortened(view.standing, view.reply)
-    @terminals.mark_reported(view.name, @input.last_report, prompt, is_shortened)
-  }
-
+  for index, view in views { @mark_reported(index, view) }
   io.write_stdout(text)
   if @aim is none and not @is_everyone_dead() { io.write_stdout("{@advice()}\n") }
+}
+
+fn Session.mark_reported(edit self, index: Size, view: View) {
+  // A prompt that has changed only by an ignored number was shown as early as the one before it.
+  is_known = @was_shown(index, @input.last_report)
+  prompt = if is_known { none } else { @fleet.consoles[index].prompt() }
+  is_shortened = report.is_shortened(view.standing, view.reply)
+  @terminals.mark_reported(view.name, @input.last_report, prompt?.text, is_shortened)
+  if view.reply.has(pattern.number_mark) { @terminals.mark_masked(view.name) }
 }
 
 fn Session.is_everyone_dead(self) -> Bool {

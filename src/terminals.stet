@@ -88,6 +88,12 @@ pub fn Terminals.mark_reported(
   @stations[name].screen.mark_reported(report, prompt, is_shortened)
 }
 
+pub fn Terminals.mark_masked(edit self, name: Str) { @stations[name].screen.mark_masked() }
+
+pub fn Terminals.end_masking(edit self) {
+  for _, edit station in @stations { station.screen.end_masking() }
+}
+
 pub fn Terminals.repeat_reply(edit self, name: Str) { @stations[name].screen.repeat_reply() }
 
 pub fn Terminals.showing(self, name: Str) -> Showing {

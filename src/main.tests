@@ -695,6 +695,36 @@ test "a paste goes on through a counter that's ignored, and stops at a question"
   })
 }
 
+test "a paste goes on past a new rule, and not past the end of one that it needs" {
+  on_machine(() => {
+    counting_consoles([["one", "two", "purge"][..]; 3])
+    process = at_terminal("aa bb cc")
+    (rest, had, prompt) = each(("purge\ry", "purge\r", "Sure?"), (":ignore\rpurge", "", "In [3]:"))
+    enter(process, ":ignore In [\{n}]:\rone\rtwo\r{rest}\r")
+    expect process.terminal_output().contains("typed before the prompt \"{prompt}\"")
+    expect Exec.stdin_of(each(0, 1, 2)) == "one\rtwo\r{had}"
+  })
+}
+
+test "a paste goes on past a rule that overlaps a number which is ignored already" {
+  on_machine(() => {
+    console("a", ["7001[1]> ", "7001[2]> ", "7001[3]> "])
+    process = at_terminal(`--ignore '{n}[' a`)
+    enter(process, ":ignore \{n}[\{n}]\rone\rtwo\r")
+    expect Exec.stdin_of(0) == "one\rtwo\r"
+  })
+}
+
+test "a pasted :catchup passes a reply that was shown before the rule that's pasted with it" {
+  on_machine(() => {
+    counting_consoles([["one"][..], ["one"][..], ["fix", "one"][..]])
+    process = at_terminal("aa bb cc")
+    for line in [":only cc", "fix", ":back", "one"] { enter(process, "{line}\r") }
+    enter(process, ":ignore In [\{n}]:\r:catchup\r")
+    expect Exec.stdin_of(2) == "fix\rone\r"
+  })
+}
+
 test ":expect sees an ignored number that changes while a line is being typed" {
   on_machine(() => {
     console("a", ["[1]> "])

@@ -387,7 +387,24 @@ spec fn Session.is_meant(self, text: Pattern, entry: Entry, line: Line, index: S
     and aim.consoles.has(index)
     and line.text == text
     and line.prompt == aim.prompt
-    and (not @input.is_terminal or entry.prompt?.text == line.prompt)
+    and (not @input.is_terminal or was_begun_at(entry, aim, @fleet.rules))
+}
+
+// Whether the line was begun at this prompt, or at one that newer rules make the same.
+fn was_begun_at(entry: Entry, aim: Aim, rules: Rules) -> Bool {
+  claim if result {
+    entry.prompt is some(begun)
+      and (begun.text == aim.prompt or every each in aim.printed {
+        aim.prompt.reads_as(each.name, rules.mask(each.name, begun.text.fill(each.name)))
+      })
+  }
+
+  begun = entry.prompt?.text else return false
+  begun == aim.prompt or aim.printed.all(each => {
+    displayed = begun.fill(each.name)
+    masked = rules.mask(each.name, displayed)
+    masked != displayed and masked == aim.prompt.fill(each.name)
+  })
 }
 
 // Whether this console, if it could take the line, printed the prompt that `:expect` gave, if any.
@@ -429,7 +446,7 @@ fn Session.send(edit self, text: Pattern, entry: Entry) {
   @check_expected(aim.prompt, aim.printed)
 
   // A script sees no prompts, so its lines are otherwise for the one that the consoles agree on.
-  if @input.is_terminal and entry.prompt?.text != aim.prompt {
+  if @input.is_terminal and not was_begun_at(entry, aim, @fleet.rules) {
     fail Refusal { message: "not sent: it was typed before the prompt \"{aim.prompt}\" appeared" }
   }
 

@@ -73,7 +73,14 @@ pub type Fleet {
   agreed: Pattern? = none,
   // That prompt as each console in step had printed it.
   agreed_as: List<Sample> = [],
+  // The replies that some of the lines were typed for, by the line's number, masked ahead of time.
+  masked: Map<Size, Chorus> = Map(),
 }
+  // Those are never left over from other rules.
+  claim every number, chorus in @masked {
+    number < @lines.size and chorus == @rules.mask_chorus(@lines[number].typed_for)
+  }
+
   // A console that has missed a line is set aside, so no later line can overtake that one.
   claim every console in @consoles {
     console.next <= @lines.size and (console.is_aside or console.next == @lines.size)
@@ -194,6 +201,7 @@ pub fn Fleet.set_rules(edit self, take rules: Rules) {
   // No console is given a line, loses one that it missed, or is put back in step.
   claim identical(@consoles, old @consoles) and @rules == old rules
 
+  @masked.clear()
   @rules = rules
   if @agreed is some(agreed) and not still_describes(agreed, @agreed_as, @rules) {
     // As in choosing a prompt, every console helps to tell a name from text that they all print.
@@ -340,7 +348,20 @@ pub fn Fleet.may_follow(self, index: Size, reply: Reply) -> Bool {
   line = @missed(index).first() else return false
   if reply.was_shown { return true }
   sample = @rules.mask_sample(Sample { name: @consoles[index].name, text: reply.text })
+  if @masked.get(@consoles[index].next) is some(chorus) { return chorus.has_like(sample) }
   @rules.mask_chorus(line.typed_for).has_like(sample)
+}
+
+// Saves `may_follow` from masking the same long replies for each console, just before it's typed
+// at.
+pub fn Fleet.prepare_catch_up(edit self, among: [Size]) {
+  if @rules.all.is_empty() { return }
+  oldest = among.map(index => @consoles[index].next).min() else return
+  for number in oldest..@lines.size {
+    if not @masked.has(number) {
+      @masked[number] = @rules.mask_chorus(@lines[number].typed_for)
+    }
+  }
 }
 
 // Gives a console the oldest line that it missed, if it shows that line's prompt, after a reply

@@ -206,3 +206,19 @@ test "a rule that leaves a missed line's prompt alone doesn't let another stand 
   fleet.set_rules(counter_rules())
   expect fleet.catch_up_at("a>") is none and fleet.catch_up_at("b>") == "go"
 }
+
+test "replies that were masked ahead of time are masked again when the rules change" {
+  var fleet = fleet_at([">", ">"])
+  typed_for = Chorus.of([Sample { name: "a", text: "[1] 5 ms" }])
+  for offer in take (fleet.broadcast(Line { ..line("go", ">"), typed_for }, [0]) else []) {
+    _ = text_of(offer)
+  }
+
+  reply = Reply { text: "[2] 5 ms", was_shown: false }
+  for (typed, is_like) in [(`{n} ms`, false), (`[{n}]`, true), (`{n} ms`, false)] {
+    fleet.set_rules(Rules { all: [ignore.Rule.parse(typed)] })
+    expect fleet.may_follow(1, reply) == is_like
+    fleet.prepare_catch_up([1])
+    expect fleet.may_follow(1, reply) == is_like
+  }
+}

@@ -539,6 +539,7 @@ fn Session.catch_up(edit self, chosen: [Size], last_report: Size) {
 
   // --strict doesn't judge the replies that catching up brings.
   @uncompared = @uncompared.filter(index => not aside.has(index))
+  @fleet.prepare_catch_up(targets)
   @refresh(targets)
   if @next_to_catch_up(targets, last_report).is_empty() {
     @fleet.rejoin(targets)

@@ -47,6 +47,25 @@ expect_count 1 '^  + odd$'
 expect_count 1 '^app11 is still set aside: its reply differs from those that "echo next" was'
 expect_count 1 '^Never sent to app11:$'
 
+# Long replies whose times all differ make one group within ten seconds, once those are ignored.
+cat > rows.sh <<'END'
+awk -v seed="${1#app}" 'BEGIN {
+  for (row = 1; row <= 50000; row++) print "row", row, "took", row * seed % 9973, "ms"
+}'
+END
+started=$(date +%s)
+echo 'sh rows.sh {name}' | expect_exit 0 --timeout 120s --ignore 'took {n} ms' -c "$shell" $names
+[ $(($(date +%s) - started)) -lt 10 ] || { echo "ignoring the times took too long"; exit 1; }
+expect_count 2 '^#'
+expect_count 2 '^#1 (20) '
+expect_count 50000 '^  | row [0-9]* took {n} ms$'
+
+# Ten consoles catch up through such replies, by a rule that's added after the line was missed.
+printf '%s\n' ":hold $(seq -s ' ' -f 'app%02g' 11 20)" ':ignore took {n}' 'sh rows.sh {name}' \
+  'echo next' :ignore ':ignore {n} ms' :catchup |
+  expect_exit 0 --timeout 120s -c "$shell" $names
+expect_count 1 '^\[catch up app11 .* app20\] {name}> echo next$'
+
 # Replies that differ only in a start that was too long to keep are said not to have been compared.
 echo 'echo {name}{name}; yes $(printf %0999d 0) | head -n 9000' |
   expect_exit 0 --timeout 120s -c "$shell" a b

@@ -1312,12 +1312,34 @@ type Step =
 // What's done about `:expect` before a step.
 type Expecting = as_before | prompt_of(Who) | nothing
 
-// A missed line, its prompt, and the last replies of the consoles that got it when it was typed.
-data Owed { text: Text, prompt: Text, replies: List<Text> }
+// What's done about `:ignore` before a step.
+type Ruling = as_before | counter | time | end
+
+// The rules in force. The counter in a prompt, and the time in a reply, are each 1 or 2.
+data Ignoring { counter: Bool = false, time: Bool = false }
+
+fn Ignoring.blur(self, printed: Str) -> Text {
+  var text = copy printed
+  for number in [1, 2] {
+    if @counter { text = text.replace("[{number}]", `[{n}]`) }
+    if @time { text = text.replace("{number} ms", `{n} ms`) }
+  }
+
+  text
+}
+
+// A missed line, and the prompts and last replies of the consoles that got it when it was typed.
+data Owed { text: Text, prompts: List<Text>, replies: List<Text> }
+
+type Number = Int where 1 <= it <= 2
+data Numbers { counter: Number, time: Number }
 
 data Pretend {
   name: Text,
   states: List<State>,
+  // What it prints with each state, if it has any numbers.
+  numbers: List<Numbers> = [],
+  ignoring: Ignoring = Ignoring {},
   // The keys of each line, and of each Ctrl-C.
   received: List<Text> = [],
   owed: List<Owed> = [],
@@ -1329,22 +1351,48 @@ data Pretend {
   is_on_trial: Bool = false,
   // Whether its reply and prompt had been reported before the `:catchup` that's under way.
   is_read: Bool = false,
+  reported_size: Size = 0,
+  // Whether a report ignored a number in its reply, and whether the rules have ended since then.
+  is_blurred: Bool = false,
+  is_unseen: Bool = false,
 }
 
 fn Pretend.state(self) -> State { @states.get(@received.size) else :usual }
 fn Pretend.is_dead(self) -> Bool { @state().exit_code is not none }
 fn Pretend.is_silent(self) -> Bool { not @is_asking and not @is_dead() }
 fn Pretend.is_napping(self) -> Bool { @state() is :slow and not @is_asking }
-fn Pretend.asks(self, prompt: Str) -> Bool { @is_asking and @last_line == prompt }
+fn Pretend.prompt(self) -> Text { @ignoring.blur(@last_line) }
+fn Pretend.answer(self) -> Text { @ignoring.blur(@reply) }
+fn Pretend.asks(self, prompt: Str) -> Bool { @is_asking and @prompt() == prompt }
+
+fn Pretend.is_at_missed_prompt(self) -> Bool {
+  @owed.first() is some(line) and line.prompts.any(prompt => @asks(@ignoring.blur(prompt)))
+}
 
 fn Pretend.can_catch_up(self) -> Bool {
-  @owed.first() is some(line) and @asks(line.prompt) and (@is_read or line.replies.has(@reply))
+  @is_at_missed_prompt()
+    and (@is_read or @owed[0].replies.any(reply => @ignoring.blur(reply) == @answer()))
+}
+
+// Its reply and its last line, once it has been sent this many things.
+fn Pretend.output(self, at: Int) -> (Text, Text) {
+  state = @states.get(at) else :usual
+  numbers = @numbers.get(at) else return (state.reply, state.last_line)
+  counter = if state.exit_code is none { "[{numbers.counter}] " } else { "" }
+  ("{state.reply}{numbers.time} ms\n", "{counter}{state.last_line}")
+}
+
+fn Pretend.forget_reports(edit self) {
+  @reported_size = 0
+  @is_blurred = false
+  @is_unseen = false
 }
 
 fn Pretend.print(edit self) {
   state = @state()
-  @reply.add(state.reply)
-  @last_line = state.last_line
+  (reply, last_line) = @output(@received.size)
+  @reply.add(reply)
+  @last_line = last_line
   @is_asking = state is :usual | :question | :other | :unlike | :warning
 }
 
@@ -1352,6 +1400,7 @@ fn Pretend.take_line(edit self, text: Str) {
   @received.push("{text}\r")
   @reply = ""
   @is_read = false
+  @forget_reports()
   @print()
 }
 
@@ -1379,7 +1428,7 @@ fn Pretend.status(self) -> Text {
   activity = if @state().exit_code is some(code) {
     "dead, exit code {code}"
   } else {
-    "{if @is_asking { "at" } else { "silent after" }} \"{@last_line}\""
+    "{if @is_asking { "at" } else { "silent after" }} \"{@prompt()}\""
   }
 
   "{aside}{activity}{behind}".replace("NAME", pattern.hole)
@@ -1389,7 +1438,8 @@ fn Pretend.script(self) -> List<ScriptStep> {
   var steps = List<ScriptStep>()
   for at in 0..=@received.size {
     state = @states.get(at) else :usual
-    steps.push(:stdout("{state.reply}{state.last_line}".replace("NAME", @name)))
+    (reply, last_line) = @output(at)
+    steps.push(:stdout("{reply}{last_line}".replace("NAME", @name)))
     if state is :slow { steps.append([:sleep(nap), :stdout("\n{@name}>")]) }
     if @received.get(at) is some(keys) { steps.push(:read_until(keys.last_bytes(1))) }
   }
@@ -1405,6 +1455,7 @@ data Model {
   consoles: List<Pretend>,
   is_strict: Bool,
   agreed: Text? = none,
+  agreed_as: List<Text> = [],
   can_share: Bool = false,
   input: Text = "",
   // For each report, each console's name and status.
@@ -1422,7 +1473,7 @@ fn Model.votes(self, prompt: Str) -> Int {
 
 // Returns whether there's a prompt to type for.
 fn Model.regroup(edit self) -> Bool {
-  prompts = @consoles.filter(each => each.is_asking).map(each => copy each.last_line)
+  prompts = @consoles.filter(each => each.is_asking).map(each => each.prompt())
   winner = prompts.min_by(prompt => {
     (-@votes(prompt), @agreed != prompt, -prompts.count(each => each == prompt))
   }) else return false
@@ -1435,15 +1486,16 @@ fn Model.regroup(edit self) -> Bool {
     if each.is_asking and not each.asks(winner) { each.set_aside() }
   }
 
+  in_step = @consoles.filter(each => each.is_asking and not each.is_aside)
+  @agreed_as = in_step.map(each => copy each.last_line)
   true
 }
 
 fn Model.compare_replies(edit self) {
-  replies =
-    @consoles.filter(each => each.is_on_trial and each.is_asking).map(each => copy each.reply)
+  replies = @consoles.filter(each => each.is_on_trial and each.is_asking).map(each => each.answer())
   commonest = replies.min_by(reply => -replies.count(each => each == reply))
   for edit each in @consoles {
-    is_unlike = each.is_silent() or (each.is_asking and commonest != each.reply)
+    is_unlike = each.is_silent() or (each.is_asking and commonest != each.answer())
     if each.is_on_trial and is_unlike { each.set_aside() }
     each.is_on_trial = false
   }
@@ -1453,6 +1505,23 @@ fn Model.report(edit self) {
   @can_share = @regroup()
   if @can_share { @compare_replies() }
   @reports.push(@consoles.map(each => (copy each.name, each.status())))
+  for edit each in @consoles {
+    news = copy each.reply[each.reported_size..]
+    if each.ignoring.blur(news) != news { each.is_blurred = true }
+    each.reported_size = each.reply.size
+  }
+}
+
+// A report gives all of a reply that stops one of these, if it no longer counts as shown.
+fn Model.report_stops(edit self, targets: [Int]) {
+  for who in targets {
+    edit each = @consoles[who]
+    if each.is_unseen and each.is_at_missed_prompt() and not each.can_catch_up() {
+      each.forget_reports()
+    }
+  }
+
+  @report()
 }
 
 // Waits for consoles that have just been sent something. If one stays silent, earlier naps end.
@@ -1479,13 +1548,14 @@ fn Model.share(edit self) {
   @input.add("{word} \{name}\n")
   if @refuses(prompt) { return }
   ready = @consoles.filter(each => not each.is_aside and each.asks(prompt))
+  prompts = ready.map(each => copy each.last_line)
   replies = ready.map(each => copy each.reply)
   var takers = List<Int>()
   for who, edit each in @consoles {
     text = "{word} {each.name}"
     if each.is_aside or not each.asks(prompt) {
       each.set_aside()
-      each.owed.push(Owed { text, prompt, replies })
+      each.owed.push(Owed { text, prompts, replies })
     } else {
       each.take_line(text)
       each.is_on_trial = @is_strict
@@ -1500,10 +1570,10 @@ fn Model.share(edit self) {
 // Of the consoles that can take their next line, those that are owed most go first.
 fn Model.catch_up(edit self, targets: [Int]) {
   // Every step ends with a report, so each prompt that's showing has been in one.
-  for edit each in @consoles { each.is_read = each.is_asking }
+  for edit each in @consoles { each.is_read = each.is_asking and not each.is_unseen }
   if not targets.any(who => @consoles[who].can_catch_up()) {
     @rejoin(targets)
-    @report()
+    @report_stops(targets)
   }
 
   loop {
@@ -1517,12 +1587,12 @@ fn Model.catch_up(edit self, targets: [Int]) {
 
     @wait_for(round)
     @rejoin(targets)
-    @report()
+    @report_stops(targets)
   }
 
   for who in targets {
     each = @consoles[who]
-    if each.owed.first() is some(line) and each.asks(line.prompt) {
+    if each.owed.first() is some(line) and each.is_at_missed_prompt() {
       @stops.push(stop_message(each.name, "{line.text.cut(' ').0} \{name}"))
     }
   }
@@ -1532,7 +1602,7 @@ fn Model.rejoin(edit self, targets: [Int]) {
   is_free = @agreed is none or @consoles.all(each => each.is_aside or each.is_dead())
   for who in targets {
     edit each = @consoles[who]
-    if each.owed.is_empty() and each.is_asking and (is_free or @agreed == each.last_line) {
+    if each.owed.is_empty() and each.is_asking and (is_free or @agreed == each.prompt()) {
       each.is_aside = false
     }
   }
@@ -1612,6 +1682,26 @@ fn Model.set_expectation(edit self, expecting: Expecting) {
   }
 }
 
+fn Model.change_rules(edit self, ruling: Ruling) {
+  before = @consoles[0].ignoring
+  (text, ignoring) = match ruling {
+    :as_before => return
+    :counter => (`[{n}]`, Ignoring { ..before, counter: true })
+    :time => (`{n} ms`, Ignoring { ..before, time: true })
+    :end => ("", Ignoring {})
+  }
+
+  @input.add(":ignore {text}\n")
+  for edit each in @consoles {
+    each.ignoring = ignoring
+    if ruling is :end and each.is_blurred { each.is_unseen = true }
+  }
+
+  prompts = @agreed_as.map(prompt => ignoring.blur(prompt))
+  if Set.of(prompts).size == 1 { @agreed = prompts[0] }
+  @report()
+}
+
 fn Model.exit_code(self) -> Int {
   is_success = @consoles.all(each => {
     (each.is_asking and not each.is_aside) or (each.state() is :done and each.owed.is_empty())
@@ -1639,13 +1729,19 @@ fn expect_as_modeled(
   steps: [Step],
   is_strict: Bool,
   expectings: [Expecting] = [],
+  numbers: [List<Numbers>] = [],
+  rulings: [Ruling] = [],
 ) {
   var model = Model { consoles: [], is_strict }
-  for who, name in ["a", "b", "c"] { model.consoles.push(Pretend { name, states: paths[who] }) }
+  for who, name in ["a", "b", "c"] {
+    model.consoles.push(Pretend { name, states: paths[who], numbers: numbers.get(who) else [] })
+  }
+
   for edit each in model.consoles { each.print() }
   model.report()
   for at, step in steps {
     if expectings.get(at) is some(expecting) { model.set_expectation(expecting) }
+    if rulings.get(at) is some(ruling) { model.change_rules(ruling) }
     model.take_step(step)
     if model.refusal is not none { break }
   }
@@ -1727,6 +1823,39 @@ test "the model holds under :expect, up to the first line that's for another pro
   set_time_limit(120s)
   opened = paths.map(path => [State.usual] + path[..])
   expect_as_modeled(opened, [Step.share] + steps, is_strict: false, expectings: expectings)
+}
+
+test "the model holds when consoles print numbers, and the rules come and go" (
+  common: [State; 5],
+  numbers: [[Numbers; 8]; 3],
+  steps: Steps,
+  rulings: [Ruling; max_steps],
+) {
+  set_time_limit(120s)
+  path = [State.usual] + common[..]
+  expect_as_modeled(
+    [path, path, path],
+    steps,
+    is_strict: each(false, true),
+    numbers: numbers[..].map(own => copy own[..]),
+    rulings: rulings,
+  )
+}
+
+// Drawn sessions seldom change the rules between missing a line and catching up with it.
+test "the model holds when lines are missed under some rules, and caught up under others" (
+  numbers: [[Numbers; 6]; 3],
+  rulings: [Ruling; 10],
+) {
+  set_time_limit(120s)
+  missing: List<Step> = [:wait, :wait, :hold(2), :share_twice, :share, :wait]
+  expect_as_modeled(
+    [[], [], []],
+    missing + List.filled(4, Step.catch_up_all),
+    is_strict: each(false, true),
+    numbers: numbers[..].map(own => copy own[..]),
+    rulings: rulings,
+  )
 }
 
 test "the exit code and the last report say how the consoles stand at the end" (late: [State; 3]) {

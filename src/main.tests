@@ -1845,9 +1845,11 @@ test "the model holds when consoles print numbers, and the rules come and go" (
 // Drawn sessions seldom change the rules between missing a line and catching up with it.
 test "the model holds when lines are missed under some rules, and caught up under others" (
   numbers: [[Numbers; 6]; 3],
-  rulings: [Ruling; 10],
+  drawn: [Ruling; 10],
 ) {
   set_time_limit(120s)
+  both: List<Ruling> = [:counter, :time, :as_before, :as_before, :as_before]
+  rulings: List<Ruling> = if each(false, true) { both + drawn[5..] } else { drawn[..] }
   missing: List<Step> = [:wait, :wait, :hold(2), :share_twice, :share, :wait]
   expect_as_modeled(
     [[], [], []],

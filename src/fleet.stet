@@ -386,9 +386,9 @@ pub fn Fleet.catch_up(edit self, index: Size, reply: Reply) -> Delivery? {
 
   // No line follows a reply that wasn't shown, unless it was typed for a reply like that.
   claim if result is not none and not reply.was_shown {
-    any other in @lines[before.next].typed_for.samples() {
-      @rules.are_alike(Sample { name: before.name, text: reply.text }, other)
-    }
+    own = @rules.mask_sample(Sample { name: before.name, text: reply.text })
+    kept = @rules.mask_chorus(@lines[before.next].typed_for)
+    any other in kept.samples() { pattern.are_alike(own, other) }
   }
 
   if not (@is_at_missed_prompt(index) and @may_follow(index, reply)) { return none }
@@ -448,6 +448,7 @@ spec fn Fleet.may_rejoin(self, console: Member) -> Bool {
 pub fn Fleet.send_alone(edit self, index: Size, line: Line) -> Delivery? {
   require index < @consoles.size
   spec before = (old @consoles)[index]
+  claim @consoles[index].showing is :no_prompt or identical(@consoles[index], before)
   claim (result is not none) == (before.is_aside and is_showing(before, line.prompt, @rules))
   claim if result is some(delivery) {
     delivers(delivery, line, before) and @consoles[index].showing is :no_prompt

@@ -44,7 +44,9 @@ fn Rule.forms(self, name: Str) -> List<List<Text>> {
 pub data Rules { all: List<Rule> = [] }
 
 // What's left of a text without its numbers.
-spec fn wording(text: [u8]) -> [u8] { text.filter(byte => not numerals.has(byte)) }
+spec fn wording(text: [u8]) -> [u8] {
+  text.filter(byte => byte is not '0'..='9' and byte != number_mark)
+}
 
 // Marks the ignored numbers in what the console with this name printed.
 pub fn Rules.mask(self, name: Str, text: Str) -> Text {
@@ -87,6 +89,13 @@ pub spec fn Rules.are_alike(self, one: Sample, other: Sample) -> Bool {
 }
 
 pub fn Rules.mask_chorus(self, chorus: Chorus) -> Chorus {
+  claim if @all.is_empty() {
+    result == chorus
+  } else {
+    printed = @mask_all(chorus.samples())
+    every masked in result.samples() { printed.has(masked) }
+  }
+
   if @all.is_empty() { chorus } else { Chorus.of(@mask_all(chorus.samples())) }
 }
 

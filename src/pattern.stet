@@ -153,9 +153,21 @@ pub spec fn are_alike(one: Sample, other: Sample) -> Bool {
 pub data Chorus { voices: List<Voice> = [] }
 pub data Voice { said: Pattern, names: List<Text> } where names.size > 0
 
+// Whether each of its consoles printed just that, in one of these samples.
+spec fn Voice.is_among(self, samples: [Sample]) -> Bool {
+  every name in @names {
+    any sample in samples { sample.name == name and @said.reads_as(name, sample.text) }
+  }
+}
+
 pub fn Chorus.of(samples: [Sample]) -> Chorus {
+  // It makes nothing up.
+  claim every kept in result.samples() { samples.has(kept) }
+
   var voices = List<Voice>()
   for index, said in describe(samples) {
+    invariant every voice in voices { voice.is_among(samples) }
+
     name = samples[index].name
     if voices.find_where(voice => voice.said == said) is some(at) {
       voices[at].names.push(name)
@@ -168,6 +180,12 @@ pub fn Chorus.of(samples: [Sample]) -> Chorus {
 }
 
 pub fn Chorus.samples(self) -> List<Sample> {
+  claim every sample in result {
+    any voice in @voices {
+      voice.names.has(sample.name) and voice.said.reads_as(sample.name, sample.text)
+    }
+  }
+
   @voices.flat_map(voice => voice.names.map(name => Sample { name, text: voice.said.fill(name) }))
 }
 

@@ -387,23 +387,24 @@ spec fn Session.is_meant(self, text: Pattern, entry: Entry, line: Line, index: S
     and aim.consoles.has(index)
     and line.text == text
     and line.prompt == aim.prompt
-    and (not @input.is_terminal or was_begun_at(entry, aim, @fleet.rules))
+    and (not @input.is_terminal or @was_begun_for(entry, line.prompt, @fleet.consoles[index].name))
+}
+
+spec fn Session.was_begun_for(self, entry: Entry, prompt: Pattern, name: Str) -> Bool {
+  entry.prompt is some(begun)
+    and (begun.text == prompt
+      or (@fleet.rules.all.size > 0
+        and prompt.reads_as(name, @fleet.rules.mask(name, begun.text.fill(name)))))
 }
 
 // Whether the line was begun at this prompt, or at one that newer rules make the same.
-fn was_begun_at(entry: Entry, aim: Aim, rules: Rules) -> Bool {
-  claim if result {
-    entry.prompt is some(begun)
-      and (begun.text == aim.prompt or every each in aim.printed {
-        aim.prompt.reads_as(each.name, rules.mask(each.name, begun.text.fill(each.name)))
-      })
-  }
-
+fn Session.was_begun_at(self, entry: Entry, aim: Aim) -> Bool {
   begun = entry.prompt?.text else return false
-  begun == aim.prompt or aim.printed.all(each => {
-    displayed = begun.fill(each.name)
-    masked = rules.mask(each.name, displayed)
-    masked != displayed and masked == aim.prompt.fill(each.name)
+  begun == aim.prompt or aim.consoles.all(index => {
+    name = @fleet.consoles[index].name
+    displayed = begun.fill(name)
+    masked = @fleet.rules.mask(name, displayed)
+    masked != displayed and masked == aim.prompt.fill(name)
   })
 }
 
@@ -446,7 +447,7 @@ fn Session.send(edit self, text: Pattern, entry: Entry) {
   @check_expected(aim.prompt, aim.printed)
 
   // A script sees no prompts, so its lines are otherwise for the one that the consoles agree on.
-  if @input.is_terminal and not was_begun_at(entry, aim, @fleet.rules) {
+  if @input.is_terminal and not @was_begun_at(entry, aim) {
     fail Refusal { message: "not sent: it was typed before the prompt \"{aim.prompt}\" appeared" }
   }
 
@@ -500,7 +501,14 @@ fn Session.address(edit self, line: Line, among: [Size]) -> List<Delivery> {
     offers = @fleet.broadcast(line, among) else []
     for offer in take offers { add_offer(edit deliveries, offer) }
   } else {
-    for index in among { add_offer(edit deliveries, @fleet.send_alone(index, line)) }
+    for index in among {
+      invariant @fleet.rules == (old @fleet).rules
+      invariant every i, console in @fleet.consoles {
+        console.showing is :no_prompt or identical(console, (old @fleet).consoles[i])
+      }
+
+      add_offer(edit deliveries, @fleet.send_alone(index, line))
+    }
   }
 
   deliveries

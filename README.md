@@ -28,6 +28,18 @@ Catching up also looks at what a console said before its prompt. If the others g
 
 What you type at a password prompt isn't shown, and is listed as `(hidden)`. That's a prompt where the console's terminal reads a line with echo off, or one that ends with a colon and contains `password` or `passphrase`, in any mix of capitals. Any other secret that's read key by key, such as a `PIN:` through ssh, will show.
 
+## Numbers that don't matter
+
+A counter, a port or a time counts as disagreement until you give a rule for it, by `--ignore` or during a session by `:ignore`:
+
+    out/typeonce --ignore 'In [{n}]:' --ignore '({n}.{n} sec)' -c COMMAND east west
+
+In a rule, `{n}` is a number, which is a whole run of the digits 0 to 9, and `{name}` is the console's own name. `\{n}` and `\{name}` are those very characters. All else is literal, and capitals count. A rule is refused if it has no `{n}`, has nothing but `{n}` and spaces, or has a `{n}` that touches a digit or another `{n}`.
+
+Wherever a rule is found in a line of a prompt or a reply, the numbers at its `{n}` are ignored: in groups, in setting aside, in `--strict`, in catching up, and for lines that you type ahead. Reports and your prompt give `{n}` for them, and `:show` gives what was really printed. Other numbers still count, so `0 records` and `9000 records` differ. In a line that you send, `{n}` is plain text.
+
+If a console is stuck, add a rule and then give `:catchup`. That goes by the rules in force, also for lines that were missed earlier. `:ignore` by itself ends all rules, and a reply that you saw only with `{n}` in it then no longer counts as shown.
+
 ## Running it
 
     typeonce [options] NAME[=COMMAND]...
@@ -39,6 +51,7 @@ What you type at a password prompt isn't shown, and is listed as `(hidden)`. Tha
 | `--settle TIME` | How long a prompt has to stand still (200ms). Raise it, or use `-p`, if a pause after something like `Loading:` is taken for a prompt |
 | `--timeout TIME` | How long to wait before calling a console silent (10s) |
 | `--strict` | Also set aside a console whose reply differs from the commonest |
+| `--ignore TEXT` | Ignore the numbers at each `{n}` of this text. Repeat it for several rules |
 
 A line that starts with a colon is a command, so type `::` to send one. WHO is a list of names, or of groups from the last report, such as `#2`.
 
@@ -50,7 +63,8 @@ A line that starts with a colon is a command, so type `::` to send one. WHO is a
 | `:hold WHO` | Set these aside |
 | `:wait`, `:accept WHO`, `:interrupt WHO` | For silent consoles: wait longer, take their last line as a prompt, or press Ctrl-C there |
 | `:status`, `:show WHO` | Show the groups again; show last replies in full, and missed lines |
-| `:expect [PROMPT]` | Refuse each line, shared or private, unless it would go to this prompt. By itself, it ends that |
+| `:expect [PROMPT]` | Refuse each line, shared or private, unless it would go to this prompt. `{n}` is any number, and all else is compared exactly, whatever is ignored. By itself, it ends that |
+| `:ignore [TEXT]` | Add a rule, and show the groups again. By itself, it ends all rules, those of `--ignore` too |
 | `:help`, `:quit` | Ctrl-D on an empty line quits too |
 
 Your own Ctrl-C stops a wait or a catch-up, and doesn't reach the consoles. Lines can also come from a pipe:
@@ -63,22 +77,25 @@ It exits with 0 if every console had every line that wasn't skipped, and ended i
 
 It has these limits, and NOTES.md has the finer rules:
 - It's for consoles that work by lines, and not for full-screen programs.
+- Only digits can be ignored. A hexadecimal id, a month's name, a minus sign or the padding before a number still counts as a difference.
 - A pause after `50%` counts as a prompt, unless `-p` rules that out. A script's next line is then sent early, and the console reads it at whatever it asks next.
 - The way out kills only a console's own process group. A program that has left that, and ignores the hangup, goes on running.
 - A script's end hangs up on consoles that are still silent, even in the middle of a change. So `--timeout` has to cover the slowest step.
 
 ## What's proved, and what's tested
 
-Proved:
-- A line, whether shared, caught up or private, is given to a console only if the prompt last read from it is the line's own. The line has that console's name in it wherever you wrote `{name}`.
+Proved, where prompts and replies are compared with their ignored numbers masked:
+- Masking changes nothing but digits, and nothing at all without a rule. That it masks just the numbers which the rules name, and that reports, `--strict` and what counts as shown go by it, are only tested.
+- A change of rules sends no line, loses no missed line, and puts no console back in step.
+- A line, whether shared, caught up or private, is given to a console only if the prompt last read from it is the line's own. For a missed line, it may instead be like one that was kept with the line, apart from the consoles' own names. Keeping just its takers' prompts is only tested. The line has that console's name in it wherever you wrote `{name}`.
 - The consoles are read again just before each such line, after any report or `[catch up …]` line has been printed. Telling a prompt from other output, and when it's gone, is only tested.
-- At a terminal, a line is sent only if the prompt that was noted when you began it is the one that it's sent for. The end of the input never finishes a line there. Noting the right prompt, and that a password prompt takes no line entered before it was displayed, are only tested.
+- At a terminal, a line is sent only if the prompt that was noted when you began it is the one that it's sent for, or becomes that under the rules in force. The end of the input never finishes a line there. Noting the right prompt, and that a password prompt takes no line entered before it was displayed, are only tested.
 - A shared line is given to exactly the consoles that were counted, are in step and still show its prompt. One that's set aside doesn't get it.
 - Once a prompt is chosen, every console that asks something else is set aside. That a prompt gets chosen, and is the commonest, is only tested.
 - Only `:catchup` puts a console back in step, and if you named consoles, there or by `:only`, then only those. It has to have missed nothing, and show the prompt that was last agreed on, or any prompt if there's none or no live console is in step.
 - No console is given a shared line twice or out of order, and none is passed over unless it's skipped. A console that has missed a line stays set aside, and the line that catching up gives it is the oldest. That `:catchup` goes on through all of them is only tested.
 - Catching up gives a console a line only after a reply that's noted as shown, or that's the same as one kept with the line, apart from the consoles' own names. Collecting and keeping those replies, noting what was shown and when, going on after a like reply, and the report and message at a stop are only tested.
-- While a prompt is expected, a shared or private line is given to a console only at that prompt, with the console's own name in it. Reading `:expect`, that it lasts until the next, and that it refuses nothing else are only tested.
+- While a prompt is expected, a shared or private line is given to a console only if what it really printed fits that prompt. Without a `{n}`, that's exactly the prompt, with the console's own name in it. What fits a `{n}`, reading `:expect`, that it lasts until the next, and that it refuses nothing else are only tested.
 - Only `:skip` gives up a line, and only for the consoles that it names. Each skip gives up the oldest missed line and no other.
 - A line that's given to a console is queued for its terminal once, whole and with one Enter. Nothing else is typed there but the Ctrl-C of `:interrupt`. A console that dies in that instant still counts as having had the line, and the instant lasts 200 ms if something that it started keeps its terminal open.
 - A session is never given exit code 0 while a console is owed a line, or without a look at the consoles after the last line of input. That a console which has crashed or strayed gets it a 1, that a good session gets 0, and that main passes the code on, are only tested.
@@ -88,8 +105,8 @@ Proved:
 
 Checked on every line: it has no control character, and fits a terminal's line.
 
-Also only tested: finding `{name}` in what you type, editing a line, reading the commands, `--strict`, `:accept`, `:wait`, what `:interrupt` does to a console, pastes, signals, and printing the lines that were never sent.
+Also only tested: finding `{name}` and `{n}` in what you type, refusing a wrong rule, editing a line, reading the commands, `--strict`, `:accept`, `:wait`, what `:interrupt` does to a console, pastes, signals, and printing the lines that were never sent.
 
-The whole program is compared with a plain model on generated sessions, with and without `--strict`, under `:expect`, and with consoles that stray, warn, stall and die. That checks what each console receives, what each report says of its standing, where catching up stops, and the exit code. The scripts in test/ run it on real terminals. There, drawn sessions of typing, erasing, Ctrl-D, `:hold`, `:only` and `:catchup` check that each console gets exactly the lines that were typed wholly for its prompt, and that nothing typed at a password prompt is shown.
+The whole program is compared with a plain model on generated sessions, with and without `--strict`, under `:expect`, with rules that come and go, and with consoles that stray, warn, stall and die. That checks what each console receives, what each report says of its standing, where catching up stops, and the exit code. Masking is compared with a plain search. The scripts in test/ run it on real terminals. There, drawn sessions of typing, erasing, Ctrl-D, `:hold`, `:only` and `:catchup` check that each console gets exactly the lines that were typed wholly for its prompt, and that nothing typed at a password prompt is shown.
 
 No program can rule out a console changing its prompt in the instant between being read and being typed at, or a key being pressed in the instant that a new prompt or a report is printed.

@@ -41,7 +41,7 @@ None.
 - At a terminal, only Enter sends a line. Ctrl-D inside a line doesn't end it. If you press it while the consoles are busy, your terminal won't erase what came before it until the prompt is back, and a second one quits.
 - A paste goes on while the prompt stays the same, and its other whole lines are dropped when it changes or a line is refused. An unfinished last line is kept, and belongs to the prompt that it was pasted at.
 - At a terminal, a password prompt takes only the first line that's entered after it's displayed, even if it's the same prompt as before. A line that was entered earlier is refused, and a paste's later lines are dropped.
-- Under `:expect`, every console that was counted for a line has to show exactly that prompt, with its own name for `{name}` and a whole run of digits for `{n}`, or the line goes to none. That goes by what it really printed, whatever is ignored. So `:expect aa>` suits `:only aa`, and a prompt that starts with a space can't be expected. `:expect` prints no report.
+- Under `:expect`, every console that was counted for a line has to show exactly that prompt, with its own name for `{name}` and a whole run of digits for `{n}`, or the line goes to none. That goes by what it really printed, whatever is ignored, though a refusal gives the prompt as it's displayed. So `:expect aa>` suits `:only aa`, and a prompt that starts with a space can't be expected. `:expect` prints no report.
 - If a line breaks both `:expect` and a rule of the terminal's about prompts, the refusal is that of `:expect`.
 - At a terminal, an `:expect` that's typed at a password prompt may have a password in it. So a refusal gives its prompt as `(hidden)`, unless that was the one showing, or one that a shared line had been sent at.
 - Without `:expect`, a line from a pipe belongs to whatever prompt the consoles agree on.

@@ -87,7 +87,7 @@ It has these limits, and NOTES.md has the finer rules:
 Proved, where prompts and replies are compared with their ignored numbers masked:
 - Masking changes nothing but digits, and nothing at all without a rule. That it masks just the numbers which the rules name, and that reports, `--strict` and what counts as shown go by it, are only tested.
 - A change of rules sends no line, loses no missed line, and puts no console back in step.
-- A line, whether shared, caught up or private, is given to a console only if the prompt last read from it is the line's own. For a missed line, it may instead be like one that was kept with the line, apart from the consoles' own names. Keeping just its takers' prompts is only tested. The line has that console's name in it wherever you wrote `{name}`.
+- A line, whether shared, caught up or private, is given to a console only if the prompt last read from it is the line's own. If a change of rules has altered a missed line's prompt, it may instead be like one that was kept with the line, apart from the consoles' own names. Keeping just its takers' prompts is only tested. The line has that console's name in it wherever you wrote `{name}`.
 - The consoles are read again just before each such line, after any report or `[catch up …]` line has been printed. Telling a prompt from other output, and when it's gone, is only tested.
 - At a terminal, a line is sent only if the prompt that was noted when you began it is the one that it's sent for, or becomes that under the rules in force. The end of the input never finishes a line there. Noting the right prompt, and that a password prompt takes no line entered before it was displayed, are only tested.
 - A shared line is given to exactly the consoles that were counted, are in step and still show its prompt. One that's set aside doesn't get it.

@@ -159,6 +159,13 @@ pub fn Member.shows(self, prompt: Pattern, rules: Rules) -> Bool {
 fn Member.is_at(self, line: Line, rules: Rules) -> Bool {
   claim if result { asks_for(self, line, rules) }
 
+  // Unless the rules have changed the line's prompt, no other will do.
+  claim if line.printed.all(
+    each => line.prompt.reads_as(each.name, rules.mask(each.name, each.text))
+  ) {
+    result == is_showing(self, line.prompt, rules)
+  }
+
   if still_describes(line.prompt, line.printed, rules) { return @shows(line.prompt, rules) }
   @prompt() is some(own)
     and Chorus.of(rules.mask_all(line.printed)).has_like(rules.mask_sample(own))

@@ -1755,7 +1755,7 @@ fn expect_as_modeled(
     result = typeonce("--timeout {model_timeout} {strict} a b c", model.input)
     expect result.stderr == (model.refusal else "")
     for who, each in model.consoles { expect Exec.stdin_of(who) == each.received.join("") }
-    expect reports_in(result.stdout) == model.reports
+    expect reports_in(result.stdout) == model.reports and not result.stdout.has(pattern.number_mark)
     expect result.stdout.lines()
         .filter(line => line.contains("its reply differs"))
         .map(line => "{line}\n")

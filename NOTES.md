@@ -1,7 +1,7 @@
 # Notes
 
 ## Open questions about the spec
-None.
+- Should `--lines` also cut a reply that catching up stops at? It doesn't now. By rule 8 that reply has to be shown before `:catchup` can pass it, and `:show` doesn't count, so a cut would leave the console stuck. If `:show` counted, this report could be cut too.
 
 ## Rules that must always hold
 1. A line goes only to consoles that show the prompt I typed it for. Nothing that I typed for one prompt reaches a console that shows another.
@@ -14,6 +14,8 @@ None.
 8. Catching up never sends a line after a reply that I haven't been shown, unless the line was typed for a reply like it.
 9. Under `:expect`, no line that I type goes to a console at another prompt, except by catching up.
 10. No change of rules sends a line, loses a missed line, or puts a console back in step.
+11. Groups and `--strict` go by whole replies, whatever `--lines` is.
+12. Wherever a report leaves out lines for `--lines`, it says exactly how many.
 
 ## Other rules
 - A prompt is an unfinished last line that has a prompt's ending and is followed by a pause. Only that line is compared, so two questions that differ only on an earlier line are the same prompt.
@@ -22,7 +24,8 @@ None.
 - Catching up stops at a line whose question the console hasn't asked, until `:skip`.
 - A console's last reply is the finished lines since it was last sent a line, with any that it printed unasked. A line was typed for the last replies of the consoles that got it at once, and not of those that caught up later.
 - For catching up, a reply is like those if it would share a group with one of them. As in a group, the lost start of a reply over 8 MiB isn't compared. The reply to the last missed line isn't compared at all.
-- A reply has been shown once reports have given all of it, and then its prompt. `:show` doesn't count, and nor does a report that left out some of a silent console's lines. If catching up stops at a reply that hasn't been shown, a report gives all of it.
+- A reply has been shown once reports have given all of it, and then its prompt. `:show` doesn't count, and nor does a report that left out some of a silent console's lines. Nor does one in which `--lines` cut the reply, its differences, or lines of #1 that its `...` or `(the same reply as #1)` stands for.
+- If catching up stops at a reply that hasn't been shown, a report gives all of it, whatever `--lines` is. If that's by its differences, #1 goes on as far as they rely on it. The other groups are cut as usual.
 - When the rules end, a reply that a report gave with an ignored number no longer counts as shown, even if the same rule is given again. One that was given in full still counts.
 - At a terminal, a `:catchup` is given when I press Enter, so one that's typed ahead doesn't pass a reply that's reported after that. From a pipe, it's given when its turn comes.
 - A group's number is looked up when the command runs, and every report numbers the groups afresh. So use names in a script, or when you type ahead.
@@ -59,7 +62,7 @@ None.
 - What a console prints while you type is shown in the next report, and so is its death. When you quit or the input ends, there's a last report if there's anything new, and the exit code goes by that.
 - A console's name counts as its own only where it's a whole word, so name it `app01` and not `01` if its prompt is `app01>`.
 - Colors and spaces at the end of a line don't count as differences.
-- A report shows only the last 20 lines of a silent console, and the last 200 bytes of its unfinished line. A reply over 8 MiB loses its start, and the report says so. A line is broken after about a million characters.
+- A report shows only the last 20 lines of a silent console, and the last 200 bytes of its unfinished line. If it has 20 lines or fewer, `--lines` cuts them like any reply. A reply over 8 MiB loses its start, and the report says so. A line is broken after about a million characters.
 - The lines that were never sent are listed after a signal or a failed read too, and on standard error if the output is lost.
 - On the way out, each console's terminal is hung up, and its process group is killed if it's still running 3 seconds later. Nothing in another process group is killed. At a terminal, the program ends when a report finds every console dead.
 - The end of a script hangs up on consoles that are still silent, and the exit code is 1.

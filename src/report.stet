@@ -9,8 +9,11 @@ import ./pattern
 const max_silent_lines = 20
 const max_heading_bytes = 200
 
+// How many lines of a reply, or of its differences, are given under a heading.
+pub type LineLimit = Int where it >= 1, "has to be 1 or more"
+
 // `sorted` is the grouping of `views`.
-pub fn render(views: [View], sorted: [Group]) -> Text {
+pub fn render(views: [View], sorted: [Group], limit: LineLimit? = none) -> Text {
   var out = ""
   for index, group in sorted {
     names = group.members.map(member => views[member].name).join(" ")
@@ -24,13 +27,26 @@ pub fn render(views: [View], sorted: [Group]) -> Text {
       out.add(last_lines(reply))
     } else if index == 0 or sorted[0].likeness.standing.activity is :silent {
       // An unfinished reply is nothing to compare with.
-      out.add(quote(reply))
+      out.add(first_lines(quote(reply), limit))
     } else if group.likeness.standing.has_news {
-      out.add(pattern.spell_numbers(differences(sorted[0].likeness, group.likeness)))
+      changes = pattern.spell_numbers(differences(sorted[0].likeness, group.likeness))
+      out.add(first_lines(changes, limit))
     }
   }
 
   out
+}
+
+// A note that stands for a reply is a single line, so no limit cuts it.
+fn first_lines(take text: Text, limit: LineLimit?) -> Text {
+  count = limit else return text
+  lines = text.lines()
+  left_out = lines.size - count
+  if left_out <= 0 { return text }
+
+  // `with_noun` would put commas in the number.
+  noun = if left_out == 1 { "line" } else { "lines" }
+  "{lines[..count].join("\n")}\n  ({left_out} more {noun}: see :show)\n"
 }
 
 // Whether a report shows only the end of this reply.

@@ -4,7 +4,9 @@ fn view(name: Str, reply: Str, last_line: Str = ">", standing: Standing = Standi
   View { name, standing, reply, last_line }
 }
 
-fn report_on(views: [View]) -> Text { render(views, groups.group(views)).trim_end() }
+fn report_on(views: [View], limit: LineLimit? = none) -> Text {
+  render(views, groups.group(views), limit).trim_end()
+}
 
 test "the commonest reply is shown once, and the others by their differences" {
   expect report_on([
@@ -129,6 +131,67 @@ test "two replies are shown as alike only if they are, and no added line is left
 
 test "a reply that prints a hole isn't the same as one with the console's name" {
   expect not report_on([view("a", "a\n"), view("b", "\{name}\n")]).contains("the same reply")
+}
+
+test "a limit doesn't count the notes, and leaves a silent console's last lines alone" {
+  silent = Standing { activity: :silent }
+  views = [
+    view("a", "(x)\n(y)\n", ">", Standing { is_cut: true }),
+    view("b", "(x)\n(y)\n"),
+    view("c", ""),
+    view("d", "z\n".repeat(20), "", silent),
+    view("e", "z\n".repeat(21), "", silent),
+  ]
+
+  expect report_on(views, 1) == """
+    #1 (1) at ">": a
+      (the start of the reply was too long to keep, and wasn't compared)
+      | (x)
+      (1 more line: see :show)
+    #2 (1) at ">": b
+      (the same reply as #1)
+    #3 (1) at ">": c
+      (no reply)
+    #4 (1) silent: d
+      | z
+      (19 more lines: see :show)
+    #5 (1) silent: e
+      (1 earlier line: see :show){"\n  | z".repeat(20)}
+    """
+}
+
+test "the count of lines that were left out has no commas" {
+  expect report_on([view("a", "\n".repeat(1002))], 2).ends_with("|\n  (1000 more lines: see :show)")
+}
+
+type FewLines = Int where 1 <= it <= 8
+
+test "a limit gives the first of each group's lines, and says exactly how many more there are" (
+  consoles: List<(List<ReplyLine>, Bool)>,
+  limit: FewLines,
+) {
+  views = List.filled_by(consoles.size, i => {
+    (lines, is_cut) = consoles[i]
+    reply = lines.map(line => "{line.text}\n").join("").replace("NAME", "n{i}")
+    view("n{i}", reply, ">", Standing { is_cut })
+  })
+
+  // The last # stands for a heading that ends the last group.
+  var expected = List<Text>(), count = 0
+  whole = report_on(views)
+  for line in whole.lines() + ["#"] {
+    if line.starts_with("#") {
+      if count == limit + 1 { expected.push("  (1 more line: see :show)") }
+      if count > limit + 1 { expected.push("  ({count - limit} more lines: see :show)") }
+      count = 0
+    } else if not line.starts_with("  (") {
+      count += 1
+    }
+
+    if count <= limit and line != "#" { expected.push(line) }
+  }
+
+  expect report_on(views, limit) == expected.join("\n")
 }
 
 test "a password isn't shown among the missed lines" {

@@ -12,9 +12,23 @@ const max_heading_bytes = 200
 // How many lines of a reply, or of its differences, are given under a heading.
 pub type LineLimit = Int where it >= 1, "has to be 1 or more"
 
-// `sorted` is the grouping of `views`.
-pub fn render(views: [View], sorted: [Group], limit: LineLimit? = none) -> Text {
-  var out = ""
+// `shortened` has the consoles whose replies can't be read in full from the text.
+pub data Report { text: Text, shortened: List<Size> }
+
+// What's under a group's heading when there's no limit.
+data Body {
+  text: Text,
+  // How many of the first lines of #1 it takes to fill in what this leaves out as the same.
+  borrowed_count: Size = 0,
+  // Whether it's only the end of a silent console's reply.
+  is_tail: Bool = false,
+}
+
+// `sorted` is the grouping of `views`. The limit gives way for the consoles that are `in_full`.
+pub fn render(views: [View], sorted: [Group], limit: LineLimit?, in_full: [Size]) -> Report {
+  bodies = List.filled_by(sorted.size, index => body_of(sorted, index))
+  counts = line_counts(sorted, bodies, limit, in_full)
+  var out = "", shortened = List<Size>()
   for index, group in sorted {
     names = group.members.map(member => views[member].name).join(" ")
     out.add("#{index + 1} ({group.members.size}) {status(group.likeness)}: {names}\n")
@@ -22,36 +36,46 @@ pub fn render(views: [View], sorted: [Group], limit: LineLimit? = none) -> Text 
       out.add("  (the start of the reply was too long to keep, and wasn't compared)\n")
     }
 
-    reply = group.likeness.reply.text()
-    if is_shortened(group.likeness.standing, reply) {
-      out.add(last_lines(reply))
-    } else if index == 0 or sorted[0].likeness.standing.activity is :silent {
-      // An unfinished reply is nothing to compare with.
-      out.add(first_lines(quote(reply), limit))
-    } else if group.likeness.standing.has_news {
-      changes = pattern.spell_numbers(differences(sorted[0].likeness, group.likeness))
-      out.add(first_lines(changes, limit))
+    body = bodies[index]
+    is_limited = counts[index] < body.text.count("\n")
+    if is_limited { out.add(first_lines(body.text, counts[index])) } else { out.add(body.text) }
+    if is_limited or body.is_tail or body.borrowed_count > counts[0] {
+      shortened.extend(group.members)
     }
   }
 
-  out
+  Report { text: out, shortened }
 }
 
-// A note that stands for a reply is a single line, so no limit cuts it.
-fn first_lines(take text: Text, limit: LineLimit?) -> Text {
-  count = limit else return text
-  lines = text.lines()
-  left_out = lines.size - count
-  if left_out <= 0 { return text }
-
-  // `with_noun` would put commas in the number.
-  noun = if left_out == 1 { "line" } else { "lines" }
-  "{lines[..count].join("\n")}\n  ({left_out} more {noun}: see :show)\n"
+fn body_of(sorted: [Group], index: Size) -> Body {
+  likeness = sorted[index].likeness
+  reply = likeness.reply.text()
+  if likeness.standing.activity is :silent and reply.count("\n") > max_silent_lines {
+    Body { text: last_lines(reply), is_tail: true }
+  } else if index == 0 or sorted[0].likeness.standing.activity is :silent {
+    // An unfinished reply is nothing to compare with.
+    Body { text: quote(reply) }
+  } else if likeness.standing.has_news {
+    body = differences(sorted[0].likeness, likeness)
+    Body { ..body, text: pattern.spell_numbers(body.text) }
+  } else {
+    Body { text: "" }
+  }
 }
 
-// Whether a report shows only the end of this reply.
-pub fn is_shortened(standing: Standing, reply: Str) -> Bool {
-  standing.activity is :silent and reply.count("\n") > max_silent_lines
+// How many lines to give of each body. A note such as (no reply) is one line, so it always stays.
+fn line_counts(sorted: [Group], bodies: [Body], limit: LineLimit?, in_full: [Size]) -> List<Size> {
+  var counts: List<Size> = bodies.map(body => body.text.count("\n"))
+  most = limit else return counts
+  for index, body in bodies {
+    if sorted[index].members.any(member => in_full.has(member)) {
+      counts[0] = max(counts[0], body.borrowed_count)
+    } else if not body.is_tail {
+      counts[index] = min(counts[index], most)
+    }
+  }
+
+  counts
 }
 
 // Every line of a console's has a margin, so that none can pass for a heading.
@@ -59,6 +83,15 @@ pub fn quote(reply: Str) -> Text {
   var out = ""
   for line in reply.lines() { out.add(margined("|", line)) }
   out
+}
+
+fn first_lines(body: Str, count: Size) -> Text {
+  lines = body.lines()
+  left_out = lines.size - count
+
+  // `with_noun` would put commas in the number.
+  noun = if left_out == 1 { "line" } else { "lines" }
+  "{lines[..count].join("\n")}\n  ({left_out} more {noun}: see :show)\n"
 }
 
 fn last_lines(reply: Str) -> Text {
@@ -126,23 +159,29 @@ fn describe_ending(ending: Ending) -> Text {
 }
 
 // A reply that shares no line with the commonest one is clearer in full.
-fn differences(commonest: Likeness, other: Likeness) -> Text {
+fn differences(commonest: Likeness, other: Likeness) -> Body {
   // Numbers are spelled out last, so that an ignored one differs from the very characters.
   before = commonest.reply.fill(pattern.hole)
   after = other.reply.fill(pattern.hole)
   if commonest.reply == other.reply {
-    return if after.is_empty() { "" } else { "  (the same reply as #1)\n" }
+    text = if after.is_empty() { "" } else { "  (the same reply as #1)\n" }
+    return Body { text, borrowed_count: before.count("\n") }
   }
 
-  if after.is_empty() { return "  (no reply)\n" }
+  if after.is_empty() { return Body { text: "  (no reply)\n" } }
   rows = diff.lines(before, after, 1)
-  if not rows.any(row => row.kind is :same) { return quote(after) }
+  if not rows.any(row => row.kind is :same) { return Body { text: quote(after) } }
 
-  var out = ""
+  var body = Body { text: "" }
   for row in rows {
-    line = row.text.utf8() else panic("a row of two texts is text")
-    out.add(if row.kind is :collapsed { "    ...\n" } else { margined(row.kind.mark(), line) })
+    text = row.text.utf8() else panic("a row of two texts is text")
+    if row.kind is :collapsed {
+      body.text.add("    ...\n")
+      body.borrowed_count = row.old_line - 1 + text.count("\n")
+    } else {
+      body.text.add(margined(row.kind.mark(), text))
+    }
   }
 
-  out
+  body
 }

@@ -5,7 +5,7 @@ fn view(name: Str, reply: Str, last_line: Str = ">", standing: Standing = Standi
 }
 
 fn report_on(views: [View], limit: LineLimit? = none) -> Text {
-  render(views, groups.group(views), limit).trim_end()
+  render(views, groups.group(views), limit, []).text.trim_end()
 }
 
 test "the commonest reply is shown once, and the others by their differences" {
@@ -192,6 +192,46 @@ test "a limit gives the first of each group's lines, and says exactly how many m
   }
 
   expect report_on(views, limit) == expected.join("\n")
+}
+
+test "a reply is shortened if its differences are cut, or the lines of #1 that they rely on" {
+  views = [
+    view("a", "1\n2\n3\n4\n5\n6\n"),
+    view("b", "1\n2\n3\n4\n5\n6\n", "Sure?"),
+    view("c", "x\n2\n3\n4\n5\n6\n"),
+    view("d", "1\n2\n3\n4\n5\nx\n"),
+    view("e", "x\n"),
+    view("f", ""),
+  ]
+
+  sorted = groups.group(views)
+  expect render(views, sorted, 3, []).shortened == [0, 1, 2, 3]
+  expect render(views, sorted, each(4, 5), []).shortened == [0, 1, 2]
+  expect render(views, sorted, 6, []).shortened == []
+  expect render(views, sorted, 1, [2]).shortened == [3]
+  expect render(views, sorted, 1, [3]).text.contains("  | 4\n  (2 more lines: see :show)\n#2")
+}
+
+test "every line of a reply is in the report, unless it's said to be shortened" (
+  has_row: [[Bool; 8]; 4],
+  limit: FewLines,
+  is_in_full: [Bool; 4],
+) {
+  consoles: List<Size> = [0, 1, 2, 3]
+  views = consoles.map(who => {
+    rows =
+      List.filled_by(8, at => if has_row[who][at] { "row {at}\nof {at}\nend {at}\n" } else { "" })
+    view("n{who}", rows.join(""), ">", Standing { is_aside: who == 3 })
+  })
+
+  report = render(views, groups.group(views), limit, consoles.filter(who => is_in_full[who]))
+  for who in consoles {
+    if report.shortened.has(who) {
+      expect not is_in_full[who]
+    } else {
+      expect views[who].reply.lines().all(line => report.text.contains(line))
+    }
+  }
 }
 
 test "a password isn't shown among the missed lines" {

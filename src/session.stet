@@ -709,18 +709,17 @@ fn Session.report(edit self) {
   views = @everyone().map(index => @view(index))
   sorted = groups.group(views)
   @groups = sorted.map(group => copy group.members)
-  text = report.render(views, sorted)
+  rendered = report.render(views, sorted, none, [])
   @input.note_report()
-  for index, view in views { @mark_reported(index, view) }
-  io.write_stdout(text)
+  for index, view in views { @mark_reported(index, view, rendered.shortened.has(index)) }
+  io.write_stdout(rendered.text)
   if @aim is none and not @is_everyone_dead() { io.write_stdout("{@advice()}\n") }
 }
 
-fn Session.mark_reported(edit self, index: Size, view: View) {
+fn Session.mark_reported(edit self, index: Size, view: View, is_shortened: Bool) {
   // A prompt that has changed only by an ignored number was shown as early as the one before it.
   is_known = @was_shown(index, @input.last_report)
   prompt = if is_known { none } else { @fleet.consoles[index].prompt() }
-  is_shortened = report.is_shortened(view.standing, view.reply)
   @terminals.mark_reported(view.name, @input.last_report, prompt?.text, is_shortened)
   if view.reply.has(pattern.number_mark) { @terminals.mark_masked(view.name) }
 }

@@ -10,6 +10,7 @@ import ./fleet
 import ./ignore { Rule, Rules }
 import ./input
 import ./pattern { Pattern }
+import ./report { LineLimit }
 import ./session
 import ./terminals { Launch, PromptRule }
 
@@ -59,6 +60,7 @@ data Options {
   settle: Pause = 200ms,  // how long a prompt must stand still
   timeout: Pause = 10s,   // how long to wait for a prompt
   strict: Bool,           // also set aside a console whose reply differs from the commonest
+  lines: LineLimit?,      // report only the first N lines of each group's reply or differences
   // ignore the numbers at each {n} in this text, as in 'In [{n}]:', which can only be digits
   ignored: List<cli.AnyText>,
 } where settle < timeout, "--settle has to be shorter than --timeout"
@@ -71,6 +73,7 @@ Options is cli.Cli {
   consoles as "CONSOLE",
   command as "-c --command COMMAND",
   endings as "-p --prompt ENDING",
+  lines as "--lines N",
   ignored as "--ignore TEXT"
 }
 
@@ -133,6 +136,7 @@ fn run(options: Options) -> u8 {
     rule: options.rule(),
     timeout: options.timeout,
     is_strict: options.strict,
+    line_limit: options.lines,
   }
 
   is_in_step = sockets.receive_signals(

@@ -10,11 +10,17 @@ import ./ignore { Rule, Rules }
 import ./input { Entry, Input, Prompt }
 import ./keys
 import ./pattern { Chorus, Pattern, Sample }
-import ./report
+import ./report { LineLimit }
 import ./template { Template }
 import ./terminals { Launch, PromptRule, Terminals }
 
-pub data Settings { launches: List<Launch>, rule: PromptRule, timeout: Duration, is_strict: Bool }
+pub data Settings {
+  launches: List<Launch>,
+  rule: PromptRule,
+  timeout: Duration,
+  is_strict: Bool,
+  line_limit: LineLimit?,
+}
 
 // The prompt that the administrator was last shown, the consoles that were counted at it, and what
 // each of them had really printed.
@@ -620,8 +626,9 @@ fn Session.unseen_stops(self, targets: [Size], last_report: Size) -> List<Size> 
 
 // Reports, with all of each such reply, even if some of it came while its console was silent.
 fn Session.report_stops(edit self, targets: [Size], last_report: Size) {
-  for name in @names(@unseen_stops(targets, last_report)) { @terminals.repeat_reply(name) }
-  @report()
+  stopped = @unseen_stops(targets, last_report)
+  for name in @names(stopped) { @terminals.repeat_reply(name) }
+  @report(in_full: stopped)
 }
 
 spec fn Session.is_target(self, chosen: [Size], index: Size) -> Bool {
@@ -703,13 +710,13 @@ fn Session.everyone(self) -> List<Size> { @fleet.select(_ => true) }
 
 fn Session.in_step(self) -> List<Size> { @fleet.select(console => not console.is_aside) }
 
-// Shows the groups, and takes aim for the next line.
-fn Session.report(edit self) {
+// Shows the groups, and takes aim for the next line. --lines doesn't cut the replies of `in_full`.
+fn Session.report(edit self, in_full: [Size] = []) {
   @aim = @take_aim()
   views = @everyone().map(index => @view(index))
   sorted = groups.group(views)
   @groups = sorted.map(group => copy group.members)
-  rendered = report.render(views, sorted, none, [])
+  rendered = report.render(views, sorted, @settings.line_limit, in_full)
   @input.note_report()
   for index, view in views { @mark_reported(index, view, rendered.shortened.has(index)) }
   io.write_stdout(rendered.text)

@@ -178,7 +178,8 @@ test "a limit gives the first of each group's lines, and says exactly how many m
 
   // The last # stands for a heading that ends the last group.
   var expected = List<Text>(), count = 0
-  whole = report_on(views)
+  sorted = groups.group(views)
+  whole = render(views, sorted, none, []).text
   for line in whole.lines() + ["#"] {
     if line.starts_with("#") {
       if count == limit + 1 { expected.push("  (1 more line: see :show)") }
@@ -191,7 +192,7 @@ test "a limit gives the first of each group's lines, and says exactly how many m
     if count <= limit and line != "#" { expected.push(line) }
   }
 
-  expect report_on(views, limit) == expected.join("\n")
+  expect render(views, sorted, limit, []).text == expected.map(line => "{line}\n").join("")
 }
 
 test "a reply is shortened if its differences are cut, or the lines of #1 that they rely on" {

@@ -1170,6 +1170,7 @@ test "a warning is answered only by a :catchup that's entered with it and its pr
   before_warning: Seconds,
   before_prompt: Seconds,
   is_long: Bool,
+  is_beyond_limit: Bool,
 ) {
   sim.set_max_delay(0ms)
   set_time_limit(120s)
@@ -1179,6 +1180,7 @@ test "a warning is answered only by a :catchup that's entered with it and its pr
       :stdout("cc> "),
       :read_until("\r"),
       :sleep(1s * before_warning),
+      :stdout(if is_beyond_limit { "counting\n" } else { "" }),
       :stdout("This deletes 9000 records.\n{"one of them\n".repeat(if is_long { 30 } else { 0 })}"),
       :sleep(1s * before_prompt),
       :stdout("Sure? "),
@@ -1187,7 +1189,8 @@ test "a warning is answered only by a :catchup that's entered with it and its pr
       :read_to_end,
     ])
 
-    process = at_terminal("--timeout 1s aa bb cc")
+    limit = if is_beyond_limit { "--lines 1" } else { "" }
+    process = at_terminal("--timeout 1s {limit} aa bb cc")
     for line in [":hold cc", "purge", "y"] { enter(process, "{line}\r") }
     expect Exec.stdin_of(0) == "purge\ry\r"
     var is_meant = false
@@ -1488,6 +1491,8 @@ data Pretend {
   // What it prints with each state, if it has any numbers.
   numbers: List<Numbers> = [],
   ignoring: Ignoring = Ignoring {},
+  // Under --lines 1 it prints each reply twice, so that none fits, whole or as differences.
+  is_limited: Bool = false,
   // The keys of each line, and of each Ctrl-C.
   received: List<Text> = [],
   owed: List<Owed> = [],
@@ -1500,8 +1505,9 @@ data Pretend {
   // Whether its reply and prompt had been reported before the `:catchup` that's under way.
   is_read: Bool = false,
   reported_size: Size = 0,
-  // Whether a report ignored a number in its reply, and whether the rules have ended since then.
+  // Whether a report ignored a number in its reply.
   is_blurred: Bool = false,
+  // Whether the rules have ended since then, or a report cut its reply.
   is_unseen: Bool = false,
 }
 
@@ -1525,9 +1531,10 @@ fn Pretend.can_catch_up(self) -> Bool {
 // Its reply and its last line, once it has been sent this many things.
 fn Pretend.output(self, at: Int) -> (Text, Text) {
   state = @states.get(at) else :usual
-  numbers = @numbers.get(at) else return (state.reply, state.last_line)
+  times = if @is_limited { 2 } else { 1 }
+  numbers = @numbers.get(at) else return (state.reply.repeat(times), state.last_line)
   counter = if state.exit_code is none { "[{numbers.counter}] " } else { "" }
-  ("{state.reply}{numbers.time} ms\n", "{counter}{state.last_line}")
+  ("{state.reply}{numbers.time} ms\n".repeat(times), "{counter}{state.last_line}")
 }
 
 fn Pretend.forget_reports(edit self) {
@@ -1649,27 +1656,29 @@ fn Model.compare_replies(edit self) {
   }
 }
 
-fn Model.report(edit self) {
+fn Model.report(edit self, in_full: [Int] = []) {
   @can_share = @regroup()
   if @can_share { @compare_replies() }
   @reports.push(@consoles.map(each => (copy each.name, each.status())))
-  for edit each in @consoles {
+  for who, edit each in @consoles {
     news = copy each.reply[each.reported_size..]
     if each.ignoring.blur(news) != news { each.is_blurred = true }
+    if each.is_limited and news.count("\n") > 1 and not in_full.has(who) { each.is_unseen = true }
     each.reported_size = each.reply.size
   }
 }
 
 // A report gives all of a reply that stops one of these, if it no longer counts as shown.
 fn Model.report_stops(edit self, targets: [Int]) {
-  for who in targets {
-    edit each = @consoles[who]
-    if each.is_unseen and each.is_at_missed_prompt() and not each.can_catch_up() {
-      each.forget_reports()
-    }
+  stopped = targets.filter(who => {
+    @consoles[who].is_at_missed_prompt() and not @consoles[who].can_catch_up()
+  })
+
+  for who in stopped {
+    if @consoles[who].is_unseen { @consoles[who].forget_reports() }
   }
 
-  @report()
+  @report(in_full: stopped)
 }
 
 // Waits for consoles that have just been sent something. If one stays silent, earlier naps end.
@@ -1879,10 +1888,16 @@ fn expect_as_modeled(
   expectings: [Expecting] = [],
   numbers: [List<Numbers>] = [],
   rulings: [Ruling] = [],
+  is_limited: Bool = false,
 ) {
   var model = Model { consoles: [], is_strict }
   for who, name in ["a", "b", "c"] {
-    model.consoles.push(Pretend { name, states: paths[who], numbers: numbers.get(who) else [] })
+    model.consoles.push(Pretend {
+      name,
+      states: paths[who],
+      numbers: numbers.get(who) else [],
+      is_limited,
+    })
   }
 
   for edit each in model.consoles { each.print() }
@@ -1900,7 +1915,8 @@ fn expect_as_modeled(
     }
 
     strict = if is_strict { "--strict" } else { "" }
-    result = typeonce("--timeout {model_timeout} {strict} a b c", model.input)
+    limit = if is_limited { "--lines 1" } else { "" }
+    result = typeonce("--timeout {model_timeout} {strict} {limit} a b c", model.input)
     expect result.stderr == (model.refusal else "")
     for who, each in model.consoles { expect Exec.stdin_of(who) == each.received.join("") }
     expect reports_in(result.stdout) == model.reports and not result.stdout.has(pattern.number_mark)
@@ -2005,6 +2021,25 @@ test "the model holds when lines are missed under some rules, and caught up unde
     is_strict: each(false, true),
     numbers: numbers[..].map(own => copy own[..]),
     rulings: rulings,
+  )
+}
+
+test "the model holds under --lines, where replies may differ only in what's left out" (
+  common: [State; 3],
+  times: [[Number; 8]; 3],
+  steps: Steps,
+  rulings: [Ruling; max_steps],
+) {
+  set_time_limit(120s)
+  path = List.filled(3, State.usual) + common[..]
+  opening: List<Step> = [:share, :hold(2), :share, :catch_up_all]
+  expect_as_modeled(
+    [path, path, path],
+    opening + steps,
+    is_strict: each(false, true),
+    numbers: times[..].map(own => own.map(time => Numbers { counter: 1, time })),
+    rulings: List.filled(opening.size, Ruling.as_before) + rulings[..],
+    is_limited: true,
   )
 }
 

@@ -81,3 +81,13 @@ expect_count 4 'silent.*: flood$'
 expect_count 4 'dead, exit code 127.*: missing$'
 expect_count 3 'dead, .*: app01$'
 [ "$(wc -l < out)" -lt 125 ]
+
+# With --lines, 200,000 rows from each console make one short report within ten seconds.
+started=$(date +%s)
+echo 'seq 200000 | sed "s/^/row /" | cat' | expect_exit 0 --lines 5 -c "$shell" $names
+[ $(($(date +%s) - started)) -lt 10 ] || { echo "the listing took too long"; exit 1; }
+expect_count 2 '^#'
+expect_count 2 '^#1 (20) '
+expect_count 5 '^  | '
+expect_count 5 '^  | row [1-5]$'
+expect_count 1 '^  (199995 more lines: see :show)$'

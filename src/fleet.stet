@@ -75,7 +75,14 @@ pub type Fleet {
   agreed_as: List<Sample> = [],
   // The replies that some of the lines were typed for, by the line's number, masked ahead of time.
   masked: Map<Size, Chorus> = Map(),
+  // How many lines had been typed when the rules last changed, or 0 if they never have.
+  rules_since: ProofOnly<Size> = proof_only(0),
 }
+  // Every prompt that's kept with a later line is the one that it was typed for.
+  claim every number, line in @lines {
+    if number >= @rules_since { keeps_own_prompt(line, @rules) }
+  }
+
   // Those are never left over from other rules.
   claim every number, chorus in @masked {
     number < @lines.size and chorus == @rules.mask_chorus(@lines[number].typed_for)
@@ -93,7 +100,9 @@ pub type Fleet {
   }
 
   claim every method except [broadcast] { @lines == old @lines }
-  claim every method except [set_rules] { @rules == old @rules }
+  claim every method except [set_rules] {
+    @rules == old @rules and @rules_since == old @rules_since
+  }
 
   // Only `skip` gives up on a line.
   claim every method except [skip] {
@@ -132,6 +141,13 @@ spec fn is_showing(console: Member, prompt: Pattern, rules: Rules) -> Bool {
     and prompt.reads_as(console.name, rules.mask(console.name, shown))
 }
 
+// Whether all the prompts that are kept with the line are its own, under these rules.
+spec fn keeps_own_prompt(line: Line, rules: Rules) -> Bool {
+  every each in line.printed {
+    line.prompt.reads_as(each.name, rules.mask(each.name, each.text))
+  }
+}
+
 // Whether the console shows the line's prompt, or one like a prompt that the line was sent at.
 spec fn asks_for(console: Member, line: Line, rules: Rules) -> Bool {
   (line.printed.is_empty() and is_showing(console, line.prompt, rules))
@@ -160,11 +176,7 @@ fn Member.is_at(self, line: Line, rules: Rules) -> Bool {
   claim if result { asks_for(self, line, rules) }
 
   // Unless the rules have changed the line's prompt, no other will do.
-  claim if line.printed.all(
-    each => line.prompt.reads_as(each.name, rules.mask(each.name, each.text))
-  ) {
-    result == is_showing(self, line.prompt, rules)
-  }
+  claim if keeps_own_prompt(line, rules) { result == is_showing(self, line.prompt, rules) }
 
   if still_describes(line.prompt, line.printed, rules) { return @shows(line.prompt, rules) }
   @prompt() is some(own)
@@ -197,6 +209,8 @@ fn Member.take_next(edit self, lines: [Line]) -> Delivery {
 }
 
 pub fn Fleet.new(names: [Text], rules: Rules = Rules {}) -> Fleet {
+  claim result.rules_since == 0
+
   Fleet { consoles: names.map(name => Member { name }), rules }
 }
 
@@ -210,6 +224,7 @@ pub fn Fleet.set_rules(edit self, take rules: Rules) {
 
   @masked.clear()
   @rules = rules
+  @rules_since = proof_only(@lines.size)
   if @agreed is some(agreed) and not still_describes(agreed, @agreed_as, @rules) {
     // As in choosing a prompt, every console helps to tell a name from text that they all print.
     candidates = pattern.ranked(@rules.mask_all(@agreed_as + @prompts(@select(_ => true))))
@@ -246,6 +261,10 @@ pub fn Fleet.select(self, test: fn(Member) -> Bool) -> List<Size> {
 
 // The prompts that these consoles show, as they printed them.
 pub fn Fleet.prompts(self, among: [Size]) -> List<Sample> {
+  claim every sample in result {
+    any i in among { i < @consoles.size and @consoles[i].prompt() == sample }
+  }
+
   among.filter_map(index => @consoles[index].prompt())
 }
 
@@ -298,6 +317,9 @@ pub fn Fleet.regroup(edit self) -> Pattern? {
 // aside. The result has an item for each console. If nobody can take the line, it's forgotten, and
 // the result is none.
 pub fn Fleet.broadcast(edit self, line: Line, among: [Size]) -> List<Delivery?>? {
+  // Catching up trusts the prompts that are kept with the line.
+  proved require @are_takers_prompts(line, among)
+
   spec before = old @consoles
   claim (result is not none) == any i in among {
     i < before.size and is_due(before[i], i, line, among, @rules)
@@ -341,6 +363,17 @@ spec fn is_due(console: Member, index: Int, line: Line, among: [Size], rules: Ru
   not console.is_aside
     and is_showing(console, line.prompt, rules)
     and any each in among { each == index }
+}
+
+// Whether each prompt that's kept with the line was printed by a console that's due to get it.
+pub spec fn Fleet.are_takers_prompts(self, line: Line, among: [Size]) -> Bool {
+  every kept in line.printed {
+    any i in among {
+      i < @consoles.size
+        and is_due(@consoles[i], i, line, among, @rules)
+        and @consoles[i].prompt() == kept
+    }
+  }
 }
 
 // The shared lines that a console has yet to get, oldest first.
@@ -390,6 +423,11 @@ pub fn Fleet.catch_up(edit self, index: Size, reply: Reply) -> Delivery? {
   }
 
   claim if result is not none { asks_for(before, @lines[before.next], @rules) }
+
+  // A line goes only to the prompt that it was typed for, unless the rules have changed since.
+  claim if result is not none and before.next >= @rules_since {
+    is_showing(before, @lines[before.next].prompt, @rules)
+  }
 
   // No line follows a reply that wasn't shown, unless it was typed for a reply like that.
   claim if result is not none and not reply.was_shown {

@@ -42,6 +42,10 @@ claim never uses fleet.Fleet.skip except [session.Session.skip]
 claim never uses session.Session.catch_up except [session.Session.run_command]
 claim never uses session.Session.skip except [session.Session.run_command]
 
+// The rules change only by `:ignore`, so without that, each missed line goes to its own prompt.
+claim never uses fleet.Fleet.set_rules except [session.Session.change_rules]
+claim never uses session.Session.change_rules except [session.Session.obey]
+
 // The fleet is told what the consoles show only at the end of a wait.
 claim never uses fleet.Fleet.observe except [session.Session.observe]
 

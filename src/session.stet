@@ -307,6 +307,8 @@ fn Session.take_turn(edit self) -> Bool {
 }
 
 fn Session.obey(edit self, entry: Entry) {
+  claim before Session.change_rules(_, _) { last command.parse(_) returned :rule(_) }
+
   if @input.is_terminal and entry.bytes.size >= fleet.max_line_bytes {
     fail Refusal { message: "not sent: the line is so long that your terminal may have cut it" }
   }
@@ -502,6 +504,8 @@ fn Session.replies_to_keep(self, takers: [Size]) -> Chorus {
 }
 
 fn Session.address(edit self, line: Line, among: [Size]) -> List<Delivery> {
+  proved require @fleet.are_takers_prompts(line, among)
+
   var deliveries = List<Delivery>()
   if @focus is none {
     offers = @fleet.broadcast(line, among) else []

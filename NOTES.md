@@ -63,6 +63,7 @@
 - A console's name counts as its own only where it's a whole word, so name it `app01` and not `01` if its prompt is `app01>`.
 - Colors and spaces at the end of a line don't count as differences.
 - A report shows only the last 20 lines of a silent console, and the last 200 bytes of its unfinished line. If it has 20 lines or fewer, `--lines` cuts them like any reply. A reply over 8 MiB loses its start, and the report says so. A line is broken after about a million characters.
+- A `--lines` of 2^63 or more is refused as out of range.
 - The lines that were never sent are listed after a signal or a failed read too, and on standard error if the output is lost.
 - On the way out, each console's terminal is hung up, and its process group is killed if it's still running 3 seconds later. Nothing in another process group is killed. At a terminal, the program ends when a report finds every console dead.
 - The end of a script hangs up on consoles that are still silent, and the exit code is 1.

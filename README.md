@@ -40,6 +40,19 @@ Wherever a rule is found in a line of a prompt or a reply, the numbers at its `{
 
 If a console is stuck, add a rule and then give `:catchup`. That goes by the rules in force, also for lines that were missed earlier. `:ignore` by itself ends all rules, and a reply that you saw only with `{n}` in it then no longer counts as shown.
 
+## Long replies
+
+With `--lines N`, a report gives only the first N lines of each group's reply or differences, and says how many more there are. This is `--lines 2`:
+
+    #1 (3) at "{name}>": aa bb cc
+      | row 1
+      | row 2
+      (199998 more lines: see :show)
+
+A `...` counts as a line, and a note in parentheses doesn't. Groups and `--strict` still go by whole replies. `:show` gives all of a console's last reply, so use it before you send the next line. Headings, messages and lists of missed lines are never cut, and a silent console that's already cut to its last 20 lines keeps those.
+
+A reply that was cut doesn't count as shown, since a warning may be in the rest. So if catching up stops at it, that one report gives all of it, whatever N is, and another `:catchup` then goes on.
+
 ## Running it
 
     typeonce [options] NAME[=COMMAND]...
@@ -51,6 +64,7 @@ If a console is stuck, add a rule and then give `:catchup`. That goes by the rul
 | `--settle TIME` | How long a prompt has to stand still (200ms). Raise it, or use `-p`, if a pause after something like `Loading:` is taken for a prompt |
 | `--timeout TIME` | How long to wait before calling a console silent (10s) |
 | `--strict` | Also set aside a console whose reply differs from the commonest |
+| `--lines N` | Report only the first N lines under each heading. N is a whole number, 1 or more |
 | `--ignore TEXT` | Ignore the numbers at each `{n}` of this text. Repeat it for several rules |
 
 A line that starts with a colon is a command, so type `::` to send one. WHO is a list of names, or of groups from the last report, such as `#2`.
@@ -87,7 +101,8 @@ It has these limits, and NOTES.md has the finer rules:
 Proved, where prompts and replies are compared with their ignored numbers masked:
 - Masking changes nothing but digits, and nothing at all without a rule. That it masks just the numbers which the rules name, and that reports, `--strict` and what counts as shown go by it, are only tested.
 - A change of rules sends no line, loses no missed line, and puts no console back in step.
-- A line, whether shared, caught up or private, is given to a console only if the prompt last read from it is the line's own. If a change of rules has altered a missed line's prompt, it may instead be like one that was kept with the line, apart from the consoles' own names. Keeping just its takers' prompts is only tested. The line has that console's name in it wherever you wrote `{name}`.
+- A line, whether shared, caught up or private, is given to a console only if the prompt last read from it is the line's own, with the one exception below. The line has that console's name in it wherever you wrote `{name}`.
+- In a session whose rules never change, with or without `--ignore`, a missed line is given to a console only at the prompt that it was typed for. That also holds for any line that was typed after the last `:ignore`. If an `:ignore` has altered a missed line's prompt, the console's may instead be like one that was printed by a console which got the line when it was typed, apart from their own names. No other console's prompt is kept with a line. That none of theirs is left out is only tested.
 - The consoles are read again just before each such line, after any report or `[catch up …]` line has been printed. Telling a prompt from other output, and when it's gone, is only tested.
 - At a terminal, a line is sent only if the prompt that was noted when you began it is the one that it's sent for, or becomes that under the rules in force. The end of the input never finishes a line there. Noting the right prompt, and that a password prompt takes no line entered before it was displayed, are only tested.
 - A shared line is given to exactly the consoles that were counted, are in step and still show its prompt. One that's set aside doesn't get it.
@@ -105,8 +120,8 @@ Proved, where prompts and replies are compared with their ignored numbers masked
 
 Checked on every line: it has no control character, and fits a terminal's line.
 
-Also only tested: finding `{name}` and `{n}` in what you type, refusing a wrong rule, editing a line, reading the commands, `--strict`, `:accept`, `:wait`, what `:interrupt` does to a console, pastes, signals, and printing the lines that were never sent.
+Also only tested: finding `{name}` and `{n}` in what you type, refusing a wrong rule, editing a line, reading the commands, `--strict`, `--lines`, `:accept`, `:wait`, what `:interrupt` does to a console, pastes, signals, and printing the lines that were never sent.
 
-The whole program is compared with a plain model on generated sessions, with and without `--strict`, under `:expect`, with rules that come and go, and with consoles that stray, warn, stall and die. That checks what each console receives, what each report says of its standing, where catching up stops, and the exit code. Masking is compared with a plain search. The scripts in test/ run it on real terminals. There, drawn sessions of typing, erasing, Ctrl-D, `:hold`, `:only` and `:catchup` check that each console gets exactly the lines that were typed wholly for its prompt, and that nothing typed at a password prompt is shown.
+The whole program is compared with a plain model on generated sessions, with and without `--strict`, under `:expect` and `--lines`, with rules that come and go, and with consoles that stray, warn, stall and die. That checks what each console receives, what each report says of its standing, where catching up stops, and the exit code. Masking is compared with a plain search, and a report under `--lines` with the whole one. The scripts in test/ run it on real terminals. There, drawn sessions of typing, erasing, Ctrl-D, `:hold`, `:only` and `:catchup` check that each console gets exactly the lines that were typed wholly for its prompt, and that nothing typed at a password prompt is shown.
 
 No program can rule out a console changing its prompt in the instant between being read and being typed at, or a key being pressed in the instant that a new prompt or a report is printed.

@@ -91,6 +91,7 @@ It exits with 0 if every console had every line that wasn't skipped, and ended i
 
 It has these limits, and NOTES.md has the finer rules:
 - It's for consoles that work by lines, and not for full-screen programs.
+- A reply over 8 MiB loses its start, and the report says so. A warning there doesn't stop catching up.
 - Only digits can be ignored. A hexadecimal id, a month's name, a minus sign or the padding before a number still counts as a difference.
 - A pause after `50%` counts as a prompt, unless `-p` rules that out. A script's next line is then sent early, and the console reads it at whatever it asks next.
 - The way out kills only a console's own process group. A program that has left that, and ignores the hangup, goes on running.
@@ -98,25 +99,34 @@ It has these limits, and NOTES.md has the finer rules:
 
 ## What's proved, and what's tested
 
-Proved, where prompts and replies are compared with their ignored numbers masked:
-- Masking changes nothing but digits, and nothing at all without a rule. That it masks just the numbers which the rules name, and that reports, `--strict` and what counts as shown go by it, are only tested.
-- A change of rules sends no line, loses no missed line, and puts no console back in step.
-- A line, whether shared, caught up or private, is given to a console only if the prompt last read from it is the line's own, with the one exception below. The line has that console's name in it wherever you wrote `{name}`.
-- In a session whose rules never change, with or without `--ignore`, a missed line is given to a console only at the prompt that it was typed for. That also holds for any line that was typed after the last `:ignore`. If an `:ignore` has altered a missed line's prompt, the console's may instead be like one that was printed by a console which got the line when it was typed, apart from their own names. No other console's prompt is kept with a line. That none of theirs is left out is only tested.
-- The consoles are read again just before each such line, after any report or `[catch up …]` line has been printed. Telling a prompt from other output, and when it's gone, is only tested.
-- At a terminal, a line is sent only if the prompt that was noted when you began it is the one that it's sent for, or becomes that under the rules in force. The end of the input never finishes a line there. Noting the right prompt, and that a password prompt takes no line entered before it was displayed, are only tested.
-- A shared line is given to exactly the consoles that were counted, are in step and still show its prompt. One that's set aside doesn't get it.
+Each rule below is proved, up to where it says otherwise. Prompts and replies count as the same if they differ only in the consoles' own names and in ignored numbers. Two gaps apply throughout:
+- The proofs go by what the program has noted of each console. Telling a prompt from other output, seeing that it has gone, telling which words are the console's own name, and collecting a reply are only tested. A reply over 8 MiB loses its start, which is then neither compared nor given by `:show`.
+- The rules on missed lines and on setting aside are proved of the program's record of who has had what. That a session keeps one such record from start to end, even through an `:ignore`, is only tested.
+
+Sending a line:
+- A line, whether shared, caught up or private, is given to a console only if the prompt last read from it is the one that the line was typed for. The one exception is under "Catching up". The line has that console's name in it wherever you wrote `{name}`.
+- The consoles are read again just before each such line, after any report or `[catch up …]` line has been printed.
+- Unless it's refused, a shared line is given to exactly those consoles that were counted in your prompt, are in step and still show that prompt. One that's set aside doesn't get it.
 - Once a prompt is chosen, every console that asks something else is set aside. That a prompt gets chosen, and is the commonest, is only tested.
-- Only `:catchup` puts a console back in step, and if you named consoles, there or by `:only`, then only those. It has to have missed nothing, and show the prompt that was last agreed on, or any prompt if there's none or no live console is in step.
-- No console is given a shared line twice or out of order, and none is passed over unless it's skipped. A console that has missed a line stays set aside, and the line that catching up gives it is the oldest. That `:catchup` goes on through all of them is only tested.
-- Catching up gives a console a line only after a reply that's noted as shown, or that's the same as one kept with the line, apart from the consoles' own names. Collecting and keeping those replies, noting what was shown and when, going on after a like reply, and the report and message at a stop are only tested.
-- While a prompt is expected, a shared or private line is given to a console only if what it really printed fits that prompt. Without a `{n}`, that's exactly the prompt, with the console's own name in it. What fits a `{n}`, reading `:expect`, that it lasts until the next, and that it refuses nothing else are only tested.
-- Only `:skip` gives up a line, and only for the consoles that it names. Each skip gives up the oldest missed line and no other.
+- At a terminal, a line is sent only for the prompt at which you began it, or one that the rules in force make the same. The end of the input never finishes a line there. Noting where you began it, and that a password prompt takes no line entered before it was displayed, are only tested.
+- Under an `:expect` without `{n}`, a shared or private line is given to a console only if it printed exactly that prompt, with its own name, whatever is ignored. What fits a `{n}`, that an `:expect` lasts until the next, and that it refuses nothing else are only tested.
 - A line that's given to a console is queued for its terminal once, whole and with one Enter. Nothing else is typed there but the Ctrl-C of `:interrupt`. A console that dies in that instant still counts as having had the line, and the instant lasts 200 ms if something that it started keeps its terminal open.
-- A session is never given exit code 0 while a console is owed a line, or without a look at the consoles after the last line of input. That a console which has crashed or strayed gets it a 1, that a good session gets 0, and that main passes the code on, are only tested.
-- Every console is in exactly one group, and a group's reply and prompt are exactly each member's, apart from its own name. Collecting the replies, putting all that are alike in the same group, and printing the groups are only tested.
-- What's kept of a console's output has no control character but tabs and line ends. That nothing else of it reaches your terminal, and that marks which reverse text are spelled out, is only tested.
-- A shared line that's noted as begun or ended at a password prompt is kept as a secret, and a secret's text is given as `(hidden)`. Noticing such a prompt, and keeping a password off the screen as a whole, are only tested.
+
+Catching up:
+- No console is given a shared line twice or out of order, and none is passed over unless it's skipped. A console that has missed a line stays set aside, and catching up gives it the oldest first. That `:catchup` goes on through all of them is only tested.
+- A missed line is given to a console only at the prompt that it was typed for, unless you've given an `:ignore` since. So that always holds in a session whose rules never change, with or without `--ignore`.
+- After a later `:ignore`, the console's prompt may instead be the same as one that another console showed when it got that line on time. That any one of those will do is only tested.
+- Catching up gives a console a line only after a reply that counts as shown, or that's the same as one that the line was typed for. Which replies count as shown, which the line was typed for, and the report and message at a stop are only tested.
+- Only `:catchup` puts a console back in step, and if you named consoles, there or by `:only`, then only those. The console has to have missed nothing, and show the prompt that was last agreed on. Any prompt will do if none was agreed on, or no live console is in step.
+- Only `:skip` gives up a line, only for a console that it names, and always that console's oldest. That a `:skip` of several consoles gives up just one line for each is neither proved nor tested.
+- An `:ignore` sends no line, gives up none, and puts no console back in step.
+
+What you see:
+- Every console is in exactly one group. A group's members show the same prompt, and have printed the same lines since the previous report. So after `:wait`, they may have differed earlier in the reply. Putting all that are alike in the same group, and printing the groups, are only tested.
+- Nothing but digits is ever ignored, and nothing at all without a rule. That just the numbers which the rules name are ignored, and that reports, `--strict` and what counts as shown go by that, are only tested.
+- What's kept of a console's output has no control character but tabs and line ends. That nothing else of it reaches your terminal, and that marks which reverse text are spelled out, are only tested.
+- A shared line that was begun or ended at a password prompt is marked as a secret. Noticing such a prompt, and keeping the secret off the screen and out of lists of missed lines, are only tested.
+- A session never counts as a success while a console is owed a line, or without a look at the consoles after the last line of input. That a good session succeeds, that one with a crashed or strayed console doesn't, and that the exit code says which, are only tested.
 
 Checked on every line: it has no control character, and fits a terminal's line.
 

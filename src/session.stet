@@ -388,6 +388,12 @@ spec fn is_fresh(index: Size) -> Bool {
     and after io.write_stdout returned _ { Session.observe returned _ }
 }
 
+// Whether no reply has been read since the consoles were last looked at. Work on replies takes as
+// long as they are, and a console may move on in that time.
+spec fn is_undelayed() -> Bool {
+  after Terminals.screen returned _ { Session.observe returned _ }
+}
+
 // Whether `line` is what was typed, for the prompt that's displayed, and this console was counted
 // there. At a terminal, it also has to have been begun at that prompt.
 spec fn Session.is_meant(self, text: Pattern, entry: Entry, line: Line, index: Size) -> Bool {
@@ -431,6 +437,9 @@ fn Session.send(edit self, text: Pattern, entry: Entry) {
       (old self).is_meant(text, entry, line, index) and is_fresh(index)
     }
   }
+
+  // Nothing that depends on the length of a reply comes between that look and the line.
+  claim before Session.deliver(_, _) { is_undelayed() }
 
   // No console that was counted is left out of a shared line.
   claim before Fleet.broadcast(_, _, among) { old @aim is some(aim) and among == aim.consoles }
@@ -544,6 +553,9 @@ fn Session.deliver(edit self, take deliveries: List<Delivery>) {
 fn Session.catch_up(edit self, chosen: [Size], last_report: Size) {
   // Each missed line follows a fresh look at its console.
   claim before Fleet.catch_up(_, index, _) { is_fresh(index) }
+  claim before Session.deliver(_, _) {
+    is_undelayed() and after Fleet.may_follow returned _ { Session.observe returned _ }
+  }
 
   // If consoles were named, here or by `:only`, no other is caught up or put back in step.
   claim before Fleet.catch_up(_, index, _) { (old self).is_target(chosen, index) }

@@ -81,8 +81,31 @@ def a_shared_line_is_not_held_up_by_a_console_that_is_set_aside(names):
     assert exit_code == 1
 
 
+def a_private_line_goes_to_its_own_question():
+    run = Run("private", ["aa", "bb", "cc", "dd"])
+    run.enter(":only aa bb cc", "purge")
+    run.read_through('at "Sure?"')
+    run.enter("y")
+    run.change_question_and_end()
+    run.expect_received(["aa", "bb", "cc"], "> purge", "Sure? y")
+
+
+def a_missed_line_goes_to_its_own_question():
+    """No report shows the held consoles' replies in full, so they're compared with the others'."""
+    names = [f"app{number:02}" for number in range(1, 21)]
+    held = " ".join(names[2:])
+    run = Run("missed", names, "--ignore", "pid {n}")
+    run.enter(f":hold {held}", "purge", "y", ":catchup")
+    run.read_through(f"[catch up {held}] Sure? y")
+    _, exit_code = run.change_question_and_end()
+    run.expect_received(names, "> purge", "Sure? y")
+    assert exit_code == 0
+
+
 with open("console.py", "w") as script:
     script.write(CONSOLE)
 
 a_shared_line_is_not_held_up_by_a_console_that_is_set_aside(["aa", "bb", "cc"])
 a_shared_line_is_not_held_up_by_a_console_that_is_set_aside([f"app{n:02}" for n in range(1, 20)])
+a_private_line_goes_to_its_own_question()
+a_missed_line_goes_to_its_own_question()

@@ -4,7 +4,7 @@
 - Should `--lines` also cut a reply that catching up stops at? It doesn't now. By rule 8 that reply has to be shown before `:catchup` can pass it, and `:show` doesn't count, so a cut would leave the console stuck. If `:show` counted, this report could be cut too.
 
 ## Rules that must always hold
-1. A line goes only to consoles that show the prompt I typed it for. Nothing that I typed for one prompt reaches a console that shows another.
+1. A line goes only to consoles that show the prompt I typed it for when it's sent, however long the replies before it. Nothing that I typed for one prompt reaches a console that shows another.
 2. Catching up sends each missed line once, in the order I typed them, however often it stops. None is left out unless I skip it.
 3. Every console is in exactly one displayed group, even if it's silent or dead.
 4. A console that was set aside gets no shared line until I catch it up.
@@ -34,6 +34,8 @@
 - The commonest prompt among the consoles in step leads. A tie goes to the previous prompt, and then to the one that more of all the consoles show, and then to the first console's.
 - No shared line is sent while more of the consoles in step are silent than show the commonest prompt.
 - A silent console is set aside once a line goes without it, even if its prompt came just after the report. With `--strict` it's set aside at once.
+- A line arrives as promptly with a console set aside as without.
+- If a console prints another line between a `[catch up …]` line and the sending, it isn't sent to until its reply has been compared again.
 - A line that no console can take is refused, and isn't owed to any. Private lines are never owed.
 - At a terminal, a line belongs to the prompt that was displayed when it was begun. If the prompt is another at Enter, the whole line is refused, under `:only` and at a password prompt too. So is one that was begun before the first prompt. A command works at any prompt.
 - A prompt that's printed with a line you typed ahead counts as displayed. One in a report or a `[catch up …]` line doesn't.

@@ -105,7 +105,7 @@ Each rule below is proved, up to where it says otherwise. Prompts and replies co
 
 Sending a line:
 - A line, whether shared, caught up or private, is given to a console only if the prompt last read from it is the one that the line was typed for. The one exception is under "Catching up". The line has that console's name in it wherever you wrote `{name}`.
-- The consoles are read again just before each such line, after any report or `[catch up …]` line has been printed.
+- The consoles are read again just before each such line, after any report or `[catch up …]` line has been printed. No reply is read or compared between that and the line. That the line then arrives promptly, however long the replies are, is only tested.
 - Unless it's refused, a shared line is given to exactly those consoles that were counted in your prompt, are in step and still show that prompt. One that's set aside doesn't get it.
 - Once a prompt is chosen, every console that asks something else is set aside. That a prompt gets chosen, and is the commonest, is only tested.
 - At a terminal, a line is sent only for the prompt at which you began it, or one that the rules in force make the same. The end of the input never finishes a line there. Noting where you began it, and that a password prompt takes no line entered before it was displayed, are only tested.
@@ -116,7 +116,7 @@ Catching up:
 - No console is given a shared line twice or out of order, and none is passed over unless it's skipped. A console that has missed a line stays set aside, and catching up gives it the oldest first. That `:catchup` goes on through all of them is only tested.
 - A missed line is given to a console only at the prompt that it was typed for, unless you've given an `:ignore` since. So that always holds in a session whose rules never change, with or without `--ignore`.
 - After a later `:ignore`, the console's prompt may instead be the same as one that another console showed when it got that line on time. That any one of those will do is only tested.
-- Catching up gives a console a line only after a reply that counts as shown, or that's the same as one that the line was typed for. Which replies count as shown, which the line was typed for, and the report and message at a stop are only tested.
+- Catching up gives a console a line only after a reply that counts as shown, or that's the same as one that the line was typed for. That's decided before the last look at the console, and the line is held back if the reply or the prompt has changed since. Handing the console's own reply to that decision, which replies count as shown, which the line was typed for, and the report and message at a stop are only tested.
 - Only `:catchup` puts a console back in step, and if you named consoles, there or by `:only`, then only those. The console has to have missed nothing, and show the prompt that was last agreed on. Any prompt will do if none was agreed on, or no live console is in step.
 - Only `:skip` gives up a line, only for a console that it names, and always that console's oldest. That a `:skip` of several consoles gives up just one line for each is neither proved nor tested.
 - An `:ignore` sends no line, gives up none, and puts no console back in step.

@@ -1,7 +1,7 @@
 // Decides which console gets which line. Nothing can be typed at a console without a `Delivery`,
 // and only this module can make one.
 import ./ignore { Rules }
-import ./pattern { Chorus, Pattern, Sample }
+import ./pattern { Bundle, Chorus, Pattern, Sample }
 
 // Linux silently cuts a longer line short.
 pub const max_line_bytes = 4095
@@ -16,8 +16,6 @@ pub data Line {
   // That prompt as each console that got the line then had printed it, in case the rules change.
   printed: List<Sample> = [],
   is_secret: Bool = false,
-  // The last replies of the consoles that got it then, unmasked, if another may catch up with it.
-  typed_for: Chorus = Chorus {},
 }
 
 // Whether the prompt still describes what these consoles printed, under these rules.
@@ -32,7 +30,15 @@ pub fn Line.prompt_under(self, rules: Rules) -> Pattern {
 }
 
 // A console's last reply, and whether a report had shown it, with its prompt, before `:catchup`.
-pub data Reply { text: Text, was_shown: Bool }
+// Its edition changes whenever its text does.
+pub data Reply { text: Str, edition: Size, was_shown: Bool }
+
+// All that decides whether a missed line may follow a console's reply, in a form that's quick to
+// compare. The prompt is masked.
+data Situation { next: Size, prompt: Text?, edition: Size, rules: Rules }
+
+// That a console may have its next missed line, while its situation lasts. Only `clear` makes one.
+pub type Clearance { pub readonly index: Size, situation: Situation }
 
 // The keys for one console, which is known by its name. The line already counts as sent, so this
 // can be neither copied nor dropped.
@@ -73,8 +79,11 @@ pub type Fleet {
   agreed: Pattern? = none,
   // That prompt as each console in step had printed it.
   agreed_as: List<Sample> = [],
-  // The replies that some of the lines were typed for, by the line's number, masked ahead of time.
-  masked: Map<Size, Chorus> = Map(),
+  // By a line's number, the last replies of the consoles that got it when it was typed, unmasked,
+  // if another may catch up with it.
+  typed_for: Map<Size, Bundle> = Map(),
+  // Some of those, masked and ready to compare.
+  choruses: Map<Size, Chorus> = Map(),
   // How many lines had been typed when the rules last changed, or 0 if they never have.
   rules_since: ProofOnly<Size> = proof_only(0),
 }
@@ -84,9 +93,7 @@ pub type Fleet {
   }
 
   // Those are never left over from other rules.
-  claim every number, chorus in @masked {
-    number < @lines.size and chorus == @rules.mask_chorus(@lines[number].typed_for)
-  }
+  claim every number, chorus in @choruses { chorus == chorus_of(@typed_for, number, @rules) }
 
   // A console that has missed a line is set aside, so no later line can overtake that one.
   claim every console in @consoles {
@@ -222,7 +229,7 @@ pub fn Fleet.set_rules(edit self, take rules: Rules) {
   // No console is given a line, loses one that it missed, or is put back in step.
   claim identical(@consoles, old @consoles) and @rules == old rules
 
-  @masked.clear()
+  @choruses.clear()
   @rules = rules
   @rules_since = proof_only(@lines.size)
   if @agreed is some(agreed) and not still_describes(agreed, @agreed_as, @rules) {
@@ -383,43 +390,80 @@ pub fn Fleet.is_at_missed_prompt(self, index: Size) -> Bool {
   @missed(index).first() is some(line) and @consoles[index].is_at(line, @rules)
 }
 
-// Whether the oldest line that a console missed may follow this reply of its.
-pub fn Fleet.may_follow(self, index: Size, reply: Reply) -> Bool {
-  line = @missed(index).first() else return false
-  if reply.was_shown { return true }
-  sample = @rules.mask_sample(Sample { name: @consoles[index].name, text: reply.text })
-  if @masked.get(@consoles[index].next) is some(chorus) { return chorus.has_like(sample) }
-  @rules.mask_chorus(line.typed_for).has_like(sample)
+// Notes the last replies of the consoles that have just got the newest shared line.
+pub fn Fleet.keep_replies(edit self, replies: [Sample]) {
+  require @lines.size > 0
+
+  @choruses.clear()
+  @typed_for[@lines.size - 1] = Bundle.of(replies)
 }
 
-// Saves `may_follow` from masking the same long replies for each console, just before it's typed
-// at.
-pub fn Fleet.prepare_catch_up(edit self, among: [Size]) {
-  if @rules.all.is_empty() { return }
-  oldest = among.map(index => @consoles[index].next).min() else return
-  for number in oldest..@lines.size {
-    if not @masked.has(number) {
-      @masked[number] = @rules.mask_chorus(@lines[number].typed_for)
-    }
-  }
+// The replies that the line with this number was typed for, under the rules in force.
+fn chorus_of(typed_for: Map<Size, Bundle>, number: Size, rules: Rules) -> Chorus {
+  kept = typed_for.get(number) else return Chorus {}
+  Chorus.of(rules.mask_all(kept.samples()))
 }
 
-// Gives a console the oldest line that it missed, if it shows that line's prompt, after a reply
-// that the line may follow.
-pub fn Fleet.catch_up(edit self, index: Size, reply: Reply) -> Delivery? {
+fn Member.situation(self, edition: Size, rules: Rules) -> Situation {
+  prompt = @prompt().map(own => rules.mask(own.name, own.text))
+  Situation { next: @next, prompt, edition, rules }
+}
+
+// Decides whether the oldest line that a console missed may follow this reply of its. That takes
+// as long as the replies are, so it's done before the last look at the console.
+pub fn Fleet.clear(edit self, index: Size, reply: Reply) -> Clearance? {
   require index < @consoles.size
-  spec before = (old @consoles)[index]
-  claim @differs_only_at(old self, index)
+  spec console = (old @consoles)[index]
+  claim identical(@consoles, old @consoles)
+  claim if result is some(cleared) {
+    cleared.index == index and cleared.situation == console.situation(reply.edition, @rules)
+  }
+
+  claim (result is not none)
+    == (@is_at_missed_prompt(index)
+      and (reply.was_shown or {
+        own = @rules.mask_sample(Sample { name: console.name, text: reply.text })
+        chorus_of(@typed_for, console.next, @rules).has_like(own)
+      }))
+
+  // No line follows a reply that wasn't shown, unless it was typed for a reply like that.
+  claim if result is not none and not reply.was_shown {
+    own = @rules.mask_sample(Sample { name: console.name, text: reply.text })
+    kept = chorus_of(@typed_for, console.next, @rules)
+    any other in kept.samples() { pattern.are_alike(own, other) }
+  }
+
+  if not @is_at_missed_prompt(index) { return none }
+  if not reply.was_shown {
+    number = @consoles[index].next
+    if not @choruses.has(number) {
+      @choruses.retain((each, _) => @consoles.any(member => member.next == each))
+      @choruses[number] = chorus_of(@typed_for, number, @rules)
+    }
+
+    own = @rules.mask_sample(Sample { name: @consoles[index].name, text: reply.text })
+    if not @choruses[number].has_like(own) { return none }
+  }
+
+  Clearance { index, situation: @consoles[index].situation(reply.edition, @rules) }
+}
+
+// Gives a console the oldest line that it missed, if it shows that line's prompt, and nothing that
+// its clearance went by has changed. `edition` is that of its last reply now.
+pub fn Fleet.catch_up(edit self, cleared: Clearance, edition: Size) -> Delivery? {
+  require cleared.index < @consoles.size
+  spec before = (old @consoles)[cleared.index]
+  claim @differs_only_at(old self, cleared.index)
   claim (result is not none)
     == (before.next < @lines.size
       and before.is_at(@lines[before.next], @rules)
-      and (old self).may_follow(index, reply))
+      and cleared.situation == before.situation(edition, @rules))
   claim if result is some(delivery) {
     delivers(delivery, @lines[before.next], before)
-      and @consoles[index].sent == before.sent + [before.next]
-      and @consoles[index].next == before.next + 1
+      and @consoles[cleared.index].sent == before.sent + [before.next]
+      and @consoles[cleared.index].next == before.next + 1
   } else {
-    identical(@consoles[index], before)
+    identical(@consoles[cleared.index], before)
   }
 
   claim if result is not none { asks_for(before, @lines[before.next], @rules) }
@@ -429,15 +473,10 @@ pub fn Fleet.catch_up(edit self, index: Size, reply: Reply) -> Delivery? {
     is_showing(before, @lines[before.next].prompt, @rules)
   }
 
-  // No line follows a reply that wasn't shown, unless it was typed for a reply like that.
-  claim if result is not none and not reply.was_shown {
-    own = @rules.mask_sample(Sample { name: before.name, text: reply.text })
-    kept = @rules.mask_chorus(@lines[before.next].typed_for)
-    any other in kept.samples() { pattern.are_alike(own, other) }
-  }
-
-  if not (@is_at_missed_prompt(index) and @may_follow(index, reply)) { return none }
-  @consoles[index].take_next(@lines)
+  if not @is_at_missed_prompt(cleared.index) { return none }
+  edit console = @consoles[cleared.index]
+  if console.situation(edition, @rules) != cleared.situation { return none }
+  console.take_next(@lines)
 }
 
 // Gives up on the oldest line that a console missed, and returns it.

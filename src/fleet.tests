@@ -93,11 +93,16 @@ test "every control character is refused, and no other that's near them" {
   }
 }
 
+fn Fleet.catch_up_after(edit self, index: Size, text: Str, was_shown: Bool) -> Text? {
+  cleared = try @clear(index, Reply { text, edition: 0, was_shown })
+  text_of(@catch_up(cleared, 0))
+}
+
 // Shows a prompt on the last console, and returns the missed line that it then gets.
 fn Fleet.catch_up_at(edit self, prompt: Str) -> Text? {
   last = @consoles.size - 1
   @observe(last, :prompt(prompt))
-  text_of(@catch_up(last, Reply { text: "", was_shown: true }))
+  @catch_up_after(last, "", was_shown: true)
 }
 
 // Console b has missed a command, the answer to its question, and another command.
@@ -125,14 +130,28 @@ test "catching up sends each missed line once, in order, at its own prompt" {
 
 test "a missed line follows a reply that was shown, or one like those that it was typed for" {
   var fleet = fleet_at([">", ">"])
-  typed_for = Chorus.of([Sample { name: "a", text: "saved a" }])
-  for offer in take (fleet.broadcast(Line { ..line("go", ">"), typed_for }, [0]) else []) {
-    _ = text_of(offer)
+  _ = fleet.share("go", ">", among: [0])
+  fleet.keep_replies([Sample { name: "a", text: "saved a" }])
+  expect fleet.catch_up_after(1, "disk full", was_shown: false) is none
+  (text, was_shown) = each(("disk full", true), ("saved b", false))
+  expect fleet.catch_up_after(1, text, was_shown) == "go"
+}
+
+test "a clearance is good for one line, while the reply and the prompt stay as they were" {
+  var fleet = fleet_at([">", ">"])
+  for text in ["one", "two"] {
+    fleet.show([">"])
+    _ = fleet.share(text, ">", among: [0])
   }
 
-  expect text_of(fleet.catch_up(1, Reply { text: "disk full", was_shown: false })) is none
-  (text, was_shown) = each(("disk full", true), ("saved b", false))
-  expect text_of(fleet.catch_up(1, Reply { text, was_shown })) == "go"
+  cleared = fleet.clear(1, Reply { text: "", edition: 7, was_shown: true }) else panic("it's shown")
+  expect text_of(fleet.catch_up(cleared, 8)) is none
+  fleet.show([">", "Sure?"])
+  expect text_of(fleet.catch_up(cleared, 7)) is none
+  for sent in [some("one"), none] {
+    fleet.show([">", ">"])
+    expect text_of(fleet.catch_up(cleared, 7)) == sent
+  }
 }
 
 test "a skipped line is never sent" {
@@ -209,16 +228,11 @@ test "a rule that leaves a missed line's prompt alone doesn't let another stand 
 
 test "replies that were masked ahead of time are masked again when the rules change" {
   var fleet = fleet_at([">", ">"])
-  typed_for = Chorus.of([Sample { name: "a", text: "[1] 5 ms" }])
-  for offer in take (fleet.broadcast(Line { ..line("go", ">"), typed_for }, [0]) else []) {
-    _ = text_of(offer)
-  }
-
-  reply = Reply { text: "[2] 5 ms", was_shown: false }
+  _ = fleet.share("go", ">", among: [0])
+  fleet.keep_replies([Sample { name: "a", text: "[1] 5 ms" }])
+  reply = Reply { text: "[2] 5 ms", edition: 0, was_shown: false }
   for (typed, is_like) in [(`{n} ms`, false), (`[{n}]`, true), (`{n} ms`, false)] {
     fleet.set_rules(Rules { all: [ignore.Rule.parse(typed)] })
-    expect fleet.may_follow(1, reply) == is_like
-    fleet.prepare_catch_up([1])
-    expect fleet.may_follow(1, reply) == is_like
+    for _ in 0..2 { expect (fleet.clear(1, reply) is not none) == is_like }
   }
 }

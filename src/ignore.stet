@@ -1,6 +1,6 @@
 // The rules that say which numbers don't matter. Prompts and replies are masked before they're
 // compared or reported, which puts the same mark in place of each of those numbers.
-import ./pattern { Chorus, Sample, number_mark, numerals }
+import ./pattern { Sample, number_mark, numerals }
 import ./template { Template }
 
 pub type Rule { template: Template }
@@ -86,17 +86,6 @@ pub fn Rules.mask_all(self, samples: [Sample]) -> List<Sample> {
 // Whether they differ in nothing but the consoles' own names and ignored numbers.
 pub spec fn Rules.are_alike(self, one: Sample, other: Sample) -> Bool {
   pattern.are_alike(@mask_sample(one), @mask_sample(other))
-}
-
-pub fn Rules.mask_chorus(self, chorus: Chorus) -> Chorus {
-  claim if @all.is_empty() {
-    result == chorus
-  } else {
-    printed = @mask_all(chorus.samples())
-    every masked in result.samples() { printed.has(masked) }
-  }
-
-  if @all.is_empty() { chorus } else { Chorus.of(@mask_all(chorus.samples())) }
 }
 
 // Says of each byte whether an ignored number starts there. Every form is tried at every number.

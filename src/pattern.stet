@@ -149,7 +149,29 @@ pub spec fn are_alike(one: Sample, other: Sample) -> Bool {
   }
 }
 
-// Samples that have to be kept, with one copy of those that are alike.
+// Samples that have to be kept, with one copy of those that differ only in their own names. Making
+// one is much quicker than making a Chorus, since it tries no sample against the others' patterns.
+pub type Bundle { names_by_text: Map<Pattern, List<Text>> }
+
+pub fn Bundle.of(samples: [Sample]) -> Bundle {
+  var names_by_text = Map<Pattern, List<Text>>()
+  for sample in samples {
+    names_by_text.get_or_insert(generalize(sample), []).push(sample.name)
+  }
+
+  Bundle { names_by_text }
+}
+
+pub fn Bundle.samples(self) -> List<Sample> {
+  var samples = List<Sample>()
+  for said, names in @names_by_text {
+    for name in names { samples.push(Sample { name, text: said.fill(name) }) }
+  }
+
+  samples
+}
+
+// Samples to compare others with, with one copy of those that are alike.
 pub data Chorus { voices: List<Voice> = [] }
 pub data Voice { said: Pattern, names: List<Text> } where names.size > 0
 

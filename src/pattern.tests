@@ -78,13 +78,13 @@ test "a text is like none if it would have a group to itself" {
   expect not Chorus.of([]).has_like(Sample { name: "d", text: "" })
 }
 
-test "a chorus gives back the samples that it was made of" (texts: [List<Word>; 4]) {
+test "a chorus or a bundle gives back the samples that it was made of" (texts: [List<Word>; 4]) {
   samples = List.filled_by(4, at => {
     printed = Pattern.parse(texts[at].first_items(2).map(word => word.text).join(" "))
     Sample { name: names[at], text: printed.fill(names[at]) }
   })
 
-  kept = Chorus.of(samples).samples()
+  kept = each(Chorus.of(samples).samples(), Bundle.of(samples).samples())
   expect kept.size == 4 and Set.of(kept) == Set.of(samples)
 }
 

@@ -28,6 +28,8 @@ pub type Screen {
   pub readonly has_news: Bool = false,
   // Whether lines were dropped before they had been reported.
   pub readonly is_cut: Bool = false,
+  // Goes up whenever the last reply changes.
+  pub readonly edition: Size = 0,
   reported_bytes: Size = 0,
   // How much of `reply` is from before something was last typed.
   earlier_bytes: Size = 0,
@@ -45,6 +47,14 @@ pub type Screen {
   // Whatever the console prints, nothing is kept that could control a terminal.
   claim is_harmless(@reply)
   claim every char in @line { not is_control(char) }
+
+  // The last reply never changes within an edition.
+  claim every method {
+    @edition > old @edition
+      or (@edition == old @edition
+        and @reply == old @reply
+        and @earlier_bytes == old @earlier_bytes)
+  }
 
 // ASCII's control characters apart from the tab, and the 32 that follow them in Unicode.
 spec fn is_control(char: Char) -> Bool {
@@ -140,16 +150,22 @@ pub fn Screen.repeat_reply(edit self) {
   @has_news = true
 }
 
-// Forgets the prompt that `typed` answers, so that it can't be taken for the next one.
-pub fn Screen.start_reply(edit self, typed: Str) {
+// Forgets the prompt that `typed` answers, so that it can't be taken for the next one. Hands over
+// the last reply, which may be too long to copy while a line is waiting.
+pub fn Screen.start_reply(edit self, typed: Str) -> Text {
   @echo = :line(@unfinished_line(), typed.trim())
-  @drop_reply_before(@reported_bytes)
+  unreported = copy @news()
+  var answered = replace(edit @reply, unreported)
+  answered.replace_range(0, @earlier_bytes, "")
+  @edition += 1
+  @reported_bytes = 0
   @earlier_bytes = @reply.size
   @is_shortened = false
   @is_masked = false
   @sighting = none
   @clear_line()
   @has_news = true
+  answered
 }
 
 // Keeps what Ctrl-C cuts off, and its echo, from becoming part of the next prompt.
@@ -255,6 +271,7 @@ fn Screen.finish_line(edit self) {
   is_echo = @echo is not none and text.is_empty()
   if not is_echo {
     @reply.add("{text}\n")
+    @edition += 1
     @sighting = none
   }
 
@@ -271,6 +288,7 @@ fn Screen.finish_line(edit self) {
 
 fn Screen.drop_reply_before(edit self, end: Size) {
   @reply = copy @reply[end..]
+  @edition += 1
   @reported_bytes = max(@reported_bytes - end, 0)
   @earlier_bytes = max(@earlier_bytes - end, 0)
 }

@@ -14,7 +14,7 @@ fn reply_to(typed: Str, output: Str) -> Text {
   var screen = Screen.new()
   screen.push("welcome\r\napp> ")
   screen.mark_reported(1, none, is_shortened: false)
-  screen.start_reply(typed)
+  _ = screen.start_reply(typed)
   screen.push(output)
   screen.text()
 }
@@ -66,9 +66,20 @@ test "lines that weren't reported are kept when the next one is typed" {
   screen.push("old\n")
   screen.mark_reported(1, none, is_shortened: false)
   screen.push("disk is full\napp> ")
-  screen.start_reply("show")
+  _ = screen.start_reply("show")
   screen.push("show\nok\n")
   expect screen.news() == "disk is full\nok\n"
+}
+
+test "a line hands over the last reply, and every change to that is a new edition" {
+  var screen = Screen.new()
+  screen.push("unreported\napp> ")
+  expect screen.start_reply("one") == "unreported\n"
+  edition = screen.edition
+  screen.push("one\napp> \rapp> ")
+  expect screen.edition == edition
+  screen.push("\rwarning\napp> ")
+  expect screen.edition > edition and screen.start_reply("two") == "warning\n"
 }
 
 test "endless output takes limited memory, and the loss is noted" {
@@ -119,7 +130,7 @@ test "a reply counts as shown from the first report that leaves it whole, with i
   expect screen.was_shown("Sure?", 2)
   expect not screen.was_shown("Sure?", 1) and not screen.was_shown("Really?", 2)
 
-  if each(false, true) { screen.push("\rmore to it\nSure? ") } else { screen.start_reply("y") }
+  if each(false, true) { screen.push("\rmore to it\nSure? ") } else { _ = screen.start_reply("y") }
   expect not screen.was_shown("Sure?", 3)
 }
 

@@ -4,12 +4,12 @@ import printf
 import sockets { SignalQueue }
 import tasks
 import ./command { Refusal, Verb }
-import ./fleet { Delivery, Fleet, Line, Reply }
+import ./fleet { Clearance, Delivery, Fleet, Line, Reply }
 import ./groups { Standing, View }
 import ./ignore { Rule, Rules }
 import ./input { Entry, Input, Prompt }
 import ./keys
-import ./pattern { Chorus, Pattern, Sample }
+import ./pattern { Pattern, Sample }
 import ./report { LineLimit }
 import ./template { Template }
 import ./terminals { Launch, PromptRule, Terminals }
@@ -484,7 +484,7 @@ fn Session.send(edit self, text: Pattern, entry: Entry) {
 
   takers = staying.filter(index => not @fleet.consoles[index].is_aside)
   printed = @fleet.prompts(takers)
-  line = Line { text, prompt: aim.prompt, printed, is_secret, typed_for: @replies_to_keep(takers) }
+  line = Line { text, prompt: aim.prompt, printed, is_secret }
   deliveries = @address(line, aim.consoles)
   if deliveries.is_empty() {
     deliveries.drop_empty()
@@ -493,7 +493,12 @@ fn Session.send(edit self, text: Pattern, entry: Entry) {
   }
 
   if @focus is none and @settings.is_strict { @uncompared = @in_step() }
-  @deliver(deliveries)
+  answered = @deliver(deliveries)
+
+  // The line is on its way, so there's now time for the replies that catching up will need.
+  live_count = @fleet.consoles.count(console => console.showing is not :dead(_))
+  if @focus is none and answered.size < live_count { @fleet.keep_replies(answered) }
+  @wait_after(answered)
   @report()
 }
 
@@ -503,13 +508,6 @@ fn Session.check_expected(self, prompt: Pattern, printed: [Sample]) {
   if printed.all(each => expected.prompt.matches(each)) { return }
   wanted = if expected.is_secret { report.hidden } else { expected.prompt.text() }
   fail Refusal { message: "not sent: it's for \"{wanted}\", and the prompt is \"{prompt}\"" }
-}
-
-// The last replies of the consoles that are about to get a shared line, if a live one will miss it.
-fn Session.replies_to_keep(self, takers: [Size]) -> Chorus {
-  live_count = @fleet.consoles.count(console => console.showing is not :dead(_))
-  if takers.size == live_count { return Chorus {} }
-  Chorus.of(@names(takers).map(name => Sample { name, text: @terminals.screen(name).last_reply() }))
 }
 
 fn Session.address(edit self, line: Line, among: [Size]) -> List<Delivery> {
@@ -537,14 +535,21 @@ fn add_offer(edit deliveries: List<Delivery>, take offer: Delivery?) {
   if take offer is some(delivery) { deliveries.push(delivery) }
 }
 
-// Types the lines, and waits for the prompts that follow.
-fn Session.deliver(edit self, take deliveries: List<Delivery>) {
-  var names = List<Text>()
-  for delivery in take deliveries {
-    names.push(delivery.name)
-    @terminals.send(delivery)
-  }
+// Types the lines, and returns the replies that they follow.
+fn Session.deliver(edit self, take deliveries: List<Delivery>) -> List<Sample> {
+  // The lines aren't left in a queue while the caller goes on to slower work.
+  claim Terminals.screen never called
+  claim after Terminals.send returned _ { Terminals.poll called }
 
+  var answered = List<Sample>()
+  for delivery in take deliveries { answered.push(@terminals.send(delivery)) }
+  @terminals.flush()
+  answered
+}
+
+// Waits for the next prompts of the consoles whose replies these were.
+fn Session.wait_after(edit self, take answered: List<Sample>) {
+  names: List<Text> = answered.map(reply => reply.name)
   @wait_for(names, @settings.timeout)
 }
 
@@ -552,13 +557,13 @@ fn Session.deliver(edit self, take deliveries: List<Delivery>) {
 // `last_report` is the last one before the command was given.
 fn Session.catch_up(edit self, chosen: [Size], last_report: Size) {
   // Each missed line follows a fresh look at its console.
-  claim before Fleet.catch_up(_, index, _) { is_fresh(index) }
+  claim before Fleet.catch_up(_, cleared, _) { is_fresh(cleared.index) }
   claim before Session.deliver(_, _) {
-    is_undelayed() and after Fleet.may_follow returned _ { Session.observe returned _ }
+    is_undelayed() and after Fleet.clear returned _ { Session.observe returned _ }
   }
 
   // If consoles were named, here or by `:only`, no other is caught up or put back in step.
-  claim before Fleet.catch_up(_, index, _) { (old self).is_target(chosen, index) }
+  claim before Fleet.catch_up(_, cleared, _) { (old self).is_target(chosen, cleared.index) }
   claim before Fleet.rejoin(_, among) {
     every index in among { (old self).is_target(chosen, index) }
   }
@@ -569,7 +574,6 @@ fn Session.catch_up(edit self, chosen: [Size], last_report: Size) {
 
   // --strict doesn't judge the replies that catching up brings.
   @uncompared = @uncompared.filter(index => not aside.has(index))
-  @fleet.prepare_catch_up(targets)
   @refresh(targets)
   if @next_to_catch_up(targets, last_report).is_empty() {
     @fleet.rejoin(targets)
@@ -577,21 +581,22 @@ fn Session.catch_up(edit self, chosen: [Size], last_report: Size) {
   }
 
   loop {
-    round = @next_to_catch_up(targets, last_report)
+    clearances = @next_to_catch_up(targets, last_report)
+    round: List<Size> = clearances.map(cleared => cleared.index)
     first = round.first() else break
     line = @fleet.missed(first)[0]
     prompt = line.prompt_under(@fleet.rules)
     io.write_stdout("[catch up {@names(round).join(" ")}] {prompt} {report.line_text(line)}\n")
 
-    // That write may have been slow.
+    // That write may have been slow, and so may comparing the replies.
     @refresh(round)
     var deliveries = List<Delivery>()
-    for index in round {
-      reply = @reply(index, last_report)
-      add_offer(edit deliveries, @fleet.catch_up(index, reply))
+    for cleared in clearances {
+      edition = @terminals.edition(@name(cleared.index))
+      add_offer(edit deliveries, @fleet.catch_up(cleared, edition))
     }
 
-    @deliver(deliveries)
+    @wait_after(@deliver(deliveries))
     @fleet.rejoin(targets)
     @report_stops(targets, last_report)
     @refresh(round)
@@ -619,9 +624,10 @@ fn Session.why_not_caught_up(self, index: Size) -> Text {
 
 fn Session.describe(self, line: Line) -> Text { report.describe_line(line, @fleet.rules) }
 
-fn Session.reply(self, index: Size, last_report: Size) -> Reply {
-  text = @terminals.screen(@name(index)).last_reply()
-  Reply { text, was_shown: @was_shown(index, last_report) }
+fn Session.clear(edit self, index: Size, last_report: Size) -> Clearance? {
+  screen = @terminals.screen(@name(index))
+  was_shown = @was_shown(index, last_report)
+  @fleet.clear(index, Reply { text: screen.last_reply(), edition: screen.edition, was_shown })
 }
 
 fn Session.was_shown(self, index: Size, last_report: Size) -> Bool {
@@ -632,11 +638,11 @@ fn Session.was_shown(self, index: Size, last_report: Size) -> Bool {
 }
 
 // The consoles that are stopped by a reply which no report has yet shown whole, with its prompt.
-fn Session.unseen_stops(self, targets: [Size], last_report: Size) -> List<Size> {
+fn Session.unseen_stops(edit self, targets: [Size], last_report: Size) -> List<Size> {
   targets.filter(index => {
     @fleet.is_at_missed_prompt(index)
       and not @was_shown(index, @input.last_report)
-      and not @fleet.may_follow(index, @reply(index, last_report))
+      and @clear(index, last_report) is none
   })
 }
 
@@ -655,13 +661,12 @@ spec fn Session.is_target(self, chosen: [Size], index: Size) -> Bool {
   }
 }
 
-fn Session.next_to_catch_up(self, targets: [Size], last_report: Size) -> List<Size> {
-  able = targets.filter(index => {
-    @fleet.is_at_missed_prompt(index) and @fleet.may_follow(index, @reply(index, last_report))
-  })
+fn Session.next_to_catch_up(edit self, targets: [Size], last_report: Size) -> List<Clearance> {
+  claim every cleared in result { targets.has(cleared.index) }
 
-  oldest = able.map(index => @fleet.consoles[index].next).min()
-  able.filter(index => @fleet.consoles[index].next == oldest)
+  able = targets.filter_map(index => @clear(index, last_report))
+  oldest = able.map(cleared => @fleet.consoles[cleared.index].next).min()
+  able.filter(cleared => @fleet.consoles[cleared.index].next == oldest)
 }
 
 fn Session.skip(edit self, chosen: [Size]) {

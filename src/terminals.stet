@@ -5,6 +5,7 @@ import net
 import system
 import tasks
 import ./fleet { Delivery, Ending, Showing }
+import ./pattern { Sample }
 import ./screen { Screen }
 
 // Tall enough that few programs start a pager.
@@ -76,6 +77,8 @@ pub fn Terminals.close(edit self) {
 
 pub fn Terminals.screen(self, name: Str) -> read Screen { @stations[name].screen }
 
+pub fn Terminals.edition(self, name: Str) -> Size { @stations[name].screen.edition }
+
 pub fn Terminals.has_news(self) -> Bool { @stations.any((_, station) => station.screen.has_news) }
 
 pub fn Terminals.mark_reported(
@@ -115,8 +118,8 @@ fn asks_for_secret(prompt: Str) -> Bool {
   lower.ends_with(":") and (lower.contains("password") or lower.contains("passphrase"))
 }
 
-// Types the line, and presses Enter.
-pub fn Terminals.send(edit self, take delivery: Delivery) {
+// Queues the line and its Enter, and returns the reply that it follows.
+pub fn Terminals.send(edit self, take delivery: Delivery) -> Sample {
   // The whole line is queued once, for its own console, with one Enter.
   claim Children.send.calls.size == 1
   claim before Children<Text>.send(_, key, bytes) {
@@ -124,9 +127,13 @@ pub fn Terminals.send(edit self, take delivery: Delivery) {
   }
 
   (name, text) = delivery.open()
-  @stations[name].screen.start_reply(text)
+  answered = @stations[name].screen.start_reply(text)
   @press(name, "{text}\r")
+  Sample { name, text: answered }
 }
+
+// Writes what's queued, without waiting for anything.
+pub fn Terminals.flush(edit self) { @wait_for([], 0s) }
 
 pub fn Terminals.interrupt(edit self, name: Text) {
   claim before Children<Text>.send(_, key, bytes) { key == name and bytes == [3] }

@@ -1066,6 +1066,49 @@ test "a missed line doesn't go to a console that has moved on since the last rep
   })
 }
 
+// Gives its prompt after each line, once the next of these pauses is over.
+fn pausing_console(name: Str, pauses: [Duration]) {
+  var steps: List<ScriptStep> = [:stdout("{name}> ")]
+  for pause in pauses {
+    steps.append([:read_until("\r"), :sleep(pause), :stdout("{name}> ")])
+  }
+
+  play(name, steps + [:read_to_end])
+}
+
+const no_prompt = "typeonce: not sent: there's no prompt to send it to"
+const parted = "The consoles of :only aren't all at one prompt. Use :wait, or :only with fewer."
+
+test "a private line is refused while one of its consoles is silent, and goes after :wait" {
+  on_machine(() => {
+    for name in trio {
+      pausing_console(name, [if name == "bb" { 1.5s } else { 0s }, 0.6s, 0s])
+    }
+
+    hasty = typeonce("--timeout 1s aa bb cc", ":only aa bb\nslow\nnap\nsave\n:catchup\n")
+    expect Exec.stdin_of(each(0, 1)) == "slow\r" and Exec.stdin_of(2) == ""
+    expect hasty.stdout.ends_with("{parted}\n[0/3] (no prompt) nap\n")
+    expect hasty.stderr == "{no_prompt}\n" and hasty.exit_code == 1
+
+    patient = typeonce("--timeout 1s aa bb cc", ":only aa bb\nslow\n:wait\nnap\nsave\n:catchup\n")
+    expect Exec.stdin_of(each(3, 4)) == "slow\rnap\rsave\r" and patient.exit_code == 0
+  })
+}
+
+test "a private line is refused while its consoles ask different things, and the session goes on" {
+  on_machine(() => {
+    for name in ["aa", "cc"] { console(name, ["{name}> ", "{name}> "]) }
+    console("bb", ["bb> ", "Sure? ", "ok\nbb> "])
+    process = at_terminal("aa bb cc")
+    for line in [":only aa bb", "ask", "note", ":only bb", "y", ":catchup aa bb", ":quit"] {
+      enter(process, "{line}\r")
+    }
+
+    expect Exec.stdin_of(0) == "ask\r" and Exec.stdin_of(1) == "ask\ry\r" and Exec.stdin_of(2) == ""
+    expect process.terminal_output().contains(no_prompt) and process.wait_for_exit(5s) == 0
+  })
+}
+
 test "an accepted prompt is gone once the console prints anything more" {
   on_machine(() => {
     more = each("\nErase all? ", "\nerasing", ".")

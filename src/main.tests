@@ -1496,6 +1496,7 @@ type Step =
   | share_twice
   | hold(Who)
   | alone(Who)
+  | without(Who)
   | skip(Who)
   | catch_up(Who)
   | catch_up_all
@@ -1810,6 +1811,22 @@ fn Model.rejoin(edit self, targets: [Int]) {
 
 fn Model.command(edit self, verb: Str, who: Who) { @input.add(":{verb} {@consoles[who].name}\n") }
 
+fn Model.type_privately(edit self, chosen: [Int]) {
+  live = chosen.filter(who => not @consoles[who].is_dead())
+  first = live.first() else return
+  if not live.all(who => @consoles[who].asks(@consoles[first].prompt())) { return }
+  @input.add(":only {chosen.map(who => copy @consoles[who].name).join(" ")}\n")
+  for who in chosen { @consoles[who].set_aside() }
+  @report()
+  @input.add("private\n")
+  if @refuses(@consoles[first].last_line) { return }
+  for who in live { @consoles[who].take_line("private") }
+  @wait_for(live)
+  @report()
+  @input.add(":back\n")
+  @report()
+}
+
 // Adds the step to the input, unless anything but `:expect` would refuse it, and so end the script.
 // A napping console's script can't take keys, so it's neither accepted nor interrupted.
 fn Model.take_step(edit self, step: Step) {
@@ -1821,18 +1838,8 @@ fn Model.take_step(edit self, step: Step) {
       @consoles[who].set_aside()
       @report()
     }
-    :alone(who) => if @consoles[who].is_asking {
-      @command("only", who)
-      @consoles[who].set_aside()
-      @report()
-      @input.add("private\n")
-      if @refuses(@consoles[who].last_line) { return }
-      @consoles[who].take_line("private")
-      @wait_for([who])
-      @report()
-      @input.add(":back\n")
-      @report()
-    }
+    :alone(who) => @type_privately([who])
+    :without(who) => @type_privately(everyone.filter(other => other != who))
     :skip(who) => if not @consoles[who].owed.is_empty() {
       @command("skip", who)
       _ = @consoles[who].owed.remove(0)
@@ -2106,5 +2113,43 @@ test "the exit code and the last report say how the consoles stand at the end" (
     expect process.wait_for_exit(5s) == model.exit_code()
     expect reports_in(process.terminal_output().replace("[3/3] \{name}> ", "")).last()
       == model.reports.last()
+  })
+}
+
+const late_states = [State.usual, State.question, State.silent, State.dead]
+
+// Starts consoles that give their usual prompt, and five seconds later go into these states.
+fn drifting_consoles(states: [State]) -> List<Text> {
+  names = List.filled_by(states.size, who => "c{who}")
+  for who, name in names {
+    drifter = Pretend { name, states: [states[who]] }
+    idles: List<ScriptStep> = [:stdout("{name}>"), :sleep(5s), :stdout("\n")]
+    play(name, idles + drifter.script(), code: states[who].exit_code else 0)
+  }
+
+  names
+}
+
+test "a private line reaches every live console of :only or none, whenever they part" {
+  set_time_limit(120s)
+  states = [each(late_states), each(late_states), each(late_states)]
+  is_reported = each(false, true)
+  live = states.filter(state => state is not :dead)
+  shown = if is_reported { live.first() else :silent } else { State.usual }
+  is_sent = shown is not :silent and not live.is_empty() and live.all(state => state == shown)
+  on_machine(() => {
+    process = at_terminal(drifting_consoles(states[..] + [State.usual]).join(" "))
+    enter(process, ":only c0 c1 c2\r", 10s)
+    if is_reported { enter(process, ":status\r") }
+    enter(process, "note\r")
+    for who, state in states {
+      expect Exec.stdin_of(who) == if is_sent and state is not :dead { "note\r" } else { "" }
+    }
+
+    screen = process.terminal_output()
+    is_parted = Set.of(live).size > 1
+    expect Exec.stdin_of(3) == "" and not screen.contains("behind")
+    expect screen.contains("not sent") != is_sent and screen.contains(parted) == is_parted
+    if is_parted and is_reported { expect screen.contains(no_prompt) }
   })
 }

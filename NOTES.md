@@ -16,6 +16,7 @@
 10. No change of rules sends a line, loses a missed line, or puts a console back in step.
 11. Groups and `--strict` go by whole replies, whatever `--lines` is.
 12. Wherever a report leaves out lines for `--lines`, it says exactly how many.
+13. A private line reaches every live console of `:only`, or none.
 
 ## Other rules
 - A prompt is an unfinished last line that has a prompt's ending and is followed by a pause. Only that line is compared, so two questions that differ only on an earlier line are the same prompt.
@@ -37,6 +38,7 @@
 - A line arrives as promptly with a console set aside as without.
 - If a console prints another line between a `[catch up …]` line and the sending, it isn't sent to until its reply has been compared again.
 - A line that no console can take is refused, and isn't owed to any. Private lines are never owed.
+- A private line is refused if its consoles have parted since the last report, and a report then shows how. The refusal says that there's no prompt, or that the prompt has gone if none of them still shows it.
 - At a terminal, a line belongs to the prompt that was displayed when it was begun. If the prompt is another at Enter, the whole line is refused, under `:only` and at a password prompt too. So is one that was begun before the first prompt. A command works at any prompt.
 - A prompt that's printed with a line you typed ahead counts as displayed. One in a report or a `[catch up …]` line doesn't.
 - If the same prompt comes back, the line goes whole, and any of it can be erased until Enter.

@@ -81,6 +81,8 @@ A line that starts with a colon is a command, so type `::` to send one. WHO is a
 | `:ignore [TEXT]` | Add a rule, and show the groups again. By itself, it ends all rules, those of `--ignore` too |
 | `:help`, `:quit` | Ctrl-D on an empty line quits too |
 
+A line under `:only` goes to all of its live consoles, or to none. While they aren't all at one prompt, yours is `(no prompt)` and lines are refused, so use `:wait`, or `:only` with fewer.
+
 Your own Ctrl-C stops a wait or a catch-up, and doesn't reach the consoles. Lines can also come from a pipe:
 
     printf 'show\nsave\n' | out/typeonce -c 'sh examples/console.sh {name}' east west
@@ -107,6 +109,7 @@ Sending a line:
 - A line, whether shared, caught up or private, is given to a console only if the prompt last read from it is the one that the line was typed for. The one exception is under "Catching up". The line has that console's name in it wherever you wrote `{name}`.
 - The consoles are read again just before each such line, after any report or `[catch up …]` line has been printed. No reply is read or compared between that and the line. That the line then arrives promptly, however long the replies are, is only tested.
 - Unless it's refused, a shared line is given to exactly those consoles that were counted in your prompt, are in step and still show that prompt. One that's set aside doesn't get it.
+- A private line is given to every console of `:only` that isn't dead, or to none, and to no other. It's never owed.
 - Once a prompt is chosen, every console that asks something else is set aside. That a prompt gets chosen, and is the commonest, is only tested.
 - At a terminal, a line is sent only for the prompt at which you began it, or one that the rules in force make the same. The end of the input never finishes a line there. Noting where you began it, and that a password prompt takes no line entered before it was displayed, are only tested.
 - Under an `:expect` without `{n}`, a shared or private line is given to a console only if it printed exactly that prompt, with its own name, whatever is ignored. What fits a `{n}`, that an `:expect` lasts until the next, and that it refuses nothing else are only tested.

@@ -527,19 +527,50 @@ spec fn Fleet.may_rejoin(self, console: Member) -> Bool {
     and (is_alone or if @agreed is some(prompt) { is_showing(console, prompt, @rules) })
 }
 
-// Gives a line to one console that's set aside, if it shows the line's prompt. Nobody else is owed
-// that line.
-pub fn Fleet.send_alone(edit self, index: Size, line: Line) -> Delivery? {
-  require index < @consoles.size
-  spec before = (old @consoles)[index]
-  claim @consoles[index].showing is :no_prompt or identical(@consoles[index], before)
-  claim (result is not none) == (before.is_aside and is_showing(before, line.prompt, @rules))
-  claim if result is some(delivery) {
-    delivers(delivery, line, before) and @consoles[index].showing is :no_prompt
+// Gives a line to every live console of `audience`, or else to none. Each has to be one of `among`,
+// be set aside and show the line's prompt. The result has an item for each console. Nobody else is
+// owed that line.
+pub fn Fleet.send_private(
+  edit self,
+  line: Line,
+  among: [Size],
+  audience: [Size],
+) -> List<Delivery?>? {
+  require every i in audience { i < @consoles.size }
+  spec before = old @consoles
+  claim (result is not none) == every i in audience {
+    before[i].showing is :dead(_)
+      or (among.has(i) and before[i].is_aside and is_showing(before[i], line.prompt, @rules))
   }
 
-  claim @differs_only_at(old self, index) and @consoles[index].next == before.next
+  claim if result is none { identical(self, old self) }
+  claim every i in 0..before.size { @consoles[i].next == before[i].next }
+  claim if result is some(deliveries) {
+    deliveries.size == before.size and every i in 0..before.size {
+      is_live_member = audience.has(i) and before[i].showing is not :dead(_)
+      if deliveries[i] is some(delivery) {
+        is_live_member
+          and delivers(delivery, line, before[i])
+          and @consoles[i].showing is :no_prompt
+      } else {
+        not is_live_member and identical(@consoles[i], before[i])
+      }
+    }
+  }
 
-  edit console = @consoles[index]
-  if console.is_aside and console.shows(line.prompt, @rules) { console.answer(line) } else { none }
+  can_all_take = audience.all(index => {
+    console = @consoles[index]
+    console.showing is :dead(_)
+      or (among.has(index) and console.is_aside and console.shows(line.prompt, @rules))
+  })
+
+  if not can_all_take { return none }
+  var deliveries = List<Delivery?>()
+  for index in 0..@consoles.size {
+    edit console = @consoles[index]
+    is_taker = audience.has(index) and console.showing is not :dead(_)
+    deliveries.push(if is_taker { console.answer(line) } else { none })
+  }
+
+  deliveries
 }

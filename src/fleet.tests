@@ -25,7 +25,11 @@ fn text_of(take offer: Delivery?) -> Text? {
 
 fn Fleet.share(edit self, text: Str, prompt: Str, among: [Size]? = none) -> Text {
   everyone = @select(_ => true)
-  offers = @broadcast(line(text, prompt), among else everyone) else return "refused"
+  listed(@broadcast(line(text, prompt), among else everyone))
+}
+
+fn listed(take result: List<Delivery?>?) -> Text {
+  offers = take result else return "refused"
   var sent = List<Text>()
   for offer in take offers {
     if take offer is some(delivery) {
@@ -189,9 +193,9 @@ test "a console can lead once the others are dead" {
 test "a line for one console is sent only if it's set aside, and isn't owed to the others" {
   var fleet = fleet_at([">", ">"])
   fleet.set_aside(1)
-  expect text_of(fleet.send_alone(0, line("fix", ">"))) is none
-  expect text_of(fleet.send_alone(1, line("fix", "Sure?"))) is none
-  expect text_of(fleet.send_alone(1, line("fix", ">"))) == "fix"
+  expect listed(fleet.send_private(line("fix", ">"), [0], [0])) == "refused"
+  expect listed(fleet.send_private(line("fix", "Sure?"), [1], [1])) == "refused"
+  expect listed(fleet.send_private(line("fix", ">"), [1], [1])) == "b: fix"
   expect fleet.missed(0).is_empty()
 }
 

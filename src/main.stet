@@ -27,12 +27,12 @@ claim never uses fleet.Delivery.open except [terminals.Terminals.send]
 
 // These are the only ways to a Delivery, so their claims of a fresh look cover every line.
 claim never uses fleet.Fleet.broadcast except [session.Session.send]
-claim never uses fleet.Fleet.send_alone except [session.Session.send]
+claim never uses fleet.Fleet.send_private except [session.Session.send]
 claim never uses fleet.Fleet.catch_up except [session.Session.catch_up]
 
 claim never uses fleet.Member.answer except [
   fleet.Fleet.broadcast,
-  fleet.Fleet.send_alone,
+  fleet.Fleet.send_private,
   fleet.Fleet.catch_up,
 ]
 

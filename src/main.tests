@@ -250,11 +250,12 @@ test ":skip skips nothing unless each console has missed a line, and all that's 
   })
 }
 
-test "a line for a few consoles goes only to those at the prompt that's shown" {
+test "a line for a few consoles goes only to those, once they're all at the prompt that's shown" {
   on_machine(() => {
     for name in ["a", "b", "c"] { console(name, ["> ", "> ", "> "]) }
     console("d", ["login: "])
-    result = typeonce("a b c d", ":only b c d\nprivate\n:back\nshared\n:quit\nlate\n")
+    result = typeonce("a b c d", ":only b c d\n:only b c\nprivate\n:back\nshared\n:quit\nlate\n")
+    expect result.stdout.contains("{parted}\n[0/4] (no prompt) :only b c\n")
     expect result.stdout.contains("[only b c] > private\n")
     expect Exec.stdin_of(0) == "shared\r" and Exec.stdin_of(each(1, 2)) == "private\r"
     expect Exec.stdin_of(3) == ""

@@ -14,6 +14,8 @@ import ./report { LineLimit }
 import ./template { Template }
 import ./terminals { Launch, PromptRule, Terminals }
 
+const no_prompt = "not sent: there's no prompt to send it to"
+
 pub data Settings {
   launches: List<Launch>,
   rule: PromptRule,
@@ -444,8 +446,11 @@ fn Session.send(edit self, text: Pattern, entry: Entry) {
   // No console that was counted is left out of a shared line.
   claim before Fleet.broadcast(_, _, among) { old @aim is some(aim) and among == aim.consoles }
 
-  claim before Fleet.send_alone(_, index, line) {
-    old @focus is not none and (old self).is_meant(text, entry, line, index) and is_fresh(index)
+  // A private line is for all the consoles of `:only`.
+  claim before Fleet.send_private(_, line, among, audience) {
+    old @focus == audience and every index in among {
+      (old self).is_meant(text, entry, line, index) and is_fresh(index)
+    }
   }
 
   // Under `:expect`, a line is offered only for that prompt.
@@ -453,14 +458,16 @@ fn Session.send(edit self, text: Pattern, entry: Entry) {
     every index in among { (old self).is_expected(seen, line, index) }
   }
 
-  claim before Fleet.send_alone(seen, index, line) { (old self).is_expected(seen, line, index) }
+  claim before Fleet.send_private(seen, line, among, _) {
+    every index in among { (old self).is_expected(seen, line, index) }
+  }
 
   // A shared line that was begun or ended at a password prompt is kept as a secret.
   claim before Fleet.broadcast(_, line, _) {
     line.is_secret == (entry.prompt?.is_secret == true or (old @aim)?.is_secret == true)
   }
 
-  aim = @aim else fail Refusal { message: "not sent: there's no prompt to send it to" }
+  aim = @aim else fail Refusal { message: no_prompt }
   @check_expected(aim.prompt, aim.printed)
 
   // A script sees no prompts, so its lines are otherwise for the one that the consoles agree on.
@@ -489,6 +496,7 @@ fn Session.send(edit self, text: Pattern, entry: Entry) {
   if deliveries.is_empty() {
     deliveries.drop_empty()
     @report()
+    if not staying.is_empty() { fail Refusal { message: no_prompt } }
     fail Refusal { message: "not sent: it was typed for \"{aim.prompt}\", which has gone" }
   }
 
@@ -513,21 +521,14 @@ fn Session.check_expected(self, prompt: Pattern, printed: [Sample]) {
 fn Session.address(edit self, line: Line, among: [Size]) -> List<Delivery> {
   proved require @fleet.are_takers_prompts(line, among)
 
-  var deliveries = List<Delivery>()
-  if @focus is none {
-    offers = @fleet.broadcast(line, among) else []
-    for offer in take offers { add_offer(edit deliveries, offer) }
+  offers = if @focus is some(focus) {
+    @fleet.send_private(line, among, focus) else []
   } else {
-    for index in among {
-      invariant @fleet.rules == (old @fleet).rules
-      invariant every i, console in @fleet.consoles {
-        console.showing is :no_prompt or identical(console, (old @fleet).consoles[i])
-      }
-
-      add_offer(edit deliveries, @fleet.send_alone(index, line))
-    }
+    @fleet.broadcast(line, among) else []
   }
 
+  var deliveries = List<Delivery>()
+  for offer in take offers { add_offer(edit deliveries, offer) }
   deliveries
 }
 
@@ -759,7 +760,9 @@ fn Session.is_everyone_dead(self) -> Bool {
 // What to do when there's no prompt to type for.
 fn Session.advice(self) -> Str {
   audience = @focus else @in_step()
-  if audience.any(index => @fleet.consoles[index].showing is :no_prompt) {
+  if @focus is not none and audience.any(index => @fleet.consoles[index].showing is :prompt(_)) {
+    "The consoles of :only aren't all at one prompt. Use :wait, or :only with fewer."
+  } else if audience.any(index => @fleet.consoles[index].showing is :no_prompt) {
     "Too many consoles are silent to go on. Use :wait, :accept, :interrupt or :hold."
   } else if @focus is not none {
     "These consoles are dead. Use :back."
@@ -773,10 +776,9 @@ fn Session.take_aim(edit self) -> Aim? {
   if agreed is not none { @hold_unlike_replies() }
   if @focus is some(focus) {
     prompt = try @fleet.commonest_prompt(focus)
-    return @aim_at(
-      prompt,
-      focus.filter(index => @fleet.consoles[index].shows(prompt, @fleet.rules)),
-    )
+    live = focus.filter(index => @fleet.consoles[index].showing is not :dead(_))
+    if not live.all(index => @fleet.consoles[index].shows(prompt, @fleet.rules)) { return none }
+    return @aim_at(prompt, live)
   }
 
   prompt = try agreed

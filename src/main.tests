@@ -1110,6 +1110,51 @@ test "a private line is refused while its consoles ask different things, and the
   })
 }
 
+// Sends `reload`, after which these fall silent, and three seconds later `change`.
+fn change_after_reload(silent: [Str], has_terminal: Bool) -> HostProcess {
+  for name in trio {
+    reloads: List<ScriptStep> = [:stdout("{name}> "), :read_until("\r"), :stdout("{name}> ")]
+    if silent.has(name) {
+      play(name, reloads + [:sleep(1s), :stdout("\nreloading\n"), :read_to_end])
+    } else {
+      play(name, reloads + [:read_until("\r"), :stdout("ok\n{name}> "), :read_to_end])
+    }
+  }
+
+  process = start_command("-c \{name} aa bb cc", has_terminal: has_terminal)
+  end = if has_terminal { "\r" } else { "\n" }
+  enter(process, "", 1s)
+  enter(process, "reload{end}", 3s)
+  enter(process, "change{end}")
+  process
+}
+
+test "a line is refused if most consoles have fallen silent since the last report" {
+  on_machine(() => {
+    has_terminal = each(false, true)
+    process = change_after_reload(["bb", "cc"], has_terminal)
+    expect Exec.stdin_of(each(0, 1, 2)) == "reload\r"
+    expect (process.stdout() + process.stderr()).contains(no_prompt)
+    expect process.stdout().contains("#1 (2) silent: bb cc")
+    expect (process.exit_code() is none) == has_terminal
+    if has_terminal { enter(process, ":quit\r") }
+    expect process.wait_for_exit(5s) == 1
+    expect not process.stdout().contains("set aside")
+      and not process.stdout().contains("Never sent")
+  })
+}
+
+test "a line goes without the one console that has fallen silent since the last report" {
+  on_machine(() => {
+    process = change_after_reload(["cc"], has_terminal: false)
+    process.close_input()
+    expect process.wait_for_exit(5s) == 1
+    expect Exec.stdin_of(each(0, 1)) == "reload\rchange\r" and Exec.stdin_of(2) == "reload\r"
+    expect process.stdout().contains("set aside, silent, 1 line behind: cc")
+    expect process.stdout().ends_with("Never sent to cc:\n  \"change\" at \"\{name}>\"\n")
+  })
+}
+
 test "an accepted prompt is gone once the console prints anything more" {
   on_machine(() => {
     more = each("\nErase all? ", "\nerasing", ".")

@@ -332,6 +332,9 @@ pub fn Fleet.broadcast(edit self, line: Line, among: [Size]) -> List<Delivery?>?
     i < before.size and is_due(before[i], i, line, among, @rules)
   }
 
+  // No line goes while more of the consoles in step are silent than show its prompt.
+  claim if result is not none { not are_mostly_silent(before, line.prompt, @rules) }
+
   claim if result is none { identical(self, old self) }
   claim if result is some(deliveries) {
     @lines == old @lines + [line]
@@ -364,6 +367,11 @@ pub fn Fleet.broadcast(edit self, line: Line, among: [Size]) -> List<Delivery?>?
   }
 
   deliveries
+}
+
+spec fn are_mostly_silent(consoles: [Member], prompt: Pattern, rules: Rules) -> Bool {
+  consoles.count(each => not each.is_aside and each.showing is :no_prompt)
+    > consoles.count(each => not each.is_aside and is_showing(each, prompt, rules))
 }
 
 spec fn is_due(console: Member, index: Int, line: Line, among: [Size], rules: Rules) -> Bool {

@@ -2187,7 +2187,7 @@ test "a private line reaches every live console of :only or none, whenever they 
     process = at_terminal(drifting_consoles(states[..] + [State.usual]).join(" "))
     enter(process, ":only c0 c1 c2\r", 10s)
     if is_reported { enter(process, ":status\r") }
-    enter(process, "note\r")
+    enter(process, "note\r", 15s)
     for who, state in states {
       expect Exec.stdin_of(who) == if is_sent and state is not :dead { "note\r" } else { "" }
     }
@@ -2197,5 +2197,28 @@ test "a private line reaches every live console of :only or none, whenever they 
     expect Exec.stdin_of(3) == "" and not screen.contains("behind")
     expect screen.contains("not sent") != is_sent and screen.contains(parted) == is_parted
     if is_parted and is_reported { expect screen.contains(no_prompt) }
+  })
+}
+
+test "a shared line goes to those that still show its prompt, unless more in step are silent" {
+  set_time_limit(120s)
+  states = [each(late_states), each(late_states), each(late_states)]
+  showing_count = states.count(state => state is :usual)
+  is_sent = showing_count > 0 and showing_count >= states.count(state => state is :silent)
+  on_machine(() => {
+    // The last console is set aside, so it counts for neither side.
+    process = at_terminal(drifting_consoles(states[..] + [each(State.usual, :silent)]).join(" "))
+    enter(process, ":hold c3\r", 10s)
+    enter(process, "change\r", 15s)
+    for who, state in states {
+      expect Exec.stdin_of(who) == if is_sent and state is :usual { "change\r" } else { "" }
+    }
+
+    screen = process.terminal_output()
+    expect Exec.stdin_of(3) == ""
+    expect screen.contains("not sent") != is_sent and screen.contains("behind") == is_sent
+    for (name, status) in reports_in(screen).last() else [] {
+      if not is_sent and name != "c3" { expect not status.contains("set aside, silent") }
+    }
   })
 }

@@ -17,6 +17,7 @@
 11. Groups and `--strict` go by whole replies, whatever `--lines` is.
 12. Wherever a report leaves out lines for `--lines`, it says exactly how many.
 13. A private line reaches every live console of `:only`, or none.
+14. No shared line goes while more of the consoles in step are silent than show its prompt.
 
 ## Other rules
 - A prompt is an unfinished last line that has a prompt's ending and is followed by a pause. Only that line is compared, so two questions that differ only on an earlier line are the same prompt.
@@ -33,12 +34,13 @@
 - A name starts with a letter or a digit, and has only those, `-`, `_` and `.`. No two are the same.
 - Commands run under `/bin/sh` with `TERM=dumb`, so a console that's killed usually shows the shell's exit code, 128 plus the signal.
 - The commonest prompt among the consoles in step leads. A tie goes to the previous prompt, and then to the one that more of all the consoles show, and then to the first console's.
-- No shared line is sent while more of the consoles in step are silent than show the commonest prompt.
+- There's no prompt to type for while more of the consoles in step are silent than show the commonest. If they fall silent after the last report, the line is refused, a report shows who is silent, and nobody is set aside for that line or owed it. Catching up goes on however many are silent.
 - A silent console is set aside once a line goes without it, even if its prompt came just after the report. With `--strict` it's set aside at once.
 - A line arrives as promptly with a console set aside as without.
 - If a console prints another line between a `[catch up …]` line and the sending, it isn't sent to until its reply has been compared again.
 - A line that no console can take is refused, and isn't owed to any. Private lines are never owed.
-- A private line is refused if its consoles have parted since the last report, and a report then shows how. The refusal says that there's no prompt, or that the prompt has gone if none of them still shows it.
+- A private line is refused if its consoles have parted since the last report, and a report then shows how.
+- If a line, shared or private, is refused for what its consoles did after the last report, the refusal says that there's no prompt, or that the prompt has gone if none of them still shows it.
 - At a terminal, a line belongs to the prompt that was displayed when it was begun. If the prompt is another at Enter, the whole line is refused, under `:only` and at a password prompt too. So is one that was begun before the first prompt. A command works at any prompt.
 - A prompt that's printed with a line you typed ahead counts as displayed. One in a report or a `[catch up …]` line doesn't.
 - If the same prompt comes back, the line goes whole, and any of it can be erased until Enter.

@@ -109,6 +109,7 @@ Sending a line:
 - A line, whether shared, caught up or private, is given to a console only if the prompt last read from it is the one that the line was typed for. The one exception is under "Catching up". The line has that console's name in it wherever you wrote `{name}`.
 - The consoles are read again just before each such line, after any report or `[catch up …]` line has been printed. No reply is read or compared between that and the line. That the line then arrives promptly, however long the replies are, is only tested.
 - Unless it's refused, a shared line is given to exactly those consoles that were counted in your prompt, are in step and still show that prompt. One that's set aside doesn't get it.
+- A shared line is refused if, at that last look, more of the consoles in step are silent than show its prompt. Refusing it sets nobody aside, and nobody is owed it.
 - A private line is given to every console of `:only` that isn't dead, or to none, and to no other. It's never owed.
 - Once a prompt is chosen, every console that asks something else is set aside. That a prompt gets chosen, and is the commonest, is only tested.
 - At a terminal, a line is sent only for the prompt at which you began it, or one that the rules in force make the same. The end of the input never finishes a line there. Noting where you began it, and that a password prompt takes no line entered before it was displayed, are only tested.

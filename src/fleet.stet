@@ -288,6 +288,13 @@ fn Fleet.count_showing(self, prompt: Pattern, among: [Size]) -> Int {
   among.count(index => @consoles[index].shows(prompt, @rules))
 }
 
+fn Fleet.could_silent_outvote(self, prompt: Pattern) -> Bool {
+  claim result == are_mostly_silent(@consoles, prompt, @rules)
+
+  silent_count = @consoles.count(console => not console.is_aside and console.showing is :no_prompt)
+  silent_count > @consoles.count(console => console.is_ready_for(prompt, @rules))
+}
+
 // Chooses the prompt for the next shared line, and sets aside the consoles that ask something else.
 // There's none while the silent consoles could still outvote it, or else one console that failed
 // quickly would lead all those that are still at work.
@@ -306,8 +313,7 @@ pub fn Fleet.regroup(edit self) -> Pattern? {
 
   in_step = @select(console => not console.is_aside)
   prompt = try @commonest_prompt(in_step)
-  silent_count = in_step.count(index => @consoles[index].showing is :no_prompt)
-  if silent_count > @count_showing(prompt, in_step) { return none }
+  if @could_silent_outvote(prompt) { return none }
 
   for edit console in @consoles {
     if console.showing is :prompt(_) and not console.shows(prompt, @rules) {
@@ -321,19 +327,19 @@ pub fn Fleet.regroup(edit self) -> Pattern? {
 }
 
 // Gives a shared line to those of `among` that are in step and show its prompt, and sets the rest
-// aside. The result has an item for each console. If nobody can take the line, it's forgotten, and
-// the result is none.
+// aside. The result has an item for each console. If nobody can take the line, or too many are
+// silent, it's forgotten, and the result is none.
 pub fn Fleet.broadcast(edit self, line: Line, among: [Size]) -> List<Delivery?>? {
   // Catching up trusts the prompts that are kept with the line.
   proved require @are_takers_prompts(line, among)
 
   spec before = old @consoles
-  claim (result is not none) == any i in among {
-    i < before.size and is_due(before[i], i, line, among, @rules)
-  }
 
   // No line goes while more of the consoles in step are silent than show its prompt.
-  claim if result is not none { not are_mostly_silent(before, line.prompt, @rules) }
+  claim (result is not none)
+    == (not are_mostly_silent(before, line.prompt, @rules) and any i in among {
+      i < before.size and is_due(before[i], i, line, among, @rules)
+    })
 
   claim if result is none { identical(self, old self) }
   claim if result is some(deliveries) {
@@ -355,6 +361,7 @@ pub fn Fleet.broadcast(edit self, line: Line, among: [Size]) -> List<Delivery?>?
   }
 
   if not among.any(index => @consoles[index].is_ready_for(line.prompt, @rules)) { return none }
+  if @could_silent_outvote(line.prompt) { return none }
 
   var deliveries = List<Delivery?>()
   @lines.push(line)

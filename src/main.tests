@@ -809,6 +809,60 @@ test "a missed line doesn't answer the question that its console was asking at t
   })
 }
 
+// Answers its first line with these pieces, 1.5 seconds apart, and its second with `ok`.
+fn halting_console(name: Str, pieces: [Text]) {
+  var steps: List<ScriptStep> = [:stdout("{name}> "), :read_until("\r")]
+  for at, piece in pieces {
+    if at > 0 { steps.push(:sleep(1.5s)) }
+    steps.push(:stdout(piece))
+  }
+
+  play(
+    name,
+    steps + [:stdout("{name}> "), :read_until("\r"), :stdout("ok\n{name}> "), :read_to_end],
+  )
+}
+
+test "after :wait, an error at the start of a slow reply is shown" {
+  on_machine(() => {
+    for name in trio {
+      halting_console(name, [
+        "{if name == "cc" { "ERROR" } else { "fine" }}\n{rows(1, 25)}",
+        "done\n",
+      ])
+    }
+
+    (option, standing, exit_code) = each(("", "", 0), ("--strict", "set aside, ", 1))
+    result = typeonce("--timeout 1s --lines 2 {option} aa bb cc", "backup\n:wait\n")
+    expect result.exit_code == exit_code
+    expect result.stdout.ends_with("""
+      :wait
+      #1 (2) at "\{name}>": aa bb
+        | fine
+        | row 1
+        (25 more lines: see :show)
+      #2 (1) {standing}at "\{name}>": cc
+        - fine
+        + ERROR
+        (2 more lines: see :show)
+
+      """)
+  })
+}
+
+test "after :wait, replies that paused at different lines are in one group" {
+  on_machine(() => {
+    halting_console("aa", ["table 1\ntable 2\ntable 3\ntable 4\n"])
+    halting_console("bb", ["table 1\n", "table 2\ntable 3\ntable 4\n"])
+    halting_console("cc", ["table 1\ntable 2\ntable 3\n", "table 4\n"])
+    result = typeonce("--timeout 1s aa bb cc", "migrate\n:wait\n")
+    expect result.exit_code == 0
+    expect result.stdout.ends_with(
+      ":wait\n{all_agree}  | table 1\n  | table 2\n  | table 3\n  | table 4\n"
+    )
+  })
+}
+
 // Starts the program on a terminal, and gives the consoles time to show their prompts.
 fn at_terminal(arguments: Str) -> HostProcess {
   process = start_command("-c \{name} {arguments}", has_terminal: true)

@@ -863,6 +863,82 @@ test "after :wait, replies that paused at different lines are in one group" {
   })
 }
 
+table Passage | text: Text {
+  fine        | "fine\n"
+  error       | "ERROR\n"
+  own         | "on NAME\n"
+  long        | rows(1, 22)
+}
+
+type Passages = List<Passage> where it.size <= 3
+
+// A reply, the byte at which it halts, and for how many waits.
+data Halting { own: Passages?, at: Size, wait_count: WaitCount }
+type WaitCount = Int where 0 <= it <= 2
+
+fn last_report(output: Str) -> Text {
+  lines = output.lines()
+  start = lines.find_last_where(line => line.starts_with("#1 ")) else panic("there's a report")
+  lines[start..].join("\n")
+}
+
+test "the report that finds slow replies finished is the one they'd have had in time" (
+  common: Passages,
+  haltings: [Halting; 3],
+  is_limited: Bool,
+  is_private: Bool,
+) {
+  set_time_limit(120s)
+  arguments = "--timeout 1s {if is_limited { "--lines 2" } else { "" }} aa bb cc"
+  line = if is_private { ":only aa bb cc\nwork\n" } else { "work\n" }
+  on_machine(() => {
+    reports = [false, true].map(is_slow => {
+      var most = 0
+      for who, name in trio {
+        halting = haltings[who]
+        text = (halting.own else common).map(each => each.text).join("").replace("NAME", name)
+        at = halting.at % (text.size + 1)
+        wait_count = if is_slow { halting.wait_count } else { 0 }
+        most = max(most, wait_count)
+        pause = if wait_count == 0 { 0s } else { 1s * wait_count + 400ms }
+        start: List<ScriptStep> = [:stdout("> "), :read_until("\r"), :stdout(text[..at])]
+        play(name, start + [:sleep(pause), :stdout("{text[at..]}> "), :read_to_end])
+      }
+
+      last_report(typeonce(arguments, line + ":wait\n".repeat(most)).stdout)
+    })
+
+    expect reports[1] == reports[0]
+  })
+}
+
+test "a slow reply is repeated once, and only for the consoles whose last line that was" {
+  on_machine(() => {
+    halting_console("aa", ["one\ntwo\n"])
+    halting_console("bb", ["one\n", "two\n"])
+    halting_console("cc", ["one\ntwo\n"])
+    before = each(":hold cc\nwork\n:only aa\nnext", ":only cc\nwork\n:only bb\nwork")
+    stdout = typeonce("--timeout 1s aa bb cc", "{before}\n:wait\n:status\n").stdout
+    (_, some(waited)) = stdout.cut_text(":wait\n") else panic("it's echoed")
+    expect waited.contains(": bb\n  | one\n  | two\n")
+    expect waited.lines().count(line => line.starts_with("  ")) == 2
+  })
+}
+
+test "slow replies that catching up would pass are reported first, so no pause splits the next" {
+  on_machine(() => {
+    for name in ["aa", "dd"] { halting_console(name, ["one\ntwo\nthree\n"]) }
+    halting_console("bb", ["one\n", "two\nthree\n"])
+    halting_console("cc", ["one\ntwo\n", "three\n"])
+    process = at_terminal("--timeout 1s aa bb cc dd")
+    for line in ["work\rnext", ":catchup"] { enter(process, "{line}\r", 5s) }
+    expect Exec.stdin_of(each(0..4)) == "work\rnext\r"
+    screen = process.terminal_output().replace("\r", "")
+    expect screen.contains("1 line behind: bb cc\n  | one\n  | two\n  | three\n")
+    expect last_report(screen).starts_with("#1 (2) at \"\{name}>\": bb cc\n  | ok\n#2 ")
+  })
+}
+
 // Starts the program on a terminal, and gives the consoles time to show their prompts.
 fn at_terminal(arguments: Str) -> HostProcess {
   process = start_command("-c \{name} {arguments}", has_terminal: true)
@@ -1653,6 +1729,12 @@ data Pretend {
   is_blurred: Bool = false,
   // Whether the rules have ended since then, or a report cut its reply.
   is_unseen: Bool = false,
+  // The first word of its last line, which no other line has.
+  last_word: Text = "",
+  // Whether the last report called it silent, with no line since.
+  is_slow: Bool = false,
+  // Whether a report has given its prompt, with nothing printed since.
+  is_reported: Bool = false,
 }
 
 fn Pretend.state(self) -> State { @states.get(@received.size) else :usual }
@@ -1692,11 +1774,14 @@ fn Pretend.print(edit self) {
   (reply, last_line) = @output(@received.size)
   @reply.add(reply)
   @last_line = last_line
+  @is_reported = false
   @is_asking = state is :usual | :question | :other | :unlike | :warning
 }
 
 fn Pretend.take_line(edit self, text: Str) {
   @received.push("{text}\r")
+  @last_word = text.cut(' ').0
+  @is_slow = false
   @reply = ""
   @is_read = false
   @forget_reports()
@@ -1804,7 +1889,16 @@ fn Model.report(edit self, in_full: [Int] = []) {
   @can_share = @regroup()
   if @can_share { @compare_replies() }
   @reports.push(@consoles.map(each => (copy each.name, each.status())))
+  finished = @consoles.filter(each => each.is_slow and not each.is_silent())
   for who, edit each in @consoles {
+    // A slow reply is given from its start. If it has been shown already, it stays so.
+    is_shown = each.is_reported and not each.is_unseen
+    if not is_shown and finished.any(other => other.last_word == each.last_word) {
+      each.forget_reports()
+    }
+
+    each.is_slow = each.is_silent()
+    each.is_reported = each.is_asking
     news = copy each.reply[each.reported_size..]
     if each.ignoring.blur(news) != news { each.is_blurred = true }
     if each.is_limited and news.count("\n") > 1 and not in_full.has(who) { each.is_unseen = true }
@@ -1918,9 +2012,10 @@ fn Model.type_privately(edit self, chosen: [Int]) {
   @input.add(":only {chosen.map(who => copy @consoles[who].name).join(" ")}\n")
   for who in chosen { @consoles[who].set_aside() }
   @report()
-  @input.add("private\n")
+  word = "private{@input.size}"
+  @input.add("{word}\n")
   if @refuses(@consoles[first].last_line) { return }
-  for who in live { @consoles[who].take_line("private") }
+  for who in live { @consoles[who].take_line(word) }
   @wait_for(live)
   @report()
   @input.add(":back\n")

@@ -18,6 +18,7 @@
 12. Wherever a report leaves out lines for `--lines`, it says exactly how many.
 13. A private line reaches every live console of `:only`, or none.
 14. No shared line goes while more of the consoles in step are silent than show its prompt.
+15. A pause in the middle of a reply never changes which finished replies count as alike.
 
 ## Other rules
 - A prompt is an unfinished last line that has a prompt's ending and is followed by a pause. Only that line is compared, so two questions that differ only on an earlier line are the same prompt.
@@ -30,6 +31,9 @@
 - If catching up stops at a reply that hasn't been shown, a report gives all of it, whatever `--lines` is. If that's by its differences, #1 goes on as far as they rely on it. The other groups are cut as usual.
 - When the rules end, a reply that a report gave with an ignored number no longer counts as shown, even if the same rule is given again. One that was given in full still counts.
 - At a terminal, a `:catchup` is given when I press Enter, so one that's typed ahead doesn't pass a reply that's reported after that. From a pipe, it's given when its turn comes.
+- A reply is slow if a report has called its console silent, and it has finished once the console is at a prompt or dead. That includes what a console prints before its first line, and what it prints unasked.
+- The report that finds a slow reply finished gives again, from the start, the reply of every console whose last line was the same one, even if that console is set aside, silent or dead, or got the line by catching up. A reply that counted as shown still does.
+- If catching up is about to pass the end of a slow reply that no report has given, there's a report first.
 - A group's number is looked up when the command runs, and every report numbers the groups afresh. So use names in a script, or when you type ahead.
 - A name starts with a letter or a digit, and has only those, `-`, `_` and `.`. No two are the same.
 - Commands run under `/bin/sh` with `TERM=dumb`, so a console that's killed usually shows the shell's exit code, 128 plus the signal.

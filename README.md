@@ -51,6 +51,8 @@ With `--lines N`, a report gives only the first N lines of each group's reply or
 
 A `...` counts as a line, and a note in parentheses doesn't. Groups and `--strict` still go by whole replies. `:show` gives all of a console's last reply, so use it before you send the next line. Headings, messages and lists of missed lines are never cut, and a silent console that's already cut to its last 20 lines keeps those.
 
+A reply may outlast `--timeout`. When a report finds that it has finished, after `:wait` or otherwise, all the replies to that line are grouped whole and given from the start, as if they had come in time.
+
 A reply that was cut doesn't count as shown, since a warning may be in the rest. So if catching up stops at it, that one report gives all of it, whatever N is, and another `:catchup` then goes on.
 
 ## Running it
@@ -126,7 +128,7 @@ Catching up:
 - An `:ignore` sends no line, gives up none, and puts no console back in step.
 
 What you see:
-- Every console is in exactly one group. A group's members show the same prompt, and have printed the same lines since the previous report. So after `:wait`, they may have differed earlier in the reply. Putting all that are alike in the same group, and printing the groups, are only tested.
+- Every console is in exactly one group. A group's members show the same prompt, and have printed the same lines in the part of their replies that the report is about. That this is the whole reply once a slow one has finished, and otherwise what's new since the previous report, is only tested. Putting all that are alike in the same group, and printing the groups, are only tested.
 - Nothing but digits is ever ignored, and nothing at all without a rule. That just the numbers which the rules name are ignored, and that reports, `--strict` and what counts as shown go by that, are only tested.
 - What's kept of a console's output has no control character but tabs and line ends. That nothing else of it reaches your terminal, and that marks which reverse text are spelled out, are only tested.
 - A shared line that was begun or ended at a password prompt is marked as a secret. Noticing such a prompt, and keeping the secret off the screen and out of lists of missed lines, are only tested.
@@ -136,6 +138,6 @@ Checked on every line: it has no control character, and fits a terminal's line.
 
 Also only tested: finding `{name}` and `{n}` in what you type, refusing a wrong rule, editing a line, reading the commands, `--strict`, `--lines`, `:accept`, `:wait`, what `:interrupt` does to a console, pastes, signals, and printing the lines that were never sent.
 
-The whole program is compared with a plain model on generated sessions, with and without `--strict`, under `:expect` and `--lines`, with rules that come and go, and with consoles that stray, warn, stall and die. That checks what each console receives, what each report says of its standing, where catching up stops, and the exit code. Masking is compared with a plain search, and a report under `--lines` with the whole one. The scripts in test/ run it on real terminals. There, drawn sessions of typing, erasing, Ctrl-D, `:hold`, `:only` and `:catchup` check that each console gets exactly the lines that were typed wholly for its prompt, and that nothing typed at a password prompt is shown.
+The whole program is compared with a plain model on generated sessions, with and without `--strict`, under `:expect` and `--lines`, with rules that come and go, and with consoles that stray, warn, stall and die. That checks what each console receives, what each report says of its standing, where catching up stops, and the exit code. Masking is compared with a plain search, a report under `--lines` with the whole one, and a report of slow replies with that of the same ones in time. The scripts in test/ run it on real terminals. There, drawn sessions of typing, erasing, Ctrl-D, `:hold`, `:only` and `:catchup` check that each console gets exactly the lines that were typed wholly for its prompt, and that nothing typed at a password prompt is shown.
 
 No program can rule out a console changing its prompt in the instant between being read and being typed at, or a key being pressed in the instant that a new prompt or a report is printed.

@@ -51,6 +51,9 @@ pub fn Delivery.open(take self) -> (Text, Text) {
   (name, text)
 }
 
+// Tells one line from another. Shared and private lines are numbered apart.
+pub type LineId = shared(Size) | private(Size)
+
 // One of the consoles.
 pub type Member {
   pub readonly name: Text,
@@ -58,6 +61,7 @@ pub type Member {
   pub readonly is_aside: Bool = false,
   // The number of the first shared line that it hasn't had.
   pub readonly next: Size = 0,
+  pub readonly last_line: LineId? = none,
   // The numbers of the shared lines that it was sent, in order, and of those that were skipped.
   sent: ProofOnly<List<Size>> = proof_only([]),
   skipped: ProofOnly<List<Size>> = proof_only([]),
@@ -75,6 +79,7 @@ pub type Fleet {
   // The shared lines, in the order in which they were typed.
   pub readonly lines: List<Line> = [],
   pub readonly rules: Rules,
+  private_count: Size = 0,
   // The prompt that the consoles last agreed on.
   agreed: Pattern? = none,
   // That prompt as each console in step had printed it.
@@ -195,8 +200,9 @@ pub fn Member.is_ready_for(self, prompt: Pattern, rules: Rules) -> Bool {
 }
 
 // A prompt is good for one line, so the console shows none until it's next observed.
-fn Member.answer(edit self, line: Line) -> Delivery {
+fn Member.answer(edit self, line: Line, id: LineId) -> Delivery {
   @showing = :no_prompt
+  @last_line = id
 
   // allow(slow-guard): a line is short, and this is the last check before it's typed.
   Delivery { name: @name, text: line.text.fill(@name) }
@@ -210,7 +216,7 @@ fn Member.take_next(edit self, lines: [Line]) -> Delivery {
   claim @next == before.next + 1 and @sent == before.sent + [before.next]
   claim @name == before.name and @is_aside == before.is_aside and @skipped == before.skipped
 
-  delivery = @answer(lines[@next])
+  delivery = @answer(lines[@next], :shared(@next))
   self = Member { ..self, next: @next + 1, sent: proof_only(@sent + [@next]) }
   delivery
 }
@@ -580,11 +586,13 @@ pub fn Fleet.send_private(
   })
 
   if not can_all_take { return none }
+  id = LineId.private(@private_count)
+  @private_count += 1
   var deliveries = List<Delivery?>()
   for index in 0..@consoles.size {
     edit console = @consoles[index]
     is_taker = audience.has(index) and console.showing is not :dead(_)
-    deliveries.push(if is_taker { console.answer(line) } else { none })
+    deliveries.push(if is_taker { console.answer(line, id) } else { none })
   }
 
   deliveries

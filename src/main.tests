@@ -921,7 +921,29 @@ test "a slow reply is repeated once, and only for the consoles whose last line t
     stdout = typeonce("--timeout 1s aa bb cc", "{before}\n:wait\n:status\n").stdout
     (_, some(waited)) = stdout.cut_text(":wait\n") else panic("it's echoed")
     expect waited.contains(": bb\n  | one\n  | two\n")
-    expect waited.lines().count(line => line.starts_with("  ")) == 2
+    expect waited.lines().count(line => line.starts_with("  ") and not line.starts_with("  \""))
+      == 2
+  })
+}
+
+test "a reply that was shown in full stays shown, though it's repeated with a number ignored" {
+  on_machine(() => {
+    halting_console("aa", ["0 records\n"])
+    halting_console("bb", ["", "0 records\n"])
+    halting_console("cc", ["9000 records\n"])
+    script = "work\n:ignore \{n} records\n:wait\n:hold cc\nnext\n:ignore\n:catchup\n"
+    result = typeonce("--timeout 1s aa bb cc", script)
+    expect result.stdout.contains("{all_agree}  | \{n} records\n")
+    expect Exec.stdin_of(2) == "work\rnext\r" and result.exit_code == 0
+  })
+}
+
+test "there's a last report for a slow reply whose prompt had come, but not yet stood still" {
+  on_machine(() => {
+    halting_console("aa", ["ERROR\n{rows(1, 25)}", ""])
+    result = typeonce("--timeout 1600ms --lines 1 aa", "backup\n")
+    expect result.stdout.contains(`silent after "{name}>"`) and result.exit_code == 0
+    expect result.stdout.ends_with("  | ERROR\n  (25 more lines: see :show)\n")
   })
 }
 

@@ -28,6 +28,8 @@ pub type Screen {
   pub readonly has_news: Bool = false,
   // Whether lines were dropped before they had been reported.
   pub readonly is_cut: Bool = false,
+  // Whether any were dropped, reported or not.
+  has_lost_start: Bool = false,
   // Goes up whenever the last reply changes.
   pub readonly edition: Size = 0,
   reported_bytes: Size = 0,
@@ -133,6 +135,7 @@ pub fn Screen.mark_masked(edit self) { @is_masked = true }
 // Those numbers matter again, so the reply hasn't been shown until all of it is repeated.
 pub fn Screen.end_masking(edit self) {
   if not @is_masked { return }
+  @is_masked = false
   @is_shortened = true
   @sighting = none
 }
@@ -145,8 +148,8 @@ pub fn Screen.shown_with(self, last_report: Size) -> Text? {
 // Makes all of the reply news again.
 pub fn Screen.repeat_reply(edit self) {
   @reported_bytes = 0
+  @is_cut = @has_lost_start
   @is_shortened = false
-  @is_masked = false
   @has_news = true
 }
 
@@ -160,6 +163,7 @@ pub fn Screen.start_reply(edit self, typed: Str) -> Text {
   @edition += 1
   @reported_bytes = 0
   @earlier_bytes = @reply.size
+  @has_lost_start = @is_cut
   @is_shortened = false
   @is_masked = false
   @sighting = none
@@ -282,6 +286,7 @@ fn Screen.finish_line(edit self) {
     half = @reply.size / 2
     end = half + @reply.bytes[half..].find_or_end('\n') + 1
     if end > @reported_bytes { @is_cut = true }
+    @has_lost_start = true
     @drop_reply_before(end)
   }
 }

@@ -89,6 +89,13 @@ test "endless output takes limited memory, and the loss is noted" {
   screen.push("\napp> ")
   expect screen.is_cut and screen.reply.size <= max_reply_bytes
   expect screen.unfinished_line() == "app>"
+
+  // It's noted again if that reply is repeated, and not for the next.
+  screen.mark_reported(1, "app>", is_shortened: false)
+  is_next = each(false, true)
+  if is_next { _ = screen.start_reply("show") }
+  screen.repeat_reply()
+  expect screen.is_cut != is_next
 }
 
 table Piece | text: Str {

@@ -585,6 +585,9 @@ fn Session.catch_up(edit self, chosen: [Size], last_report: Size) {
     clearances = @next_to_catch_up(targets, last_report)
     round: List<Size> = clearances.map(cleared => cleared.index)
     first = round.first() else break
+
+    // The rest of a slow reply would otherwise be grouped with the reply to the next line.
+    if round.any(index => @has_late_lines(index)) { @report_stops(targets, last_report) }
     line = @fleet.missed(first)[0]
     prompt = line.prompt_under(@fleet.rules)
     io.write_stdout("[catch up {@names(round).join(" ")}] {prompt} {report.line_text(line)}\n")
@@ -611,6 +614,11 @@ fn Session.catch_up(edit self, chosen: [Size], last_report: Size) {
       io.write_stdout("{console.name} is still set aside: {@why_not_caught_up(index)}.\n")
     }
   }
+}
+
+fn Session.has_late_lines(self, index: Size) -> Bool {
+  name = @name(index)
+  @terminals.has_finished_late(name) and not @terminals.screen(name).news().is_empty()
 }
 
 fn Session.why_not_caught_up(self, index: Size) -> Text {
@@ -735,6 +743,7 @@ fn Session.in_step(self) -> List<Size> { @fleet.select(console => not console.is
 // Shows the groups, and takes aim for the next line. --lines doesn't cut the replies of `in_full`.
 fn Session.report(edit self, in_full: [Size] = []) {
   @aim = @take_aim()
+  @repeat_late_replies()
   views = @everyone().map(index => @view(index))
   sorted = groups.group(views)
   @groups = sorted.map(group => copy group.members)
@@ -745,12 +754,30 @@ fn Session.report(edit self, in_full: [Size] = []) {
   if @aim is none and not @is_everyone_dead() { io.write_stdout("{@advice()}\n") }
 }
 
+// Once a slow reply has finished, all the replies to that line are grouped and given whole, so that
+// it doesn't matter where they paused.
+fn Session.repeat_late_replies(edit self) {
+  late = @fleet.consoles.filter(console => @terminals.has_finished_late(console.name))
+  for console in @fleet.consoles {
+    if late.any(other => other.last_line == console.last_line) {
+      @terminals.repeat_reply(console.name)
+    }
+  }
+}
+
 fn Session.mark_reported(edit self, index: Size, view: View, is_shortened: Bool) {
   // A prompt that has changed only by an ignored number was shown as early as the one before it.
   is_known = @was_shown(index, @input.last_report)
   prompt = if is_known { none } else { @fleet.consoles[index].prompt() }
-  @terminals.mark_reported(view.name, @input.last_report, prompt?.text, is_shortened)
-  if view.reply.has(pattern.number_mark) { @terminals.mark_masked(view.name) }
+
+  // A reply that has been shown stays so, however it's cut or masked when it's repeated.
+  @terminals.mark_reported(
+    view.name,
+    @input.last_report,
+    prompt?.text,
+    is_shortened and not is_known,
+  )
+  if view.reply.has(pattern.number_mark) and not is_known { @terminals.mark_masked(view.name) }
 }
 
 fn Session.is_everyone_dead(self) -> Bool {

@@ -28,6 +28,8 @@ type Station {
   ending: Ending? = none,
   // What the administrator has said is a prompt. It lasts until anything is typed or printed.
   accepted: Text? = none,
+  // Whether the last report called it silent, and it has been sent no line since.
+  is_slow: Bool = false,
 }
 
 pub type Terminals {
@@ -79,7 +81,14 @@ pub fn Terminals.screen(self, name: Str) -> read Screen { @stations[name].screen
 
 pub fn Terminals.edition(self, name: Str) -> Size { @stations[name].screen.edition }
 
-pub fn Terminals.has_news(self) -> Bool { @stations.any((_, station) => station.screen.has_news) }
+pub fn Terminals.has_news(self) -> Bool {
+  @stations.any((name, station) => station.screen.has_news or @has_finished_late(name))
+}
+
+// Whether a reply that the last report found unfinished has now ended, in a prompt or a death.
+pub fn Terminals.has_finished_late(self, name: Str) -> Bool {
+  @stations[name].is_slow and @showing(name) is not :no_prompt
+}
 
 pub fn Terminals.mark_reported(
   edit self,
@@ -88,6 +97,7 @@ pub fn Terminals.mark_reported(
   prompt: Str?,
   is_shortened: Bool,
 ) {
+  @stations[name].is_slow = @showing(name) is :no_prompt
   @stations[name].screen.mark_reported(report, prompt, is_shortened)
 }
 
@@ -128,6 +138,7 @@ pub fn Terminals.send(edit self, take delivery: Delivery) -> Sample {
 
   (name, text) = delivery.open()
   answered = @stations[name].screen.start_reply(text)
+  @stations[name].is_slow = false
   @press(name, "{text}\r")
   Sample { name, text: answered }
 }

@@ -1,0 +1,51 @@
+#!/usr/bin/env python3
+"""Interrupts real consoles whose commands go on after them."""
+import os
+import subprocess
+
+PATIENCE = 60
+
+# Goes back to its prompt at Ctrl-C. `quit` exits with the code that it was started with.
+CONSOLE = r"""
+import sys, time
+while True:
+    try:
+        line = input("aa> ")
+        if line == "work":
+            time.sleep(9)
+        if line == "quit":
+            sys.exit(int(sys.argv[1]))
+    except KeyboardInterrupt:
+        print()
+"""
+
+
+def ending(command, *lines):
+    """Returns the report that follows the last line, and the exit code."""
+    run = subprocess.run(
+        [os.environ["PROGRAM"], "--timeout", "2s", "-c", command, "aa"],
+        input="".join(f"{line}\n" for line in lines),
+        stdout=subprocess.PIPE,
+        text=True,
+        timeout=PATIENCE,
+    )
+    return run.stdout.split(f" {lines[-1]}\n")[-1], run.returncode
+
+
+def the_rest_of_the_command_runs_if_the_console_survives(joint):
+    command = f"python3 console.py 0 {joint} {{ echo saving; exit 7; }}"
+    result = ending(command, ":wait", "work", ":interrupt aa", "quit")
+    assert result == ("#1 (1) dead, exit code 7: aa\n  | saving\n", 1), (command, result)
+
+
+def a_console_that_is_killed_ends_its_command(command):
+    result = ending(command, ":interrupt aa")
+    assert result == ("#1 (1) dead, exit code 130: aa\n", 1), (command, result)
+
+
+with open("console.py", "w") as script:
+    script.write(CONSOLE)
+
+a_console_that_is_killed_ends_its_command("sleep 9 && echo saving")
+for joint in ["&&", ";"]:
+    the_rest_of_the_command_runs_if_the_console_survives(joint)

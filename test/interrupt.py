@@ -1,7 +1,9 @@
 #!/usr/bin/env python3
 """Interrupts real consoles whose commands go on after them."""
+import itertools
 import os
 import subprocess
+from concurrent.futures import ThreadPoolExecutor
 
 PATIENCE = 60
 
@@ -38,6 +40,12 @@ def the_rest_of_the_command_runs_if_the_console_survives(joint):
     assert result == ("#1 (1) dead, exit code 7: aa\n  | saving\n", 1), (command, result)
 
 
+def a_survived_ctrl_c_changes_nothing(shape, code, count):
+    command = shape.replace("CONSOLE", f"python3 console.py {code}")
+    result = ending(command, ":wait", "work", *[":interrupt aa"] * count, "quit")
+    assert result == ending(command, ":wait", "quit"), (command, count, result)
+
+
 def a_console_that_is_killed_ends_its_command(command):
     result = ending(command, ":interrupt aa")
     assert result == ("#1 (1) dead, exit code 130: aa\n", 1), (command, result)
@@ -46,6 +54,24 @@ def a_console_that_is_killed_ends_its_command(command):
 with open("console.py", "w") as script:
     script.write(CONSOLE)
 
-a_console_that_is_killed_ends_its_command("sleep 9 && echo saving")
-for joint in ["&&", ";"]:
-    the_rest_of_the_command_runs_if_the_console_survives(joint)
+SHAPES = [
+    "CONSOLE",
+    "CONSOLE && echo saving",
+    "CONSOLE || echo undoing",
+    "CONSOLE; echo it gave $?; exit 7",
+    "set -e; CONSOLE; echo saving",
+    "if CONSOLE; then echo saving; else exit 9; fi",
+]
+
+KILLED = [
+    "sleep 9 && echo saving",
+    "sleep 9; echo saving",
+    "sleep 9 || echo undoing",
+    "while :; do sleep 9; done",
+]
+
+with ThreadPoolExecutor(8) as pool:
+    list(pool.map(a_console_that_is_killed_ends_its_command, KILLED))
+    cases = itertools.product(SHAPES, [0, 3], [1, 2])
+    list(pool.map(lambda case: a_survived_ctrl_c_changes_nothing(*case), cases))
+    list(pool.map(the_rest_of_the_command_runs_if_the_console_survives, ["&&", ";"]))

@@ -2,6 +2,7 @@
 
 ## Open questions about the spec
 - Should `--lines` also cut a reply that catching up stops at? It doesn't now. By rule 8 that reply has to be shown before `:catchup` can pass it, and `:show` doesn't count, so a cut would leave the console stuck. If `:show` counted, this report could be cut too.
+- Is exit code 130 a good enough sign that the Ctrl-C of `:interrupt` killed a console? It's all that `/bin/sh` can see. So a console that survives, and later exits with 130 by itself, loses the rest of its command, and is reported as dead with that code. And one that handles the Ctrl-C by exiting with another code counts as having survived, so after 0 its `&&` is run.
 
 ## Rules that must always hold
 1. A line goes only to consoles that show the prompt I typed it for when it's sent, however long the replies before it. Nothing that I typed for one prompt reaches a console that shows another.
@@ -37,6 +38,7 @@
 - A group's number is looked up when the command runs, and every report numbers the groups afresh. So use names in a script, or when you type ahead.
 - A name starts with a letter or a digit, and has only those, `-`, `_` and `.`. No two are the same.
 - Commands run under `/bin/sh` with `TERM=dumb`, so a console that's killed usually shows the shell's exit code, 128 plus the signal.
+- If the Ctrl-C of `:interrupt` kills a console, nothing more of its command is run, even after `;` or `||`, or in a loop.
 - The commonest prompt among the consoles in step leads. A tie goes to the previous prompt, and then to the one that more of all the consoles show, and then to the first console's.
 - There's no prompt to type for while more of the consoles in step are silent than show the commonest. If they fall silent after the last report, the line is refused, a report shows who is silent, and nobody is set aside for that line or owed it. Catching up goes on however many are silent.
 - A silent console is set aside once a line goes without it, even if its prompt came just after the report. With `--strict` it's set aside at once.

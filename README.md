@@ -85,6 +85,8 @@ A line that starts with a colon is a command, so type `::` to send one. WHO is a
 
 A line under `:only` goes to all of its live consoles, or to none. While they aren't all at one prompt, yours is `(no prompt)` and lines are refused, so use `:wait`, or `:only` with fewer.
 
+If a console survives the Ctrl-C of `:interrupt`, the rest of its command runs as usual, as in `-c 'console && save'`, and the report gives the whole command's exit code. If the Ctrl-C kills it, its command ends there.
+
 Your own Ctrl-C stops a wait or a catch-up, and doesn't reach the consoles. Lines can also come from a pipe:
 
     printf 'show\nsave\n' | out/typeonce -c 'sh examples/console.sh {name}' east west
@@ -98,6 +100,7 @@ It has these limits, and NOTES.md has the finer rules:
 - A reply over 8 MiB loses its start, and the report says so. A warning there doesn't stop catching up.
 - Only digits can be ignored. A hexadecimal id, a month's name, a minus sign or the padding before a number still counts as a difference.
 - A pause after `50%` counts as a prompt, unless `-p` rules that out. A script's next line is then sent early, and the console reads it at whatever it asks next.
+- The Ctrl-C of `:interrupt` reaches every process of a console's command. So it kills a subshell, as in `(console && save)`, or the `tee` in `console | tee log`, even if the console would survive. The command's own shell goes on, so put a console that's just a loop around `read` in a script.
 - The way out kills only a console's own process group. A program that has left that, and ignores the hangup, goes on running.
 - A script's end hangs up on consoles that are still silent, even in the middle of a change. So `--timeout` has to cover the slowest step.
 

@@ -15,8 +15,10 @@ fn console(command: Str, outputs: [Str]) {
   play(command, steps + [:read_to_end])
 }
 
+const shell_preamble = "trap exit HUP; trap '[ $? != 130 ] || exit 130' INT; "
+
 fn play(command: Str, steps: List<ScriptStep>, code: Int = 0) {
-  Exec.register("/bin/sh", Script { steps, code }, ["trap exit HUP INT; {command}"])
+  Exec.register("/bin/sh", Script { steps, code }, ["{shell_preamble}{command}"])
 }
 
 // Each console's command is its name.

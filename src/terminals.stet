@@ -15,7 +15,9 @@ const rows = 1000
 pub const hangup_grace = 3s
 
 // Without this, the shell would die at once, and take down a program that handles these signals.
-const shell_preamble = "trap exit HUP INT; "
+// A trap runs when that program has ended, however much later. So after a Ctrl-C, the rest of the
+// command is left out only if the program was killed by it, which the shell knows as code 130.
+const shell_preamble = "trap exit HUP; trap '[ $? != 130 ] || exit 130' INT; "
 
 pub data Launch { name: Text, command: Text }
 

@@ -1,7 +1,6 @@
 # Notes
 
 ## Open questions about the spec
-- Should `--lines` also cut a reply that catching up stops at? It doesn't now. By rule 8 that reply has to be shown before `:catchup` can pass it, and `:show` doesn't count, so a cut would leave the console stuck. If `:show` counted, this report could be cut too.
 - Is exit code 130 a good enough sign that the Ctrl-C of `:interrupt` killed a console? It's all that `/bin/sh` can see. So a console that survives, and later exits with 130 by itself, loses the rest of its command, and is reported as dead with that code. And one that handles the Ctrl-C by exiting with another code counts as having survived, so after 0 its `&&` is run.
 
 ## Rules that must always hold
@@ -29,7 +28,7 @@
 - A console's last reply is the finished lines since it was last sent a line, with any that it printed unasked. A line was typed for the last replies of the consoles that got it at once, and not of those that caught up later.
 - For catching up, a reply is like those if it would share a group with one of them. As in a group, the lost start of a reply over 8 MiB isn't compared. The reply to the last missed line isn't compared at all.
 - A reply has been shown once reports have given all of it, and then its prompt. `:show` doesn't count, and nor does a report that left out some of a silent console's lines. Nor does one in which `--lines` cut the reply, its differences, or lines of #1 that its `...` or `(the same reply as #1)` stands for.
-- If catching up stops at a reply that hasn't been shown, a report gives all of it, whatever `--lines` is. If that's by its differences, #1 goes on as far as they rely on it. The other groups are cut as usual.
+- `--lines` doesn't cut a reply that catching up stops at, and `:show` doesn't count as showing it. So if it hasn't been shown, a report gives all of it. If that's by its differences, #1 goes on as far as they rely on it. The other groups are cut as usual.
 - When the rules end, a reply that a report gave with an ignored number no longer counts as shown, even if the same rule is given again. One that was given in full still counts.
 - At a terminal, a `:catchup` is given when I press Enter, so one that's typed ahead doesn't pass a reply that's reported after that. From a pipe, it's given when its turn comes.
 - A reply is slow if a report has called its console silent, and it has finished once the console is at a prompt or dead. That includes what a console prints before its first line, and what it prints unasked.

@@ -112,7 +112,7 @@ Each rule below is proved, up to where it says otherwise. Prompts and replies co
 
 Sending a line:
 - A line, whether shared, caught up or private, is given to a console only if the prompt last read from it is the one that the line was typed for. The one exception is under "Catching up". The line has that console's name in it wherever you wrote `{name}`.
-- The consoles are read again just before each such line, after any report or `[catch up …]` line has been printed. No reply is read or compared between that and the line. That the line then arrives promptly, however long the replies are, is only tested.
+- The consoles are read again just before each such line, after any report or `[catch up …]` line has been printed. No replies are compared between that and the line. That the line then arrives promptly, however long the replies are, is only tested.
 - Unless it's refused, a shared line is given to exactly those consoles that were counted in your prompt, are in step and still show that prompt. One that's set aside doesn't get it.
 - A shared line is refused if, at that last look, more of the consoles in step are silent than show its prompt. Refusing it sets nobody aside, and nobody is owed it.
 - A private line is given to every console of `:only` that isn't dead, or to none, and to no other. It's never owed.
@@ -139,8 +139,8 @@ What you see:
 
 Checked on every line: it has no control character, and fits a terminal's line.
 
-Also only tested: finding `{name}` and `{n}` in what you type, refusing a wrong rule, editing a line, reading the commands, `--strict`, `--lines`, `:accept`, `:wait`, what `:interrupt` does to a console, pastes, signals, and printing the lines that were never sent.
+Also only tested: finding `{name}` and `{n}` in what you type, refusing a wrong rule, editing a line, reading the commands, `--strict`, `--lines`, `:accept`, `:wait`, what `:interrupt` does to a console and to the rest of its command, pastes, signals, and printing the lines that were never sent.
 
-The whole program is compared with a plain model on generated sessions, with and without `--strict`, under `:expect` and `--lines`, with rules that come and go, and with consoles that stray, warn, stall and die. That checks what each console receives, what each report says of its standing, where catching up stops, and the exit code. Masking is compared with a plain search, a report under `--lines` with the whole one, and a report of slow replies with that of the same ones in time. The scripts in test/ run it on real terminals. There, drawn sessions of typing, erasing, Ctrl-D, `:hold`, `:only` and `:catchup` check that each console gets exactly the lines that were typed wholly for its prompt, and that nothing typed at a password prompt is shown.
+The whole program is compared with a plain model on generated sessions, with and without `--strict`, under `:expect` and `--lines`, with rules that come and go, and with consoles that stray, warn, stall and die. That checks what each console receives, what each report says of its standing, where catching up stops, and the exit code. Masking is compared with a plain search, a report under `--lines` with the whole one, and a report of slow replies with that of the same ones in time. The scripts in test/ run it on real terminals, with questions that change just after a long reply is answered, and with commands that go on after an `:interrupt`. There, drawn sessions of typing, erasing, Ctrl-D, `:hold`, `:only` and `:catchup` check that each console gets exactly the lines that were typed wholly for its prompt, and that nothing typed at a password prompt is shown.
 
 No program can rule out a console changing its prompt in the instant between being read and being typed at, or a key being pressed in the instant that a new prompt or a report is printed.

@@ -1,8 +1,5 @@
 # Notes
 
-## Open questions about the spec
-- Is exit code 130 a good enough sign that the Ctrl-C of `:interrupt` killed a console? It's all that `/bin/sh` can see. So a console that survives, and later exits with 130 by itself, loses the rest of its command, and is reported as dead with that code. And one that handles the Ctrl-C by exiting with another code counts as having survived, so after 0 its `&&` is run.
-
 ## Rules that must always hold
 1. A line goes only to consoles that show the prompt I typed it for when it's sent, however long the replies before it. Nothing that I typed for one prompt reaches a console that shows another.
 2. Catching up sends each missed line once, in the order I typed them, however often it stops. None is left out unless I skip it.

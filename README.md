@@ -100,6 +100,7 @@ It has these limits, and NOTES.md has the finer rules:
 - A reply over 8 MiB loses its start, and the report says so. A warning there doesn't stop catching up.
 - Only digits can be ignored. A hexadecimal id, a month's name, a minus sign or the padding before a number still counts as a difference.
 - A pause after `50%` counts as a prompt, unless `-p` rules that out. A script's next line is then sent early, and the console reads it at whatever it asks next.
+- After an `:interrupt`, exit code 130 counts as killed, and any other code as having survived. So a console that survives, and later exits with 130 by itself, loses the rest of its command. One that handles the Ctrl-C by exiting with 0 has its `&&` run.
 - The Ctrl-C of `:interrupt` reaches every process of a console's command. So it kills a subshell, as in `(console && save)`, or the `tee` in `console | tee log`, even if the console would survive. The command's own shell goes on, so put a console that's just a loop around `read` in a script.
 - The way out kills only a console's own process group. A program that has left that, and ignores the hangup, goes on running.
 - A script's end hangs up on consoles that are still silent, even in the middle of a change. So `--timeout` has to cover the slowest step.

@@ -5,8 +5,7 @@ import select
 import termios
 import time
 
-PROGRAM = os.environ["PROGRAM"]
-PATIENCE = 30
+from harness import PATIENCE, PROGRAM, received, wait_for_file, wait_until, write_file
 
 
 class Admin:
@@ -41,8 +40,7 @@ class Admin:
 
     def tell(self, name, prompt=""):
         """Lets a console that's busy go on."""
-        with open(f"{self.folder}/{name}.go", "w") as go:
-            go.write(prompt)
+        write_file(f"{self.folder}/{name}.go", prompt)
 
     def release(self, then):
         for name in self.names:
@@ -50,46 +48,38 @@ class Admin:
         self.expect(then)
 
     def touch(self, name):
-        open(f"{self.folder}/{name}", "w").close()
+        write_file(f"{self.folder}/{name}")
 
     def wait_for_file(self, name):
-        deadline = time.monotonic() + PATIENCE
-        while not os.path.exists(f"{self.folder}/{name}"):
-            assert time.monotonic() < deadline, f"no {name} after:\n{self.transcript}"
-            time.sleep(0.02)
+        wait_for_file(f"{self.folder}/{name}")
 
     def quit(self):
         self.type(":quit\n", "\n")
         return self.exit_code()
 
     def received(self, name):
-        if not os.path.exists(f"{self.folder}/{name}.log"):
-            return []
-        with open(f"{self.folder}/{name}.log") as log:
-            return log.read().splitlines()
+        return received(self.folder, name)
 
     def expect_received(self, *lines, names=None):
-        deadline = time.monotonic() + PATIENCE
         for name in names or self.names:
-            while len(self.received(name)) < len(lines) and time.monotonic() < deadline:
-                time.sleep(0.02)
-            assert self.received(name) == list(lines), f"{name} had {self.received(name)}"
+            complaint = lambda: f"{name} had {self.received(name)}"
+            wait_until(lambda: len(self.received(name)) >= len(lines), complaint)
+            assert self.received(name) == list(lines), complaint()
 
     def echoes(self):
         return bool(termios.tcgetattr(self.terminal)[3] & termios.ECHO)
 
     def wait_until_read_key_by_key(self):
-        deadline = time.monotonic() + PATIENCE
-        while self.echoes():
-            assert time.monotonic() < deadline, f"still echoing after:\n{self.transcript}"
-            time.sleep(0.02)
+        wait_until(lambda: not self.echoes(), lambda: f"still echoing after:\n{self.transcript}")
 
     def exit_code(self):
-        deadline = time.monotonic() + PATIENCE
-        while (ended := os.waitpid(self.pid, os.WNOHANG))[0] == 0:
-            assert time.monotonic() < deadline, f"still running after:\n{self.transcript}"
-            time.sleep(0.02)
+        ended = wait_until(self.reap, lambda: f"still running after:\n{self.transcript}")
         return os.waitstatus_to_exitcode(ended[1])
+
+    def reap(self):
+        """Returns the program's process id and status, once it has ended."""
+        ended = os.waitpid(self.pid, os.WNOHANG)
+        return ended if ended[0] else None
 
 
 def refusal(prompt):

@@ -5,6 +5,7 @@ import os
 import random
 
 from admin import Admin, refusal
+from harness import write_file
 
 # Writes down each line that it's given, and then waits to be told its next prompt.
 PUPPET = r"""
@@ -221,8 +222,7 @@ def only_enter_sends_a_line_and_all_of_it_can_be_erased_until_then():
         assert sum(pool.map(play_until_ctrl_d_quits, range(16))) > 0
 
 
-with open("puppet.sh", "w") as script:
-    script.write(PUPPET)
+write_file("puppet.sh", PUPPET)
 
 a_console_gets_exactly_the_lines_typed_wholly_for_its_prompt_and_no_password_shows()
 only_enter_sends_a_line_and_all_of_it_can_be_erased_until_then()

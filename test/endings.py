@@ -1,57 +1,52 @@
 #!/usr/bin/env python3
 """Ends a session in each way that the program can notice, while a console is owed a line."""
-import os
 import resource
 import signal
 import socket
-import subprocess
 
-PATIENCE = 30
+from harness import PATIENCE, Run
+
 CONSOLE = "while printf '> ' && read -r line; do :; done"
 OWED = 'Never sent to b:\n  "save" at ">"\n'
 
 
-class Run:
-    def __init__(self):
-        self.input, theirs = socket.socketpair()
+def owe_a_line():
+    """Returns the run, and the socket that its input comes from."""
+    ours, theirs = socket.socketpair()
 
-        # Closing a socket that has unread data makes the other end's read fail.
-        theirs.send(b"unread")
-        arguments = ["--timeout", f"{PATIENCE}s", "-c", CONSOLE, "a", "b"]
-        self.program = subprocess.Popen(
-            [os.environ["PROGRAM"], *arguments],
-            stdin=theirs,
-            stdout=subprocess.PIPE,
-            stderr=subprocess.PIPE,
-            text=True,
-        )
-        theirs.close()
-        self.input.send(b":hold b\nsave\n")
-        assert any("1 line behind" in line for line in self.program.stdout)
+    # Closing a socket that has unread data makes the other end's read fail.
+    theirs.send(b"unread")
+    run = Run(CONSOLE, ["a", "b"], stdin=theirs)
+    theirs.close()
+    ours.send(b":hold b\nsave\n")
+    run.read_through("1 line behind: b\n")
+    return run, ours
 
-    def expect_end(self, exit_code, stream):
-        assert self.program.wait(PATIENCE) == exit_code, self.program.returncode
-        listed = stream.read()
-        assert OWED in listed, f"nothing is listed in {listed!r}"
+
+def expect_end(run, exit_code, stream):
+    assert run.program.wait(PATIENCE) == exit_code, run.program.returncode
+    listed = stream.read().decode()
+    assert OWED in listed, f"nothing is listed in {listed!r}"
 
 
 def the_input_fails():
-    run = Run()
-    run.input.close()
-    run.expect_end(3, run.program.stdout)
+    run, feed = owe_a_line()
+    feed.close()
+    expect_end(run, 3, run.program.stdout)
 
 
 def the_output_is_closed(last_line):
-    run = Run()
+    run, feed = owe_a_line()
     run.program.stdout.close()
-    run.input.send(last_line)
-    run.expect_end(3, run.program.stderr)
+    feed.send(last_line)
+    expect_end(run, 3, run.program.stderr)
 
 
 def a_signal_comes(kind):
-    run = Run()
-    run.program.send_signal(kind)
-    run.expect_end(-kind, run.program.stdout)
+    run, feed = owe_a_line()
+    with feed:
+        run.program.send_signal(kind)
+        expect_end(run, -kind, run.program.stdout)
 
 
 resource.setrlimit(resource.RLIMIT_CORE, (0, 0))

@@ -1,11 +1,9 @@
 #!/usr/bin/env python3
 """Interrupts real consoles whose commands go on after them."""
 import itertools
-import os
-import subprocess
 from concurrent.futures import ThreadPoolExecutor
 
-PATIENCE = 60
+from harness import Run, write_file
 
 # Goes back to its prompt at Ctrl-C. `quit` exits with the code that it was started with.
 CONSOLE = r"""
@@ -24,14 +22,8 @@ while True:
 
 def ending(command, *lines):
     """Returns the report that follows the last line, and the exit code."""
-    run = subprocess.run(
-        [os.environ["PROGRAM"], "--timeout", "2s", "-c", command, "aa"],
-        input="".join(f"{line}\n" for line in lines),
-        stdout=subprocess.PIPE,
-        text=True,
-        timeout=PATIENCE,
-    )
-    return run.stdout.split(f" {lines[-1]}\n")[-1], run.returncode
+    output, _, exit_code = Run(command, ["aa"], timeout=2, patience=60).finish(*lines)
+    return output.split(f" {lines[-1]}\n")[-1], exit_code
 
 
 def the_rest_of_the_command_runs_if_the_console_survives(joint):
@@ -51,8 +43,7 @@ def a_console_that_is_killed_ends_its_command(command):
     assert result == ("#1 (1) dead, exit code 130: aa\n", 1), (command, result)
 
 
-with open("console.py", "w") as script:
-    script.write(CONSOLE)
+write_file("console.py", CONSOLE)
 
 SHAPES = [
     "CONSOLE",

@@ -1,10 +1,8 @@
 #!/usr/bin/env python3
 """Answers a question that follows 200,000 lines, and that changes just after the answer."""
-import os
-import subprocess
 import time
 
-PATIENCE = 120
+from harness import Run, write_file
 
 # Writes down each line that it's given, with the question that it was asking.
 CONSOLE = r"""
@@ -34,47 +32,24 @@ while True:
 """
 
 
-class Run:
-    def __init__(self, folder, names, *options):
-        os.mkdir(folder)
-        self.folder = folder
-        arguments = ["--timeout", f"{PATIENCE}s", "--lines", "1", "-p", ">", "-p", "?", *options]
-        self.program = subprocess.Popen(
-            [os.environ["PROGRAM"], *arguments, "-c", "python3 ../console.py {name}", *names],
-            cwd=folder,
-            stdin=subprocess.PIPE,
-            stdout=subprocess.PIPE,
-            text=True,
-        )
+def start(folder, names, *options):
+    options = ["--lines", "1", "-p", ">", "-p", "?", *options]
+    command = "python3 ../console.py {name}"
+    return Run(command, names, *options, folder=folder, timeout=120, patience=120)
 
-    def enter(self, *lines):
-        self.program.stdin.write("".join(f"{line}\n" for line in lines))
-        self.program.stdin.flush()
 
-    def read_through(self, text):
-        assert any(text in line for line in self.program.stdout), f"no {text!r} in {self.folder}"
-
-    def change_question_and_end(self):
-        """Returns the rest of the output, and the exit code."""
-        time.sleep(0.2)
-        open(f"{self.folder}/expired", "w").close()
-        self.program.stdin.close()
-        return self.program.stdout.read(), self.program.wait(PATIENCE)
-
-    def expect_received(self, names, *lines):
-        for name in names:
-            with open(f"{self.folder}/{name}.log", "a+") as log:
-                log.seek(0)
-                received = log.read().splitlines()
-            assert received == list(lines), f"in {self.folder}, {name} had {received}"
+def change_question_and_end(run):
+    time.sleep(0.2)
+    write_file(f"{run.folder}/expired")
+    return run.finish()
 
 
 def a_shared_line_is_not_held_up_by_a_console_that_is_set_aside(names):
-    run = Run(f"shared-{len(names)}", [*names, "dd"])
+    run = start(f"shared-{len(names)}", [*names, "dd"])
     run.enter(":hold dd", "purge")
     run.read_through('at "Sure?"')
     run.enter("y")
-    rest, exit_code = run.change_question_and_end()
+    rest, _, exit_code = change_question_and_end(run)
     run.expect_received(names, "> purge", "Sure? y")
     run.expect_received(["dd"])
     assert rest.endswith('Never sent to dd:\n  "purge" at "{name}>"\n  "y" at "Sure?"\n'), rest
@@ -82,11 +57,11 @@ def a_shared_line_is_not_held_up_by_a_console_that_is_set_aside(names):
 
 
 def a_private_line_goes_to_its_own_question():
-    run = Run("private", ["aa", "bb", "cc", "dd"])
+    run = start("private", ["aa", "bb", "cc", "dd"])
     run.enter(":only aa bb cc", "purge")
     run.read_through('at "Sure?"')
     run.enter("y")
-    run.change_question_and_end()
+    change_question_and_end(run)
     run.expect_received(["aa", "bb", "cc"], "> purge", "Sure? y")
 
 
@@ -94,16 +69,15 @@ def a_missed_line_goes_to_its_own_question():
     """No report shows the held consoles' replies in full, so they're compared with the others'."""
     names = [f"app{number:02}" for number in range(1, 21)]
     held = " ".join(names[2:])
-    run = Run("missed", names, "--ignore", "pid {n}")
+    run = start("missed", names, "--ignore", "pid {n}")
     run.enter(f":hold {held}", "purge", "y", ":catchup")
     run.read_through(f"[catch up {held}] Sure? y")
-    _, exit_code = run.change_question_and_end()
+    _, _, exit_code = change_question_and_end(run)
     run.expect_received(names, "> purge", "Sure? y")
     assert exit_code == 0
 
 
-with open("console.py", "w") as script:
-    script.write(CONSOLE)
+write_file("console.py", CONSOLE)
 
 a_shared_line_is_not_held_up_by_a_console_that_is_set_aside(["aa", "bb", "cc"])
 a_shared_line_is_not_held_up_by_a_console_that_is_set_aside([f"app{n:02}" for n in range(1, 20)])

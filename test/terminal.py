@@ -3,9 +3,9 @@
 import os
 import signal
 import termios
-import time
 
 from admin import Admin, refusal
+from harness import write_file
 
 # Writes down each line that it's given, and then runs it. `slow` lasts until Admin.release.
 CONSOLE = r"""
@@ -160,8 +160,8 @@ def ctrl_c_reaches_a_console_only_when_asked():
     admin = Admin("interrupt", "a", "b")
     admin.expect("[2/2] {name}> ")
     os.write(admin.terminal, b"touch {name}.busy; sleep 1000\n")
-    while not all(os.path.exists(f"interrupt/{name}.busy") for name in "ab"):
-        time.sleep(0.05)
+    for name in admin.names:
+        admin.wait_for_file(f"{name}.busy")
     admin.type("\x03", "#1 (2) silent: a b")
     admin.type(":interrupt #1\n", "[2/2] {name}> ")
     admin.type(":quit\n", "\n")
@@ -310,10 +310,8 @@ def a_prompt_shown_with_a_pasted_command_counts_as_displayed():
     assert admin.quit() == 1
 
 
-with open("console.sh", "w") as script:
-    script.write(CONSOLE)
-with open("job_control.py", "w") as script:
-    script.write(JOB_CONTROL)
+write_file("console.sh", CONSOLE)
+write_file("job_control.py", JOB_CONTROL)
 
 a_password_is_never_shown()
 a_password_that_is_read_key_by_key_is_never_shown()

@@ -3,7 +3,7 @@
 import itertools
 from concurrent.futures import ThreadPoolExecutor
 
-from harness import Run, write_file
+from harness import Run, wait_for_file, write_file
 
 # Goes back to its prompt at Ctrl-C. `quit` exits with the code that it was started with.
 CONSOLE = r"""
@@ -19,10 +19,13 @@ while True:
         print()
 """
 
+# Says nothing, and exits with 0 at Ctrl-C.
+SILENT = "trap 'exit 0' INT; touch listening; while :; do sleep 0.05; done"
 
-def ending(command, *lines):
+
+def ending(command, *lines, timeout=2):
     """Returns the report that follows the last line, and the exit code."""
-    output, _, exit_code = Run(command, ["aa"], timeout=2, patience=60).finish(*lines)
+    output, _, exit_code = Run(command, ["aa"], timeout=timeout, patience=60).finish(*lines)
     return output.split(f" {lines[-1]}\n")[-1], exit_code
 
 
@@ -43,7 +46,24 @@ def a_console_that_is_killed_ends_its_command(command):
     assert result == ("#1 (1) dead, exit code 130: aa\n", 1), (command, result)
 
 
+def a_console_that_exits_with_0_at_ctrl_c_counts_as_having_survived():
+    run = Run("sh silent.sh && echo saving", ["aa"], timeout=1)
+    wait_for_file("listening")
+    output, _, exit_code = run.finish(":interrupt aa")
+    assert output.endswith("#1 (1) dead, exit code 0: aa\n  | saving\n") and exit_code == 0, output
+
+
+def a_console_that_survives_and_later_exits_with_130_counts_as_killed():
+    command = "python3 console.py 130; echo saving"
+    result = ending(command, ":wait", "work", ":interrupt aa", "quit", timeout=1)
+    assert result == ("#1 (1) dead, exit code 130: aa\n", 1), result
+
+
 write_file("console.py", CONSOLE)
+write_file("silent.sh", SILENT)
+
+a_console_that_exits_with_0_at_ctrl_c_counts_as_having_survived()
+a_console_that_survives_and_later_exits_with_130_counts_as_killed()
 
 SHAPES = [
     "CONSOLE",

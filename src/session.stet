@@ -14,6 +14,8 @@ import ./report { LineLimit }
 import ./template { Template }
 import ./terminals { Launch, PromptRule, Terminals }
 
+part session/typing, session/waiting
+
 const no_prompt = "not sent: there's no prompt to send it to"
 
 pub data Settings {
@@ -30,9 +32,6 @@ data Aim { prompt: Pattern, consoles: List<Size>, printed: List<Sample>, is_secr
 
 // The prompt that `:expect` gave. It's a secret if it may be a password, typed there by mistake.
 data Expectation { prompt: Template, is_secret: Bool }
-
-// Ctrl-C was pressed, or the program was told to end.
-data Interrupted {}
 
 type Session {
   interrupts: read SignalQueue,
@@ -146,153 +145,6 @@ fn Session.is_in_step(self) -> Bool {
   })
 }
 
-fn Session.read_line(edit self) -> Entry? {
-  @input.collect_typed_ahead()
-  if @input.is_terminal and @input.is_waiting() and @needs_keyboard() {
-    has_asked = @with_keyboard(@is_secret(), (edit session) => session.ask_key_by_key())
-    if has_asked { return @input.next() }
-  }
-
-  if @input.is_terminal and @input.is_waiting() { return @ask() }
-
-  // Nobody saw this line typed at a prompt, so show it there.
-  while @input.is_waiting() { @wait_for_input() }
-  if @input.is_terminal and @input.displayed != @prompt() { @change_displayed() }
-  entry = try @input.next()
-  io.write_stdout("{@prompt_text()}{@echo_of(entry)}\n")
-
-  // A password prompt that comes back is a new question, and a wrong answer may lock an account.
-  if @input.is_terminal and @is_secret() { Entry { ..entry, prompt: none } } else { entry }
-}
-
-// What has been typed so far stays with the old prompt, and what's begun from now on is for the
-// new.
-fn Session.change_displayed(edit self) {
-  @with_keyboard(false, (edit session) => session.input.collect_typed_ahead())
-  @stop_if_interrupted()
-  @input.note_displayed(@prompt())
-}
-
-fn Session.needs_keyboard(self) -> Bool {
-  @input.displayed != @prompt() or @input.is_mid_line() or @is_secret()
-}
-
-fn Session.ask(edit self) -> Entry? {
-  @input.note_displayed(@prompt())
-  io.write_stdout(@prompt_text())
-  while @input.is_waiting() and not @input.is_mid_line() { @wait_for_input() }
-  if @input.is_waiting() {
-    // After Ctrl-D, the terminal can't erase what it has echoed.
-    @with_keyboard(false, (edit session) => session.edit_line(shown: session.echo_so_far()))
-  } else if @input.has_ended {
-    io.write_stdout("\n")
-  }
-
-  @input.next()
-}
-
-// Asks for a password, or for the rest of a line. Returns false if there's neither to ask for.
-fn Session.ask_key_by_key(edit self) -> Bool {
-  @input.collect_typed_ahead()
-  @stop_if_interrupted()
-  if not @input.is_waiting() or not (@is_secret() or @input.is_mid_line()) { return false }
-
-  @input.note_displayed(@prompt())
-  keys.show(@prompt_text())
-  @edit_line(shown: "")
-  true
-}
-
-// Reads and echoes keys until the line ends. `shown` is as much of it as is on the screen already.
-fn Session.edit_line(edit self, take shown: Text) {
-  var on_screen = shown
-  loop {
-    wanted = @echo_so_far()
-    keys.show(keys.redraw(on_screen, wanted))
-    if not @input.is_waiting() { break }
-    on_screen = wanted
-    @wait_for_input()
-  }
-
-  // Keys that have come by now weren't edited by the terminal, so they can't be left to it.
-  @input.collect_typed_ahead()
-
-  // A paste's later lines are no further tries at a password, even if it came in pieces.
-  if @is_secret() { @input.drop_lines_after_next() }
-  keys.show("\r\n")
-  @stop_if_interrupted()
-}
-
-fn Session.echo_so_far(self) -> Text {
-  if not @is_secret() and @input.peek() is some(entry) { @echo_of(entry) } else { "" }
-}
-
-fn Session.with_keyboard<R: Plain, E>(
-  edit self,
-  is_secret: Bool,
-  work: fn(edit Session) -> R fails E,
-) -> R {
-  @input.take_keyboard(is_secret)
-
-  // A shell resets the terminal while the program is stopped.
-  result = sockets.receive_signals([:cont], resumes => {
-    tasks.cancel_when(
-      () => work(edit self),
-      () => {
-        while resumes.next() is not none { _ = Terminal.set_input_mode(:raw) }
-      },
-    )
-  }) catch e {
-    @input.release_keyboard()
-    fail e
-  }
-
-  @input.release_keyboard()
-  result
-}
-
-fn Session.wait_for_input(edit self) { _ = @listen((edit terminals) => terminals.keep_reading()) }
-
-// Does the work until it ends or some input comes. Returns whether some came.
-fn Session.listen(edit self, work: fn(edit Terminals)) -> Bool {
-  interrupts = @interrupts
-  (_, result, signal) =
-    tasks.race(() => work(edit @terminals), () => input.read(), () => interrupts.next())
-  @input.add(result)
-  if signal is not none { @input.interrupt() }
-  @stop_if_interrupted()
-  result is :ok(_)
-}
-
-fn Session.stop_if_interrupted(edit self) {
-  if @input.take_interrupt() or tasks.is_canceled() {
-    @observe()
-    fail Interrupted {}
-  }
-}
-
-fn Session.is_secret(self) -> Bool { @aim is some(aim) and aim.is_secret }
-
-// Whether the line was begun or ended at a password prompt.
-fn Session.hides(self, entry: Entry) -> Bool { entry.is_secret() or @is_secret() }
-
-fn Session.echo_of(self, entry: Entry) -> Text {
-  if @hides(entry) { report.hidden } else { printf.replace_control_chars(entry.bytes.utf8_lossy()) }
-}
-
-fn Session.prompt(self) -> Prompt? {
-  @aim.map(aim => Prompt { text: aim.prompt, is_secret: aim.is_secret })
-}
-
-fn Session.prompt_text(self) -> Text {
-  aim = @aim else return "[0/{@fleet.consoles.size}] (no prompt) "
-  if @focus is not none {
-    return "[only {@names(aim.consoles).join(" ")}] {aim.prompt} "
-  }
-
-  "[{aim.consoles.size}/{@fleet.consoles.size}] {aim.prompt} "
-}
-
 // Reads a line and carries it out. Returns false if it was refused.
 fn Session.take_turn(edit self) -> Bool {
   entry = @read_line() else {
@@ -381,19 +233,6 @@ fn Session.run_command(edit self, verb: Verb, chosen: [Size], last_report: Size)
 
   @refresh(@everyone())
   @report()
-}
-
-// Whether this console was among the last to be refreshed, with nothing printed since then.
-// Printing may block for any length of time.
-spec fn is_fresh(index: Size) -> Bool {
-  (last Session.refresh(_, seen) returned _ and seen.has(index))
-    and after io.write_stdout returned _ { Session.observe returned _ }
-}
-
-// Whether no reply has been read since the consoles were last looked at. Work on replies takes as
-// long as they are, and a console may move on in that time.
-spec fn is_undelayed() -> Bool {
-  after Terminals.screen returned _ { Session.observe returned _ }
 }
 
 // Whether `line` is what was typed, for the prompt that's displayed, and this console was counted
@@ -695,41 +534,6 @@ fn Session.show(self, chosen: [Size]) {
     io.write_stdout("{@name(index)}:\n{report.quote(screen.reply + screen.unfinished_line())}")
     for line in @fleet.missed(index) { io.write_stdout("  missed {@describe(line)}\n") }
   }
-}
-
-// Looks at the consoles again. Any of these that's redrawing its prompt gets a moment to finish.
-fn Session.refresh(edit self, consoles: [Size]) {
-  // The terminals are read, and then the fleet is told what they show.
-  claim if succeeds {
-    Terminals.poll called and after Terminals.poll returned _ { Session.observe returned _ }
-  }
-
-  @wait_for(@names(consoles), @settings.rule.settle * 2)
-}
-
-// Waits for these consoles' prompts, and then looks at what every console shows.
-fn Session.wait_for(edit self, names: [Text], limit: Duration) {
-  if @input.is_key_by_key() {
-    @with_keyboard(false, (edit session) => session.wait_reading_keys(names, limit))
-  } else {
-    interrupts = @interrupts
-    (_, signal) = tasks.race(() => @terminals.wait_for(names, limit), () => interrupts.next())
-    if signal is not none { @input.interrupt() }
-  }
-
-  @stop_if_interrupted()
-  @observe()
-}
-
-fn Session.wait_reading_keys(edit self, names: [Text], limit: Duration) {
-  deadline = Clock.monotonic() + limit
-  while @listen((edit terminals) => terminals.wait_for(names, deadline - Clock.monotonic())) {}
-}
-
-fn Session.observe(edit self) {
-  claim every console in @fleet.consoles { console.showing == @terminals.showing(console.name) }
-
-  for index in 0..@fleet.consoles.size { @fleet.observe(index, @terminals.showing(@name(index))) }
 }
 
 fn Session.name(self, index: Size) -> Text { @fleet.consoles[index].name }

@@ -14,9 +14,7 @@ import ./report { LineLimit }
 import ./template { Template }
 import ./terminals { Launch, PromptRule, Terminals }
 
-part session/typing, session/waiting
-
-const no_prompt = "not sent: there's no prompt to send it to"
+part session/catching_up, session/sending, session/typing, session/waiting
 
 pub data Settings {
   launches: List<Launch>,
@@ -235,286 +233,13 @@ fn Session.run_command(edit self, verb: Verb, chosen: [Size], last_report: Size)
   @report()
 }
 
-// Whether `line` is what was typed, for the prompt that's displayed, and this console was counted
-// there. At a terminal, it also has to have been begun at that prompt.
-spec fn Session.is_meant(self, text: Pattern, entry: Entry, line: Line, index: Size) -> Bool {
-  @aim is some(aim)
-    and aim.consoles.has(index)
-    and line.text == text
-    and line.prompt == aim.prompt
-    and (not @input.is_terminal or @was_begun_for(entry, line.prompt, @fleet.consoles[index].name))
-}
-
-spec fn Session.was_begun_for(self, entry: Entry, prompt: Pattern, name: Str) -> Bool {
-  entry.prompt is some(begun)
-    and (begun.text == prompt
-      or (@fleet.rules.all.size > 0
-        and prompt.reads_as(name, @fleet.rules.mask(name, begun.text.fill(name)))))
-}
-
-// Whether the line was begun at this prompt, or at one that newer rules make the same.
-fn Session.was_begun_at(self, entry: Entry, aim: Aim) -> Bool {
-  begun = entry.prompt?.text else return false
-  begun == aim.prompt or aim.consoles.all(index => {
-    name = @fleet.consoles[index].name
-    displayed = begun.fill(name)
-    masked = @fleet.rules.mask(name, displayed)
-    masked != displayed and masked == aim.prompt.fill(name)
-  })
-}
-
-// Whether this console, if it could take the line, printed the prompt that `:expect` gave, if any.
-spec fn Session.is_expected(self, seen: Fleet, line: Line, index: Size) -> Bool {
-  console = seen.consoles[index]
-  if @expected is some(expected) and console.shows(line.prompt, seen.rules) {
-    console.prompt() is some(printed) and expected.prompt.matches(printed)
-  }
-}
-
-fn Session.send(edit self, text: Pattern, entry: Entry) {
-  // A line, shared or private, is offered only to consoles that it's meant for, after a fresh look.
-  claim before Fleet.broadcast(_, line, among) {
-    old @focus is none and every index in among {
-      (old self).is_meant(text, entry, line, index) and is_fresh(index)
-    }
-  }
-
-  // Nothing that depends on the length of a reply comes between that look and the line.
-  claim before Session.deliver(_, _) { is_undelayed() }
-
-  // No console that was counted is left out of a shared line.
-  claim before Fleet.broadcast(_, _, among) { old @aim is some(aim) and among == aim.consoles }
-
-  // A private line is for all the consoles of `:only`.
-  claim before Fleet.send_private(_, line, among, audience) {
-    old @focus == audience and every index in among {
-      (old self).is_meant(text, entry, line, index) and is_fresh(index)
-    }
-  }
-
-  // Under `:expect`, a line is offered only for that prompt.
-  claim before Fleet.broadcast(seen, line, among) {
-    every index in among { (old self).is_expected(seen, line, index) }
-  }
-
-  claim before Fleet.send_private(seen, line, among, _) {
-    every index in among { (old self).is_expected(seen, line, index) }
-  }
-
-  // A shared line that was begun or ended at a password prompt is kept as a secret.
-  claim before Fleet.broadcast(_, line, _) {
-    line.is_secret == (entry.prompt?.is_secret == true or (old @aim)?.is_secret == true)
-  }
-
-  aim = @aim else fail Refusal { message: no_prompt }
-  @check_expected(aim.prompt, aim.printed)
-
-  // A script sees no prompts, so its lines are otherwise for the one that the consoles agree on.
-  if @input.is_terminal and not @was_begun_at(entry, aim) {
-    fail Refusal { message: "not sent: it was typed before the prompt \"{aim.prompt}\" appeared" }
-  }
-
-  if not @fleet.consoles.all(console => fleet.is_one_line(text.fill(console.name))) {
-    limit = fleet.max_line_bytes
-    fail Refusal { message: "not sent: the line has a control character or is over {limit} bytes" }
-  }
-
-  is_secret = @hides(entry)
-
-  // A console may have moved on while the line was being typed.
-  @refresh(aim.consoles)
-
-  // That may have changed just a number that's ignored, which still matters to `:expect`.
-  staying = aim.consoles.filter(index => @fleet.consoles[index].shows(aim.prompt, @fleet.rules))
-  @check_expected(aim.prompt, @fleet.prompts(staying))
-
-  takers = staying.filter(index => not @fleet.consoles[index].is_aside)
-  printed = @fleet.prompts(takers)
-  line = Line { text, prompt: aim.prompt, printed, is_secret }
-  deliveries = @address(line, aim.consoles)
-  if deliveries.is_empty() {
-    deliveries.drop_empty()
-    @report()
-    if not staying.is_empty() { fail Refusal { message: no_prompt } }
-    fail Refusal { message: "not sent: it was typed for \"{aim.prompt}\", which has gone" }
-  }
-
-  if @focus is none and @settings.is_strict { @uncompared = @in_step() }
-  answered = @deliver(deliveries)
-
-  // The line is on its way, so there's now time for the replies that catching up will need.
-  live_count = @fleet.consoles.count(console => console.showing is not :dead(_))
-  if @focus is none and answered.size < live_count { @fleet.keep_replies(answered) }
-  @wait_after(answered)
-  @report()
-}
-
-// Refuses a line unless `:expect` allows each of these, which are displayed as `prompt`.
-fn Session.check_expected(self, prompt: Pattern, printed: [Sample]) {
-  expected = @expected else return
-  if printed.all(each => expected.prompt.matches(each)) { return }
-  wanted = if expected.is_secret { report.hidden } else { expected.prompt.text() }
-  fail Refusal { message: "not sent: it's for \"{wanted}\", and the prompt is \"{prompt}\"" }
-}
-
-fn Session.address(edit self, line: Line, among: [Size]) -> List<Delivery> {
-  proved require @fleet.are_takers_prompts(line, among)
-
-  offers = if @focus is some(focus) {
-    @fleet.send_private(line, among, focus) else []
-  } else {
-    @fleet.broadcast(line, among) else []
-  }
-
-  var deliveries = List<Delivery>()
-  for offer in take offers { add_offer(edit deliveries, offer) }
-  deliveries
-}
-
-fn add_offer(edit deliveries: List<Delivery>, take offer: Delivery?) {
-  if take offer is some(delivery) { deliveries.push(delivery) }
-}
-
-// Types the lines, and returns the replies that they follow.
-fn Session.deliver(edit self, take deliveries: List<Delivery>) -> List<Sample> {
-  // The lines aren't left in a queue while the caller goes on to slower work.
-  claim Terminals.screen never called
-  claim after Terminals.send returned _ { Terminals.poll called }
-
-  var answered = List<Sample>()
-  for delivery in take deliveries { answered.push(@terminals.send(delivery)) }
-  @terminals.flush()
-  answered
-}
-
-// Waits for the next prompts of the consoles whose replies these were.
-fn Session.wait_after(edit self, take answered: List<Sample>) {
-  names: List<Text> = answered.map(reply => reply.name)
-  @wait_for(names, @settings.timeout)
-}
-
-// The consoles that are furthest behind go first, so that they all come to take a line together.
-// `last_report` is the last one before the command was given.
-fn Session.catch_up(edit self, chosen: [Size], last_report: Size) {
-  // Each missed line follows a fresh look at its console.
-  claim before Fleet.catch_up(_, cleared, _) { is_fresh(cleared.index) }
-  claim before Session.deliver(_, _) {
-    is_undelayed() and after Fleet.clear returned _ { Session.observe returned _ }
-  }
-
-  // If consoles were named, here or by `:only`, no other is caught up or put back in step.
-  claim before Fleet.catch_up(_, cleared, _) { (old self).is_target(chosen, cleared.index) }
-  claim before Fleet.rejoin(_, among) {
-    every index in among { (old self).is_target(chosen, index) }
-  }
-
-  aside = @fleet.select(console => console.is_aside)
-  targets: List<Size> = if chosen.is_empty() { @focus else aside } else { chosen }
-  @focus = none
-
-  // --strict doesn't judge the replies that catching up brings.
-  @uncompared = @uncompared.filter(index => not aside.has(index))
-  @refresh(targets)
-  if @next_to_catch_up(targets, last_report).is_empty() {
-    @fleet.rejoin(targets)
-    @report_stops(targets, last_report)
-  }
-
-  loop {
-    clearances = @next_to_catch_up(targets, last_report)
-    round: List<Size> = clearances.map(cleared => cleared.index)
-    first = round.first() else break
-
-    // The rest of a slow reply would otherwise be grouped with the reply to the next line.
-    if round.any(index => @has_late_lines(index)) { @report_stops(targets, last_report) }
-    line = @fleet.missed(first)[0]
-    prompt = line.prompt_under(@fleet.rules)
-    io.write_stdout("[catch up {@names(round).join(" ")}] {prompt} {report.line_text(line)}\n")
-
-    // That write may have been slow, and so may comparing the replies.
-    @refresh(round)
-    var deliveries = List<Delivery>()
-    for cleared in clearances {
-      edition = @terminals.edition(@name(cleared.index))
-      add_offer(edit deliveries, @fleet.catch_up(cleared, edition))
-    }
-
-    @wait_after(@deliver(deliveries))
-    @fleet.rejoin(targets)
-    @report_stops(targets, last_report)
-    @refresh(round)
-  }
-
-  // A reply may have come since the last report.
-  if not @unseen_stops(targets, last_report).is_empty() { @report_stops(targets, last_report) }
-  for index in targets {
-    console = @fleet.consoles[index]
-    if console.is_aside and console.showing is not :dead(_) {
-      io.write_stdout("{console.name} is still set aside: {@why_not_caught_up(index)}.\n")
-    }
-  }
-}
-
-fn Session.has_late_lines(self, index: Size) -> Bool {
-  name = @name(index)
-  @terminals.has_finished_late(name) and not @terminals.screen(name).news().is_empty()
-}
-
-fn Session.why_not_caught_up(self, index: Size) -> Text {
-  line = @fleet.missed(index).first() else return "it isn't at the others' prompt"
-  if not @fleet.is_at_missed_prompt(index) {
-    return "its next line is {@describe(line)}. Use :only to get it there, or :skip"
-  }
-
-  typed = report.line_text(line)
-  "its reply differs from those that \"{typed}\" was typed for. Use :catchup to go on, or :only"
-}
-
 fn Session.describe(self, line: Line) -> Text { report.describe_line(line, @fleet.rules) }
-
-fn Session.clear(edit self, index: Size, last_report: Size) -> Clearance? {
-  screen = @terminals.screen(@name(index))
-  was_shown = @was_shown(index, last_report)
-  @fleet.clear(index, Reply { text: screen.last_reply(), edition: screen.edition, was_shown })
-}
 
 fn Session.was_shown(self, index: Size, last_report: Size) -> Bool {
   console = @fleet.consoles[index]
   :prompt(text) = console.showing else return false
   seen = @terminals.screen(console.name).shown_with(last_report) else return false
   @fleet.rules.mask(console.name, seen) == @fleet.rules.mask(console.name, text)
-}
-
-// The consoles that are stopped by a reply which no report has yet shown whole, with its prompt.
-fn Session.unseen_stops(edit self, targets: [Size], last_report: Size) -> List<Size> {
-  targets.filter(index => {
-    @fleet.is_at_missed_prompt(index)
-      and not @was_shown(index, @input.last_report)
-      and @clear(index, last_report) is none
-  })
-}
-
-// Reports, with all of each such reply, even if some of it came while its console was silent.
-fn Session.report_stops(edit self, targets: [Size], last_report: Size) {
-  stopped = @unseen_stops(targets, last_report)
-  for name in @names(stopped) { @terminals.repeat_reply(name) }
-  @report(in_full: stopped)
-}
-
-spec fn Session.is_target(self, chosen: [Size], index: Size) -> Bool {
-  if chosen.size > 0 {
-    chosen.has(index)
-  } else {
-    if @focus is some(focus) { focus.has(index) }
-  }
-}
-
-fn Session.next_to_catch_up(edit self, targets: [Size], last_report: Size) -> List<Clearance> {
-  claim every cleared in result { targets.has(cleared.index) }
-
-  able = targets.filter_map(index => @clear(index, last_report))
-  oldest = able.map(cleared => @fleet.consoles[cleared.index].next).min()
-  able.filter(cleared => @fleet.consoles[cleared.index].next == oldest)
 }
 
 fn Session.skip(edit self, chosen: [Size]) {

@@ -90,12 +90,12 @@ fn Session.converse(edit self) -> Bool {
   }
 
   @wait_for(@names(@everyone()), @settings.timeout) catch Interrupted(_) {}
-  @report()
+  @regroup_and_report()
   while not @has_quit and not (@input.is_terminal and @is_everyone_dead()) {
     is_done = @take_turn() catch Interrupted(_) {
       if not @recover() { return false }
       io.write_stdout("\n")
-      @report()
+      @regroup_and_report()
       continue
     }
 
@@ -109,7 +109,7 @@ fn Session.converse(edit self) -> Bool {
 // A console may have died, or asked something else, since the last report.
 fn Session.take_last_look(edit self) {
   @refresh(@everyone())
-  if @terminals.has_news() { @report() } else { _ = @fleet.regroup() }
+  if @terminals.has_news() { @regroup_and_report() } else { _ = @fleet.regroup() }
 }
 
 // After a line has gone wrong, those that follow it can't be trusted. So a script has to stop, and

@@ -98,7 +98,7 @@ fn Session.unseen_stops(edit self, targets: [Size], last_report: Size) -> List<S
 fn Session.report_stops(edit self, targets: [Size], last_report: Size) {
   stopped = @unseen_stops(targets, last_report)
   for name in @names(stopped) { @terminals.repeat_reply(name) }
-  @report(in_full: stopped)
+  @regroup_and_report(in_full: stopped)
 }
 
 fn Session.has_late_lines(self, index: Size) -> Bool {

@@ -50,7 +50,7 @@ fn Session.run_command(edit self, verb: Verb, chosen: [Size], last_report: Size)
   }
 
   @refresh(@everyone())
-  @report()
+  @regroup_and_report()
 }
 
 // Adds the rule, or ends them all if there's none.
@@ -66,7 +66,7 @@ fn Session.change_rules(edit self, rule: Rule?) {
   }
 
   @refresh(@everyone())
-  @report()
+  @regroup_and_report()
 }
 
 // The prompt that `:expect` gave. It's a secret if it may be a password, typed there by mistake.

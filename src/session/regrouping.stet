@@ -5,9 +5,17 @@ part of session
 // each of them had really printed.
 data Aim { prompt: Pattern, consoles: List<Size>, printed: List<Sample>, is_secret: Bool }
 
-fn Session.take_aim(edit self) -> Aim? {
+// The administrator has to see each change of prompt, and who was set aside, so a report follows.
+fn Session.regroup_and_report(edit self, in_full: [Size] = []) {
   agreed = @fleet.regroup()
   if agreed is not none { @hold_unlike_replies() }
+  @aim = @next_aim(agreed)
+  @report(in_full)
+}
+
+// Aims at the one prompt of the consoles of `:only`, or else at the one that those in step agree
+// on.
+fn Session.next_aim(self, agreed: Pattern?) -> Aim? {
   if @focus is some(focus) {
     prompt = try @fleet.commonest_prompt(focus)
     live = focus.filter(index => @fleet.consoles[index].showing is not :dead(_))
@@ -24,7 +32,7 @@ fn Session.aim_at(self, prompt: Pattern, consoles: [Size]) -> Aim {
   Aim { prompt, consoles, printed: @fleet.prompts(consoles), is_secret }
 }
 
-// A silent console is held too, since its reply can't be compared yet.
+// Applies --strict. A silent console is held too, since its reply can't be compared yet.
 fn Session.hold_unlike_replies(edit self) {
   in_step = @uncompared.filter(index => {
     console = @fleet.consoles[index]

@@ -1,9 +1,11 @@
 // Prints the groups, and notes what that has shown.
 part of session
 
-// Shows the groups, and takes aim for the next line. --lines doesn't cut the replies of `in_full`.
-fn Session.report(edit self, in_full: [Size] = []) {
-  @aim = @take_aim()
+// Shows the groups as they stand. --lines doesn't cut the replies of `in_full`.
+fn Session.report(edit self, in_full: [Size]) {
+  // A report sets no console aside, and doesn't change the prompt that the next line is for.
+  claim identical(@fleet, old @fleet) and @aim == old @aim
+
   @repeat_late_replies()
   views = @everyone().map(index => @view(index))
   sorted = groups.group(views)

@@ -66,7 +66,7 @@ fn Session.send(edit self, text: Pattern, entry: Entry) {
   deliveries = @address(line, aim.consoles)
   if deliveries.is_empty() {
     deliveries.drop_empty()
-    @report()
+    @regroup_and_report()
     if not staying.is_empty() { fail Refusal { message: no_prompt } }
     fail Refusal { message: "not sent: it was typed for \"{aim.prompt}\", which has gone" }
   }
@@ -78,7 +78,7 @@ fn Session.send(edit self, text: Pattern, entry: Entry) {
   live_count = @fleet.consoles.count(console => console.showing is not :dead(_))
   if @focus is none and answered.size < live_count { @fleet.keep_replies(answered) }
   @wait_after(answered)
-  @report()
+  @regroup_and_report()
 }
 
 // Refuses a line unless `:expect` allows each of these, which are displayed as `prompt`.

@@ -13,8 +13,7 @@ fn Session.regroup_and_report(edit self, in_full: [Size] = []) {
   @report(in_full)
 }
 
-// Aims at the one prompt of the consoles of `:only`, or else at the one that those in step agree
-// on.
+// Aims at the one prompt of the consoles of `:only`, or else at the one that's agreed on.
 fn Session.next_aim(self, agreed: Pattern?) -> Aim? {
   if @focus is some(focus) {
     prompt = try @fleet.commonest_prompt(focus)

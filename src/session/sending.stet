@@ -39,6 +39,53 @@ fn Session.send(edit self, text: Pattern, entry: Entry) {
   }
 
   aim = @aim else fail Refusal { message: no_prompt }
+  @check_typed(text, entry, aim)
+  is_secret = @hides(entry)
+
+  // A console may have moved on while the line was being typed.
+  @refresh(aim.consoles)
+
+  // That may have changed just a number that's ignored, which still matters to `:expect`.
+  staying = aim.consoles.filter(index => @fleet.consoles[index].shows(aim.prompt, @fleet.rules))
+  @check_expected(aim.prompt, @fleet.prompts(staying))
+
+  takers = staying.filter(index => not @fleet.consoles[index].is_aside)
+  line = Line { text, prompt: aim.prompt, printed: @fleet.prompts(takers), is_secret }
+  is_sent = if @focus is some(focus) {
+    @send_private(line, aim.consoles, focus)
+  } else {
+    @send_shared(line, aim.consoles)
+  }
+
+  @regroup_and_report()
+  if not is_sent { fail refusal_after_look(aim.prompt, staying) }
+}
+
+// Returns whether the line was sent.
+fn Session.send_shared(edit self, line: Line, among: [Size]) -> Bool {
+  proved require @fleet.are_takers_prompts(line, among)
+
+  offers = @fleet.broadcast(line, among) else return false
+  if @settings.is_strict { @uncompared = @in_step() }
+  answered = @deliver(deliveries_in(offers))
+
+  // The line is on its way, so there's now time for the replies that catching up will need.
+  live_count = @fleet.consoles.count(console => console.showing is not :dead(_))
+  if answered.size < live_count { @fleet.keep_replies(answered) }
+  @wait_after(answered)
+  true
+}
+
+// Returns whether the line was sent.
+fn Session.send_private(edit self, line: Line, among: [Size], audience: [Size]) -> Bool {
+  if audience.all(index => @fleet.consoles[index].showing is :dead(_)) { return false }
+  offers = @fleet.send_private(line, among, audience) else return false
+  @wait_after(@deliver(deliveries_in(offers)))
+  true
+}
+
+// Refuses a line for what's known before the consoles are looked at again.
+fn Session.check_typed(self, text: Pattern, entry: Entry, aim: Aim) {
   @check_expected(aim.prompt, aim.printed)
 
   // A script sees no prompts, so its lines are otherwise for the one that the consoles agree on.
@@ -50,35 +97,12 @@ fn Session.send(edit self, text: Pattern, entry: Entry) {
     limit = fleet.max_line_bytes
     fail Refusal { message: "not sent: the line has a control character or is over {limit} bytes" }
   }
+}
 
-  is_secret = @hides(entry)
-
-  // A console may have moved on while the line was being typed.
-  @refresh(aim.consoles)
-
-  // That may have changed just a number that's ignored, which still matters to `:expect`.
-  staying = aim.consoles.filter(index => @fleet.consoles[index].shows(aim.prompt, @fleet.rules))
-  @check_expected(aim.prompt, @fleet.prompts(staying))
-
-  takers = staying.filter(index => not @fleet.consoles[index].is_aside)
-  printed = @fleet.prompts(takers)
-  line = Line { text, prompt: aim.prompt, printed, is_secret }
-  deliveries = @address(line, aim.consoles)
-  if deliveries.is_empty() {
-    deliveries.drop_empty()
-    @regroup_and_report()
-    if not staying.is_empty() { fail Refusal { message: no_prompt } }
-    fail Refusal { message: "not sent: it was typed for \"{aim.prompt}\", which has gone" }
-  }
-
-  if @focus is none and @settings.is_strict { @uncompared = @in_step() }
-  answered = @deliver(deliveries)
-
-  // The line is on its way, so there's now time for the replies that catching up will need.
-  live_count = @fleet.consoles.count(console => console.showing is not :dead(_))
-  if @focus is none and answered.size < live_count { @fleet.keep_replies(answered) }
-  @wait_after(answered)
-  @regroup_and_report()
+// Why the fleet turned a line down, when these consoles still showed its prompt.
+fn refusal_after_look(prompt: Pattern, staying: [Size]) -> Refusal {
+  if not staying.is_empty() { return Refusal { message: no_prompt } }
+  Refusal { message: "not sent: it was typed for \"{prompt}\", which has gone" }
 }
 
 // Refuses a line unless `:expect` allows each of these, which are displayed as `prompt`.
@@ -100,15 +124,7 @@ fn Session.was_begun_at(self, entry: Entry, aim: Aim) -> Bool {
   })
 }
 
-fn Session.address(edit self, line: Line, among: [Size]) -> List<Delivery> {
-  proved require @fleet.are_takers_prompts(line, among)
-
-  offers = if @focus is some(focus) {
-    @fleet.send_private(line, among, focus) else []
-  } else {
-    @fleet.broadcast(line, among) else []
-  }
-
+fn deliveries_in(take offers: List<Delivery?>) -> List<Delivery> {
   var deliveries = List<Delivery>()
   for offer in take offers { add_offer(edit deliveries, offer) }
   deliveries

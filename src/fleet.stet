@@ -6,8 +6,9 @@ import ./pattern { Bundle, Chorus, Pattern, Sample }
 // Linux silently cuts a longer line short.
 pub const max_line_bytes = 4095
 
-pub type Ending = exited(Int) | killed(Int) | failed(Text)
-pub type Showing = prompt(Text) | no_prompt | dead(Ending)
+// How a console ended.
+pub type Death = exited(Int) | killed(Int) | failed(Text)
+pub type Showing = prompt(Text) | no_prompt | dead(Death)
 
 // A typed line, and the prompt that it was typed for.
 pub data Line {
@@ -37,7 +38,8 @@ pub data Reply { text: Str, edition: Size, was_shown: Bool }
 // compare. The prompt is masked.
 data Situation { next: Size, prompt: Text?, edition: Size, rules: Rules }
 
-// That a console may have its next missed line, while its situation lasts. Only `clear` makes one.
+// That a console may have its next missed line, while its situation lasts. Only the fleet makes
+// one.
 pub type Clearance { pub readonly index: Size, situation: Situation }
 
 // The keys for one console, which is known by its name. The line already counts as sent, so this
@@ -61,7 +63,7 @@ pub type Member {
   pub readonly is_aside: Bool = false,
   // The number of the first shared line that it hasn't had.
   pub readonly next: Size = 0,
-  pub readonly last_line: LineId? = none,
+  pub readonly last_sent: LineId? = none,
   // The numbers of the shared lines that it was sent, in order, and of those that were skipped.
   sent: ProofOnly<List<Size>> = proof_only([]),
   skipped: ProofOnly<List<Size>> = proof_only([]),
@@ -202,7 +204,7 @@ pub fn Member.is_ready_for(self, prompt: Pattern, rules: Rules) -> Bool {
 // A prompt is good for one line, so the console shows none until it's next observed.
 fn Member.answer(edit self, line: Line, id: LineId) -> Delivery {
   @showing = :no_prompt
-  @last_line = id
+  @last_sent = id
 
   // allow(slow-guard): a line is short, and this is the last check before it's typed.
   Delivery { name: @name, text: line.text.fill(@name) }
@@ -432,12 +434,12 @@ fn Member.situation(self, edition: Size, rules: Rules) -> Situation {
 
 // Decides whether the oldest line that a console missed may follow this reply of its. That takes
 // as long as the replies are, so it's done before the last look at the console.
-pub fn Fleet.clear(edit self, index: Size, reply: Reply) -> Clearance? {
+pub fn Fleet.grant_clearance(edit self, index: Size, reply: Reply) -> Clearance? {
   require index < @consoles.size
   spec console = (old @consoles)[index]
   claim identical(@consoles, old @consoles)
-  claim if result is some(cleared) {
-    cleared.index == index and cleared.situation == console.situation(reply.edition, @rules)
+  claim if result is some(clearance) {
+    clearance.index == index and clearance.situation == console.situation(reply.edition, @rules)
   }
 
   claim (result is not none)
@@ -471,20 +473,20 @@ pub fn Fleet.clear(edit self, index: Size, reply: Reply) -> Clearance? {
 
 // Gives a console the oldest line that it missed, if it shows that line's prompt, and nothing that
 // its clearance went by has changed. `edition` is that of its last reply now.
-pub fn Fleet.catch_up(edit self, cleared: Clearance, edition: Size) -> Delivery? {
-  require cleared.index < @consoles.size
-  spec before = (old @consoles)[cleared.index]
-  claim @differs_only_at(old self, cleared.index)
+pub fn Fleet.catch_up(edit self, clearance: Clearance, edition: Size) -> Delivery? {
+  require clearance.index < @consoles.size
+  spec before = (old @consoles)[clearance.index]
+  claim @differs_only_at(old self, clearance.index)
   claim (result is not none)
     == (before.next < @lines.size
       and before.is_at(@lines[before.next], @rules)
-      and cleared.situation == before.situation(edition, @rules))
+      and clearance.situation == before.situation(edition, @rules))
   claim if result is some(delivery) {
     delivers(delivery, @lines[before.next], before)
-      and @consoles[cleared.index].sent == before.sent + [before.next]
-      and @consoles[cleared.index].next == before.next + 1
+      and @consoles[clearance.index].sent == before.sent + [before.next]
+      and @consoles[clearance.index].next == before.next + 1
   } else {
-    identical(@consoles[cleared.index], before)
+    identical(@consoles[clearance.index], before)
   }
 
   claim if result is not none { asks_for(before, @lines[before.next], @rules) }
@@ -494,9 +496,9 @@ pub fn Fleet.catch_up(edit self, cleared: Clearance, edition: Size) -> Delivery?
     is_showing(before, @lines[before.next].prompt, @rules)
   }
 
-  if not @is_at_missed_prompt(cleared.index) { return none }
-  edit console = @consoles[cleared.index]
-  if console.situation(edition, @rules) != cleared.situation { return none }
+  if not @is_at_missed_prompt(clearance.index) { return none }
+  edit console = @consoles[clearance.index]
+  if console.situation(edition, @rules) != clearance.situation { return none }
   console.take_next(@lines)
 }
 

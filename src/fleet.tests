@@ -98,8 +98,8 @@ test "every control character is refused, and no other that's near them" {
 }
 
 fn Fleet.catch_up_after(edit self, index: Size, text: Str, was_shown: Bool) -> Text? {
-  cleared = try @clear(index, Reply { text, edition: 0, was_shown })
-  text_of(@catch_up(cleared, 0))
+  clearance = try @grant_clearance(index, Reply { text, edition: 0, was_shown })
+  text_of(@catch_up(clearance, 0))
 }
 
 // Shows a prompt on the last console, and returns the missed line that it then gets.
@@ -148,13 +148,14 @@ test "a clearance is good for one line, while the reply and the prompt stay as t
     _ = fleet.share(text, ">", among: [0])
   }
 
-  cleared = fleet.clear(1, Reply { text: "", edition: 7, was_shown: true }) else panic("it's shown")
-  expect text_of(fleet.catch_up(cleared, 8)) is none
+  clearance = fleet.grant_clearance(1, Reply { text: "", edition: 7, was_shown: true })
+    else panic("it's shown")
+  expect text_of(fleet.catch_up(clearance, 8)) is none
   fleet.show([">", "Sure?"])
-  expect text_of(fleet.catch_up(cleared, 7)) is none
+  expect text_of(fleet.catch_up(clearance, 7)) is none
   for sent in [some("one"), none] {
     fleet.show([">", ">"])
-    expect text_of(fleet.catch_up(cleared, 7)) == sent
+    expect text_of(fleet.catch_up(clearance, 7)) == sent
   }
 }
 
@@ -237,6 +238,8 @@ test "replies that were masked ahead of time are masked again when the rules cha
   reply = Reply { text: "[2] 5 ms", edition: 0, was_shown: false }
   for (typed, is_like) in [(`{n} ms`, false), (`[{n}]`, true), (`{n} ms`, false)] {
     fleet.set_rules(Rules { all: [ignore.Rule.parse(typed)] })
-    for _ in 0..2 { expect (fleet.clear(1, reply) is not none) == is_like }
+    for _ in 0..2 {
+      expect (fleet.grant_clearance(1, reply) is not none) == is_like
+    }
   }
 }

@@ -1,8 +1,8 @@
 // Sorts the consoles into groups that have said the same thing and stand in the same place.
-import ./fleet { Ending }
+import ./fleet { Death }
 import ./pattern { Pattern, Sample }
 
-pub type Activity = asking | silent | dead(Ending)
+pub type Activity = asking | silent | dead(Death)
 
 pub data Standing {
   activity: Activity = :asking,
@@ -13,11 +13,12 @@ pub data Standing {
   is_cut: Bool = false,
 }
 
-// What there is to report about one console, with its ignored numbers masked.
-pub data View { name: Text, standing: Standing, reply: Text, last_line: Text }
+// What there is to report about one console, with its ignored numbers masked. `last_printed` is its
+// prompt, or else its unfinished line.
+pub data View { name: Text, standing: Standing, reply: Text, last_printed: Text }
 
 // What a group's members have in common.
-pub data Likeness { standing: Standing, reply: Pattern, last_line: Pattern }
+pub data Likeness { standing: Standing, reply: Pattern, last_printed: Pattern }
 
 pub data Group { likeness: Likeness, members: List<Size> }
 
@@ -29,7 +30,7 @@ spec fn listings(groups: [Group], console: Int) -> Int {
 spec fn describes(likeness: Likeness, view: View) -> Bool {
   likeness.standing == view.standing
     and likeness.reply.reads_as(view.name, view.reply)
-    and likeness.last_line.reads_as(view.name, view.last_line)
+    and likeness.last_printed.reads_as(view.name, view.last_printed)
 }
 
 // The groups that have news come first, and the largest of them is the commonest reply.
@@ -58,9 +59,10 @@ fn likenesses(views: [View]) -> List<Likeness> {
   claim every i in 0..views.size { describes(result[i], views[i]) }
 
   replies = pattern.describe(views.map(view => Sample { name: view.name, text: view.reply }))
-  last_lines = pattern.describe(views.map(view => Sample { name: view.name, text: view.last_line }))
+  last_printed =
+    pattern.describe(views.map(view => Sample { name: view.name, text: view.last_printed }))
   List.filled_by(views.size, i => {
-    Likeness { standing: views[i].standing, reply: replies[i], last_line: last_lines[i] }
+    Likeness { standing: views[i].standing, reply: replies[i], last_printed: last_printed[i] }
   })
 }
 

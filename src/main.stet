@@ -12,7 +12,7 @@ import ./input
 import ./pattern { Pattern }
 import ./report { LineLimit }
 import ./session
-import ./terminals { Launch, PromptRule }
+import ./terminals { Launch, PromptStyle }
 
 // Nothing is typed at a console except a Delivery from the fleet, or Ctrl-C.
 claim never uses children.Children.send except [
@@ -58,19 +58,19 @@ const usual_endings: List<Text> = [">", "$", "#", "%", ":", "?", "]", ")"]
 
 // Sends each line that you type to many consoles, and groups their replies.
 data Options {
-  consoles: Consoles,     // each console's name, and its own command if it has one
-  command: Text?,         // the shell command that opens a console, with {name} for its name
-  endings: List<Ending>,  // how a prompt ends, in place of > $ # % : ? ] and )
+  consoles: Consoles,  // each console's name, and its own command if it has one
+  command: Text?,  // the shell command that opens a console, with {name} for its name
+  endings: List<PromptEnding>,  // how a prompt ends, in place of > $ # % : ? ] and )
   settle: Pause = 200ms,  // how long a prompt must stand still
-  timeout: Pause = 10s,   // how long to wait for a prompt
-  strict: Bool,           // also set aside a console whose reply differs from the commonest
-  lines: LineLimit?,      // report only the first N lines of each group's reply or differences
+  timeout: Pause = 10s,  // how long to wait for a prompt
+  strict: Bool,  // also set aside a console whose reply differs from the commonest
+  lines: LineLimit?,  // report only the first N lines of each group's reply or differences
   // ignore the numbers at each {n} in this text, as in 'In [{n}]:', which can only be digits
   ignored: List<cli.AnyText>,
 } where settle < timeout, "--settle has to be shorter than --timeout"
 
 type Consoles = List<Text> where it.size > 0
-type Ending = Text where not it.is_blank(), "can't be blank"
+type PromptEnding = Text where not it.is_blank(), "can't be blank"
 type Pause = Duration where it > 0s, "has to be more than 0s"
 
 Options is cli.Cli {
@@ -95,8 +95,8 @@ fn Options.launches(self) -> List<Launch> {
   for console in @consoles {
     (name, own_command) = console.cut('=')
     if not is_name(name) {
-      rule = "start with a letter or digit, and have only those, -, _ and ."
-      fail BadOption { message: "the name \"{name}\" has to {rule}" }
+      requirement = "start with a letter or digit, and have only those, -, _ and ."
+      fail BadOption { message: "the name \"{name}\" has to {requirement}" }
     }
 
     if launches.any(launch => launch.name == name) {
@@ -113,9 +113,9 @@ fn Options.launches(self) -> List<Launch> {
   launches
 }
 
-fn Options.rule(self) -> PromptRule {
+fn Options.prompt_style(self) -> PromptStyle {
   endings: List<Text> = @endings.map(ending => copy ending.trim_end())
-  PromptRule { endings: if endings.is_empty() { usual_endings } else { endings }, settle: @settle }
+  PromptStyle { endings: if endings.is_empty() { usual_endings } else { endings }, settle: @settle }
 }
 
 fn Options.ignore_rules(self) -> Rules {
@@ -137,7 +137,7 @@ fn run(options: Options) -> u8 {
   rules = options.ignore_rules() catch e { return report_error(2, e.message) }
   settings = session.Settings {
     launches,
-    rule: options.rule(),
+    prompt_style: options.prompt_style(),
     timeout: options.timeout,
     is_strict: options.strict,
     line_limit: options.lines,

@@ -1,6 +1,6 @@
 // Writes the groups out: one copy of the commonest reply, and how the others differ from it.
 import diff
-import ./fleet { Ending, Fleet, Line }
+import ./fleet { Death, Fleet, Line }
 import ./groups { Group, Likeness, Standing, View }
 import ./ignore { Rules }
 import ./pattern
@@ -131,16 +131,16 @@ fn margined(mark: Str, line: Str) -> Text { "  {mark} {line}".trim_end() + "\n" 
 
 fn status(likeness: Likeness) -> Text {
   standing = likeness.standing
-  last_line = likeness.last_line.text()
+  last_printed = likeness.last_printed.text()
   var parts = List<Text>()
   if standing.is_aside and standing.activity is not :dead(_) { parts.push("set aside") }
   parts.push(match standing.activity {
-    :asking => "at \"{last_line}\""
-    :silent if last_line.is_empty() => "silent"
-    :silent if last_line.size > max_heading_bytes =>
-      "silent after \"...{last_line.last_bytes(max_heading_bytes)}\""
-    :silent => "silent after \"{last_line}\""
-    :dead(ending) => "dead, {describe_ending(ending)}"
+    :asking => "at \"{last_printed}\""
+    :silent if last_printed.is_empty() => "silent"
+    :silent if last_printed.size > max_heading_bytes =>
+      "silent after \"...{last_printed.last_bytes(max_heading_bytes)}\""
+    :silent => "silent after \"{last_printed}\""
+    :dead(death) => "dead, {describe_death(death)}"
   })
 
   if standing.missed_count > 0 {
@@ -150,8 +150,8 @@ fn status(likeness: Likeness) -> Text {
   parts.join(", ")
 }
 
-fn describe_ending(ending: Ending) -> Text {
-  match ending {
+fn describe_death(death: Death) -> Text {
+  match death {
     :exited(code) => "exit code {code}"
     :killed(signal) => "killed by signal {signal}"
     :failed(reason) => reason

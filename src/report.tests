@@ -1,7 +1,7 @@
 import ./pattern { Pattern }
 
-fn view(name: Str, reply: Str, last_line: Str = ">", standing: Standing = Standing {}) -> View {
-  View { name, standing, reply, last_line }
+fn view(name: Str, reply: Str, last_printed: Str = ">", standing: Standing = Standing {}) -> View {
+  View { name, standing, reply, last_printed }
 }
 
 fn report_on(views: [View], limit: LineLimit? = none) -> Text {

@@ -12,14 +12,14 @@ import ./keys
 import ./pattern { Pattern, Sample }
 import ./report { LineLimit }
 import ./template { Template }
-import ./terminals { Launch, PromptRule, Terminals }
+import ./terminals { Launch, PromptStyle, Terminals }
 
 part session/catching_up, session/commands, session/regrouping, session/reporting
 part session/sending, session/typing, session/waiting
 
 pub data Settings {
   launches: List<Launch>,
-  rule: PromptRule,
+  prompt_style: PromptStyle,
   timeout: Duration,
   is_strict: Bool,
   line_limit: LineLimit?,
@@ -53,7 +53,7 @@ pub fn run(settings: Settings, rules: Rules, interrupts: SignalQueue) -> Bool {
     interrupts,
     settings,
     fleet: Fleet.new(settings.launches.map(launch => launch.name), rules),
-    terminals: Terminals.open(settings.launches, settings.rule),
+    terminals: Terminals.open(settings.launches, settings.prompt_style),
     input: Input.new(),
   }
 
@@ -133,7 +133,7 @@ fn Session.is_in_step(self) -> Bool {
   @fleet.consoles.all(console => match console.showing {
     :prompt(_) => not console.is_aside
     :no_prompt => false
-    :dead(ending) => ending == :exited(0) and console.next == @fleet.lines.size
+    :dead(death) => death == :exited(0) and console.next == @fleet.lines.size
   })
 }
 

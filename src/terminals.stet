@@ -4,7 +4,7 @@ import exec
 import net
 import system
 import tasks
-import ./fleet { Delivery, Ending, Showing }
+import ./fleet { Death, Delivery, Showing }
 import ./pattern { Sample }
 import ./screen { Screen }
 
@@ -22,12 +22,12 @@ const shell_preamble = "trap exit HUP; trap '[ $? != 130 ] || exit 130' INT; "
 pub data Launch { name: Text, command: Text }
 
 // A prompt is an unfinished line that has one of these endings, and then a pause.
-pub data PromptRule { endings: List<Text>, settle: Duration }
+pub data PromptStyle { endings: List<Text>, settle: Duration }
 
 type Station {
   screen: Screen,
   last_active: MonotonicTime,
-  ending: Ending? = none,
+  death: Death? = none,
   // What the administrator has said is a prompt. It lasts until anything is typed or printed.
   accepted: Text? = none,
   // Whether the last report called it silent, and it has been sent no line since.
@@ -35,14 +35,14 @@ type Station {
 }
 
 pub type Terminals {
-  pub readonly rule: PromptRule,
+  pub readonly prompt_style: PromptStyle,
   children: Children<Text>,
   stations: Map<Text, Station>,
   // A pause only counts up to here, since later output may not have been read.
   last_polled: MonotonicTime,
 }
 
-pub fn Terminals.open(launches: [Launch], rule: PromptRule) -> Terminals {
+pub fn Terminals.open(launches: [Launch], prompt_style: PromptStyle) -> Terminals {
   options = exec.Start {
     input: :terminal,
     output: :terminal,
@@ -64,7 +64,7 @@ pub fn Terminals.open(launches: [Launch], rule: PromptRule) -> Terminals {
     stations[launch.name] = Station { screen: Screen.new(), last_active: Clock.monotonic() }
   }
 
-  Terminals { rule, children, stations, last_polled: Clock.monotonic() }
+  Terminals { prompt_style, children, stations, last_polled: Clock.monotonic() }
 }
 
 // The signal only reaches a console's own process group, which a program with job control leaves.
@@ -81,6 +81,8 @@ pub fn Terminals.close(edit self) {
 
 pub fn Terminals.screen(self, name: Str) -> read Screen { @stations[name].screen }
 
+// The same as `screen(name).edition`, but with no way to the reply. The session claims that it
+// doesn't call `screen` between its last look at a console and a line, and it needs this there.
 pub fn Terminals.edition(self, name: Str) -> Size { @stations[name].screen.edition }
 
 pub fn Terminals.has_news(self) -> Bool {
@@ -113,11 +115,15 @@ pub fn Terminals.repeat_reply(edit self, name: Str) { @stations[name].screen.rep
 
 pub fn Terminals.showing(self, name: Str) -> Showing {
   station = @stations[name]
-  if station.ending is some(ending) { return :dead(ending) }
-  if @last_polled < station.last_active + @rule.settle { return :no_prompt }
+  if station.death is some(death) { return :dead(death) }
+  if @last_polled < station.last_active + @prompt_style.settle { return :no_prompt }
   if station.accepted is some(prompt) { return :prompt(prompt) }
   line = station.screen.unfinished_line()
-  if @rule.endings.any(ending => line.ends_with(ending)) { :prompt(line) } else { :no_prompt }
+  if @prompt_style.endings.any(ending => line.ends_with(ending)) {
+    :prompt(line)
+  } else {
+    :no_prompt
+  }
 }
 
 pub fn Terminals.wants_secret(self, name: Text) -> Bool {
@@ -187,7 +193,7 @@ pub fn Terminals.wait_for(edit self, names: [Text], limit: Duration) {
 
     wake = deadline
     for name in pending {
-      settled = @stations[name].last_active + @rule.settle
+      settled = @stations[name].last_active + @prompt_style.settle
       if settled > @last_polled { wake = min(wake, settled) }
     }
   }
@@ -211,14 +217,14 @@ fn Terminals.poll(edit self) {
       :exited(name, result) => {
         edit station = @stations[name]
         station.screen.end_line()
-        station.ending = ending_of(result.status)
+        station.death = death_of(result.status)
       }
       :writable(_) => {}
     }
   }
 }
 
-fn ending_of(status: exec.ExitStatus) -> Ending {
+fn death_of(status: exec.ExitStatus) -> Death {
   match status {
     :exited(code) => :exited(code)
     :killed(signal) => :killed(signal)

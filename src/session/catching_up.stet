@@ -5,13 +5,13 @@ part of session
 // `last_report` is the last one before the command was given.
 fn Session.catch_up(edit self, chosen: [Size], last_report: Size) {
   // Each missed line follows a fresh look at its console.
-  claim before Fleet.catch_up(_, cleared, _) { is_fresh(cleared.index) }
+  claim before Fleet.catch_up(_, clearance, _) { is_fresh(clearance.index) }
   claim before Session.deliver(_, _) {
-    is_undelayed() and after Fleet.clear returned _ { Session.observe returned _ }
+    is_undelayed() and after Fleet.grant_clearance returned _ { Session.observe returned _ }
   }
 
   // If consoles were named, here or by `:only`, no other is caught up or put back in step.
-  claim before Fleet.catch_up(_, cleared, _) { (old self).is_target(chosen, cleared.index) }
+  claim before Fleet.catch_up(_, clearance, _) { (old self).is_target(chosen, clearance.index) }
   claim before Fleet.rejoin(_, among) {
     every index in among { (old self).is_target(chosen, index) }
   }
@@ -30,7 +30,7 @@ fn Session.catch_up(edit self, chosen: [Size], last_report: Size) {
 
   loop {
     clearances = @next_to_catch_up(targets, last_report)
-    round: List<Size> = clearances.map(cleared => cleared.index)
+    round: List<Size> = clearances.map(clearance => clearance.index)
     first = round.first() else break
 
     // The rest of a slow reply would otherwise be grouped with the reply to the next line.
@@ -42,9 +42,9 @@ fn Session.catch_up(edit self, chosen: [Size], last_report: Size) {
     // That write may have been slow, and so may comparing the replies.
     @refresh(round)
     var deliveries = List<Delivery>()
-    for cleared in clearances {
-      edition = @terminals.edition(@name(cleared.index))
-      add_offer(edit deliveries, @fleet.catch_up(cleared, edition))
+    for clearance in clearances {
+      edition = @terminals.edition(@name(clearance.index))
+      add_offer(edit deliveries, @fleet.catch_up(clearance, edition))
     }
 
     @wait_after(@deliver(deliveries))
@@ -72,17 +72,21 @@ spec fn Session.is_target(self, chosen: [Size], index: Size) -> Bool {
 }
 
 fn Session.next_to_catch_up(edit self, targets: [Size], last_report: Size) -> List<Clearance> {
-  claim every cleared in result { targets.has(cleared.index) }
+  claim every clearance in result { targets.has(clearance.index) }
 
-  able = targets.filter_map(index => @clear(index, last_report))
-  oldest = able.map(cleared => @fleet.consoles[cleared.index].next).min()
-  able.filter(cleared => @fleet.consoles[cleared.index].next == oldest)
+  able = targets.filter_map(index => @seek_clearance(index, last_report))
+  oldest = able.map(clearance => @fleet.consoles[clearance.index].next).min()
+  able.filter(clearance => @fleet.consoles[clearance.index].next == oldest)
 }
 
-fn Session.clear(edit self, index: Size, last_report: Size) -> Clearance? {
+fn Session.seek_clearance(edit self, index: Size, last_report: Size) -> Clearance? {
   screen = @terminals.screen(@name(index))
   was_shown = @was_shown(index, last_report)
-  @fleet.clear(index, Reply { text: screen.last_reply(), edition: screen.edition, was_shown })
+  @fleet.grant_clearance(index, Reply {
+    text: screen.last_reply(),
+    edition: screen.edition,
+    was_shown,
+  })
 }
 
 // The consoles that are stopped by a reply which no report has yet shown whole, with its prompt.
@@ -90,7 +94,7 @@ fn Session.unseen_stops(edit self, targets: [Size], last_report: Size) -> List<S
   targets.filter(index => {
     @fleet.is_at_missed_prompt(index)
       and not @was_shown(index, @input.last_report)
-      and @clear(index, last_report) is none
+      and @seek_clearance(index, last_report) is none
   })
 }
 

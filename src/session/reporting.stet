@@ -24,7 +24,7 @@ fn Session.view(self, index: Size) -> View {
     activity: match console.showing {
       :prompt(_) => :asking
       :no_prompt => :silent
-      :dead(ending) => :dead(ending)
+      :dead(death) => :dead(death)
     },
     is_aside: console.is_aside,
     missed_count: @fleet.missed(index).size,
@@ -32,12 +32,12 @@ fn Session.view(self, index: Size) -> View {
     is_cut: screen.is_cut,
   }
 
-  last_line = if console.showing is :prompt(text) { copy text } else { screen.unfinished_line() }
+  last_printed = if console.showing is :prompt(text) { copy text } else { screen.unfinished_line() }
   View {
     name: console.name,
     standing,
     reply: @fleet.rules.mask(console.name, screen.news()),
-    last_line: @fleet.rules.mask(console.name, last_line),
+    last_printed: @fleet.rules.mask(console.name, last_printed),
   }
 }
 
@@ -46,7 +46,7 @@ fn Session.view(self, index: Size) -> View {
 fn Session.repeat_late_replies(edit self) {
   late = @fleet.consoles.filter(console => @terminals.has_finished_late(console.name))
   for console in @fleet.consoles {
-    if late.any(other => other.last_line == console.last_line) {
+    if late.any(other => other.last_sent == console.last_sent) {
       @terminals.repeat_reply(console.name)
     }
   }

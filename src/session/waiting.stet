@@ -24,7 +24,7 @@ fn Session.refresh(edit self, consoles: [Size]) {
     Terminals.poll called and after Terminals.poll returned _ { Session.observe returned _ }
   }
 
-  @wait_for(@names(consoles), @settings.rule.settle * 2)
+  @wait_for(@names(consoles), @settings.prompt_style.settle * 2)
 }
 
 // Waits for these consoles' prompts, and then looks at what every console shows.

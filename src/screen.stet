@@ -19,9 +19,6 @@ type Escape = outside | started | intermediate | control(count: Size) | string
 // What was typed. The console may echo a line with or without its prompt, and Ctrl-C as ^C.
 type Echo = line(prompt: Text, typed: Text) | interrupt
 
-// The first report by which all of a reply had been shown, and its prompt, unmasked.
-data Sighting { report: Size, prompt: Text }
-
 pub type Screen {
   // The finished lines since something was last typed, and any from before that weren't reported.
   pub readonly reply: Text = "",
@@ -35,11 +32,6 @@ pub type Screen {
   reported_bytes: Size = 0,
   // How much of `reply` is from before something was last typed.
   earlier_bytes: Size = 0,
-  // Whether a report left out some of `reply`.
-  is_shortened: Bool = false,
-  // Whether a report gave some of `reply` with a number ignored.
-  is_masked: Bool = false,
-  sighting: Sighting? = none,
   line: List<Char> = [],
   cursor: Size = 0,
   escape: Escape = :outside,
@@ -118,38 +110,17 @@ pub fn Screen.news(self) -> Str {
 // The finished lines since something was last typed.
 pub fn Screen.last_reply(self) -> Str { @reply[@earlier_bytes..] }
 
-// The report with this number has shown the news, or only its end, and the prompt if there is one.
-pub fn Screen.mark_reported(edit self, report: Size, prompt: Str?, is_shortened: Bool) {
+// A report has given the news, or as much of it as it had room for.
+pub fn Screen.mark_reported(edit self) {
   @reported_bytes = @reply.size
   @has_news = false
   @is_cut = false
-  if is_shortened { @is_shortened = true }
-  if prompt is some(text) and not @is_shortened and @sighting?.prompt != text {
-    @sighting = Sighting { report, prompt: text }
-  }
-}
-
-// A report has left out a number of the reply's.
-pub fn Screen.mark_masked(edit self) { @is_masked = true }
-
-// Those numbers matter again, so the reply hasn't been shown until all of it is repeated.
-pub fn Screen.end_masking(edit self) {
-  if not @is_masked { return }
-  @is_masked = false
-  @is_shortened = true
-  @sighting = none
-}
-
-// If the reports up to this one had shown all of the reply, the prompt that they gave after it.
-pub fn Screen.shown_with(self, last_report: Size) -> Text? {
-  if @sighting is some(seen) and seen.report <= last_report { seen.prompt } else { none }
 }
 
 // Makes all of the reply news again.
 pub fn Screen.repeat_reply(edit self) {
   @reported_bytes = 0
   @is_cut = @has_lost_start
-  @is_shortened = false
   @has_news = true
 }
 
@@ -164,9 +135,6 @@ pub fn Screen.start_reply(edit self, typed: Str) -> Text {
   @reported_bytes = 0
   @earlier_bytes = @reply.size
   @has_lost_start = @is_cut
-  @is_shortened = false
-  @is_masked = false
-  @sighting = none
   @clear_line()
   @has_news = true
   answered
@@ -276,7 +244,6 @@ fn Screen.finish_line(edit self) {
   if not is_echo {
     @reply.add("{text}\n")
     @edition += 1
-    @sighting = none
   }
 
   @echo = none

@@ -1,9 +1,5 @@
 fn Screen.text(self) -> Text { "{@news()}{@unfinished_line()}" }
 
-fn Screen.was_shown(self, prompt: Str, last_report: Size) -> Bool {
-  @shown_with(last_report) == prompt
-}
-
 fn shown(output: [u8]) -> Text {
   var screen = Screen.new()
   screen.push(output)
@@ -13,7 +9,7 @@ fn shown(output: [u8]) -> Text {
 fn reply_to(typed: Str, output: Str) -> Text {
   var screen = Screen.new()
   screen.push("welcome\r\napp> ")
-  screen.mark_reported(1, none, is_shortened: false)
+  screen.mark_reported()
   _ = screen.start_reply(typed)
   screen.push(output)
   screen.text()
@@ -64,7 +60,7 @@ test "the prompt after Ctrl-C stands by itself" {
 test "lines that weren't reported are kept when the next one is typed" {
   var screen = Screen.new()
   screen.push("old\n")
-  screen.mark_reported(1, none, is_shortened: false)
+  screen.mark_reported()
   screen.push("disk is full\napp> ")
   _ = screen.start_reply("show")
   screen.push("show\nok\n")
@@ -91,7 +87,7 @@ test "endless output takes limited memory, and the loss is noted" {
   expect screen.unfinished_line() == "app>"
 
   // It's noted again if that reply is repeated, and not for the next.
-  screen.mark_reported(1, "app>", is_shortened: false)
+  screen.mark_reported()
   is_next = each(false, true)
   if is_next { _ = screen.start_reply("show") }
   screen.repeat_reply()
@@ -123,38 +119,4 @@ test "any output is safe to print, however it's split" (output: List<(Piece, u8?
   for byte in whole { screen.push([byte]) }
   expect screen.text() == shown(whole)
   expect screen.text().char_list().all(char => char is '\n' | '\t' or not char.is_unsafe_to_print())
-}
-
-test "a reply counts as shown from the first report that leaves it whole, with its prompt" {
-  var screen = Screen.new()
-  screen.push("warning\n")
-  screen.mark_reported(1, none, is_shortened: false)
-  screen.push("Sure? ")
-  expect not screen.was_shown("Sure?", 1)
-
-  for report in [2, 3] { screen.mark_reported(report, "Sure?", is_shortened: false) }
-  screen.push("\rSure? ")
-  expect screen.was_shown("Sure?", 2)
-  expect not screen.was_shown("Sure?", 1) and not screen.was_shown("Really?", 2)
-
-  if each(false, true) { screen.push("\rmore to it\nSure? ") } else { _ = screen.start_reply("y") }
-  expect not screen.was_shown("Sure?", 3)
-}
-
-test "once masking ends, a reply that was masked isn't shown until it's repeated" {
-  var screen = Screen.new()
-  screen.push("9000 records\nSure? ")
-  screen.mark_reported(1, "Sure?", is_shortened: false)
-  screen.end_masking()
-  expect screen.was_shown("Sure?", 1)
-
-  screen.mark_masked()
-  screen.end_masking()
-  screen.mark_reported(2, "Sure?", is_shortened: false)
-  expect not screen.was_shown("Sure?", 2)
-
-  screen.repeat_reply()
-  screen.mark_reported(3, "Sure?", is_shortened: false)
-  screen.end_masking()
-  expect screen.was_shown("Sure?", 3)
 }

@@ -11,6 +11,7 @@ import ./input { Entry, Input, Prompt }
 import ./keys
 import ./pattern { Pattern, Sample }
 import ./report { LineLimit }
+import ./shown { Coverage, Position, ShownReplies }
 import ./template { Template }
 import ./terminals { Launch, PromptStyle, Terminals }
 
@@ -31,6 +32,7 @@ type Session {
   fleet: Fleet,
   terminals: Terminals,
   input: Input,
+  shown: ShownReplies,
   aim: Aim? = none,
   // The consoles that are being handled individually, after `:only`.
   focus: List<Size>? = none,
@@ -49,12 +51,14 @@ pub fn run(settings: Settings, rules: Rules, interrupts: SignalQueue) -> Bool {
   // However the session ends, the lines that are still owed are listed.
   claim report.unsent called
 
+  names: List<Text> = settings.launches.map(launch => launch.name)
   var session = Session {
     interrupts,
     settings,
-    fleet: Fleet.new(settings.launches.map(launch => launch.name), rules),
+    fleet: Fleet.new(names, rules),
     terminals: Terminals.open(settings.launches, settings.prompt_style),
     input: Input.new(),
+    shown: ShownReplies.new(names),
   }
 
   is_finished = session.converse() catch e {

@@ -94,21 +94,9 @@ pub fn Terminals.has_finished_late(self, name: Str) -> Bool {
   @stations[name].is_slow and @showing(name) is not :no_prompt
 }
 
-pub fn Terminals.mark_reported(
-  edit self,
-  name: Str,
-  report: Size,
-  prompt: Str?,
-  is_shortened: Bool,
-) {
+pub fn Terminals.mark_reported(edit self, name: Str) {
   @stations[name].is_slow = @showing(name) is :no_prompt
-  @stations[name].screen.mark_reported(report, prompt, is_shortened)
-}
-
-pub fn Terminals.mark_masked(edit self, name: Str) { @stations[name].screen.mark_masked() }
-
-pub fn Terminals.end_masking(edit self) {
-  for _, edit station in @stations { station.screen.end_masking() }
+  @stations[name].screen.mark_reported()
 }
 
 pub fn Terminals.repeat_reply(edit self, name: Str) { @stations[name].screen.repeat_reply() }

@@ -81,7 +81,7 @@ fn Session.next_to_catch_up(edit self, targets: [Size], last_report: Size) -> Li
 
 fn Session.seek_clearance(edit self, index: Size, last_report: Size) -> Clearance? {
   screen = @terminals.screen(@name(index))
-  was_shown = @was_shown(index, last_report)
+  was_shown = @shown.was_shown(@position(index), last_report, @fleet.rules)
   @fleet.grant_clearance(index, Reply {
     text: screen.last_reply(),
     edition: screen.edition,
@@ -93,7 +93,7 @@ fn Session.seek_clearance(edit self, index: Size, last_report: Size) -> Clearanc
 fn Session.unseen_stops(edit self, targets: [Size], last_report: Size) -> List<Size> {
   targets.filter(index => {
     @fleet.is_at_missed_prompt(index)
-      and not @was_shown(index, @input.last_report)
+      and not @shown.was_shown(@position(index), @input.last_report, @fleet.rules)
       and @seek_clearance(index, last_report) is none
   })
 }
@@ -101,7 +101,7 @@ fn Session.unseen_stops(edit self, targets: [Size], last_report: Size) -> List<S
 // Reports, with all of each such reply, even if some of it came while its console was silent.
 fn Session.report_stops(edit self, targets: [Size], last_report: Size) {
   stopped = @unseen_stops(targets, last_report)
-  for name in @names(stopped) { @terminals.repeat_reply(name) }
+  @repeat_replies(stopped)
   @regroup_and_report(in_full: stopped)
 }
 

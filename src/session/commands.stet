@@ -62,7 +62,7 @@ fn Session.change_rules(edit self, rule: Rule?) {
     @fleet.set_rules(Rules { all: @fleet.rules.all + [added] })
   } else {
     @fleet.set_rules(Rules {})
-    @terminals.end_masking()
+    @shown.note_rules_ended()
   }
 
   @refresh(@everyone())

@@ -12,7 +12,16 @@ fn Session.report(edit self, in_full: [Size]) {
   @groups = sorted.map(group => copy group.members)
   rendered = report.render(views, sorted, @settings.line_limit, in_full)
   @input.note_report()
-  for index, view in views { @mark_reported(index, view, rendered.shortened.has(index)) }
+  for index, view in views {
+    coverage = Coverage {
+      is_shortened: rendered.shortened.has(index),
+      is_masked: view.reply.has(pattern.number_mark),
+    }
+
+    @shown.note_report(@position(index), @input.last_report, coverage, @fleet.rules)
+    @terminals.mark_reported(view.name)
+  }
+
   io.write_stdout(rendered.text)
   if @aim is none and not @is_everyone_dead() { io.write_stdout("{@advice()}\n") }
 }
@@ -45,33 +54,22 @@ fn Session.view(self, index: Size) -> View {
 // it doesn't matter where they paused.
 fn Session.repeat_late_replies(edit self) {
   late = @fleet.consoles.filter(console => @terminals.has_finished_late(console.name))
-  for console in @fleet.consoles {
-    if late.any(other => other.last_sent == console.last_sent) {
-      @terminals.repeat_reply(console.name)
-    }
+  repeated = @fleet.select(console => late.any(other => other.last_sent == console.last_sent))
+  @repeat_replies(repeated)
+}
+
+// Has the next report give these consoles' replies from the start.
+fn Session.repeat_replies(edit self, consoles: [Size]) {
+  for name in @names(consoles) {
+    @terminals.repeat_reply(name)
+    @shown.note_repeat(name)
   }
 }
 
-fn Session.mark_reported(edit self, index: Size, view: View, is_shortened: Bool) {
-  // A prompt that has changed only by an ignored number was shown as early as the one before it.
-  is_known = @was_shown(index, @input.last_report)
-  prompt = if is_known { none } else { @fleet.consoles[index].prompt() }
-
-  // A reply that has been shown stays so, however it's cut or masked when it's repeated.
-  @terminals.mark_reported(
-    view.name,
-    @input.last_report,
-    prompt?.text,
-    is_shortened and not is_known,
-  )
-  if view.reply.has(pattern.number_mark) and not is_known { @terminals.mark_masked(view.name) }
-}
-
-fn Session.was_shown(self, index: Size, last_report: Size) -> Bool {
+fn Session.position(self, index: Size) -> Position {
   console = @fleet.consoles[index]
-  :prompt(text) = console.showing else return false
-  seen = @terminals.screen(console.name).shown_with(last_report) else return false
-  @fleet.rules.mask(console.name, seen) == @fleet.rules.mask(console.name, text)
+  edition = @terminals.edition(console.name)
+  Position { name: console.name, edition, prompt: console.prompt()?.text }
 }
 
 // What to do when there's no prompt to type for.

@@ -143,6 +143,7 @@ fn Session.deliver(edit self, take deliveries: List<Delivery>) -> List<Sample> {
   var answered = List<Sample>()
   for delivery in take deliveries { answered.push(@terminals.send(delivery)) }
   @terminals.flush()
+  for reply in answered { @shown.note_line_sent(reply.name) }
   answered
 }
 

@@ -10,7 +10,8 @@ pub data Standing {
   missed_count: Size = 0,
   // Whether it was sent something, or printed something, since the last report.
   has_news: Bool = true,
-  is_cut: Bool = false,
+  // Whether the reply was too long to keep, and starts with what's left.
+  has_lost_start: Bool = false,
 }
 
 // What there is to report about one console, with its ignored numbers masked. `last_printed` is its

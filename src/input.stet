@@ -18,9 +18,9 @@ const byte_order_mark = "\u{feff}"
 
 pub data Prompt { text: Pattern, is_secret: Bool }
 
-// `prompt` is the one that was displayed when the line was begun, and `last_report` is the number
-// of the last one that was printed before it was entered.
-pub data Entry { bytes: List<u8>, prompt: Prompt?, last_report: Size = 0 }
+// `prompt` is the one that was displayed when the line was begun, and `reports_before` is how many
+// reports had been printed when it was entered.
+pub data Entry { bytes: List<u8>, prompt: Prompt?, reports_before: Size = 0 }
 
 pub fn Entry.is_secret(self) -> Bool { @prompt is some(prompt) and prompt.is_secret }
 
@@ -28,7 +28,8 @@ pub type Input {
   pub readonly is_terminal: Bool,
   pub readonly has_ended: Bool = false,
   pub readonly displayed: Prompt? = none,
-  pub readonly last_report: Size = 0,
+  // Reports are numbered from 1, so this is also the number of the latest.
+  pub readonly report_count: Size = 0,
   entries: Deque<Entry> = Deque(),
   unfinished: Entry? = none,
   keyboard: Keyboard? = none,
@@ -94,7 +95,7 @@ fn Input.finish_line(edit self) {
   line = @take_line()
   bytes = line.bytes.strip_prefix(byte_order_mark) else line.bytes
   typed = bytes.strip_suffix("\r") else bytes
-  @entries.push_back(Entry { ..line, bytes: typed, last_report: @last_report })
+  @entries.push_back(Entry { ..line, bytes: typed, reports_before: @report_count })
 }
 
 pub fn Input.is_waiting(self) -> Bool { @entries.is_empty() and not @has_ended }
@@ -102,7 +103,7 @@ pub fn Input.is_waiting(self) -> Bool { @entries.is_empty() and not @has_ended }
 // A script's line counts as entered when its turn comes.
 pub fn Input.next(edit self) -> Entry? {
   entry = try @entries.pop_front()
-  if @is_terminal { entry } else { Entry { ..entry, last_report: @last_report } }
+  if @is_terminal { entry } else { Entry { ..entry, reports_before: @report_count } }
 }
 
 // The next line, as far as it has been read.
@@ -133,7 +134,7 @@ pub fn Input.note_displayed(edit self, take prompt: Prompt?) { @displayed = prom
 // Call it just before printing a report, which the lines that have been entered by now didn't see.
 pub fn Input.note_report(edit self) {
   @collect_typed_ahead(glance)
-  @last_report += 1
+  @report_count += 1
 }
 
 // Returns how many lines that was. An unfinished one is kept, or its end would pass for a line.

@@ -32,7 +32,7 @@ pub fn render(views: [View], sorted: [Group], limit: LineLimit?, in_full: [Size]
   for index, group in sorted {
     names = group.members.map(member => views[member].name).join(" ")
     out.add("#{index + 1} ({group.members.size}) {status(group.likeness)}: {names}\n")
-    if group.likeness.standing.is_cut {
+    if group.likeness.standing.has_lost_start {
       out.add("  (the start of the reply was too long to keep, and wasn't compared)\n")
     }
 

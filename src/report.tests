@@ -42,7 +42,7 @@ test "consoles that are set aside, silent or dead have groups too" {
     view("c", "ok\n", "Sure?", Standing { is_aside: true }),
     view("d", "ok\n"),
     view("e", "", "working...", Standing { activity: :silent }),
-    view("f", "y\n", "", Standing { activity: :dead(:killed(9)), is_cut: true }),
+    view("f", "y\n", "", Standing { activity: :dead(:killed(9)), has_lost_start: true }),
   ]) == """
     #1 (1) at ">": d
       | ok
@@ -136,7 +136,7 @@ test "a reply that prints a hole isn't the same as one with the console's name" 
 test "a limit doesn't count the notes, and leaves a silent console's last lines alone" {
   silent = Standing { activity: :silent }
   views = [
-    view("a", "(x)\n(y)\n", ">", Standing { is_cut: true }),
+    view("a", "(x)\n(y)\n", ">", Standing { has_lost_start: true }),
     view("b", "(x)\n(y)\n"),
     view("c", ""),
     view("d", "z\n".repeat(20), "", silent),
@@ -171,9 +171,9 @@ test "a limit gives the first of each group's lines, and says exactly how many m
   limit: FewLines,
 ) {
   views = List.filled_by(consoles.size, i => {
-    (lines, is_cut) = consoles[i]
+    (lines, has_lost_start) = consoles[i]
     reply = lines.map(line => "{line.text}\n").join("").replace("NAME", "n{i}")
-    view("n{i}", reply, ">", Standing { is_cut })
+    view("n{i}", reply, ">", Standing { has_lost_start })
   })
 
   // The last # stands for a heading that ends the last group.

@@ -23,8 +23,8 @@ pub type Screen {
   // The finished lines since something was last typed, and any from before that weren't reported.
   pub readonly reply: Text = "",
   pub readonly has_news: Bool = false,
-  // Whether lines were dropped before they had been reported.
-  pub readonly is_cut: Bool = false,
+  // Whether lines were dropped for their size before they had been reported.
+  pub readonly has_lost_news: Bool = false,
   // Whether any were dropped, reported or not.
   has_lost_start: Bool = false,
   // Goes up whenever the last reply changes.
@@ -114,13 +114,13 @@ pub fn Screen.last_reply(self) -> Str { @reply[@earlier_bytes..] }
 pub fn Screen.mark_reported(edit self) {
   @reported_bytes = @reply.size
   @has_news = false
-  @is_cut = false
+  @has_lost_news = false
 }
 
 // Makes all of the reply news again.
 pub fn Screen.repeat_reply(edit self) {
   @reported_bytes = 0
-  @is_cut = @has_lost_start
+  @has_lost_news = @has_lost_start
   @has_news = true
 }
 
@@ -134,7 +134,7 @@ pub fn Screen.start_reply(edit self, typed: Str) -> Text {
   @edition += 1
   @reported_bytes = 0
   @earlier_bytes = @reply.size
-  @has_lost_start = @is_cut
+  @has_lost_start = @has_lost_news
   @clear_line()
   @has_news = true
   answered
@@ -252,7 +252,7 @@ fn Screen.finish_line(edit self) {
   if @reply.size > max_reply_bytes {
     half = @reply.size / 2
     end = half + @reply.bytes[half..].find_or_end('\n') + 1
-    if end > @reported_bytes { @is_cut = true }
+    if end > @reported_bytes { @has_lost_news = true }
     @has_lost_start = true
     @drop_reply_before(end)
   }

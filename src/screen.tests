@@ -83,7 +83,7 @@ test "endless output takes limited memory, and the loss is noted" {
   chunk = "x".repeat(1 << 16)
   for _ in 0..140 { screen.push(chunk) }
   screen.push("\napp> ")
-  expect screen.is_cut and screen.reply.size <= max_reply_bytes
+  expect screen.has_lost_news and screen.reply.size <= max_reply_bytes
   expect screen.unfinished_line() == "app>"
 
   // It's noted again if that reply is repeated, and not for the next.
@@ -91,7 +91,7 @@ test "endless output takes limited memory, and the loss is noted" {
   is_next = each(false, true)
   if is_next { _ = screen.start_reply("show") }
   screen.repeat_reply()
-  expect screen.is_cut != is_next
+  expect screen.has_lost_news != is_next
 }
 
 table Piece | text: Str {

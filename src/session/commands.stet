@@ -12,14 +12,14 @@ fn Session.obey(edit self, entry: Entry) {
     :line(text) => @send(text, entry)
     :command(verb, operands) => {
       chosen = command.resolve(operands, @names(@everyone()), @groups, is_secret: @hides(entry))
-      @run_command(verb, chosen, entry.last_report)
+      @run_command(verb, chosen, entry.reports_before)
     }
     :expectation(prompt) => @expected = prompt.map(text => @expectation(text, entry))
     :rule(rule) => @change_rules(rule)
   }
 }
 
-fn Session.run_command(edit self, verb: Verb, chosen: [Size], last_report: Size) {
+fn Session.run_command(edit self, verb: Verb, chosen: [Size], reports_before: Size) {
   claim before Session.catch_up(_, named, _) { verb is :catchup and named == chosen }
   claim before Fleet.skip(_, index) { verb is :skip and chosen.has(index) }
   claim Fleet.skip.calls.size <= chosen.size
@@ -40,7 +40,7 @@ fn Session.run_command(edit self, verb: Verb, chosen: [Size], last_report: Size)
       for name in @names(chosen) { @terminals.interrupt(name) }
       @wait_for(@names(chosen), @settings.timeout)
     }
-    :catchup => return @catch_up(chosen, last_report)
+    :catchup => return @catch_up(chosen, reports_before)
     :show => return @show(chosen)
     :help => return io.write_stdout(command.help())
     :quit => {

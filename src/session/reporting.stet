@@ -18,7 +18,7 @@ fn Session.report(edit self, in_full: [Size]) {
       is_masked: view.reply.has(pattern.number_mark),
     }
 
-    @shown.note_report(@position(index), @input.last_report, coverage, @fleet.rules)
+    @shown.note_report(@position(index), @input.report_count, coverage, @fleet.rules)
     @terminals.mark_reported(view.name)
   }
 
@@ -38,7 +38,7 @@ fn Session.view(self, index: Size) -> View {
     is_aside: console.is_aside,
     missed_count: @fleet.missed(index).size,
     has_news: screen.has_news,
-    is_cut: screen.is_cut,
+    has_lost_start: screen.has_lost_news,
   }
 
   last_printed = if console.showing is :prompt(text) { copy text } else { screen.unfinished_line() }

@@ -1,7 +1,8 @@
 // Decides which console gets which line. Nothing can be typed at a console without a `Delivery`,
 // and only this module can make one.
 import ./ignore { Rules }
-import ./pattern { Bundle, Chorus, Pattern, Sample }
+import ./pattern { Pattern, Sample }
+import ./typed_for { TypedFor }
 
 // Linux silently cuts a longer line short.
 pub const max_line_bytes = 4095
@@ -86,11 +87,8 @@ pub type Fleet {
   agreed: Pattern? = none,
   // That prompt as each console in step had printed it.
   agreed_as: List<Sample> = [],
-  // By a line's number, the last replies of the consoles that got it when it was typed, unmasked,
-  // if another may catch up with it.
-  typed_for: Map<Size, Bundle> = Map(),
-  // Some of those, masked and ready to compare.
-  choruses: Map<Size, Chorus> = Map(),
+  // The replies that a line was typed for, if another console may catch up with it.
+  typed_for: TypedFor = TypedFor.new(),
   // How many lines had been typed when the rules last changed, or 0 if they never have.
   rules_since: ProofOnly<Size> = proof_only(0),
 }
@@ -98,9 +96,6 @@ pub type Fleet {
   claim every number, line in @lines {
     if number >= @rules_since { keeps_own_prompt(line, @rules) }
   }
-
-  // Those are never left over from other rules.
-  claim every number, chorus in @choruses { chorus == chorus_of(@typed_for, number, @rules) }
 
   // A console that has missed a line is set aside, so no later line can overtake that one.
   claim every console in @consoles {
@@ -193,8 +188,7 @@ fn Member.is_at(self, line: Line, rules: Rules) -> Bool {
   claim if keeps_own_prompt(line, rules) { result == is_showing(self, line.prompt, rules) }
 
   if still_describes(line.prompt, line.printed, rules) { return @shows(line.prompt, rules) }
-  @prompt() is some(own)
-    and Chorus.of(rules.mask_all(line.printed)).has_like(rules.mask_sample(own))
+  @prompt() is some(own) and typed_for.is_like_any(own, line.printed, rules)
 }
 
 pub fn Member.is_ready_for(self, prompt: Pattern, rules: Rules) -> Bool {
@@ -237,7 +231,6 @@ pub fn Fleet.set_rules(edit self, take rules: Rules) {
   // No console is given a line, loses one that it missed, or is put back in step.
   claim identical(@consoles, old @consoles) and @rules == old rules
 
-  @choruses.clear()
   @rules = rules
   @rules_since = proof_only(@lines.size)
   if @agreed is some(agreed) and not still_describes(agreed, @agreed_as, @rules) {
@@ -417,14 +410,7 @@ pub fn Fleet.is_at_missed_prompt(self, index: Size) -> Bool {
 pub fn Fleet.keep_replies(edit self, replies: [Sample]) {
   require @lines.size > 0
 
-  @choruses.clear()
-  @typed_for[@lines.size - 1] = Bundle.of(replies)
-}
-
-// The replies that the line with this number was typed for, under the rules in force.
-fn chorus_of(typed_for: Map<Size, Bundle>, number: Size, rules: Rules) -> Chorus {
-  kept = typed_for.get(number) else return Chorus {}
-  Chorus.of(rules.mask_all(kept.samples()))
+  @typed_for.keep(@lines.size - 1, replies)
 }
 
 fn Member.situation(self, edition: Size, rules: Rules) -> Situation {
@@ -437,6 +423,7 @@ fn Member.situation(self, edition: Size, rules: Rules) -> Situation {
 pub fn Fleet.grant_clearance(edit self, index: Size, reply: Reply) -> Clearance? {
   require index < @consoles.size
   spec console = (old @consoles)[index]
+  spec own = Sample { name: console.name, text: reply.text }
   claim identical(@consoles, old @consoles)
   claim if result is some(clearance) {
     clearance.index == index and clearance.situation == console.situation(reply.edition, @rules)
@@ -444,28 +431,18 @@ pub fn Fleet.grant_clearance(edit self, index: Size, reply: Reply) -> Clearance?
 
   claim (result is not none)
     == (@is_at_missed_prompt(index)
-      and (reply.was_shown or {
-        own = @rules.mask_sample(Sample { name: console.name, text: reply.text })
-        chorus_of(@typed_for, console.next, @rules).has_like(own)
-      }))
+      and (reply.was_shown or (old @typed_for).would_match(console.next, own, @rules)))
 
   // No line follows a reply that wasn't shown, unless it was typed for a reply like that.
   claim if result is not none and not reply.was_shown {
-    own = @rules.mask_sample(Sample { name: console.name, text: reply.text })
-    kept = chorus_of(@typed_for, console.next, @rules)
-    any other in kept.samples() { pattern.are_alike(own, other) }
+    any other in @typed_for.replies(console.next) { @rules.are_alike(own, other) }
   }
 
   if not @is_at_missed_prompt(index) { return none }
   if not reply.was_shown {
-    number = @consoles[index].next
-    if not @choruses.has(number) {
-      @choruses.retain((each, _) => @consoles.any(member => member.next == each))
-      @choruses[number] = chorus_of(@typed_for, number, @rules)
-    }
-
-    own = @rules.mask_sample(Sample { name: @consoles[index].name, text: reply.text })
-    if not @choruses[number].has_like(own) { return none }
+    sample = Sample { name: @consoles[index].name, text: reply.text }
+    awaited: List<Size> = @consoles.map(member => member.next)
+    if not @typed_for.has_like(@consoles[index].next, sample, @rules, awaited) { return none }
   }
 
   Clearance { index, situation: @consoles[index].situation(reply.edition, @rules) }

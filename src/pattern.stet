@@ -61,7 +61,7 @@ Pattern is Shown {
 pub fn spell_numbers(masked: Str) -> Text { masked.replace("{Char(number_mark)}", number_hole) }
 
 // Makes a hole wherever the name is a whole word, so db1 isn't found in db10.
-fn generalize(sample: Sample) -> Pattern {
+pub fn generalize(sample: Sample) -> Pattern {
   var pieces = List<Text>(), piece = "", at = 0
   parts = sample.text.split_text(sample.name)
   for part in parts[..parts.size - 1] {
@@ -147,80 +147,4 @@ pub spec fn are_alike(one: Sample, other: Sample) -> Bool {
   any both: Pattern {
     both.reads_as(one.name, one.text) and both.reads_as(other.name, other.text)
   }
-}
-
-// Samples that have to be kept, with one copy of those that differ only in their own names. Making
-// one is much quicker than making a Chorus, since it tries no sample against the others' patterns.
-pub type Bundle { names_by_text: Map<Pattern, List<Text>> }
-
-pub fn Bundle.of(samples: [Sample]) -> Bundle {
-  var names_by_text = Map<Pattern, List<Text>>()
-  for sample in samples {
-    names_by_text.get_or_insert(generalize(sample), []).push(sample.name)
-  }
-
-  Bundle { names_by_text }
-}
-
-pub fn Bundle.samples(self) -> List<Sample> {
-  var samples = List<Sample>()
-  for said, names in @names_by_text {
-    for name in names { samples.push(Sample { name, text: said.fill(name) }) }
-  }
-
-  samples
-}
-
-// Samples to compare others with, with one copy of those that are alike.
-pub data Chorus { voices: List<Voice> = [] }
-pub data Voice { said: Pattern, names: List<Text> } where names.size > 0
-
-// Whether each of its consoles printed just that, in one of these samples.
-spec fn Voice.is_among(self, samples: [Sample]) -> Bool {
-  every name in @names {
-    any sample in samples { sample.name == name and @said.reads_as(name, sample.text) }
-  }
-}
-
-pub fn Chorus.of(samples: [Sample]) -> Chorus {
-  // It makes nothing up.
-  claim every kept in result.samples() { samples.has(kept) }
-
-  var voices = List<Voice>()
-  for index, said in describe(samples) {
-    invariant every voice in voices { voice.is_among(samples) }
-
-    name = samples[index].name
-    if voices.find_where(voice => voice.said == said) is some(at) {
-      voices[at].names.push(name)
-    } else {
-      voices.push(Voice { said, names: [name] })
-    }
-  }
-
-  Chorus { voices }
-}
-
-pub fn Chorus.samples(self) -> List<Sample> {
-  claim every sample in result {
-    any voice in @voices {
-      voice.names.has(sample.name) and voice.said.reads_as(sample.name, sample.text)
-    }
-  }
-
-  @voices.flat_map(voice => voice.names.map(name => Sample { name, text: voice.said.fill(name) }))
-}
-
-// Whether the sample would share a group with any of these.
-pub fn Chorus.has_like(self, sample: Sample) -> Bool {
-  claim if result {
-    any other in @samples() { are_alike(sample, other) }
-  }
-
-  others = @samples()
-  if @voices.any(voice => voice.said.matches(sample)) { return true }
-
-  // It may still be alike, if a name that was taken for a hole is one that they all print.
-  patterns = describe(others + [sample])
-  patterns[..others.size].has(patterns[others.size])
 }

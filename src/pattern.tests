@@ -39,15 +39,15 @@ test "generalizing loses nothing" (name: Text, parts: List<Text>) {
 }
 
 // The consoles' names start and end one another, to make the holes hard to find.
-const names: List<Text> = ["db", "db-1", "db1", "old-db"]
+pub const names: List<Text> = ["db", "db-1", "db1", "old-db"]
 
-table Word | text: Str {
-  own      | `{name}`
-  first    | "db"
-  second   | "db-1"
-  third    | "db1"
-  fourth   | "old-db"
-  plain    | "up"
+pub table Word | text: Str {
+  own          | `{name}`
+  first        | "db"
+  second       | "db-1"
+  third        | "db1"
+  fourth       | "old-db"
+  plain        | "up"
 }
 
 test "consoles that print one text, with their own names in it, all get one pattern" (
@@ -59,33 +59,6 @@ test "consoles that print one text, with their own names in it, all get one patt
   odd: List<Sample> = if has_odd_one { [Sample { name: "odd", text: "error" }] } else { [] }
   patterns = describe(odd + alike)
   expect Set.of(patterns[odd.size..]).size == 1
-}
-
-test "a text is like another that has its own name in the same places, whatever others it names" (
-  words: List<Word>,
-) {
-  printed = Pattern.parse(words.map(word => word.text).join(" "))
-  samples = names.map(name => Sample { name, text: printed.fill(name) })
-  others = Chorus.of(samples[..each(1, 2, 3)])
-  expect others.has_like(samples[3])
-  expect not others.has_like(Sample { ..samples[3], text: "{samples[3].text}!" })
-}
-
-test "a text is like none if it would have a group to itself" {
-  others = Chorus.of(["a", "b", "c"].map(name => Sample { name, text: "this deletes a" }))
-  expect others.has_like(Sample { name: "d", text: "this deletes a" })
-  expect not others.has_like(Sample { name: "d", text: "this deletes d" })
-  expect not Chorus.of([]).has_like(Sample { name: "d", text: "" })
-}
-
-test "a chorus or a bundle gives back the samples that it was made of" (texts: [List<Word>; 4]) {
-  samples = List.filled_by(4, at => {
-    printed = Pattern.parse(texts[at].first_items(2).map(word => word.text).join(" "))
-    Sample { name: names[at], text: printed.fill(names[at]) }
-  })
-
-  kept = each(Chorus.of(samples).samples(), Bundle.of(samples).samples())
-  expect kept.size == 4 and Set.of(kept) == Set.of(samples)
 }
 
 test "a name that touches an ignored number is inside a word" {

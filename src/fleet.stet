@@ -113,6 +113,13 @@ pub type Fleet {
     @rules == old @rules and @rules_since == old @rules_since
   }
 
+  // Only `keep_replies` says which replies a line was typed for.
+  claim every method except [keep_replies] {
+    every number: Size {
+      @typed_for.replies(number) == (old @typed_for).replies(number)
+    }
+  }
+
   // Only `skip` gives up on a line.
   claim every method except [skip] {
     every i, before in old @consoles { @consoles[i].skipped == before.skipped }
@@ -219,6 +226,7 @@ fn Member.take_next(edit self, lines: [Line]) -> Delivery {
 
 pub fn Fleet.new(names: [Text], rules: Rules = Rules {}) -> Fleet {
   claim result.rules_since == 0
+  claim every number: Size { result.typed_for.replies(number).is_empty() }
 
   Fleet { consoles: names.map(name => Member { name }), rules }
 }
@@ -409,6 +417,10 @@ pub fn Fleet.is_at_missed_prompt(self, index: Size) -> Bool {
 // Notes the last replies of the consoles that have just got the newest shared line.
 pub fn Fleet.keep_replies(edit self, replies: [Sample]) {
   require @lines.size > 0
+  claim every number: Size {
+    @typed_for.replies(number)
+      == if number == @lines.size - 1 { replies } else { (old @typed_for).replies(number) }
+  }
 
   @typed_for.keep(@lines.size - 1, replies)
 }

@@ -62,9 +62,15 @@ pub fn spell_numbers(masked: Str) -> Text { masked.replace("{Char(number_mark)}"
 
 // Makes a hole wherever the name is a whole word, so db1 isn't found in db10.
 pub fn generalize(sample: Sample) -> Pattern {
+  // Nothing is lost.
+  claim result.reads_as(sample.name, sample.text)
+
   var pieces = List<Text>(), piece = "", at = 0
   parts = sample.text.split_text(sample.name)
-  for part in parts[..parts.size - 1] {
+  proof parts_rejoin_text(sample.text, sample.name)
+  for index, part in parts[..parts.size - 1] {
+    invariant (pieces + [piece]).join(sample.name) == (parts[..index] + [""]).join(sample.name)
+
     piece.add(part)
     start = at + part.size
     at = start + sample.name.size
@@ -77,6 +83,11 @@ pub fn generalize(sample: Sample) -> Pattern {
 
   pieces.push(piece + parts[parts.size - 1])
   Pattern { pieces }
+}
+
+// Joining what a text was split into gives it back.
+proof fn parts_rejoin_text(text: [u8], separator: [u8]) {
+  claim text.text_parts(separator).join(separator) == text
 }
 
 fn is_in_word(text: Str, at: Int) -> Bool {

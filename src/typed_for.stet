@@ -3,50 +3,49 @@ import ./ignore { Rules }
 import ./pattern { Pattern, Sample }
 
 // What several consoles printed, with one copy of the text for all that a pattern describes.
-type Chorus { names_by_text: Map<Pattern, List<Text>> = Map() }
-  claim every _, names in @names_by_text { names.size > 0 }
-
-// Whether it makes nothing up: each of its consoles printed just that, in one of these samples.
-spec fn Chorus.is_from(self, samples: [Sample]) -> Bool {
-  every said, names in @names_by_text {
-    every name in names {
-      any sample in samples { sample.name == name and said.reads_as(name, sample.text) }
-    }
+type Chorus {
+  names_by_text: Map<Pattern, List<Text>> = Map(),
+  // The samples that it was made of.
+  source: ProofOnly<List<Sample>> = proof_only([]),
+}
+  // It makes nothing up.
+  claim every said, names in @names_by_text {
+    names.size > 0 and every name in names { was_said(said, name, @source) }
   }
+
+// Whether the console with this name printed just that, in one of the samples.
+spec fn was_said(said: Pattern, name: Str, samples: [Sample]) -> Bool {
+  any sample in samples { sample.name == name and said.reads_as(name, sample.text) }
 }
 
 // Shares a copy between samples that differ only in their own names. That's quick, since it tries
 // no sample against the others' patterns.
 fn Chorus.of(samples: [Sample]) -> Chorus {
-  var chorus = Chorus {}
+  claim result.source == samples
+
+  var chorus = Chorus { source: proof_only(samples) }
   for sample in samples { chorus.add(pattern.generalize(sample), sample.name) }
   chorus
 }
 
 // Shares a copy between samples that a report would group, which is what `has_like` goes by.
 fn Chorus.grouped(samples: [Sample]) -> Chorus {
-  claim result.is_from(samples)
+  claim result.source == samples
 
-  var chorus = Chorus {}
-  for index, said in pattern.describe(samples) {
-    invariant chorus.is_from(samples)
-
-    chorus.add(said, samples[index].name)
-  }
-
+  var chorus = Chorus { source: proof_only(samples) }
+  for index, said in pattern.describe(samples) { chorus.add(said, samples[index].name) }
   chorus
 }
 
-fn Chorus.add(edit self, said: Pattern, name: Text) {
+fn Chorus.add(edit self, take said: Pattern, name: Text) {
+  proved require was_said(said, name, @source)
+  claim @source == old @source
+
   @names_by_text.get_or_insert(said, []).push(name)
 }
 
 fn Chorus.samples(self) -> List<Sample> {
-  claim every sample in result {
-    any said, names in @names_by_text {
-      names.has(sample.name) and said.reads_as(sample.name, sample.text)
-    }
-  }
+  claim every sample in result { @source.has(sample) }
 
   var samples = List<Sample>()
   for said, names in @names_by_text {
@@ -59,7 +58,7 @@ fn Chorus.samples(self) -> List<Sample> {
 // Whether the sample would share a group with any of these.
 fn Chorus.has_like(self, sample: Sample) -> Bool {
   claim if result {
-    any other in @samples() { pattern.are_alike(sample, other) }
+    any other in @source { pattern.are_alike(sample, other) }
   }
 
   if @names_by_text.any((said, _) => said.matches(sample)) { return true }
@@ -91,7 +90,24 @@ pub type TypedFor {
     identical(chorus, masked_chorus(@printed, number, @masked_under))
   }
 
+  // Nor does it have a reply that wasn't kept.
+  claim every number, chorus in @masked {
+    are_masked_from(chorus.source, source_of(@printed, number), @masked_under)
+  }
+
+spec fn source_of(printed: Map<Size, Chorus>, number: Size) -> [Sample] {
+  if printed.get(number) is some(chorus) { chorus.source } else { [] }
+}
+
+spec fn are_masked_from(masked: [Sample], printed: [Sample], rules: Rules) -> Bool {
+  every each in masked {
+    any sample in printed { each == rules.mask_sample(sample) }
+  }
+}
+
 fn masked_chorus(printed: Map<Size, Chorus>, number: Size, rules: Rules) -> Chorus {
+  claim are_masked_from(result.source, source_of(printed, number), rules)
+
   chorus = printed.get(number) else return Chorus {}
   Chorus.grouped(rules.mask_all(chorus.samples()))
 }
@@ -101,14 +117,20 @@ pub spec fn TypedFor.would_match(self, number: Size, own: Sample, rules: Rules) 
   masked_chorus(@printed, number, rules).has_like(rules.mask_sample(own))
 }
 
-// The replies that are kept for the line with this number.
-pub spec fn TypedFor.replies(self, number: Size) -> [Sample] {
-  if @printed.get(number) is some(chorus) { chorus.samples() } else { [] }
+// The very replies that `keep` was given for the line with this number.
+pub spec fn TypedFor.replies(self, number: Size) -> [Sample] { source_of(@printed, number) }
+
+pub fn TypedFor.new() -> TypedFor {
+  claim every number: Size { result.replies(number).is_empty() }
+
+  TypedFor {}
 }
 
-pub fn TypedFor.new() -> TypedFor { TypedFor {} }
-
 pub fn TypedFor.keep(edit self, number: Size, replies: [Sample]) {
+  claim every each: Size {
+    @replies(each) == if each == number { replies } else { (old self).replies(each) }
+  }
+
   @masked.clear()
   @printed[number] = Chorus.of(replies)
 }
@@ -122,6 +144,7 @@ pub fn TypedFor.has_like(
   rules: Rules,
   awaited: [Size],
 ) -> Bool {
+  claim every each: Size { @replies(each) == (old self).replies(each) }
   claim result == (old self).would_match(number, own, rules)
   claim if result {
     any other in @replies(number) { rules.are_alike(own, other) }

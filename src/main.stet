@@ -36,6 +36,9 @@ claim never uses fleet.Member.answer except [
   fleet.Fleet.catch_up,
 ]
 
+// The replies that a line was typed for are noted only as it's sent.
+claim never uses fleet.Fleet.keep_replies except [session.Session.send_shared]
+
 // A console is put back in step only by `:catchup`, and a line is given up only by `:skip`.
 claim never uses fleet.Fleet.rejoin except [session.Session.catch_up]
 claim never uses fleet.Fleet.skip except [session.Session.skip]

@@ -127,6 +127,8 @@ pub fn Screen.repeat_reply(edit self) {
 // Forgets the prompt that `typed` answers, so that it can't be taken for the next one. Hands over
 // the last reply, which may be too long to copy while a line is waiting.
 pub fn Screen.start_reply(edit self, typed: Str) -> Text {
+  claim result == (old self).last_reply()
+
   @echo = :line(@unfinished_line(), typed.trim())
   unreported = copy @news()
   var answered = replace(edit @reply, unreported)

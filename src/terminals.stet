@@ -132,6 +132,9 @@ pub fn Terminals.send(edit self, take delivery: Delivery) -> Sample {
     key == (old delivery).name and bytes == (old delivery).text.bytes + ['\r']
   }
 
+  claim result.name == (old delivery).name
+  claim result.text == (old @stations)[result.name].screen.last_reply()
+
   (name, text) = delivery.open()
   answered = @stations[name].screen.start_reply(text)
   @stations[name].is_slow = false

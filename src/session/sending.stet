@@ -65,6 +65,11 @@ fn Session.send(edit self, text: Pattern, entry: Entry) {
 fn Session.send_shared(edit self, line: Line, among: [Size]) -> Bool {
   proved require @fleet.are_takers_prompts(line, among)
 
+  // What's kept for catching up is what the consoles handed over as they got this line.
+  claim before Fleet.keep_replies(_, replies) {
+    Fleet.broadcast.calls.size == 1 and last Session.deliver returned handed and handed == replies
+  }
+
   offers = @fleet.broadcast(line, among) else return false
   if @settings.is_strict { @uncompared = @in_step() }
   answered = @deliver(deliveries_in(offers))
@@ -139,6 +144,10 @@ fn Session.deliver(edit self, take deliveries: List<Delivery>) -> List<Sample> {
   // The lines aren't left in a queue while the caller goes on to slower work.
   claim Terminals.screen never called
   claim after Terminals.send returned _ { Terminals.poll called }
+
+  claim every reply in result {
+    any Terminals.send returned handed { handed == reply }
+  }
 
   var answered = List<Sample>()
   for delivery in take deliveries { answered.push(@terminals.send(delivery)) }

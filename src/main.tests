@@ -9,11 +9,32 @@ with scenarios
 fn on_machine(scene: fn()) { scenarios.run(main, autostart: false, scene) }
 
 // Makes `command` a console that prints the first of these at once, and another after each line.
-fn console(command: Str, outputs: [Str]) {
+// With an exit code, it exits after the last.
+fn console(command: Str, outputs: [Text], exit_code: Int? = none) {
   var steps = List<ScriptStep>()
-  for output in outputs { steps.append([:stdout(output), :read_until("\r")]) }
-  play(command, steps + [:read_to_end])
+  for number, output in outputs {
+    if number > 0 { steps.push(:read_until("\r")) }
+    for at, piece in output.split('\0').list() {
+      steps.push(if at % 2 == 0 { :stdout(piece) } else { :sleep(length_of_pause(piece)) })
+    }
+  }
+
+  if exit_code is none { steps.push(:read_to_end) }
+  play(command, steps, code: exit_code else 0)
 }
+
+// Put this in a console's output, to have it stop there for a while.
+fn pause(time: Duration) -> Text { "\0{time.ms()}\0" }
+
+fn length_of_pause(digits: Str) -> Duration {
+  Duration.from_ms(digits.to_int() else panic("`pause` wrote it"))
+}
+
+// How long a console stays at its prompt before it moves on by itself.
+const idling = pause(5s)
+
+// Moves on from its prompt to a login.
+fn expiring_console(name: Str) { console(name, ["> {idling}\nlogin: "]) }
 
 const shell_preamble = "trap exit HUP; trap '[ $? != 130 ] || exit 130' INT; "
 
@@ -48,7 +69,7 @@ test "consoles that ask something else, say nothing or die are held back" {
     for name in ["a", "b"] { console(name, ["> ", "> ", "saved\n> "]) }
     console("c", ["> ", "Sure? "])
     console("d", ["> ", "working"])
-    play("e", [:stdout("> "), :read_until("\r"), :stdout("crash")], code: 7)
+    console("e", ["> ", "crash"], exit_code: 7)
     result = typeonce("a b c d e", "drop\r\nsave")
     expect result.exit_code == 1
     expect result.stdout == """
@@ -75,7 +96,7 @@ test "consoles that ask something else, say nothing or die are held back" {
 
 test "a prompt has to end in the right way, and stand still" {
   on_machine(() => {
-    play("a", [:stdout("Loading:"), :sleep(100ms), :stdout(" done\n> "), :read_to_end])
+    console("a", ["Loading:{pause(100ms)} done\n> "])
     expect typeonce("a", "").stdout == "#1 (1) at \">\": a\n  | Loading: done\n"
     expect typeonce("--settle 50ms a", "").stdout == "#1 (1) at \"Loading:\": a\n"
     expect typeonce("--settle 50ms --timeout 80ms -p Load a", "").stdout.contains("silent after")
@@ -85,7 +106,7 @@ test "a prompt has to end in the right way, and stand still" {
 
 test "a pause after 50% is a prompt, unless -p rules that out" {
   on_machine(() => {
-    play("a", [:stdout("50%"), :sleep(5s), :stdout("\r100%\n> "), :read_to_end])
+    console("a", ["50%{pause(5s)}\r100%\n> "])
     expect typeonce("a", "").stdout == "#1 (1) at \"50%\": a\n"
     expect typeonce("-p '>' a", "").stdout == "#1 (1) at \">\": a\n  | 100%\n"
   })
@@ -93,7 +114,7 @@ test "a pause after 50% is a prompt, unless -p rules that out" {
 
 test "a script's end hangs up on a console that --timeout didn't cover" {
   on_machine(() => {
-    slow_console("a", 15s)
+    console("a", ["> ", "{pause(15s)}done\n> ", "> "])
     hasty = typeonce("a", "build\n")
     expect hasty.exit_code == 1 and Exec.signals.has(:hup)
     expect reports_in(hasty.stdout).last() == [("a", "silent")]
@@ -140,7 +161,7 @@ test "a console that exits is a success only with code 0, and if it's owed nothi
   on_machine(() => {
     code = each(0, 7)
     console("a", ["> ", "> ", "> "])
-    play("b", [:stdout("> "), :read_until("\r")], code: code)
+    console("b", ["> ", ""], exit_code: code)
     expect typeonce("a b", "one\n").exit_code == if code == 0 { 0 } else { 1 }
     expect typeonce("a b", "one\ntwo\n:skip b\n").exit_code == if code == 0 { 0 } else { 1 }
 
@@ -264,14 +285,9 @@ test "a line for a few consoles goes only to those, once they're all at the prom
   })
 }
 
-fn slow_console(command: Str, delay: Duration) {
-  steps: List<ScriptStep> = [:stdout("> "), :read_until("\r"), :sleep(delay), :stdout("done\n> ")]
-  play(command, steps + [:read_until("\r"), :stdout("> "), :read_to_end])
-}
-
 test "nothing goes to the one quick console while most are silent, until they're waited for" {
   on_machine(() => {
-    for name in ["a", "b"] { slow_console(name, 15s) }
+    for name in ["a", "b"] { console(name, ["> ", "{pause(15s)}done\n> ", "> "]) }
     console("c", ["> ", "Retry? "])
     hasty = typeonce("a b c", "build\nnext\n")
     expect hasty.exit_code == 1 and hasty.stdout.contains("Too many consoles are silent")
@@ -284,18 +300,9 @@ test "nothing goes to the one quick console while most are silent, until they're
 
 test "a console that answers after the report misses the next line, and gets it by catching up" {
   on_machine(() => {
-    slow_console("a", 0s)
-    slow_console("b", 10100ms)
-    play("c", [
-      :stdout("> "),
-      :read_until("\r"),
-      :sleep(1s),
-      :stdout("> "),
-      :read_until("\r"),
-      :sleep(1s),
-      :stdout("> "),
-      :read_to_end,
-    ])
+    console("a", ["> ", "done\n> ", "> "])
+    console("b", ["> ", "{pause(10100ms)}done\n> ", "> "])
+    console("c", ["> ", "{pause(1s)}> ", "{pause(1s)}> "])
     result = typeonce("a b c", "build\nnext\n:catchup\n")
     expect result.stdout.contains("set aside, at \">\", 1 line behind: b\n  | done\n")
     expect result.exit_code == 0 and Exec.stdin_of(1) == "build\rnext\r"
@@ -362,8 +369,8 @@ test "the reply to the last missed line isn't compared, even while --strict awai
 }
 
 // Asks before it deletes this many records, and then takes an answer and one more line.
-fn purging_console(name: Str, record_count: Int) {
-  warning = "This deletes {record_count} records.\nSure? "
+fn purging_console(name: Str, record_count: Int, delay: Duration = 0s) {
+  warning = "{pause(delay)}This deletes {record_count} records.\nSure? "
   console(name, ["{name}> ", warning, "done\n{name}> ", "ok on {name}\n{name}> "])
 }
 
@@ -418,8 +425,7 @@ test "catching up answers a warning that any console had when it got that answer
 fn dropping_consoles(plain_count: Size) {
   for name in ["aa", "bb", "cc"] {
     ok = "ok on {name}\n{name}> "
-    outputs = ["{name}> "] + List.filled(plain_count, ok) + ["Sure? ", "done\n{name}> ", ok]
-    console(name, outputs.map(output => output[..]))
+    console(name, ["{name}> "] + List.filled(plain_count, ok) + ["Sure? ", "done\n{name}> ", ok])
   }
 }
 
@@ -473,7 +479,7 @@ fn counting_consoles(lines: [[Str]], names: [Text] = trio) {
       }
     }
 
-    console(name, outputs.map(output => output[..]))
+    console(name, outputs)
   }
 }
 
@@ -577,7 +583,7 @@ test "an ignored number is like another in the same place, and like nothing else
 test "a rule may start with a dash, and holds for silent and dead consoles too" {
   on_machine(() => {
     for name in ["1", "2"] { console("a{name}", ["-{name}0"]) }
-    for name in ["3", "4"] { play("a{name}", [:stdout("-{name}0")]) }
+    for name in ["3", "4"] { console("a{name}", ["-{name}0"], exit_code: 0) }
     expect typeonce(`--ignore '-{n}' a1 a2 a3 a4`, "").stdout.starts_with("""
       #1 (2) silent after "-\{n}": a1 a2
       #2 (2) dead, exit code 0: a3 a4
@@ -686,7 +692,7 @@ fn listing_consoles(lines: [Str]) {
       else => rows(1, line.trim_prefix("list ").to_int() else panic("it's a listing")) + prompt
     })
 
-    console(name, outputs.map(output => output[..]))
+    console(name, outputs)
   }
 }
 
@@ -811,27 +817,19 @@ test "a missed line doesn't answer the question that its console was asking at t
   })
 }
 
-// Answers its first line with these pieces, 1.5 seconds apart, and its second with `ok`.
-fn halting_console(name: Str, pieces: [Text]) {
-  var steps: List<ScriptStep> = [:stdout("{name}> "), :read_until("\r")]
-  for at, piece in pieces {
-    if at > 0 { steps.push(:sleep(1.5s)) }
-    steps.push(:stdout(piece))
-  }
+// Outlasts one wait of a second, and not two.
+const halt = pause(1.5s)
 
-  play(
-    name,
-    steps + [:stdout("{name}> "), :read_until("\r"), :stdout("ok\n{name}> "), :read_to_end],
-  )
+// Answers its first line with this, and its second with `ok`.
+fn working_console(name: Str, reply: Str) {
+  console(name, ["{name}> ", "{reply}{name}> ", "ok\n{name}> "])
 }
 
 test "after :wait, an error at the start of a slow reply is shown" {
   on_machine(() => {
     for name in trio {
-      halting_console(name, [
-        "{if name == "cc" { "ERROR" } else { "fine" }}\n{rows(1, 25)}",
-        "done\n",
-      ])
+      verdict = if name == "cc" { "ERROR" } else { "fine" }
+      working_console(name, "{verdict}\n{rows(1, 25)}{halt}done\n")
     }
 
     (option, standing, exit_code) = each(("", "", 0), ("--strict", "set aside, ", 1))
@@ -854,9 +852,9 @@ test "after :wait, an error at the start of a slow reply is shown" {
 
 test "after :wait, replies that paused at different lines are in one group" {
   on_machine(() => {
-    halting_console("aa", ["table 1\ntable 2\ntable 3\ntable 4\n"])
-    halting_console("bb", ["table 1\n", "table 2\ntable 3\ntable 4\n"])
-    halting_console("cc", ["table 1\ntable 2\ntable 3\n", "table 4\n"])
+    working_console("aa", "table 1\ntable 2\ntable 3\ntable 4\n")
+    working_console("bb", "table 1\n{halt}table 2\ntable 3\ntable 4\n")
+    working_console("cc", "table 1\ntable 2\ntable 3\n{halt}table 4\n")
     result = typeonce("--timeout 1s aa bb cc", "migrate\n:wait\n")
     expect result.exit_code == 0
     expect result.stdout.ends_with(
@@ -902,9 +900,8 @@ test "the report that finds slow replies finished is the one they'd have had in 
         at = halting.at % (text.size + 1)
         wait_count = if is_slow { halting.wait_count } else { 0 }
         most = max(most, wait_count)
-        pause = if wait_count == 0 { 0s } else { 1s * wait_count + 400ms }
-        start: List<ScriptStep> = [:stdout("> "), :read_until("\r"), :stdout(text[..at])]
-        play(name, start + [:sleep(pause), :stdout("{text[at..]}> "), :read_to_end])
+        delay = if wait_count == 0 { 0s } else { 1s * wait_count + 400ms }
+        console(name, ["> ", "{text[..at]}{pause(delay)}{text[at..]}> "])
       }
 
       last_report(typeonce(arguments, line + ":wait\n".repeat(most)).stdout)
@@ -916,9 +913,9 @@ test "the report that finds slow replies finished is the one they'd have had in 
 
 test "a slow reply is repeated once, and only for the consoles whose last line that was" {
   on_machine(() => {
-    halting_console("aa", ["one\ntwo\n"])
-    halting_console("bb", ["one\n", "two\n"])
-    halting_console("cc", ["one\ntwo\n"])
+    working_console("aa", "one\ntwo\n")
+    working_console("bb", "one\n{halt}two\n")
+    working_console("cc", "one\ntwo\n")
     before = each(":hold cc\nwork\n:only aa\nnext", ":only cc\nwork\n:only bb\nwork")
     stdout = typeonce("--timeout 1s aa bb cc", "{before}\n:wait\n:status\n").stdout
     (_, some(waited)) = stdout.cut_text(":wait\n") else panic("it's echoed")
@@ -930,9 +927,9 @@ test "a slow reply is repeated once, and only for the consoles whose last line t
 
 test "a reply that was shown in full stays shown, though it's repeated with a number ignored" {
   on_machine(() => {
-    halting_console("aa", ["0 records\n"])
-    halting_console("bb", ["", "0 records\n"])
-    halting_console("cc", ["9000 records\n"])
+    working_console("aa", "0 records\n")
+    working_console("bb", "{halt}0 records\n")
+    working_console("cc", "9000 records\n")
     script = "work\n:ignore \{n} records\n:wait\n:hold cc\nnext\n:ignore\n:catchup\n"
     result = typeonce("--timeout 1s aa bb cc", script)
     expect result.stdout.contains("{all_agree}  | \{n} records\n")
@@ -942,7 +939,7 @@ test "a reply that was shown in full stays shown, though it's repeated with a nu
 
 test "there's a last report for a slow reply whose prompt had come, but not yet stood still" {
   on_machine(() => {
-    halting_console("aa", ["ERROR\n{rows(1, 25)}", ""])
+    working_console("aa", "ERROR\n{rows(1, 25)}{halt}")
     result = typeonce("--timeout 1600ms --lines 1 aa", "backup\n")
     expect result.stdout.contains(`silent after "{name}>"`) and result.exit_code == 0
     expect result.stdout.ends_with("  | ERROR\n  (25 more lines: see :show)\n")
@@ -951,9 +948,9 @@ test "there's a last report for a slow reply whose prompt had come, but not yet 
 
 test "slow replies that catching up would pass are reported first, so no pause splits the next" {
   on_machine(() => {
-    for name in ["aa", "dd"] { halting_console(name, ["one\ntwo\nthree\n"]) }
-    halting_console("bb", ["one\n", "two\nthree\n"])
-    halting_console("cc", ["one\ntwo\n", "three\n"])
+    for name in ["aa", "dd"] { working_console(name, "one\ntwo\nthree\n") }
+    working_console("bb", "one\n{halt}two\nthree\n")
+    working_console("cc", "one\ntwo\n{halt}three\n")
     process = at_terminal("--timeout 1s aa bb cc dd")
     for line in ["work\rnext", ":catchup"] { enter(process, "{line}\r", 5s) }
     expect Exec.stdin_of(each(0..4)) == "work\rnext\r"
@@ -970,9 +967,9 @@ fn at_terminal(arguments: Str) -> HostProcess {
   process
 }
 
-fn enter(process: HostProcess, keys: Str, pause: Duration = 2s) {
+fn enter(process: HostProcess, keys: Str, wait: Duration = 2s) {
   process.type_text(keys)
-  _ = tasks.sleep(pause)
+  _ = tasks.sleep(wait)
 }
 
 test "pasted lines go on until the prompt changes, and don't answer a question nobody saw" {
@@ -1031,7 +1028,7 @@ test "a pasted :catchup passes a reply that was shown before the rule that's pas
 test ":expect sees an ignored number that changes while a line is being typed" {
   on_machine(() => {
     console("a", ["[1]> "])
-    play("b", [:stdout("[1]> "), :sleep(5s), :stdout("\r[2]> "), :read_to_end])
+    console("b", ["[1]> {idling}\r[2]> "])
     process = at_terminal(`--ignore '[{n}]' a b`)
     enter(process, ":expect [1]>\r", 10s)
     enter(process, "drop\r")
@@ -1067,9 +1064,8 @@ test "once an early line is erased or given up, the next is for the new prompt" 
 
 test "a prompt that's shown with a pasted command counts as displayed" {
   on_machine(() => {
-    asks: List<ScriptStep> = [:stdout("> "), :read_until("\r"), :stdout("Sure? "), :sleep(5s)]
-    play("a", asks + [:stdout("\ntoo late\n> "), :read_to_end])
-    play("b", [:stdout("> "), :read_to_end])
+    console("a", ["> ", "Sure? {idling}\ntoo late\n> "])
+    console("b", ["> "])
     process = at_terminal("a b")
     enter(process, ":hold b\r")
     enter(process, "wipe\r:interrupt b\r")
@@ -1131,8 +1127,7 @@ test "a line that a terminal may have cut is refused" {
 
 test "a console that's redrawing its prompt at Enter still gets the line" {
   on_machine(() => {
-    redraws: List<ScriptStep> = [:stdout("> "), :sleep(5s), :stdout("\nnew mail\n> ")]
-    play("a", redraws + [:read_to_end])
+    console("a", ["> {idling}\nnew mail\n> "])
     process = at_terminal("a")
     enter(process, "", 4100ms)
     enter(process, "save\r")
@@ -1142,7 +1137,7 @@ test "a console that's redrawing its prompt at Enter still gets the line" {
 
 test "a line that was begun before the first prompt is refused" {
   on_machine(() => {
-    play("a", [:sleep(2s), :stdout("> "), :read_to_end])
+    console("a", ["{pause(2s)}> "])
     process = at_terminal("a")
     enter(process, "sa")
     enter(process, "ve\r")
@@ -1154,15 +1149,8 @@ test "a line that was begun before the first prompt is refused" {
 test "a console that moves on while a line is being typed doesn't get it" {
   on_machine(() => {
     console("a", ["> ", "> "])
-    play("b", [:stdout("> "), :sleep(5s), :stdout("\nidle too long\nlogin: "), :read_to_end])
-    play("c", [
-      :stdout("> "),
-      :sleep(5s),
-      :stdout("\nnew mail\n> "),
-      :read_until("\r"),
-      :stdout("> "),
-      :read_to_end,
-    ])
+    console("b", ["> {idling}\nidle too long\nlogin: "])
+    console("c", ["> {idling}\nnew mail\n> ", "> "])
     process = at_terminal("a b c")
     enter(process, "secret pl", 10s)
     enter(process, "an\r")
@@ -1173,7 +1161,7 @@ test "a console that moves on while a line is being typed doesn't get it" {
 
 test "if they all move on, the line is refused and isn't owed to anyone" {
   on_machine(() => {
-    play("a", [:stdout("> "), :sleep(5s), :stdout("\nlogin: "), :read_to_end])
+    expiring_console("a")
     process = at_terminal("a")
     enter(process, "", 10s)
     enter(process, "drop\r")
@@ -1186,8 +1174,7 @@ test "if they all move on, the line is refused and isn't owed to anyone" {
 test "a console that crashes after the last report is reported, and isn't a success" {
   on_machine(() => {
     console("a", ["> ", "saving\n> "])
-    saves: List<ScriptStep> = [:stdout("> "), :read_until("\r"), :stdout("saving\n> ")]
-    play("b", saves + [:sleep(5s), :stdout("\nout of memory\n")], code: 7)
+    console("b", ["> ", "saving\n> {idling}\nout of memory\n"], exit_code: 7)
     process = at_terminal("a b")
     enter(process, "save\r", 10s)
     if each(false, true) { process.close_input() } else { enter(process, ":quit\r") }
@@ -1200,7 +1187,7 @@ test "a console that crashes after the last report is reported, and isn't a succ
 test "a private line doesn't go to a console that has moved on" {
   on_machine(() => {
     console("a", ["> ", "> "])
-    play("b", [:stdout("> "), :sleep(5s), :stdout("\nlogin: "), :read_to_end])
+    expiring_console("b")
     process = at_terminal("a b")
     enter(process, each(":only b\r", ":only a b\r"), 10s)
     enter(process, "drop\r")
@@ -1212,7 +1199,7 @@ test "a private line doesn't go to a console that has moved on" {
 test "a missed line doesn't go to a console that has moved on since the last report" {
   on_machine(() => {
     console("a", ["> ", "> "])
-    play("b", [:stdout("> "), :sleep(5s), :stdout("\nlogin: "), :read_to_end])
+    expiring_console("b")
     process = at_terminal("a b")
     enter(process, ":hold b\rdrop\r", 10s)
     enter(process, ":catchup\r")
@@ -1221,23 +1208,14 @@ test "a missed line doesn't go to a console that has moved on since the last rep
   })
 }
 
-// Gives its prompt after each line, once the next of these pauses is over.
-fn pausing_console(name: Str, pauses: [Duration]) {
-  var steps: List<ScriptStep> = [:stdout("{name}> ")]
-  for pause in pauses {
-    steps.append([:read_until("\r"), :sleep(pause), :stdout("{name}> ")])
-  }
-
-  play(name, steps + [:read_to_end])
-}
-
 const no_prompt = "typeonce: not sent: there's no prompt to send it to"
 const parted = "The consoles of :only aren't all at one prompt. Use :wait, or :only with fewer."
 
 test "a private line is refused while one of its consoles is silent, and goes after :wait" {
   on_machine(() => {
     for name in trio {
-      pausing_console(name, [if name == "bb" { 1.5s } else { 0s }, 0.6s, 0s])
+      delays = [0s, if name == "bb" { 1.5s } else { 0s }, 0.6s, 0s]
+      console(name, delays.map(delay => "{pause(delay)}{name}> "))
     }
 
     hasty = typeonce("--timeout 1s aa bb cc", ":only aa bb\nslow\nnap\nsave\n:catchup\n")
@@ -1267,11 +1245,10 @@ test "a private line is refused while its consoles ask different things, and the
 // Sends `reload`, after which these fall silent, and three seconds later `change`.
 fn change_after_reload(silent: [Str], has_terminal: Bool) -> HostProcess {
   for name in trio {
-    reloads: List<ScriptStep> = [:stdout("{name}> "), :read_until("\r"), :stdout("{name}> ")]
     if silent.has(name) {
-      play(name, reloads + [:sleep(1s), :stdout("\nreloading\n"), :read_to_end])
+      console(name, ["{name}> ", "{name}> {pause(1s)}\nreloading\n"])
     } else {
-      play(name, reloads + [:read_until("\r"), :stdout("ok\n{name}> "), :read_to_end])
+      console(name, ["{name}> ", "{name}> ", "ok\n{name}> "])
     }
   }
 
@@ -1312,7 +1289,7 @@ test "a line goes without the one console that has fallen silent since the last 
 test "an accepted prompt is gone once the console prints anything more" {
   on_machine(() => {
     more = each("\nErase all? ", "\nerasing", ".")
-    play("a", [:stdout("Press Enter"), :sleep(20s), :stdout(more), :read_to_end])
+    console("a", ["Press Enter{pause(20s)}{more}"])
     process = at_terminal("a")
     enter(process, "", 10s)
     enter(process, ":accept a\r", 20s)
@@ -1327,7 +1304,7 @@ test "an accepted prompt is gone once the console prints anything more" {
 test "Ctrl-C stops a catch-up, which can go on later without repeating a line" {
   on_machine(() => {
     console("a", ["> ", "done\n> ", "> "])
-    slow_console("b", 5s)
+    console("b", ["> ", "{pause(5s)}done\n> ", "> "])
     process = at_terminal("a b")
     enter(process, ":hold b\rone\rtwo\r:catchup\rthree\r")
     process.signal(:int)
@@ -1339,20 +1316,10 @@ test "Ctrl-C stops a catch-up, which can go on later without repeating a line" {
   })
 }
 
-// Like `purging_console`, but it takes four seconds before it says anything.
-fn slow_purging_console(name: Str, record_count: Int) {
-  var steps: List<ScriptStep> = [:stdout("{name}> "), :read_until("\r"), :sleep(4s)]
-  for output in ["This deletes {record_count} records.\nSure? ", "done\n{name}> ", "{name}> "] {
-    steps.append([:stdout(output), :read_until("\r")])
-  }
-
-  play(name, steps + [:read_to_end])
-}
-
 test "catching up doesn't answer a warning that came after the last report" {
   on_machine(() => {
     for name in ["aa", "bb"] { purging_console(name, 0) }
-    slow_purging_console("cc", 9000)
+    purging_console("cc", 9000, delay: 4s)
     process = at_terminal("--timeout 1s aa bb cc")
     enter(process, "purge\r", 1200ms)
     expect process.terminal_output().contains("silent: cc")
@@ -1373,7 +1340,7 @@ test "catching up doesn't answer a warning that came after the last report" {
 test "a like reply that no report has shown stops nothing, and isn't taken as part of the next" {
   on_machine(() => {
     for name in ["aa", "bb"] { purging_console(name, 0) }
-    slow_purging_console("cc", 0)
+    purging_console("cc", 0, delay: 4s)
     process = at_terminal("--timeout 1s aa bb cc")
     enter(process, "purge\r", 1200ms)
     enter(process, "y\r", 500ms)
@@ -1387,8 +1354,7 @@ test "a like reply that no report has shown stops nothing, and isn't taken as pa
 test "a warning that comes just after a round of catching up is reported before the stop" {
   on_machine(() => {
     purging_console("aa", 0)
-    asks: List<ScriptStep> = [:stdout("cc> "), :read_until("\r"), :sleep(900ms)]
-    play("cc", asks + [:stdout("This deletes 9000 records.\nSure? "), :read_to_end])
+    purging_console("cc", 9000, delay: 900ms)
     result = typeonce("--timeout 1s aa cc", ":hold cc\npurge\ny\n:catchup\n")
     (before, some(_)) = result.stdout.cut_text(stop_message("cc", "y")) else panic("it stops")
     expect before.contains("at \"Sure?\", 1 line behind: cc\n  | This deletes 9000 records.\n")
@@ -1419,18 +1385,10 @@ test "a warning is answered only by a :catchup that's entered with it and its pr
   set_time_limit(120s)
   on_machine(() => {
     for name in ["aa", "bb"] { purging_console(name, 0) }
-    play("cc", [
-      :stdout("cc> "),
-      :read_until("\r"),
-      :sleep(1s * before_warning),
-      :stdout(if is_beyond_limit { "counting\n" } else { "" }),
-      :stdout("This deletes 9000 records.\n{"one of them\n".repeat(if is_long { 30 } else { 0 })}"),
-      :sleep(1s * before_prompt),
-      :stdout("Sure? "),
-      :read_until("\r"),
-      :stdout("cc> "),
-      :read_to_end,
-    ])
+    start = if is_beyond_limit { "counting\n" } else { "" }
+    listing = "one of them\n".repeat(if is_long { 30 } else { 0 })
+    warning = "{pause(1s * before_warning)}{start}This deletes 9000 records.\n{listing}"
+    console("cc", ["cc> ", "{warning}{pause(1s * before_prompt)}Sure? ", "cc> "])
 
     limit = if is_beyond_limit { "--lines 1" } else { "" }
     process = at_terminal("--timeout 1s {limit} aa bb cc")
@@ -1476,20 +1434,12 @@ test "a paste's later lines are no further tries at a password" {
   })
 }
 
-// Takes three seconds to turn down each of this many passwords.
-fn unforgiving_console(command: Str, tries: Size) {
-  var steps: List<ScriptStep> = [:stdout("Password: ")]
-  for _ in 0..tries {
-    steps.append([:read_until("\r"), :sleep(3s), :stdout("wrong\nPassword: ")])
-  }
-
-  play(command, steps + [:read_to_end])
-  set_console_echo(false)
-}
+const slow_rejection = "{pause(3s)}wrong\nPassword: "
 
 test "lines that are typed ahead after a wrong password are no further tries" {
   on_machine(() => {
-    unforgiving_console("a", 3)
+    console("a", ["Password: "] + List.filled(3, slow_rejection))
+    set_console_echo(false)
     process = at_terminal("a")
     for keys in ["mistyped\r", "show\r", "save\r"] { enter(process, keys, 1s) }
     enter(process, "", 10s)
@@ -1515,7 +1465,8 @@ test "each try at a password is the first line that's entered after it was asked
   // Otherwise printing a prompt takes 2 ms, and no program could tell which side a key came on.
   sim.set_max_delay(0ms)
   on_machine(() => {
-    unforgiving_console("a", gaps.size)
+    console("a", ["Password: "] + List.filled(gaps.size, slow_rejection))
+    set_console_echo(false)
     process = at_terminal("a")
     var tries = "", answered_count = 0
     for number, gap in gaps {
@@ -1657,7 +1608,7 @@ test "no report, prompt or list passes on a console's control characters or head
   on_machine(() => {
     console("a", ["{reply}{last_line}-", "{reply}more\n{last_line}-"])
     console("b", ["{reply}{last_line}-", "{reply}{reply}{last_line}-"])
-    play("c", [:stdout(last_line)])
+    console("c", [last_line], exit_code: 0)
     input = ":accept a b\n:hold b\nsave\n:show a b c\n:catchup\n:accept a b\n:only b\nprivate\n"
     result = typeonce("-p never a b c", input)
     expect Exec.stdin_of(0) == "save\r" and Exec.stdin_of(1) == "save\rprivate\r"
@@ -2313,20 +2264,17 @@ test "the model holds under --lines, where replies may differ only in what's lef
 }
 
 test "the exit code and the last report say how the consoles stand at the end" (late: [State; 3]) {
-  names: List<Text> = ["a", "b", "c"]
   ends = late.map(state => if state is :slow { State.silent } else { state })
   var model = Model { consoles: [], is_strict: false, agreed: State.usual.last_line }
-  for who, name in names { model.consoles.push(Pretend { name, states: [ends[who]] }) }
+  for who, state in ends {
+    model.consoles.push(Pretend { name: "c{who}", states: [state] })
+  }
+
   for edit each in model.consoles { each.print() }
   model.report()
 
   on_machine(() => {
-    for each in model.consoles {
-      idles: List<ScriptStep> = [:stdout("{each.name}>"), :sleep(5s), :stdout("\n")]
-      play(each.name, idles + each.script(), code: each.state().exit_code else 0)
-    }
-
-    process = at_terminal("a b c")
+    process = at_terminal(drifting_consoles(ends).join(" "))
     enter(process, "", 10s)
     enter(process, ":quit\r")
     expect process.wait_for_exit(5s) == model.exit_code()
@@ -2341,9 +2289,9 @@ const late_states = [State.usual, State.question, State.silent, State.dead]
 fn drifting_consoles(states: [State]) -> List<Text> {
   names = List.filled_by(states.size, who => "c{who}")
   for who, name in names {
-    drifter = Pretend { name, states: [states[who]] }
-    idles: List<ScriptStep> = [:stdout("{name}>"), :sleep(5s), :stdout("\n")]
-    play(name, idles + drifter.script(), code: states[who].exit_code else 0)
+    state = states[who]
+    output = "NAME>{idling}\n{state.reply}{state.last_line}".replace("NAME", name)
+    console(name, [output], exit_code: state.exit_code)
   }
 
   names

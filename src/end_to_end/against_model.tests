@@ -174,7 +174,7 @@ test "the model holds under --lines, where replies may differ only in what's lef
 
 test "the exit code and the last report say how the consoles stand at the end" (late: [State; 3]) {
   ends = late.map(state => if state is :slow { State.silent } else { state })
-  var model = Model { consoles: [], is_strict: false, agreed: State.usual.last_line }
+  var model = Model { consoles: [], is_strict: false, agreed: State.usual.last_printed }
   for who, state in ends {
     model.consoles.push(Pretend { name: "c{who}", states: [state] })
   }

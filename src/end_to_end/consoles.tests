@@ -41,16 +41,16 @@ pub const idling = pause(5s)
 pub fn expiring_console(name: Str) { console(name, ["> {idling}\nlogin: "]) }
 
 // What a console may print next, and whether it then exits.
-pub table State | reply: Str    | last_line: Str | exit_code: Int? {
-  usual         | ""            | "NAME>"        | none
-  question      | ""            | "Sure, NAME?"  | none
-  other         | ""            | "Retry?"       | none
-  unlike        | "disk full\n" | "NAME>"        | none
-  warning       | "NAME too\n"  | "Sure, NAME?"  | none
-  silent        | ""            | "working"      | none
-  slow          | ""            | "thinking"     | none
-  dead          | "crash\n"     | ""             | 1
-  done          | "bye\n"       | ""             | 0
+pub table State | reply: Str    | last_printed: Str | exit_code: Int? {
+  usual         | ""            | "NAME>"           | none
+  question      | ""            | "Sure, NAME?"     | none
+  other         | ""            | "Retry?"          | none
+  unlike        | "disk full\n" | "NAME>"           | none
+  warning       | "NAME too\n"  | "Sure, NAME?"     | none
+  silent        | ""            | "working"         | none
+  slow          | ""            | "thinking"        | none
+  dead          | "crash\n"     | ""                | 1
+  done          | "bye\n"       | ""                | 0
 }
 
 pub const late_states = [State.usual, State.question, State.silent, State.dead]
@@ -60,7 +60,7 @@ pub fn drifting_consoles(states: [State]) -> List<Text> {
   names = List.filled_by(states.size, who => "c{who}")
   for who, name in names {
     state = states[who]
-    output = "NAME>{idling}\n{state.reply}{state.last_line}".replace("NAME", name)
+    output = "NAME>{idling}\n{state.reply}{state.last_printed}".replace("NAME", name)
     console(name, [output], exit_code: state.exit_code)
   }
 

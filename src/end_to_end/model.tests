@@ -63,7 +63,7 @@ pub data Pretend {
   received: List<Text> = [],
   owed: List<Owed> = [],
   reply: Text = "",
-  last_line: Text = "",
+  last_printed: Text = "",
   is_asking: Bool = false,
   is_aside: Bool = false,
   // With --strict, whether its reply to a shared line has yet to be compared.
@@ -75,8 +75,8 @@ pub data Pretend {
   is_blurred: Bool = false,
   // Whether the rules have ended since then, or a report cut its reply.
   is_unseen: Bool = false,
-  // The first word of its last line, which no other line has.
-  last_word: Text = "",
+  // The first word of the last line that it was sent, which no other line has.
+  last_sent_word: Text = "",
   // Whether the last report called it silent, with no line since.
   is_slow: Bool = false,
   // Whether a report has given its prompt, with nothing printed since.
@@ -87,7 +87,7 @@ pub fn Pretend.state(self) -> State { @states.get(@received.size) else :usual }
 fn Pretend.is_dead(self) -> Bool { @state().exit_code is not none }
 fn Pretend.is_silent(self) -> Bool { not @is_asking and not @is_dead() }
 fn Pretend.is_napping(self) -> Bool { @state() is :slow and not @is_asking }
-fn Pretend.prompt(self) -> Text { @ignoring.blur(@last_line) }
+fn Pretend.prompt(self) -> Text { @ignoring.blur(@last_printed) }
 fn Pretend.answer(self) -> Text { @ignoring.blur(@reply) }
 fn Pretend.asks(self, prompt: Str) -> Bool { @is_asking and @prompt() == prompt }
 
@@ -104,9 +104,9 @@ fn Pretend.can_catch_up(self) -> Bool {
 fn Pretend.output(self, at: Int) -> (Text, Text) {
   state = @states.get(at) else :usual
   times = if @is_limited { 2 } else { 1 }
-  numbers = @numbers.get(at) else return (state.reply.repeat(times), state.last_line)
+  numbers = @numbers.get(at) else return (state.reply.repeat(times), state.last_printed)
   counter = if state.exit_code is none { "[{numbers.counter}] " } else { "" }
-  ("{state.reply}{numbers.time} ms\n".repeat(times), "{counter}{state.last_line}")
+  ("{state.reply}{numbers.time} ms\n".repeat(times), "{counter}{state.last_printed}")
 }
 
 fn Pretend.forget_reports(edit self) {
@@ -117,16 +117,16 @@ fn Pretend.forget_reports(edit self) {
 
 pub fn Pretend.print(edit self) {
   state = @state()
-  (reply, last_line) = @output(@received.size)
+  (reply, last_printed) = @output(@received.size)
   @reply.add(reply)
-  @last_line = last_line
+  @last_printed = last_printed
   @is_reported = false
   @is_asking = state is :usual | :question | :other | :unlike | :warning
 }
 
 fn Pretend.take_line(edit self, text: Str) {
   @received.push("{text}\r")
-  @last_word = text.cut(' ').0
+  @last_sent_word = text.cut(' ').0
   @is_slow = false
   @reply = ""
   @is_read = false
@@ -136,13 +136,13 @@ fn Pretend.take_line(edit self, text: Str) {
 
 fn Pretend.take_ctrl_c(edit self) {
   @received.push("\u{3}")
-  @reply.add("{@last_line}\n")
+  @reply.add("{@last_printed}\n")
   @print()
 }
 
 fn Pretend.wake(edit self) {
-  @reply.add("{@last_line}\n")
-  @last_line = State.usual.last_line
+  @reply.add("{@last_printed}\n")
+  @last_printed = State.usual.last_printed
   @is_asking = true
 }
 
@@ -168,8 +168,8 @@ pub fn Pretend.script(self) -> List<ScriptStep> {
   var steps = List<ScriptStep>()
   for at in 0..=@received.size {
     state = @states.get(at) else :usual
-    (reply, last_line) = @output(at)
-    steps.push(:stdout("{reply}{last_line}".replace("NAME", @name)))
+    (reply, last_printed) = @output(at)
+    steps.push(:stdout("{reply}{last_printed}".replace("NAME", @name)))
     if state is :slow { steps.append([:sleep(nap), :stdout("\n{@name}>")]) }
     if @received.get(at) is some(keys) { steps.push(:read_until(keys.last_bytes(1))) }
   }
@@ -217,7 +217,7 @@ fn Model.regroup(edit self) -> Bool {
   }
 
   in_step = @consoles.filter(each => each.is_asking and not each.is_aside)
-  @agreed_as = in_step.map(each => copy each.last_line)
+  @agreed_as = in_step.map(each => copy each.last_printed)
   true
 }
 
@@ -239,7 +239,7 @@ pub fn Model.report(edit self, in_full: [Int] = []) {
   for who, edit each in @consoles {
     // A slow reply is given from its start. If it has been shown already, it stays so.
     is_shown = each.is_reported and not each.is_unseen
-    if not is_shown and finished.any(other => other.last_word == each.last_word) {
+    if not is_shown and finished.any(other => other.last_sent_word == each.last_sent_word) {
       each.forget_reports()
     }
 
@@ -289,7 +289,7 @@ fn Model.share(edit self) {
   @input.add("{word} \{name}\n")
   if @refuses(prompt) { return }
   ready = @consoles.filter(each => not each.is_aside and each.asks(prompt))
-  prompts = ready.map(each => copy each.last_line)
+  prompts = ready.map(each => copy each.last_printed)
   replies = ready.map(each => copy each.reply)
   var takers = List<Int>()
   for who, edit each in @consoles {
@@ -360,7 +360,7 @@ fn Model.type_privately(edit self, chosen: [Int]) {
   @report()
   word = "private{@input.size}"
   @input.add("{word}\n")
-  if @refuses(@consoles[first].last_line) { return }
+  if @refuses(@consoles[first].last_printed) { return }
   for who in live { @consoles[who].take_line(word) }
   @wait_for(live)
   @report()
@@ -420,8 +420,8 @@ pub fn Model.set_expectation(edit self, expecting: Expecting) {
   match expecting {
     :as_before => {}
     :prompt_of(who) => if @consoles[who].is_asking {
-      @expected = @consoles[who].last_line
-      @input.add(":expect {@consoles[who].last_line.replace("NAME", pattern.hole)}\n")
+      @expected = @consoles[who].last_printed
+      @input.add(":expect {@consoles[who].last_printed.replace("NAME", pattern.hole)}\n")
     }
     :nothing => {
       @expected = none

@@ -79,11 +79,11 @@ test "no report, prompt or list passes on a console's control characters or head
   reply = "{noise}\n"
 
   // The reset at its end closes any sequence that the noise leaves open.
-  last_line = "{noise}\n{noise.replace("\n", "")}\u{1b}[m"
+  last_printed = "{noise}\n{noise.replace("\n", "")}\u{1b}[m"
   on_machine(() => {
-    console("a", ["{reply}{last_line}-", "{reply}more\n{last_line}-"])
-    console("b", ["{reply}{last_line}-", "{reply}{reply}{last_line}-"])
-    console("c", [last_line], exit_code: 0)
+    console("a", ["{reply}{last_printed}-", "{reply}more\n{last_printed}-"])
+    console("b", ["{reply}{last_printed}-", "{reply}{reply}{last_printed}-"])
+    console("c", [last_printed], exit_code: 0)
     input = ":accept a b\n:hold b\nsave\n:show a b c\n:catchup\n:accept a b\n:only b\nprivate\n"
     result = typeonce("-p never a b c", input)
     expect Exec.stdin_of(0) == "save\r" and Exec.stdin_of(1) == "save\rprivate\r"

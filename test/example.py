@@ -1,8 +1,11 @@
 #!/usr/bin/env python3
 """Runs short scripts on the pretend console in examples/."""
 import os
+import re
+import subprocess
+import textwrap
 
-from harness import Run, write_file
+from harness import PATIENCE, PROGRAM, Run, write_file
 
 TOP = os.path.join(os.path.dirname(os.path.abspath(__file__)), "..")
 
@@ -20,6 +23,17 @@ COMMANDS = "expect ignore status show hold only back catchup skip wait accept in
 
 def start(folder, names):
     return Run("sh ../logged.sh {name}", names.split(), folder=folder)
+
+
+def the_example_in_the_readme_runs_as_shown():
+    with open(f"{TOP}/README.md") as readme:
+        section = readme.read().split("## Try it")[1]
+    command, shown = map(textwrap.dedent, re.findall(r"(?m)(?:^    .*\n)+", section)[:2])
+    os.mkdir("out")
+    os.symlink(PROGRAM, "out/typeonce")
+    os.symlink(f"{TOP}/examples", "examples")
+    output = subprocess.check_output(command, shell=True, text=True, timeout=PATIENCE)
+    assert output == shown, output
 
 
 def a_skip_gives_up_the_oldest_line_of_each_console():
@@ -82,6 +96,7 @@ def help_lists_the_commands_and_does_nothing_else():
 os.environ["EXAMPLE"] = f"{TOP}/examples/console.sh"
 write_file("logged.sh", LOGGED)
 
+the_example_in_the_readme_runs_as_shown()
 a_skip_gives_up_the_oldest_line_of_each_console()
 a_private_line_passes_over_a_dead_console()
 a_line_is_refused_while_no_console_is_in_step()

@@ -20,7 +20,7 @@ expect_count() {
   [ "$count" = "$1" ] || { echo "$count lines match '$2', not $1:"; tail -n 40 out; exit 1; }
 }
 
-# The session in README.md, and a last look.
+# A session like README.md's on all twenty, and a last look.
 cp "$example" console.sh
 printf '%s\n' show 'level debug' save ':only app07' y :catchup show |
   expect_exit 0 --timeout 60s -c 'sh console.sh {name}' $names

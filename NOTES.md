@@ -30,7 +30,7 @@ There are no open questions about the spec.
 
 ### Sending and refusing a line
 - A line is refused if it isn't UTF-8, has a control character (a tab too), or is over 4,095 bytes with any console's name. At a terminal, one of 4,095 is refused too, as the terminal may have cut it.
-- A line that no console can take is refused. A refused line isn't owed to any console, and sets none aside.
+- A line that no console can take is refused. A refused line isn't owed to any console, and none is set aside for missing it.
 - If a line is refused because its consoles fell silent or parted after the last report, a new report shows how. The refusal says that there's no prompt, or that the prompt has gone if none of them still shows it.
 - `:expect` goes by what each console that was counted for a line really printed, and if one doesn't fit, the line goes to none. So `:expect aa>` suits `:only aa`, and a prompt that starts with a space can't be expected. A refusal gives the prompt as it's displayed, and comes before any that the terminal's rules about prompts would give. `:expect` prints no report.
 - From a pipe, a refused line or Ctrl-C ends the run. The last line needs no line end, and a byte-order mark at a line's start is dropped.
